@@ -1,0 +1,88 @@
+// A finished competition, as the secretary describes it.
+import json { Json }
+import unicode
+import ./money { Amount }
+import ./problems { Problem }
+import ./ranking { Score }
+
+pub type Name = Text where not it.is_blank(), "can't be blank"
+
+// The rounds are in the order that they were held.
+pub data Competition is Json { rounds: List<Round> }
+
+pub data Round {
+  name: Name,
+  qualifying: Qualifying? = none,  // A round without this is open to anyone.
+  prizes: List<Amount> = [],       // The first is for first place.
+  tie_breaks: List<Text> = [],     // The marks that separate equal scores, most important first.
+  entries: List<Entry>,
+}
+
+pub data Qualifying {
+  from: List<Source>,
+  tie_at_cut: TieAtCut,
+  compensation: Amount,  // This is paid to each poet who was wrongly left out of the round.
+}
+
+// The top `places` of an earlier round go through.
+pub data Source { round: Text, places: Size }
+
+// What happens when more poets tie than there are places left for them.
+pub type TieAtCut = all_advance | none_advance
+
+pub data Entry {
+  poet: Name,
+  score: Score,
+  marks: Map<Text, Score> = Map(),
+  wild_card: Bool = false,  // The poet was let in without having to qualify.
+}
+
+// Fails if the records contradict themselves, or leave out a mark that a tie could depend on.
+pub fn Competition.check(self) fails Problem {
+  var earlier_rounds = Set<Text>()
+  for round in @rounds {
+    for source in round.sources() {
+      if not earlier_rounds.has(source.round) {
+        fail :not_an_earlier_round(round.name, source.round)
+      }
+    }
+
+    if not earlier_rounds.add(round.name) { fail :repeated_round(round.name) }
+    round.check_entries()
+  }
+
+  @check_spellings()
+}
+
+pub fn Round.sources(self) -> [Source] {
+  if @qualifying is some(qualifying) { qualifying.from } else { [] }
+}
+
+fn Round.check_entries(self) fails Problem {
+  var poets = Set<Text>()
+  for entry in @entries {
+    if not poets.add(entry.poet) { fail :repeated_entry(@name, entry.poet) }
+    @check_marks(entry)
+  }
+}
+
+pub fn Round.check_marks(self, entry: Entry) fails Problem {
+  for mark, _ in entry.marks {
+    if not @tie_breaks.has(mark) { fail :unknown_mark(@name, entry.poet, mark) }
+  }
+
+  for mark in @tie_breaks {
+    if not entry.marks.has(mark) { fail :missing_mark(@name, entry.poet, mark) }
+  }
+}
+
+// A ruling finds a poet by their exact name, so it would miss an entry with another spelling.
+fn Competition.check_spellings(self) fails Problem {
+  var spellings = Map<Text, Text>()
+  for round in @rounds {
+    for entry in round.entries {
+      first = spellings.get_or_insert(unicode.name_key(entry.poet), entry.poet)
+      if first != entry.poet { fail :two_spellings(first, entry.poet) }
+    }
+  }
+}

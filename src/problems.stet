@@ -1,0 +1,25 @@
+// The reasons why a competition's records are refused.
+
+pub type Problem =
+  | repeated_round(round: Text)
+  | not_an_earlier_round(round: Text, source: Text)
+  | repeated_entry(round: Text, poet: Text)
+  | two_spellings(first: Text, second: Text)
+  | missing_mark(round: Text, poet: Text, mark: Text)
+  | unknown_mark(round: Text, poet: Text, mark: Text)
+
+pub Problem is Shown {
+  fn text(self) -> Text {
+    match self {
+      :repeated_round(round) => "there are two rounds named '{round}'"
+      :not_an_earlier_round(round, source) =>
+        "'{round}' takes poets from '{source}', which isn't an earlier round"
+      :repeated_entry(round, poet) => "'{poet}' has two entries in '{round}'"
+      :two_spellings(first, second) =>
+        "'{first}' and '{second}' look like one poet, so spell them alike or tell them apart"
+      :missing_mark(round, poet, mark) => "'{poet}' has no mark for '{mark}' in '{round}'"
+      :unknown_mark(round, poet, mark) =>
+        "'{poet}' has a mark for '{mark}', which isn't a tie-break in '{round}'"
+    }
+  }
+}
