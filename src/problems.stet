@@ -7,6 +7,7 @@ pub type Problem =
   | two_spellings(first: Text, second: Text)
   | missing_mark(round: Text, poet: Text, mark: Text)
   | unknown_mark(round: Text, poet: Text, mark: Text)
+  | never_qualified(round: Text, poet: Text)
 
 pub Problem is Shown {
   fn text(self) -> Text {
@@ -20,6 +21,8 @@ pub Problem is Shown {
       :missing_mark(round, poet, mark) => "'{poet}' has no mark for '{mark}' in '{round}'"
       :unknown_mark(round, poet, mark) =>
         "'{poet}' has a mark for '{mark}', which isn't a tie-break in '{round}'"
+      :never_qualified(round, poet) =>
+        "'{poet}' entered '{round}' without qualifying, so check the scores or mark a wild card"
     }
   }
 }

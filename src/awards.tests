@@ -1,0 +1,52 @@
+import ./competition { Round, Source, TieAtCut }
+import ./samples { open_round, round_after }
+
+fn awards_for(rounds: List<Round>) -> Awards { Awards.new(Competition { rounds }) }
+
+fn Awards.prizes(self, round: Size) -> List<Text> {
+  @results[round].standings.map(standing => "{standing.poet} {standing.prize()}")
+}
+
+fn heat_and_final() -> List<Round> {
+  [
+    open_round("Heat", [300, 200, 100], "Amna 90, Badr 80, Dana 70, Hind 60"),
+    round_after("Heat", "Final", [5000, 3000], "Amna 85, Badr 95"),
+  ]
+}
+
+test "each round awards its own prizes" {
+  awards = awards_for(heat_and_final())
+  expect awards.prizes(0) == ["Amna 300.00", "Badr 200.00", "Dana 100.00", "Hind 0.00"]
+  expect awards.prizes(1) == ["Badr 5000.00", "Amna 3000.00"]
+}
+
+test "a prize for a place that nobody fills is listed as unawarded" {
+  expect awards_for([open_round("Heat", [300, 200, 100], "Amna 90")]).results[0].unawarded == 300
+}
+
+test "a tie at the cut follows the round's rule" {
+  (rule, through) = each((TieAtCut.all_advance, "Amna Badr Dana"), (TieAtCut.none_advance, "Amna"))
+  var final = round_after("Heat", "Final", [], "Amna 1")
+  if edit final.qualifying is some(qualifying) { qualifying.tie_at_cut = rule }
+  awards = awards_for([open_round("Heat", [], "Amna 9, Badr 8, Dana 8, Hind 7"), final])
+  expect awards.results[1].qualified.keys().join(" ") == through
+}
+
+test "several heats can feed one round" {
+  var final = round_after("A", "Final", [], "Amna 1, Hind 2")
+  if edit final.qualifying is some(qualifying) {
+    qualifying.from.push(Source { round: "B", places: 1 })
+  }
+
+  awards = awards_for([open_round("A", [], "Amna 9"), open_round("B", [], "Dana 1, Hind 2"), final])
+  expect awards.results[2].qualified.keys() == ["Amna", "Hind"]
+}
+
+test "an entrant who didn't qualify needs a wild card" {
+  var rounds = heat_and_final()
+  rounds[1].entries[0].poet = "Hind"
+  expect awards_for(rounds) fails :never_qualified("Final", "Hind")
+
+  rounds[1].entries[0].wild_card = true
+  expect awards_for(rounds).prizes(1) == ["Badr 5000.00", "Hind 3000.00"]
+}
