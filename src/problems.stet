@@ -1,4 +1,4 @@
-// The reasons why a competition's records are refused.
+// The reasons why a competition's records or an appeal's rulings are refused.
 
 pub type Problem =
   | repeated_round(round: Text)
@@ -8,6 +8,10 @@ pub type Problem =
   | missing_mark(round: Text, poet: Text, mark: Text)
   | unknown_mark(round: Text, poet: Text, mark: Text)
   | never_qualified(round: Text, poet: Text)
+  | unknown_round(round: Text)
+  | unknown_poet(poet: Text)
+  | never_entered(round: Text, poet: Text)
+  | corrected_twice(round: Text, poet: Text)
 
 pub Problem is Shown {
   fn text(self) -> Text {
@@ -23,6 +27,11 @@ pub Problem is Shown {
         "'{poet}' has a mark for '{mark}', which isn't a tie-break in '{round}'"
       :never_qualified(round, poet) =>
         "'{poet}' entered '{round}' without qualifying, so check the scores or mark a wild card"
+      :unknown_round(round) => "there's no round named '{round}'"
+      :unknown_poet(poet) => "'{poet}' didn't enter any round"
+      :never_entered(round, poet) =>
+        "'{poet}' never entered '{round}', so there's no entry to rule on"
+      :corrected_twice(round, poet) => "the score of '{poet}' in '{round}' is corrected twice"
     }
   }
 }

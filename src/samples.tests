@@ -1,7 +1,8 @@
-// Short ways for tests to write a competition.
+// Short ways for tests to write a competition and its rulings.
 import ./competition { Entry, Qualifying, Round, Source }
 import ./money { Amount }
 import ./ranking { Score }
+import ./rulings { Correction, Disqualification, Ineligibility, Ruling }
 
 // Reads entries such as "Amna 90, Badr 80".
 pub fn entries(text: Str) -> List<Entry> {
@@ -24,4 +25,16 @@ pub fn round_after(source: Str, name: Str, prizes: List<Amount>, scores: Str) ->
   }
 
   Round { name, qualifying, prizes, entries: entries(scores) }
+}
+
+pub fn corrected(round: Str, poet: Str, score: Score) -> Ruling {
+  :correct_score(Correction { round, poet, score })
+}
+
+pub fn ineligible(round: Str, poet: Str, at_fault: Bool) -> Ruling {
+  :rule_ineligible(Ineligibility { round, poet, at_fault })
+}
+
+pub fn disqualified(poet: Str, at_fault: Bool) -> Ruling {
+  :disqualify(Disqualification { poet, at_fault })
 }

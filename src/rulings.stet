@@ -1,0 +1,102 @@
+// What an appeal can decide, and the sum of what has been decided so far.
+import json { Json }
+import ./competition { Competition, Entry, Round }
+import ./problems { Problem }
+import ./ranking { Score }
+
+pub type Ruling =
+  | correct_score(Correction)
+  | rule_ineligible(Ineligibility)
+  | disqualify(Disqualification)
+
+pub Ruling is Json { tag = :member("type") }
+
+// A mark that isn't named stays as it was.
+pub data Correction {
+  round: Text,
+  poet: Text,
+  score: Score,
+  marks: Map<Text, Score> = Map(),
+  at_fault: Bool = false,
+}
+
+// This strikes out one entry.
+pub data Ineligibility { round: Text, poet: Text, at_fault: Bool }
+
+// This strikes out all of a poet's entries.
+pub data Disqualification { poet: Text, at_fault: Bool }
+
+pub fn Ruling.blames(self, poet: Str) -> Bool {
+  match self {
+    :correct_score(ruling) => ruling.at_fault and ruling.poet == poet
+    :rule_ineligible(ruling) => ruling.at_fault and ruling.poet == poet
+    :disqualify(ruling) => ruling.at_fault and ruling.poet == poet
+  }
+}
+
+data EntryKey { round: Text, poet: Text }
+
+pub type Findings {
+  corrected: Map<EntryKey, Entry> = Map(),
+  ineligible: Set<EntryKey> = Set(),
+  pub readonly disqualified: Set<Text> = Set(),
+  pub readonly at_fault: Set<Text> = Set(),
+}
+
+pub fn Findings.new() -> Findings { Findings {} }
+
+// Returns the entry with any corrections made.
+pub fn Findings.current(self, round: Str, entry: Entry) -> Entry {
+  claim result.poet == entry.poet
+
+  fixed = @corrected.get(EntryKey { round, poet: entry.poet }) else return entry
+  Entry { ..entry, score: fixed.score, marks: fixed.marks }
+}
+
+pub fn Findings.is_ineligible(self, round: Str, poet: Str) -> Bool {
+  @ineligible.has(EntryKey { round, poet })
+}
+
+// Returns the findings with one appeal's rulings added.
+pub fn Findings.after(self, rulings: [Ruling], competition: Competition) -> Findings fails Problem {
+  // Nobody is at fault unless a ruling says so.
+  claim if succeeds {
+    every poet: Text {
+      result.at_fault.has(poet)
+        == (@at_fault.has(poet) or rulings.any(ruling => ruling.blames(poet)))
+    }
+  }
+
+  var findings = copy self, corrected_now = Set<EntryKey>()
+  for ruling in rulings {
+    match ruling {
+      :correct_score(correction) => {
+        (round, entry) = competition.find_entry(correction.round, correction.poet)
+        key = EntryKey { round: round.name, poet: entry.poet }
+        if not corrected_now.add(key) { fail :corrected_twice(key.round, key.poet) }
+        findings.corrected[key] = correct(round, @current(round.name, entry), correction)
+        if correction.at_fault { findings.at_fault.add(correction.poet) }
+      }
+      :rule_ineligible(ineligibility) => {
+        (round, entry) = competition.find_entry(ineligibility.round, ineligibility.poet)
+        findings.ineligible.add(EntryKey { round: round.name, poet: entry.poet })
+        if ineligibility.at_fault { findings.at_fault.add(ineligibility.poet) }
+      }
+      :disqualify(disqualification) => {
+        poet = disqualification.poet
+        if not competition.has_poet(poet) { fail :unknown_poet(poet) }
+        findings.disqualified.add(poet)
+        if disqualification.at_fault { findings.at_fault.add(poet) }
+      }
+    }
+  }
+
+  findings
+}
+
+fn correct(round: Round, take entry: Entry, correction: Correction) -> Entry fails Problem {
+  entry.score = correction.score
+  for mark, value in correction.marks { entry.marks[mark] = value }
+  round.check_marks(entry)
+  entry
+}
