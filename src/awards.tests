@@ -1,7 +1,12 @@
 import ./competition { Round, Source, TieAtCut }
-import ./samples { open_round, round_after }
+import ./samples { corrected, disqualified, ineligible, open_round, round_after }
 
-fn awards_for(rounds: List<Round>) -> Awards { Awards.new(Competition { rounds }) }
+const lenient = Policy { later_results: :stand }
+const strict = Policy { later_results: :struck }
+
+fn awards_for(rounds: List<Round>, policy: Policy = lenient) -> Awards {
+  Awards.new(Competition { rounds }, policy)
+}
 
 fn Awards.prizes(self, round: Size) -> List<Text> {
   @results[round].standings.map(standing => "{standing.poet} {standing.prize()}")
@@ -49,4 +54,51 @@ test "an entrant who didn't qualify needs a wild card" {
 
   rounds[1].entries[0].wild_card = true
   expect awards_for(rounds).prizes(1) == ["Badr 5000.00", "Hind 3000.00"]
+}
+
+test "a corrected score reranks its round, pools a new tie and moves nothing else" {
+  var awards = awards_for(heat_and_final())
+  changes = awards.revise([corrected("Heat", "Hind", 70)])
+  expect awards.prizes(0) == ["Amna 300.00", "Badr 200.00", "Dana 50.00", "Hind 50.00"]
+  expect changes.moves.map(move => "{move.round} {move.after.poet}") == ["Heat Dana", "Heat Hind"]
+}
+
+test "a disqualification strikes the poet out of every round" {
+  var awards = awards_for(heat_and_final())
+  _ = awards.revise([disqualified("Badr", at_fault: each(true, false))])
+  expect awards.prizes(0) == ["Amna 300.00", "Dana 200.00", "Hind 100.00", "Badr 0.00"]
+  expect awards.prizes(1) == ["Amna 5000.00", "Badr 0.00"]
+  expect awards.results[1].standings[1].outcome == :disqualified
+  expect awards.results[1].unawarded == 3000
+}
+
+test "a later result stands only for an innocent poet, under a policy that lets it" {
+  policy = each(lenient, strict)
+  at_fault = each(true, false)
+  var awards = awards_for(heat_and_final(), policy)
+  _ = awards.revise([ineligible("Heat", "Badr", at_fault)])
+  expect awards.results[0].standings[3].outcome == :ineligible
+  if policy == lenient and not at_fault {
+    expect awards.prizes(1) == ["Badr 5000.00", "Amna 3000.00"]
+  } else {
+    expect awards.prizes(1) == ["Amna 5000.00", "Badr 0.00"]
+    expect awards.results[1].standings[1].outcome == :not_qualified
+  }
+}
+
+test "a wild card doesn't depend on an earlier round" {
+  var rounds = heat_and_final()
+  rounds[1].entries[1].wild_card = true
+  var awards = awards_for(rounds, strict)
+  _ = awards.revise([corrected("Heat", "Badr", 0)])
+  expect awards.prizes(1) == ["Badr 5000.00", "Amna 3000.00"]
+}
+
+test "an appeal with a bad ruling changes nothing" {
+  var awards = awards_for(heat_and_final())
+  expect awards.revise([
+    disqualified("Amna", true),
+    corrected("Final", "Dana", 99),
+  ]) fails :never_entered("Final", "Dana")
+  expect awards.revise([]) == Revision {}
 }

@@ -2,18 +2,20 @@
 import json { Json }
 import ./competition { Entry, Round, TieAtCut }
 import ./money { Aed }
+import ./policy { Policy }
 import ./ranking { Contender, Placing, Score, rank }
+import ./rulings { Findings }
 
 pub data RoundResult is Json {
   round: Text,
   qualified: Set<Text>,  // Who earned a place from earlier rounds, whether or not they took part.
-  standings: List<Standing>,  // There's one for each entry, best first.
+  standings: List<Standing>,  // There's one for each entry: best first, then those struck out.
   unawarded: Aed,  // The prizes for places that nobody fills.
 }
 
 pub data Standing { poet: Text, score: Score, outcome: Outcome }
 
-pub type Outcome = placed(Place)
+pub type Outcome = placed(Place) | disqualified | ineligible | not_qualified
 
 pub Outcome is Json { tag = :member("type") }
 
@@ -24,32 +26,80 @@ pub fn Standing.prize(self) -> Aed {
   if @outcome is :placed(placed) { placed.prize } else { 0 }
 }
 
-pub fn judge(round: Round, earlier: [RoundResult]) -> RoundResult {
+pub fn RoundResult.by_poet(self) -> Map<Text, Standing> {
+  Map.of(@standings, standing => (standing.poet, standing))
+}
+
+// `earlier` has the results of the rounds before this one, under the same findings. `last` has this
+// round's own standings from before those findings, if it has been judged before.
+pub fn judge(
+  round: Round,
+  earlier: [RoundResult],
+  findings: Findings,
+  policy: Policy,
+  last: Map<Text, Standing> = Map(),
+) -> RoundResult {
   // Only those who entered have a standing, and it has the score that they were given.
   claim result.standings.size == round.entries.size
   claim every standing in result.standings {
-    any entry in round.entries {
-      entry.poet == standing.poet and entry.score == standing.score
-    }
+    was_entered(standing.poet, standing.score, round, findings)
   }
 
   // Every dirham in the prize table is either awarded or listed as unawarded.
   claim result.standings.sum(standing => standing.prize().units) + result.unawarded.units
     == round.prizes.sum(prize => prize.units)
 
-  contenders = round.entries.map(entry => contender(round, entry))
+  qualified = qualifiers(round, earlier)
+  var contenders = List<Contender>(), struck = List<Standing>()
+  for at, original in round.entries {
+    invariant contenders.size + struck.size == at
+    invariant every one in contenders { was_entered(one.poet, one.score, round, findings) }
+    invariant every one in struck { was_entered(one.poet, one.score, round, findings) }
+    invariant struck.sum(standing => standing.prize().units) == 0
+
+    entry = findings.current(round.name, original)
+    if exclusion(round, entry, qualified, findings, policy) is some(outcome) {
+      struck.push(Standing { poet: entry.poet, score: entry.score, outcome })
+    } else {
+      contenders.push(contender(round, entry, last))
+    }
+  }
+
   unfilled = round.prizes[min(contenders.size, round.prizes.size)..]
   RoundResult {
     round: round.name,
-    qualified: qualifiers(round, earlier),
-    standings: rank(contenders, round.prizes).map(placed_standing),
+    qualified,
+    standings: rank(contenders, round.prizes).map(placed_standing) + struck,
     unawarded: Aed.units(unfilled.sum(prize => prize.units)),
   }
 }
 
-fn contender(round: Round, entry: Entry) -> Contender {
+pub spec fn was_entered(poet: Text, score: Score, round: Round, findings: Findings) -> Bool {
+  any entry in round.entries {
+    entry.poet == poet and findings.current(round.name, entry).score == score
+  }
+}
+
+// Returns the reason why an entry is struck out, if there is one.
+fn exclusion(
+  round: Round,
+  entry: Entry,
+  qualified: Set<Text>,
+  findings: Findings,
+  policy: Policy,
+) -> Outcome? {
+  if findings.disqualified.has(entry.poet) { return :disqualified }
+  if findings.is_ineligible(round.name, entry.poet) { return :ineligible }
+  if is_admitted(round, entry, qualified) { return none }
+
+  is_spared = policy.later_results is :stand and not findings.at_fault.has(entry.poet)
+  if is_spared { none } else { :not_qualified }
+}
+
+fn contender(round: Round, entry: Entry, last: Map<Text, Standing>) -> Contender {
   tie_breaks = round.tie_breaks.map(mark => entry.marks.get(mark) else panic("marks were checked"))
-  Contender { poet: entry.poet, score: entry.score, tie_breaks }
+  last_prize: Aed = if last.get(entry.poet) is some(standing) { standing.prize() } else { 0 }
+  Contender { poet: entry.poet, score: entry.score, tie_breaks, last_prize }
 }
 
 fn placed_standing(placing: Placing) -> Standing {
