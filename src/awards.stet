@@ -1,5 +1,6 @@
 // The library's entry point: what a finished competition has awarded, and how an appeal revises it.
 import ./competition { Competition }
+import ./ledger { Ledger, is_allowed }
 import ./policy { Policy }
 import ./problems { Problem }
 import ./results { RoundResult, is_admitted, judge }
@@ -11,9 +12,10 @@ pub type Awards {
   pub readonly policy: Policy,
   pub readonly findings: Findings,
   pub readonly results: List<RoundResult>,  // There's one for each round, as it stands now.
+  ledgers: List<Ledger>,                    // There's one for each round.
 }
 
-// Works out what was awarded when the competition ended.
+// Works out what was awarded and paid when the competition ended.
 pub fn Awards.new(competition: Competition, policy: Policy) -> Awards fails Problem {
   competition.check()
 
@@ -32,12 +34,20 @@ pub fn Awards.new(competition: Competition, policy: Policy) -> Awards fails Prob
     judged.push(first_result)
   }
 
-  Awards { competition, policy, findings, results: judged }
+  ledgers = judged.map(first => Ledger.paid_in_full(first.round, first.prizes()))
+  Awards { competition, policy, findings, results: judged, ledgers }
 }
 
-// Applies one appeal's rulings, and returns what they change. A later appeal starts from there.
+// Applies one appeal's rulings, and returns what they change. A later appeal starts from there,
+// as if these payments had all been made.
 pub fn Awards.revise(edit self, rulings: [Ruling]) -> Revision fails Problem {
   claim if fails { identical(self, old self) }
+
+  // Nobody is asked for money that the policy protects.
+  claim @policy == old @policy
+  claim if succeeds {
+    every line in result.repayments { is_allowed(line, @findings.at_fault, @policy.overpayments) }
+  }
 
   @findings = @findings.after(rulings, @competition)
 
@@ -46,6 +56,11 @@ pub fn Awards.revise(edit self, rulings: [Ruling]) -> Revision fails Problem {
     before = @results[at]
     after = judge(round, judged, @findings, @policy, before.by_poet())
     changes.moves.append(moves_between(before, after))
+
+    payments = @ledgers[at].reconcile(after.prizes(), @findings.at_fault, @policy.overpayments)
+    changes.top_ups += payments.top_ups
+    changes.repayments += payments.repayments
+    changes.protected += payments.protected
     judged.push(after)
   }
 

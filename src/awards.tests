@@ -1,8 +1,9 @@
 import ./competition { Round, Source, TieAtCut }
+import ./ledger { Payment }
 import ./samples { corrected, disqualified, ineligible, open_round, round_after }
 
-const lenient = Policy { later_results: :stand }
-const strict = Policy { later_results: :struck }
+const lenient = Policy { overpayments: :keep, later_results: :stand }
+const strict = Policy { overpayments: :repay, later_results: :struck }
 
 fn awards_for(rounds: List<Round>, policy: Policy = lenient) -> Awards {
   Awards.new(Competition { rounds }, policy)
@@ -10,6 +11,10 @@ fn awards_for(rounds: List<Round>, policy: Policy = lenient) -> Awards {
 
 fn Awards.prizes(self, round: Size) -> List<Text> {
   @results[round].standings.map(standing => "{standing.poet} {standing.prize()}")
+}
+
+fn amounts(payments: [Payment]) -> Text {
+  payments.map(line => "{line.round} {line.poet} {line.amount}").join(", ")
 }
 
 fn heat_and_final() -> List<Round> {
@@ -101,4 +106,35 @@ test "an appeal with a bad ruling changes nothing" {
     corrected("Final", "Dana", 99),
   ]) fails :never_entered("Final", "Dana")
   expect awards.revise([]) == Revision {}
+}
+
+test "when two poets swap places, one is topped up and the other keeps or repays" {
+  policy = each(lenient, strict)
+  var awards = awards_for(heat_and_final(), policy)
+  changes = awards.revise([corrected("Final", "Amna", 96)])
+  expect amounts(changes.top_ups) == "Final Amna 2000.00"
+  expect amounts(changes.protected) == if policy == lenient { "Final Badr 2000.00" } else { "" }
+  expect amounts(changes.repayments) == if policy == strict { "Final Badr 2000.00" } else { "" }
+}
+
+test "protected money isn't set against a top-up in another round" {
+  var awards = awards_for(heat_and_final())
+  changes = awards.revise([corrected("Heat", "Amna", 75), corrected("Final", "Amna", 96)])
+  expect amounts(changes.top_ups) == "Heat Badr 100.00, Final Amna 2000.00"
+  expect amounts(changes.protected) == "Heat Amna 100.00, Final Badr 2000.00"
+}
+
+test "a poet who gets their place back isn't paid for it twice" {
+  var awards = awards_for(heat_and_final())
+  _ = awards.revise([corrected("Final", "Amna", 96)])
+  changes = awards.revise([corrected("Final", "Amna", 85)])
+  expect changes.top_ups.is_empty()
+  expect amounts(changes.protected) == "Final Amna 2000.00"
+}
+
+test "a later finding of fault takes back what was protected, but not what's still earned" {
+  var awards = awards_for(heat_and_final())
+  _ = awards.revise([ineligible("Final", "Badr", at_fault: false)])
+  changes = awards.revise([ineligible("Final", "Badr", at_fault: true)])
+  expect amounts(changes.repayments) == "Final Badr 5000.00"
 }

@@ -1,8 +1,14 @@
 // Everything that one appeal changes.
 import json { Json }
+import ./ledger { Payment }
 import ./results { RoundResult, Standing }
 
-pub data Revision is Json { moves: List<Move> = [] }
+pub data Revision is Json {
+  moves: List<Move> = [],
+  top_ups: List<Payment> = [],
+  repayments: List<Payment> = [],
+  protected: List<Payment> = [],  // What innocent poets keep beyond their due.
+}
 
 // A change to a poet's score, place or prize in one round.
 pub data Move { round: Text, before: Standing, after: Standing }

@@ -1,0 +1,74 @@
+// What each poet has been paid for one round, and the payments that put it right.
+import json { Json }
+import ./money { Aed }
+import ./policy { Overpayments }
+import ./settlement { follows_policy, settle }
+
+// `paid` is what the poet held for the round before this appeal, and `due` is what they're now due.
+pub data Payment is Json { round: Text, poet: Text, amount: Aed, paid: Aed, due: Aed }
+
+pub data Payments {
+  top_ups: List<Payment> = [],
+  repayments: List<Payment> = [],
+  protected: List<Payment> = [],  // This is money that stays where it is.
+}
+
+data Account { paid: Aed = 0, due: Aed = 0 }
+
+pub type Ledger { round: Text, accounts: Map<Text, Account> }
+
+pub fn Ledger.paid_in_full(round: Str, dues: Map<Text, Aed>) -> Ledger {
+  var accounts = Map<Text, Account>()
+  for poet, due in dues { accounts[poet] = Account { paid: due, due } }
+  Ledger { round, accounts }
+}
+
+// Brings the accounts into line with `dues`, in which a missing poet is due nothing.
+pub fn Ledger.reconcile(
+  edit self,
+  dues: Map<Text, Aed>,
+  at_fault: Set<Text>,
+  overpayments: Overpayments,
+) -> Payments {
+  claim every line in result.repayments { is_allowed(line, at_fault, overpayments) }
+
+  var payments = Payments {}
+  for poet in Set.of(dues.keys() + @accounts.keys()) {
+    account = @accounts.get(poet) else Account {}
+    due: Aed = dues.get(poet) else 0
+    settled = settle(account.paid, due, at_fault.has(poet), overpayments)
+
+    line = Payment { round: @round, poet, amount: 0, paid: account.paid, due }
+    if settled.top_up > 0 {
+      payments.top_ups.push(Payment { ..line, amount: settled.top_up })
+    }
+
+    if settled.repayment > 0 {
+      payments.repayments.push(Payment { ..line, amount: settled.repayment })
+    }
+
+    // Money that an earlier appeal protected isn't listed again unless this one changes the sum.
+    if settled.protected > 0 and due != account.due {
+      payments.protected.push(Payment { ..line, amount: settled.protected })
+    }
+
+    @accounts[poet] = Account { paid: due + settled.protected, due }
+  }
+
+  payments
+}
+
+pub spec fn is_allowed(
+  repayment: Payment,
+  at_fault: Set<Text>,
+  overpayments: Overpayments,
+) -> Bool {
+  repayment.amount > 0
+    and follows_policy(
+      repayment.paid,
+      repayment.due,
+      repayment.amount,
+      at_fault.has(repayment.poet),
+      overpayments,
+    )
+}
