@@ -1,10 +1,11 @@
 // The library's entry point: what a finished competition has awarded, and how an appeal revises it.
 import ./competition { Competition }
+import ./entitlements { dues, missed_by }
 import ./ledger { Ledger, is_allowed }
 import ./policy { Policy }
 import ./problems { Problem }
 import ./results { RoundResult, is_admitted, judge }
-import ./revision { Revision, moves_between }
+import ./revision { Entitlement, Revision, moves_between }
 import ./rulings { Findings, Ruling }
 
 pub type Awards {
@@ -12,15 +13,18 @@ pub type Awards {
   pub readonly policy: Policy,
   pub readonly findings: Findings,
   pub readonly results: List<RoundResult>,  // There's one for each round, as it stands now.
-  ledgers: List<Ledger>,                    // There's one for each round.
+  books: List<Book>,                        // There's one for each round.
 }
+
+// What the academy has done about a round: whom it let in, and whom it has paid.
+type Book { invited: Set<Text>, ledger: Ledger }
 
 // Works out what was awarded and paid when the competition ended.
 pub fn Awards.new(competition: Competition, policy: Policy) -> Awards fails Problem {
   competition.check()
 
   findings = Findings.new()
-  var judged = List<RoundResult>()
+  var judged = List<RoundResult>(), books = List<Book>()
   for round in competition.rounds {
     first_result = judge(round, judged, findings, policy)
 
@@ -31,11 +35,12 @@ pub fn Awards.new(competition: Competition, policy: Policy) -> Awards fails Prob
       }
     }
 
+    ledger = Ledger.paid_in_full(round.name, dues(round, first_result, missed: Set()))
+    books.push(Book { invited: first_result.qualified, ledger })
     judged.push(first_result)
   }
 
-  ledgers = judged.map(first => Ledger.paid_in_full(first.round, first.prizes()))
-  Awards { competition, policy, findings, results: judged, ledgers }
+  Awards { competition, policy, findings, results: judged, books }
 }
 
 // Applies one appeal's rulings, and returns what they change. A later appeal starts from there,
@@ -57,8 +62,20 @@ pub fn Awards.revise(edit self, rulings: [Ruling]) -> Revision fails Problem {
     after = judge(round, judged, @findings, @policy, before.by_poet())
     changes.moves.append(moves_between(before, after))
 
-    payments = @ledgers[at].reconcile(after.prizes(), @findings.at_fault, @policy.overpayments)
-    changes.top_ups += payments.top_ups
+    edit book = @books[at]
+    missed = missed_by(round, after.qualified, book.invited)
+    for poet in missed.difference(before.qualified) {
+      changes.should_have_advanced.push(Entitlement { round: round.name, poet })
+    }
+
+    for poet in before.qualified.difference(after.qualified) {
+      changes.no_longer_qualified.push(Entitlement { round: round.name, poet })
+    }
+
+    payments =
+      book.ledger.reconcile(dues(round, after, missed), @findings.at_fault, @policy.overpayments)
+    changes.top_ups += payments.top_ups.filter(line => not missed.has(line.poet))
+    changes.compensation += payments.top_ups.filter(line => missed.has(line.poet))
     changes.repayments += payments.repayments
     changes.protected += payments.protected
     judged.push(after)

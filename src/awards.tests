@@ -1,4 +1,4 @@
-import ./competition { Round, Source, TieAtCut }
+import ./competition { Entry, Round, Source, TieAtCut }
 import ./ledger { Payment }
 import ./samples { corrected, disqualified, ineligible, open_round, round_after }
 
@@ -15,6 +15,10 @@ fn Awards.prizes(self, round: Size) -> List<Text> {
 
 fn amounts(payments: [Payment]) -> Text {
   payments.map(line => "{line.round} {line.poet} {line.amount}").join(", ")
+}
+
+fn names(entitlements: [Entitlement]) -> Text {
+  entitlements.map(line => "{line.round} {line.poet}").join(", ")
 }
 
 fn heat_and_final() -> List<Round> {
@@ -137,4 +141,51 @@ test "a later finding of fault takes back what was protected, but not what's sti
   _ = awards.revise([ineligible("Final", "Badr", at_fault: false)])
   changes = awards.revise([ineligible("Final", "Badr", at_fault: true)])
   expect amounts(changes.repayments) == "Final Badr 5000.00"
+}
+
+test "a poet who should have advanced is compensated, and isn't placed in the round" {
+  var awards = awards_for(heat_and_final())
+  changes = awards.revise([corrected("Heat", "Dana", 85)])
+  expect names(changes.should_have_advanced) == "Final Dana"
+  expect names(changes.no_longer_qualified) == "Final Badr"
+  expect amounts(changes.compensation) == "Final Dana 75.00"
+  expect amounts(changes.top_ups) == "Heat Dana 100.00"
+  expect awards.prizes(1) == ["Badr 5000.00", "Amna 3000.00"]
+}
+
+test "a struck result carries on to later rounds, but compensation covers only the round earned" {
+  rounds = [
+    open_round("Heat", [], "Amna 9, Badr 8, Dana 8, Hind 8, Saif 6"),
+    round_after("Heat", "Semi", [], "Amna 9, Badr 8, Dana 7, Hind 6"),
+    round_after("Semi", "Final", [900, 400], "Amna 9, Badr 8"),
+  ]
+  var awards = awards_for(rounds, strict)
+  changes = awards.revise([corrected("Heat", "Amna", 1), corrected("Heat", "Saif", 10)])
+  expect amounts(changes.compensation) == "Semi Saif 75.00, Final Dana 75.00"
+  expect amounts(changes.top_ups) == "Final Badr 500.00"
+  expect amounts(changes.repayments) == "Final Amna 900.00"
+}
+
+test "a poet who qualified at the time and stayed away isn't compensated" {
+  var rounds = heat_and_final()
+  _ = rounds[1].entries.pop()
+  var awards = awards_for(rounds)
+  expect awards.revise([corrected("Heat", "Badr", 99)]).compensation.is_empty()
+}
+
+test "a poet who took part by wild card missed nothing" {
+  var rounds = heat_and_final()
+  rounds[1].entries.push(Entry { poet: "Dana", score: 1, wild_card: true })
+  var awards = awards_for(rounds)
+  expect awards.revise([corrected("Heat", "Dana", 99)]).should_have_advanced.is_empty()
+}
+
+test "compensation is paid once, and is then protected like a prize" {
+  var awards = awards_for(heat_and_final())
+  expect amounts(awards.revise([corrected("Heat", "Hind", 99)]).compensation) == "Final Hind 75.00"
+  expect awards.revise([corrected("Heat", "Hind", 98)]).compensation.is_empty()
+  expect awards.revise([corrected("Heat", "Hind", 0)]).protected.any(line => line.amount == 75)
+
+  regained = awards.revise([corrected("Heat", "Hind", 99)])
+  expect names(regained.should_have_advanced) == "Final Hind" and regained.compensation.is_empty()
 }

@@ -30,10 +30,6 @@ pub fn RoundResult.by_poet(self) -> Map<Text, Standing> {
   Map.of(@standings, standing => (standing.poet, standing))
 }
 
-pub fn RoundResult.prizes(self) -> Map<Text, Aed> {
-  Map.of(@standings, standing => (standing.poet, standing.prize()))
-}
-
 // `earlier` has the results of the rounds before this one, under the same findings. `last` has this
 // round's own standings from before those findings, if it has been judged before.
 pub fn judge(

@@ -1,0 +1,29 @@
+// Who was wrongly left out of a round, and what each poet is due for it.
+import ./competition { Round }
+import ./money { Aed }
+import ./results { RoundResult }
+
+// `invited` has the poets who qualified when the round was held. One of those who stayed away had
+// their chance, so they didn't miss it.
+pub fn missed_by(round: Round, qualified: Set<Text>, invited: Set<Text>) -> Set<Text> {
+  claim every poet: Text {
+    result.has(poet)
+      == (qualified.has(poet)
+        and not invited.has(poet)
+        and not round.entries.any(entry => entry.poet == poet))
+  }
+
+  entrants = Set.of(round.entries.map(entry => Text(entry.poet)))
+  qualified.difference(invited).difference(entrants)
+}
+
+// An entrant is due their prize, and a poet who missed the round is due its compensation.
+pub fn dues(round: Round, judged: RoundResult, missed: Set<Text>) -> Map<Text, Aed> {
+  var amounts = Map<Text, Aed>()
+  for standing in judged.standings { amounts[standing.poet] = standing.prize() }
+  if round.qualifying is some(qualifying) {
+    for poet in missed { amounts[poet] = qualifying.compensation }
+  }
+
+  amounts
+}
