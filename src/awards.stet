@@ -1,11 +1,12 @@
 // The library's entry point: what a finished competition has awarded, and how an appeal revises it.
+import ./certificates { certificate_change }
 import ./competition { Competition }
 import ./entitlements { dues, missed_by }
 import ./ledger { Ledger, is_allowed }
 import ./policy { Policy }
 import ./problems { Problem }
 import ./results { RoundResult, is_admitted, judge }
-import ./revision { Entitlement, Revision, moves_between }
+import ./revision { Entitlement, Revision, fils_spent, moves_between }
 import ./rulings { Findings, Ruling }
 
 pub type Awards {
@@ -54,13 +55,21 @@ pub fn Awards.revise(edit self, rulings: [Ruling]) -> Revision fails Problem {
     every line in result.repayments { is_allowed(line, @findings.at_fault, @policy.overpayments) }
   }
 
+  claim if succeeds {
+    result.cost.total.units == fils_spent(result, @policy.certificate_cost)
+  }
+
   @findings = @findings.after(rulings, @competition)
 
   var changes = Revision {}, judged = List<RoundResult>()
   for at, round in @competition.rounds {
     before = @results[at]
     after = judge(round, judged, @findings, @policy, before.by_poet())
-    changes.moves.append(moves_between(before, after))
+    moves = moves_between(before, after)
+    changes.certificates += moves.filter_map(
+      move => certificate_change(round, move.before, move.after)
+    )
+    changes.moves += moves
 
     edit book = @books[at]
     missed = missed_by(round, after.qualified, book.invited)
@@ -82,5 +91,6 @@ pub fn Awards.revise(edit self, rulings: [Ruling]) -> Revision fails Problem {
   }
 
   @results = judged
+  changes.cost = changes.add_up(@policy.certificate_cost)
   changes
 }

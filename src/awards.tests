@@ -1,5 +1,6 @@
 import ./competition { Entry, Round, Source, TieAtCut }
 import ./ledger { Payment }
+import ./revision { Cost }
 import ./samples { corrected, disqualified, ineligible, open_round, round_after }
 
 const lenient = Policy { overpayments: :keep, later_results: :stand }
@@ -188,4 +189,10 @@ test "compensation is paid once, and is then protected like a prize" {
 
   regained = awards.revise([corrected("Heat", "Hind", 99)])
   expect names(regained.should_have_advanced) == "Final Hind" and regained.compensation.is_empty()
+}
+
+test "the cost is what goes out, less what comes back" {
+  var awards = awards_for(heat_and_final(), Policy { ..lenient, certificate_cost: 10 })
+  expect awards.revise([disqualified("Badr", at_fault: true)]).cost
+    == Cost { top_ups: 2200, compensation: 75, certificates: 30, repayments: 5200, total: -2895 }
 }

@@ -14,6 +14,7 @@ pub data Round {
   name: Name,
   qualifying: Qualifying? = none,  // A round without this is open to anyone.
   prizes: List<Amount> = [],       // The first is for first place.
+  certificates: Size? = none,      // How many places get one. By default, it's those with a prize.
   tie_breaks: List<Text> = [],     // The marks that separate equal scores, most important first.
   entries: List<Entry>,
 }

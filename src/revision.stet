@@ -1,6 +1,8 @@
 // Everything that one appeal changes.
 import json { Json }
+import ./certificates { CertificateChange }
 import ./ledger { Payment }
+import ./money { Aed, Amount }
 import ./results { RoundResult, Standing }
 
 pub data Revision is Json {
@@ -11,6 +13,17 @@ pub data Revision is Json {
   compensation: List<Payment> = [],  // This is for missed rounds.
   repayments: List<Payment> = [],
   protected: List<Payment> = [],  // What innocent poets keep beyond their due.
+  certificates: List<CertificateChange> = [],
+  cost: Cost = Cost {},
+}
+
+// The total is negative if more comes back to the academy than goes out.
+pub data Cost {
+  top_ups: Aed = 0,
+  compensation: Aed = 0,
+  certificates: Aed = 0,
+  repayments: Aed = 0,
+  total: Aed = 0,
 }
 
 // A change to a poet's score, place or prize in one round.
@@ -25,4 +38,22 @@ pub fn moves_between(before: RoundResult, after: RoundResult) -> List<Move> {
     was = earlier.get(standing.poet) else panic("a round's entrants never change")
     if was == standing { none } else { Move { round: after.round, before: was, after: standing } }
   })
+}
+
+pub fn Revision.add_up(self, certificate_cost: Amount) -> Cost {
+  claim result.total.units == fils_spent(self, certificate_cost)
+
+  top_ups = @top_ups.sum(line => line.amount)
+  compensation = @compensation.sum(line => line.amount)
+  printing = certificate_cost * @certificates.count(change => change.issued is not none)
+  repayments = @repayments.sum(line => line.amount)
+  total = top_ups + compensation + printing - repayments
+  Cost { top_ups, compensation, certificates: printing, repayments, total }
+}
+
+// What a revision's lines take from the academy, less what they bring back.
+pub spec fn fils_spent(changes: Revision, certificate_cost: Amount) -> Int {
+  (changes.top_ups + changes.compensation).sum(line => line.amount.units)
+    + certificate_cost.units * changes.certificates.count(change => change.issued is not none)
+    - changes.repayments.sum(line => line.amount.units)
 }
