@@ -1,13 +1,12 @@
 // The library's entry point: what a finished competition has awarded, and how an appeal revises it.
-import ./certificates { certificate_change }
 import ./competition { Competition }
 import ./entitlements { dues, missed_by }
 import ./ledger { Ledger, is_allowed }
 import ./policy { Policy }
 import ./problems { Problem }
-import ./results { RoundResult, is_admitted, judge }
-import ./revision { Entitlement, Revision, fils_spent, moves_between }
-import ./rulings { Findings, Ruling }
+import ./results { RoundResult, is_admitted, is_true_to, judge }
+import ./revision { Revision, fils_spent }
+import ./rulings { Findings, Ruling, blames_by_ruling }
 
 pub type Awards {
   pub readonly competition: Competition,
@@ -16,17 +15,29 @@ pub type Awards {
   pub readonly results: List<RoundResult>,  // There's one for each round, as it stands now.
   books: List<Book>,                        // There's one for each round.
 }
+  // No score or prize is invented, however many appeals there have been.
+  claim @results.size == @competition.rounds.size
+  claim every i in 0..@results.size { is_true_to(@results[i], @competition.rounds[i], @findings) }
 
 // What the academy has done about a round: whom it let in, and whom it has paid.
 type Book { invited: Set<Text>, ledger: Ledger }
 
 // Works out what was awarded and paid when the competition ended.
 pub fn Awards.new(competition: Competition, policy: Policy) -> Awards fails Problem {
+  claim if succeeds {
+    result.policy == policy and identical(result.competition, competition)
+  }
+
+  claim if succeeds { result.findings.at_fault.is_empty() }
+
   competition.check()
 
   findings = Findings.new()
   var judged = List<RoundResult>(), books = List<Book>()
-  for round in competition.rounds {
+  for at, round in competition.rounds {
+    invariant judged.size == at
+    invariant every i in 0..at { is_true_to(judged[i], competition.rounds[i], findings) }
+
     first_result = judge(round, judged, findings, policy)
 
     // An entrant who didn't qualify may be a mistyped score, which would make every sum wrong.
@@ -49,11 +60,13 @@ pub fn Awards.new(competition: Competition, policy: Policy) -> Awards fails Prob
 pub fn Awards.revise(edit self, rulings: [Ruling]) -> Revision fails Problem {
   claim if fails { identical(self, old self) }
 
-  // Nobody is asked for money that the policy protects.
-  claim @policy == old @policy
+  // Nobody is asked for money that the policy protects, or blamed without a ruling.
+  claim @policy == old @policy and identical(@competition, old @competition)
   claim if succeeds {
     every line in result.repayments { is_allowed(line, @findings.at_fault, @policy.overpayments) }
   }
+
+  claim if succeeds { blames_by_ruling(old @findings, rulings, @findings) }
 
   claim if succeeds {
     result.cost.total.units == fils_spent(result, @policy.certificate_cost)
@@ -63,30 +76,19 @@ pub fn Awards.revise(edit self, rulings: [Ruling]) -> Revision fails Problem {
 
   var changes = Revision {}, judged = List<RoundResult>()
   for at, round in @competition.rounds {
+    invariant judged.size == at
+    invariant every i in 0..at { is_true_to(judged[i], @competition.rounds[i], @findings) }
+
     before = @results[at]
     after = judge(round, judged, @findings, @policy, before.by_poet())
-    moves = moves_between(before, after)
-    changes.certificates += moves.filter_map(
-      move => certificate_change(round, move.before, move.after)
-    )
-    changes.moves += moves
-
     edit book = @books[at]
     missed = missed_by(round, after.qualified, book.invited)
-    for poet in missed.difference(before.qualified) {
-      changes.should_have_advanced.push(Entitlement { round: round.name, poet })
-    }
-
-    for poet in before.qualified.difference(after.qualified) {
-      changes.no_longer_qualified.push(Entitlement { round: round.name, poet })
-    }
-
     payments =
       book.ledger.reconcile(dues(round, after, missed), @findings.at_fault, @policy.overpayments)
-    changes.top_ups += payments.top_ups.filter(line => not missed.has(line.poet))
-    changes.compensation += payments.top_ups.filter(line => missed.has(line.poet))
-    changes.repayments += payments.repayments
-    changes.protected += payments.protected
+
+    changes.add_moves(round, before, after)
+    changes.add_entitlements(before, after, missed)
+    changes.add_payments(payments, missed)
     judged.push(after)
   }
 

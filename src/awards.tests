@@ -1,6 +1,6 @@
 import ./competition { Entry, Round, Source, TieAtCut }
 import ./ledger { Payment }
-import ./revision { Cost }
+import ./revision { Cost, Entitlement }
 import ./samples { corrected, disqualified, ineligible, open_round, round_after }
 
 const lenient = Policy { overpayments: :keep, later_results: :stand }

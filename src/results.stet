@@ -39,15 +39,7 @@ pub fn judge(
   policy: Policy,
   last: Map<Text, Standing> = Map(),
 ) -> RoundResult {
-  // Only those who entered have a standing, and it has the score that they were given.
-  claim result.standings.size == round.entries.size
-  claim every standing in result.standings {
-    was_entered(standing.poet, standing.score, round, findings)
-  }
-
-  // Every dirham in the prize table is either awarded or listed as unawarded.
-  claim result.standings.sum(standing => standing.prize().units) + result.unawarded.units
-    == round.prizes.sum(prize => prize.units)
+  claim is_true_to(result, round, findings)
 
   qualified = qualifiers(round, earlier)
   var contenders = List<Contender>(), struck = List<Standing>()
@@ -74,7 +66,18 @@ pub fn judge(
   }
 }
 
-pub spec fn was_entered(poet: Text, score: Score, round: Round, findings: Findings) -> Bool {
+// Whether only those who entered have a standing, with the score that they were given, and every
+// dirham in the prize table is either awarded or listed as unawarded.
+pub spec fn is_true_to(judged: RoundResult, round: Round, findings: Findings) -> Bool {
+  awarded = judged.standings.sum(standing => standing.prize().units)
+  judged.standings.size == round.entries.size
+    and every standing in judged.standings {
+      was_entered(standing.poet, standing.score, round, findings)
+    }
+    and awarded + judged.unawarded.units == round.prizes.sum(prize => prize.units)
+}
+
+spec fn was_entered(poet: Text, score: Score, round: Round, findings: Findings) -> Bool {
   any entry in round.entries {
     entry.poet == poet and findings.current(round.name, entry).score == score
   }

@@ -1,7 +1,8 @@
 // Everything that one appeal changes.
 import json { Json }
-import ./certificates { CertificateChange }
-import ./ledger { Payment }
+import ./certificates { CertificateChange, certificate_change }
+import ./competition { Round }
+import ./ledger { Payment, Payments }
 import ./money { Aed, Amount }
 import ./results { RoundResult, Standing }
 
@@ -32,12 +33,36 @@ pub data Move { round: Text, before: Standing, after: Standing }
 // A poet's right to a place in a later round.
 pub data Entitlement { round: Text, poet: Text }
 
-pub fn moves_between(before: RoundResult, after: RoundResult) -> List<Move> {
+pub fn Revision.add_moves(edit self, round: Round, before: RoundResult, after: RoundResult) {
   earlier = before.by_poet()
-  after.standings.filter_map(standing => {
+  for standing in after.standings {
     was = earlier.get(standing.poet) else panic("a round's entrants never change")
-    if was == standing { none } else { Move { round: after.round, before: was, after: standing } }
-  })
+    if was == standing { continue }
+    @moves.push(Move { round: round.name, before: was, after: standing })
+    if certificate_change(round, was, standing) is some(change) { @certificates.push(change) }
+  }
+}
+
+pub fn Revision.add_entitlements(
+  edit self,
+  before: RoundResult,
+  after: RoundResult,
+  missed: Set<Text>,
+) {
+  for poet in missed.difference(before.qualified) {
+    @should_have_advanced.push(Entitlement { round: after.round, poet })
+  }
+
+  for poet in before.qualified.difference(after.qualified) {
+    @no_longer_qualified.push(Entitlement { round: after.round, poet })
+  }
+}
+
+pub fn Revision.add_payments(edit self, payments: Payments, missed: Set<Text>) {
+  @top_ups += payments.top_ups.filter(line => not missed.has(line.poet))
+  @compensation += payments.top_ups.filter(line => missed.has(line.poet))
+  @repayments += payments.repayments
+  @protected += payments.protected
 }
 
 pub fn Revision.add_up(self, certificate_cost: Amount) -> Cost {

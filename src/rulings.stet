@@ -26,7 +26,7 @@ pub data Ineligibility { round: Text, poet: Text, at_fault: Bool }
 // This strikes out all of a poet's entries.
 pub data Disqualification { poet: Text, at_fault: Bool }
 
-pub fn Ruling.blames(self, poet: Str) -> Bool {
+fn Ruling.blames(self, poet: Str) -> Bool {
   match self {
     :correct_score(ruling) => ruling.at_fault and ruling.poet == poet
     :rule_ineligible(ruling) => ruling.at_fault and ruling.poet == poet
@@ -59,13 +59,7 @@ pub fn Findings.is_ineligible(self, round: Str, poet: Str) -> Bool {
 
 // Returns the findings with one appeal's rulings added.
 pub fn Findings.after(self, rulings: [Ruling], competition: Competition) -> Findings fails Problem {
-  // Nobody is at fault unless a ruling says so.
-  claim if succeeds {
-    every poet: Text {
-      result.at_fault.has(poet)
-        == (@at_fault.has(poet) or rulings.any(ruling => ruling.blames(poet)))
-    }
-  }
+  claim if succeeds { blames_by_ruling(self, rulings, result) }
 
   var findings = copy self, corrected_now = Set<EntryKey>()
   for ruling in rulings {
@@ -92,6 +86,14 @@ pub fn Findings.after(self, rulings: [Ruling], competition: Competition) -> Find
   }
 
   findings
+}
+
+// Whether the only poets who are newly at fault are those that the rulings blame.
+pub spec fn blames_by_ruling(before: Findings, rulings: [Ruling], after: Findings) -> Bool {
+  every poet: Text {
+    after.at_fault.has(poet)
+      == (before.at_fault.has(poet) or rulings.any(ruling => ruling.blames(poet)))
+  }
 }
 
 fn correct(round: Round, take entry: Entry, correction: Correction) -> Entry fails Problem {
