@@ -1,0 +1,163 @@
+// Tries the library on small random competitions, in which ties and odd fils are common.
+import random { Rng }
+import ./awards { Awards }
+import ./certificates { Certificate }
+import ./competition { Competition, Entry, Qualifying, Round, Source }
+import ./ledger { Payment }
+import ./model { Model, poets }
+import ./money { Aed, Amount }
+import ./policy { Policy }
+import ./ranking { Score }
+import ./revision { Revision }
+import ./rulings { Correction, Ruling }
+import ./samples { disqualified, ineligible }
+
+fn fils(edit rng: Rng, below: Int) -> Amount { Aed.units(rng.below(below)) }
+
+fn random_round(edit rng: Rng, name: Text, model: Model) -> Round {
+  var round = Round { name, entries: [] }
+  for _ in 0..rng.below(5) { round.prizes.push(fils(edit rng, 40)) }
+  round.prizes.sort_by(prize => -prize.units)
+  if rng.below(3) == 0 { round.certificates = rng.below(5) }
+  if rng.below(3) == 0 { round.tie_breaks = ["metre"] }
+
+  var from = List<Source>()
+  for earlier in model.rounds.last_items(2) {
+    if rng.below(3) > 0 {
+      from.push(Source { round: earlier.name, places: rng.below(5) })
+    }
+  }
+
+  if not from.is_empty() {
+    round.qualifying = Qualifying {
+      from,
+      tie_at_cut: if rng.below(2) == 0 { :all_advance } else { :none_advance },
+      compensation: fils(edit rng, 9),
+    }
+  }
+
+  for poet in poets {
+    wild_card = rng.below(10) == 0
+    is_invited = round.qualifying is none or model.qualifies(round, poet)
+    if not wild_card and (not is_invited or rng.below(8) == 0) { continue }
+    var entry = Entry { poet, score: Score(rng.below(4)), wild_card }
+    for mark in round.tie_breaks { entry.marks[mark] = Score(rng.below(2)) }
+    round.entries.push(entry)
+  }
+
+  rng.shuffle(edit round.entries)
+  round
+}
+
+fn random_competition(edit rng: Rng) -> (Awards, Model) {
+  policy = Policy {
+    overpayments: match rng.below(3) {
+      0 => :keep
+      1 => :keep_up_to(fils(edit rng, 9))
+      else => :repay
+    },
+    later_results: if rng.below(2) == 0 { :stand } else { :struck },
+    certificate_cost: fils(edit rng, 5),
+  }
+
+  var model = Model { policy }
+  for number in 0..1 + rng.below(4) { model.hold(random_round(edit rng, "R{number}", model)) }
+  (Awards.new(Competition { rounds: model.rounds }, policy), model)
+}
+
+fn random_rulings(edit rng: Rng, competition: Competition) -> List<Ruling> {
+  var rulings = List<Ruling>()
+  for round in competition.rounds {
+    for entry in round.entries {
+      at_fault = rng.below(3) == 0
+      match rng.below(40) {
+        0 => rulings.push(disqualified(entry.poet, at_fault))
+        1 | 2 => rulings.push(ineligible(round.name, entry.poet, at_fault))
+        3..=7 => {
+          var correction = Correction {
+            round: round.name,
+            poet: entry.poet,
+            score: Score(rng.below(4)),
+            at_fault,
+          }
+
+          for mark in round.tie_breaks {
+            if rng.below(2) == 0 { correction.marks[mark] = Score(rng.below(2)) }
+          }
+
+          rulings.push(:correct_score(correction))
+        }
+        else => {}
+      }
+    }
+  }
+
+  rulings
+}
+
+fn payment_lines(kind: Str, payments: [Payment]) -> List<Text> {
+  payments.map(
+    line => "{kind} {line.round} {line.poet} {line.amount.units} {line.paid.units} {line.due.units}"
+  )
+}
+
+fn wording(certificate: Certificate?) -> Text {
+  if certificate is some(one) { "{one.place} {one.joint}" } else { "none" }
+}
+
+fn in_model_words(awards: Awards, changes: Revision) -> List<Text> {
+  var lines: List<Text> = ["cost {changes.cost.total.units}"]
+  for judged in awards.results {
+    for standing in judged.standings {
+      :placed(at) = standing.outcome else continue
+      lines.push("placed {judged.round} {standing.poet} {at.place} {at.tied} {at.prize.units}")
+    }
+  }
+
+  lines += changes.certificates.map(
+    one => "certificate {one.round} {one.poet} {wording(one.withdrawn)} to {wording(one.issued)}"
+  )
+  lines += changes.should_have_advanced.map(one => "should have advanced {one.round} {one.poet}")
+  lines += changes.no_longer_qualified.map(one => "no longer qualified {one.round} {one.poet}")
+  lines += payment_lines("top-up", changes.top_ups)
+  lines += payment_lines("compensation", changes.compensation)
+  lines += payment_lines("repayment", changes.repayments)
+  lines += payment_lines("protected", changes.protected)
+  lines.sorted()
+}
+
+test "a series of appeals matches the model" {
+  var rng = random.new(each(0..1000))
+  var (awards, model) = random_competition(edit rng)
+  for _ in 0..4 {
+    rulings = random_rulings(edit rng, awards.competition)
+    changes = awards.revise(rulings)
+    expect in_model_words(awards, changes) == model.appeal(rulings)
+  }
+}
+
+test "an appeal with no rulings, or one that's heard again, changes nothing" {
+  var rng = random.new(each(0..500))
+  var (awards, _) = random_competition(edit rng)
+  expect awards.revise([]) == Revision {}
+  for _ in 0..3 {
+    rulings = random_rulings(edit rng, awards.competition)
+    _ = awards.revise(rulings)
+    expect awards.revise(rulings) == Revision {}
+  }
+}
+
+test "one poet's disqualification costs no other poet a place or a fils" {
+  var rng = random.new(each(0..500))
+  var (awards, _) = random_competition(edit rng)
+  cheat = (awards.competition.rounds[0].entries.first() else return).poet
+  changes = awards.revise([disqualified(cheat, at_fault: true)])
+  expect (changes.repayments + changes.protected).all(line => line.poet == cheat)
+  expect changes.no_longer_qualified.all(line => line.poet == cheat)
+  for move in changes.moves {
+    if move.after.poet == cheat { continue }
+    expect move.before.outcome is :placed(was)
+      and move.after.outcome is :placed(now)
+      and now.place <= was.place
+  }
+}

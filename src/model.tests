@@ -1,0 +1,166 @@
+// A slow and obvious version of the rules in README.md. It shares only the input types with the
+// library, counts money in fils, and describes a revision as lines of text.
+import ./competition { Entry, Round }
+import ./policy { Policy }
+import ./rulings { Ruling }
+
+type Seat = (Text, Text)  // This is a round and a poet.
+
+data Row { place: Int, tied: Int, prize: Int }
+
+pub data Model {
+  policy: Policy,
+  rounds: List<Round> = [],
+  struck: Set<Seat> = Set(),
+  at_fault: Set<Text> = Set(),
+  invited: Set<Seat> = Set(),
+  qualified: Set<Seat> = Set(),
+  rows: Map<Seat, Row> = Map(),
+  due: Map<Seat, Int> = Map(),
+  held: Map<Seat, Int> = Map(),
+}
+
+pub const poets: List<Text> = ["Amna", "Badr", "Dana", "Hind", "Saif", "Zayed"]
+
+pub fn Model.qualifies(self, round: Round, poet: Text) -> Bool {
+  qualifying = round.qualifying else return false
+  qualifying.from.any(source => {
+    row = @rows.get((source.round, poet)) else return false
+    last_place = row.place + row.tied - 1
+    (if qualifying.tie_at_cut is :all_advance { row.place } else { last_place }) <= source.places
+  })
+}
+
+fn Model.counts(self, round: Round, entry: Entry) -> Bool {
+  if @struck.has((round.name, entry.poet)) { return false }
+  if round.qualifying is none or entry.wild_card or @qualifies(round, entry.poet) { return true }
+  @policy.later_results is :stand and not @at_fault.has(entry.poet)
+}
+
+fn merit(round: Round, entry: Entry) -> List<Int> {
+  marks = round.tie_breaks.map(mark => (entry.marks.get(mark) else panic("it's marked")).units)
+  [entry.score.units] + marks
+}
+
+fn Model.place_entrants(edit self, round: Round, last: Map<Seat, Row>) {
+  counted = round.entries.filter(entry => @counts(round, entry))
+  for entry in counted {
+    place = 1 + counted.count(other => merit(round, other) > merit(round, entry))
+    tie = counted
+      .filter(other => merit(round, other) == merit(round, entry))
+      .sorted_by(other => -(last.get((round.name, other.poet))?.prize else 0))
+
+    // The pool is dealt out like cards, a fils at a time.
+    var pool = 0, prize = 0
+    for at, amount in round.prizes {
+      if place <= at + 1 < place + tie.size { pool += amount.units }
+    }
+
+    for fils in 0..pool {
+      if tie[fils % tie.size].poet == entry.poet { prize += 1 }
+    }
+
+    @rows[(round.name, entry.poet)] = Row { place, tied: tie.size, prize }
+  }
+}
+
+// Holds a round, and pays its prizes.
+pub fn Model.hold(edit self, round: Round) {
+  @rounds.push(round)
+  @place_entrants(round, Map())
+  for poet in poets {
+    seat: Seat = (round.name, poet)
+    if @qualifies(round, poet) {
+      @invited.add(seat)
+      @qualified.add(seat)
+    }
+
+    @due[seat] = @rows.get(seat)?.prize else 0
+    @held[seat] = @rows.get(seat)?.prize else 0
+  }
+}
+
+fn Model.apply(edit self, ruling: Ruling) {
+  match ruling {
+    :correct_score(correction) => {
+      if correction.at_fault { @at_fault.add(correction.poet) }
+      edit round = @rounds.first_where(one => one.name == correction.round) else panic("it exists")
+      edit entry =
+        round.entries.first_where(one => one.poet == correction.poet) else panic("it exists")
+      entry.score = correction.score
+      for mark, value in correction.marks { entry.marks[mark] = value }
+    }
+    :rule_ineligible(finding) => {
+      if finding.at_fault { @at_fault.add(finding.poet) }
+      @struck.add((finding.round, finding.poet))
+    }
+    :disqualify(finding) => {
+      if finding.at_fault { @at_fault.add(finding.poet) }
+      for round in @rounds { @struck.add((round.name, finding.poet)) }
+    }
+  }
+}
+
+fn certificate(round: Round, row: Row?) -> Text {
+  placed = row else return "none"
+  if placed.place > (round.certificates else round.prizes.size) { return "none" }
+  "{placed.place} {placed.tied > 1}"
+}
+
+fn Model.may_keep(self, poet: Text, excess: Int) -> Int {
+  if excess <= 0 or @at_fault.has(poet) { return 0 }
+  match @policy.overpayments {
+    :keep => excess
+    :keep_up_to(limit) => min(excess, limit.units)
+    :repay => 0
+  }
+}
+
+pub fn Model.appeal(edit self, rulings: [Ruling]) -> List<Text> {
+  for ruling in rulings { @apply(ruling) }
+  before = copy self
+  @rows = Map()
+  @qualified = Set()
+
+  var lines = List<Text>(), printing = 0
+  for round in before.rounds {
+    @place_entrants(round, before.rows)
+    for poet in poets {
+      seat: Seat = (round.name, poet)
+      who = "{round.name} {poet}"
+      if @rows.get(seat) is some(row) {
+        lines.push("placed {who} {row.place} {row.tied} {row.prize}")
+      }
+
+      had = certificate(round, before.rows.get(seat))
+      has = certificate(round, @rows.get(seat))
+      if had != has { lines.push("certificate {who} {had} to {has}") }
+      if had != has and has != "none" { printing += @policy.certificate_cost.units }
+
+      qualifies = @qualifies(round, poet)
+      if qualifies { @qualified.add(seat) }
+      missed =
+        qualifies and not @invited.has(seat) and round.entries.all(entry => entry.poet != poet)
+      if missed and not before.qualified.has(seat) { lines.push("should have advanced {who}") }
+      if not qualifies and before.qualified.has(seat) { lines.push("no longer qualified {who}") }
+
+      var due = @rows.get(seat)?.prize else 0
+      if missed and round.qualifying is some(qualifying) { due = qualifying.compensation.units }
+      paid = @held.get(seat) else 0
+      kept = @may_keep(poet, paid - due)
+      kind = if missed { "compensation" } else { "top-up" }
+      if due > paid { lines.push("{kind} {who} {due - paid} {paid} {due}") }
+      if paid > due + kept {
+        lines.push("repayment {who} {paid - due - kept} {paid} {due}")
+      }
+
+      if kept > 0 and @due.get(seat) != due { lines.push("protected {who} {kept} {paid} {due}") }
+      @due[seat] = due
+      @held[seat] = due + kept
+    }
+  }
+
+  // The cost comes from what the poets hold, and not from the lines above.
+  lines.push("cost {@held.values().sum() - before.held.values().sum() + printing}")
+  lines.sorted()
+}
