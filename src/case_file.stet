@@ -1,0 +1,43 @@
+// The file that the secretary keeps: a competition, the academy's policy, and the appeals so far.
+import json { Json }
+import ./awards { Awards }
+import ./competition { Competition }
+import ./policy { Policy }
+import ./problems { Problem }
+import ./revision { Revision }
+import ./rulings { Ruling }
+
+// The appeals are oldest first.
+data CaseFile is Json { competition: Competition, policy: Policy, appeals: List<Appeal> = [] }
+
+data Appeal { rulings: List<Ruling> }
+
+pub type Refusal = malformed(Text) | bad_records(Problem) | bad_appeal(number: Int, Problem)
+
+pub Refusal is Shown {
+  fn text(self) -> Text {
+    match self {
+      :malformed(message) => message
+      :bad_records(problem) => problem.text()
+      :bad_appeal(number, problem) => "appeal {number}: {problem.text()}"
+    }
+  }
+}
+
+// Returns the awards after every appeal, and what each appeal changed.
+pub fn hear(source: [u8]) -> (Awards, List<Revision>) fails Refusal {
+  // A misspelled field is refused, since skipping one such as "at_fault" would move money.
+  file = json.decode_strict<CaseFile>(source) catch e { fail :malformed("{e}") }
+  var awards = Awards.new(file.competition, file.policy) catch problem {
+    fail :bad_records(problem)
+  }
+
+  var revisions = List<Revision>()
+  for at, appeal in file.appeals {
+    revisions.push(awards.revise(appeal.rulings) catch problem {
+      fail :bad_appeal(at + 1, problem)
+    })
+  }
+
+  (awards, revisions)
+}
