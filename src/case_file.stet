@@ -12,7 +12,11 @@ data CaseFile is Json { competition: Competition, policy: Policy, appeals: List<
 
 data Appeal { rulings: List<Ruling> }
 
-pub type Refusal = malformed(Text) | bad_records(Problem) | bad_appeal(number: Int, Problem)
+pub type Refusal =
+  | malformed(Text)
+  | bad_records(Problem)
+  | bad_appeal(number: Int, Problem)
+  | no_appeal
 
 pub Refusal is Shown {
   fn text(self) -> Text {
@@ -20,6 +24,7 @@ pub Refusal is Shown {
       :malformed(message) => message
       :bad_records(problem) => problem.text()
       :bad_appeal(number, problem) => "appeal {number}: {problem.text()}"
+      :no_appeal => "the file has no appeals, so there's nothing to revise"
     }
   }
 }

@@ -3,8 +3,8 @@ import cli
 import io
 import json
 import system
-import ./case_file { hear }
-import ./report { standings_report }
+import ./case_file { Refusal, hear }
+import ./report { revision_report, standings_report }
 
 // Revises a finished poetry competition after an appeal or a disqualification.
 data Options {
@@ -13,15 +13,26 @@ data Options {
 }
 
 type Command =
+  | revise(file: cli.FileOrDash)     // list what the file's last appeal changes, and its cost
   | standings(file: cli.FileOrDash)  // list every placing, after all of the file's appeals
 
 Options is cli.Cli { as_json as "--json", command as "COMMAND" }
 
 fn answer(options: Options) -> Text {
-  :standings(file) = options.command
-  (awards, _) = hear(io.reader_or_stdin(file.path()).read_all())
-  if options.as_json { as_json(awards.results) } else { standings_report(awards.results) }
+  match options.command {
+    :revise(file) => {
+      (_, revisions) = hear(read_input(file))
+      latest = revisions.last() else fail Refusal.no_appeal
+      if options.as_json { as_json(latest) } else { revision_report(latest) }
+    }
+    :standings(file) => {
+      (awards, _) = hear(read_input(file))
+      if options.as_json { as_json(awards.results) } else { standings_report(awards.results) }
+    }
+  }
 }
+
+fn read_input(file: cli.FileOrDash) -> List<u8> { io.reader_or_stdin(file.path()).read_all() }
 
 fn as_json<T: json.Json>(value: T) -> Text { json.pretty(json.encode(value)) + "\n" }
 
@@ -33,7 +44,7 @@ fn main() -> u8 {
   options = cli.read<Options>("reaward") catch e { return cli.report(e) }
   output = answer(options) catch failure {
     return match failure {
-      case_file.Refusal(refusal) => report_error(1, refusal.text())
+      Refusal(refusal) => report_error(1, refusal.text())
       io.Error(e) => report_error(2, "{e}")
     }
   }

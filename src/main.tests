@@ -2,9 +2,62 @@
 import server/scenarios { CommandResult, run_command, start_command }
 
 const sample: Str = embed "../samples/nabati.json"
+const sample_report: Str = embed "../samples/nabati.txt"
 
 fn with_tool(scene: fn()) {
   scenarios.run(main, autostart: false, files: [("case.json", sample)], scene)
+}
+
+test "revise lists what the appeal changes" with scenarios {
+  with_tool(() => {
+    expect run_command("revise case.json") == CommandResult { stdout: sample_report }
+
+    changes = json.parse(run_command("revise case.json --json").stdout)
+    expect changes.at("cost").at("total").json() == "15750.00"
+    expect changes.at("compensation").item(0).json()
+      == `{"round":"Final","poet":"Shamma","amount":15000.00,"paid":0.00,"due":15000.00}`
+  })
+}
+
+test "revise takes earlier appeals as settled" with scenarios {
+  second = `{"rulings": [{"type": "disqualify", "poet": "Noura", "at_fault": false}]}`
+  expected = """
+    Placings
+      Round  Place                Score  Poet
+      Heat   4th -> disqualified  79     Noura
+
+    Cost to the academy
+      Item           AED
+      Top-ups       0.00
+      Compensation  0.00
+      Certificates  0.00
+      Repayments    0.00
+      Total         0.00
+
+    """
+  with_tool(() => {
+    expect run_command("revise -", input: sample.replace("\n  ]\n\}", ", {second}]\}"))
+      == CommandResult { stdout: expected }
+  })
+}
+
+test "revise needs an appeal" with scenarios {
+  file =
+    `{"competition": {"rounds": []}, "policy": {"overpayments": "keep", "later_results": "stand"}}`
+  with_tool(() => {
+    expect run_command("revise -", input: file) == CommandResult {
+      exit_code: 1,
+      stderr: "reaward: the file has no appeals, so there's nothing to revise\n",
+    }
+  })
+}
+
+test "a name can't send control characters to the terminal" with scenarios {
+  hostile = sample.replace("Final", `Fi\u001bnal`).replace("Mariam", `Ma\u001briam`)
+  with_tool(() => {
+    output = run_command("{each("revise", "standings")} -", input: hostile).stdout
+    expect output.contains("riam") and not output.has(0x1b)
+  })
 }
 
 test "standings lists every placing after the appeal" with scenarios {

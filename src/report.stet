@@ -2,9 +2,12 @@
 // Arabic doesn't reverse the columns after it.
 import printf
 import unicode
+import ./certificates { Certificate, CertificateChange }
+import ./ledger { Payment }
 import ./money { Aed }
 import ./ranking { Score }
 import ./results { Outcome, RoundResult }
+import ./revision { Cost, Entitlement, Move, Revision }
 
 pub fn standings_report(results: [RoundResult]) -> Text { results.map(round_section).join("\n") }
 
@@ -15,8 +18,72 @@ fn round_section(judged: RoundResult) -> Text {
     dirhams(standing.prize()),
     standing.poet,
   ])
+  if rows.is_empty() { rows.push(["no entries"]) }
   if judged.unawarded > 0 { rows.push(["unawarded", "", dirhams(judged.unawarded)]) }
   section(judged.round, ["Place", "Score", "Prize", "Poet"], [:left, :right, :right], rows)
+}
+
+// A section with nothing in it is left out, apart from the cost.
+pub fn revision_report(changes: Revision) -> Text {
+  sections: List<Text> = [
+    moves_section(changes.moves),
+    entitlements_section("Should have advanced", changes.should_have_advanced),
+    entitlements_section("No longer qualified", changes.no_longer_qualified),
+    payments_section("Top-ups", "Pay", changes.top_ups),
+    payments_section("Compensation for missed rounds", "Pay", changes.compensation),
+    payments_section("Repayments", "Repay", changes.repayments),
+    payments_section("Protected by the policy", "Keeps", changes.protected),
+    certificates_section(changes.certificates),
+    cost_section(changes.cost),
+  ]
+  sections.filter(text => not text.is_empty()).join("\n")
+}
+
+fn moves_section(moves: [Move]) -> Text {
+  rows: List<List<Text>> = moves.map(move => [
+    move.round,
+    change_text(outcome_text(move.before.outcome), outcome_text(move.after.outcome)),
+    change_text(score_text(move.before.score), score_text(move.after.score)),
+    move.after.poet,
+  ])
+  section("Placings", ["Round", "Place", "Score", "Poet"], [], rows)
+}
+
+fn entitlements_section(title: Str, entitlements: [Entitlement]) -> Text {
+  rows: List<List<Text>> = entitlements.map(line => [line.round, line.poet])
+  section(title, ["Round", "Poet"], [], rows)
+}
+
+fn payments_section(title: Str, action: Str, payments: [Payment]) -> Text {
+  rows: List<List<Text>> = payments.map(line => [
+    line.round,
+    dirhams(line.paid),
+    dirhams(line.due),
+    dirhams(line.amount),
+    line.poet,
+  ])
+  section(title, ["Round", "Paid", "Due", action, "Poet"], [:left, :right, :right, :right], rows)
+}
+
+fn certificates_section(changes: [CertificateChange]) -> Text {
+  rows: List<List<Text>> = changes.map(change => [
+    change.round,
+    certificate_text(change.withdrawn),
+    certificate_text(change.issued),
+    change.poet,
+  ])
+  section("Certificates", ["Round", "Withdraw", "Issue", "Poet"], [], rows)
+}
+
+fn cost_section(cost: Cost) -> Text {
+  rows: List<List<Text>> = [
+    ["Top-ups", dirhams(cost.top_ups)],
+    ["Compensation", dirhams(cost.compensation)],
+    ["Certificates", dirhams(cost.certificates)],
+    ["Repayments", dirhams(-cost.repayments)],
+    ["Total", dirhams(cost.total)],
+  ]
+  section("Cost to the academy", ["Item", "AED"], [:left, :right], rows)
 }
 
 fn section(
@@ -25,9 +92,19 @@ fn section(
   alignments: [unicode.Align],
   rows: List<List<Text>>,
 ) -> Text {
+  if rows.is_empty() { return "" }
+
   var text = "{printf.replace_control_chars(title)}\n"
   for line in unicode.format_table([headings] + rows, alignments).lines() { text.add("  {line}\n") }
   text
+}
+
+fn change_text(before: Str, after: Str) -> Text {
+  if before == after { after } else { "{before} -> {after}" }
+}
+
+fn certificate_text(certificate: Certificate?) -> Text {
+  if certificate is some(one) { place_text(one.place, one.joint) } else { "-" }
 }
 
 fn outcome_text(outcome: Outcome) -> Text {

@@ -33,6 +33,10 @@ END
 expect_exit 0 "$PROGRAM" standings case.json
 expect_text out 'joint 1st      9  750.00  راشد'
 
+expect_exit 0 "$PROGRAM" revise case.json
+expect_text out '1,000.00  750.00  150.00  مريم'
+expect_text out 'Total          100.00'
+
 echo '{' > broken.json
 expect_exit 1 "$PROGRAM" standings broken.json
 
