@@ -37,6 +37,10 @@ Protected by the policy
   Round        Paid        Due      Keeps  Poet
   Final  100,000.00  75,000.00  25,000.00  Mariam
 
+Prizes for places that nobody fills
+  Round  Before        Now
+  Final    0.00  25,000.00
+
 Certificates
   Round  Withdraw  Issue      Poet
   Heat   2nd       1st        Mariam

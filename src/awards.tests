@@ -1,6 +1,6 @@
 import ./competition { Entry, Round, Source, TieAtCut }
 import ./ledger { Payment }
-import ./revision { Cost, Entitlement }
+import ./revision { Cost, Entitlement, Unawarded }
 import ./samples { corrected, disqualified, ineligible, open_round, round_after }
 
 const lenient = Policy { overpayments: :keep, later_results: :stand }
@@ -75,11 +75,12 @@ test "a corrected score reranks its round, pools a new tie and moves nothing els
 
 test "a disqualification strikes the poet out of every round" {
   var awards = awards_for(heat_and_final())
-  _ = awards.revise([disqualified("Badr", at_fault: each(true, false))])
+  changes = awards.revise([disqualified("Badr", at_fault: each(true, false))])
   expect awards.prizes(0) == ["Amna 300.00", "Dana 200.00", "Hind 100.00", "Badr 0.00"]
   expect awards.prizes(1) == ["Amna 5000.00", "Badr 0.00"]
   expect awards.results[1].standings[1].outcome == :disqualified
   expect awards.results[1].unawarded == 3000
+  expect changes.unawarded == [Unawarded { round: "Final", before: 0, after: 3000 }]
 }
 
 test "a later result stands only for an innocent poet, under a policy that lets it" {

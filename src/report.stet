@@ -7,7 +7,7 @@ import ./ledger { Payment }
 import ./money { Aed }
 import ./ranking { Score }
 import ./results { Outcome, RoundResult }
-import ./revision { Cost, Entitlement, Move, Revision }
+import ./revision { Cost, Entitlement, Move, Revision, Unawarded }
 
 pub fn standings_report(results: [RoundResult]) -> Text { results.map(round_section).join("\n") }
 
@@ -33,6 +33,7 @@ pub fn revision_report(changes: Revision) -> Text {
     payments_section("Compensation for missed rounds", "Pay", changes.compensation),
     payments_section("Repayments", "Repay", changes.repayments),
     payments_section("Protected by the policy", "Keeps", changes.protected),
+    unawarded_section(changes.unawarded),
     certificates_section(changes.certificates),
     cost_section(changes.cost),
   ]
@@ -63,6 +64,17 @@ fn payments_section(title: Str, action: Str, payments: [Payment]) -> Text {
     line.poet,
   ])
   section(title, ["Round", "Paid", "Due", action, "Poet"], [:left, :right, :right, :right], rows)
+}
+
+fn unawarded_section(changes: [Unawarded]) -> Text {
+  rows: List<List<Text>> =
+    changes.map(line => [line.round, dirhams(line.before), dirhams(line.after)])
+  section(
+    "Prizes for places that nobody fills",
+    ["Round", "Before", "Now"],
+    [:left, :right, :right],
+    rows,
+  )
 }
 
 fn certificates_section(changes: [CertificateChange]) -> Text {

@@ -14,6 +14,7 @@ pub data Revision is Json {
   compensation: List<Payment> = [],  // This is for missed rounds.
   repayments: List<Payment> = [],
   protected: List<Payment> = [],  // What innocent poets keep beyond their due.
+  unawarded: List<Unawarded> = [],
   certificates: List<CertificateChange> = [],
   cost: Cost = Cost {},
 }
@@ -30,6 +31,9 @@ pub data Cost {
 // A change to a poet's score, place or prize in one round.
 pub data Move { round: Text, before: Standing, after: Standing }
 
+// A change to the total of a round's prizes for places that nobody fills.
+pub data Unawarded { round: Text, before: Aed, after: Aed }
+
 // A poet's right to a place in a later round.
 pub data Entitlement { round: Text, poet: Text }
 
@@ -40,6 +44,14 @@ pub fn Revision.add_moves(edit self, round: Round, before: RoundResult, after: R
     if was == standing { continue }
     @moves.push(Move { round: round.name, before: was, after: standing })
     if certificate_change(round, was, standing) is some(change) { @certificates.push(change) }
+  }
+
+  if before.unawarded != after.unawarded {
+    @unawarded.push(Unawarded {
+      round: round.name,
+      before: before.unawarded,
+      after: after.unawarded,
+    })
   }
 }
 
