@@ -7,6 +7,7 @@ SPEC.md is a short brief, so these were decided here. The owner may want another
 - **How far does compensation reach?** It covers only the round that the poet had earned a place in. Paying for the rounds after it would assume a score that they never got.
 - **Is protected money set against a top-up from another round?** No. That would take the money back by another route, so each round is settled by itself.
 - **Is fault a matter of one entry or of the poet?** Of the poet. Once a ruling blames them, the policy protects them in no round, though they keep the prizes that their valid entries still earn.
+- **What was paid?** Exactly what the original scores, tie rules and prize table give. If the academy rounded a shared prize some other way, the file has no field for that.
 
 ## Rules that must always hold
 1. A poet who did nothing wrong keeps the money that the policy protects.
@@ -16,3 +17,16 @@ SPEC.md is a short brief, so these were decided here. The owner may want another
 5. A poet who should have advanced is named and compensated, once.
 6. Nothing moves unless a ruling makes it move.
 7. The total cost is exactly what leaves the academy, less what comes back.
+
+## Other rules
+- A tie's odd fils go one each to the poets whose prize in that round was largest before, and then in the order that the entries are listed.
+- A prize for a place that nobody fills stays with the academy, and is listed as unawarded.
+- A poet who qualified at the time and stayed away gets no compensation, and their seat isn't passed on.
+- A poet who entered a later round without qualifying or a wild card is taken for a mistake in the records, and the file is refused.
+- A wild card's result doesn't depend on earlier rounds, even if the poet is at fault there. A disqualification does strike it out.
+- An innocent poet's result that stands counts in full: it can win a top-up, and a place in the next round.
+- Compensation goes to anyone whose valid result earns the place, even if they're at fault. If a later appeal takes the place away, it's protected or repaid like a prize.
+- A certificate states a place and whether it's joint. It's replaced or withdrawn when that becomes untrue, even if the poet keeps the money. Only issuing one costs anything.
+- The total cost assumes that every repayment is collected, and is negative if more comes back than goes out.
+- Poets are told apart by name. Two names that differ only in case, surrounding spaces or Unicode form are refused.
+- One appeal can't correct the same entry twice. A later appeal can correct it again, but can't lift a finding of fault or reinstate an entry.
