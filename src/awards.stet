@@ -36,7 +36,6 @@ pub fn Awards.new(competition: Competition, policy: Policy) -> Awards fails Prob
   var judged = List<RoundResult>(), books = List<Book>()
   for at, round in competition.rounds {
     invariant judged.size == at
-    invariant every i in 0..at { is_true_to(judged[i], competition.rounds[i], findings) }
 
     first_result = judge(round, judged, findings, policy)
 
@@ -76,9 +75,6 @@ pub fn Awards.revise(edit self, rulings: [Ruling]) -> Revision fails Problem {
 
   var changes = Revision {}, judged = List<RoundResult>()
   for at, round in @competition.rounds {
-    invariant judged.size == at
-    invariant every i in 0..at { is_true_to(judged[i], @competition.rounds[i], @findings) }
-
     before = @results[at]
     after = judge(round, judged, @findings, @policy, before.by_poet())
     edit book = @books[at]

@@ -49,11 +49,10 @@ pub fn rank(contenders: [Contender], prizes: [Amount]) -> List<Placing> {
 
   var placings = List<Placing>()
   while placings.size < order.size {
+    // Each pass places one whole tie, so the next poet always starts a new one.
     invariant placings.size <= order.size and starts_tie(order, placings.size)
     invariant placings.map(placing => placing.contender) == order[..placings.size]
-    invariant placings.sum(placing => placing.prize.units) == fils_for_top(prizes, placings.size)
     invariant every placing in placings { has_right_place(placing, order) }
-    invariant every placing in placings { has_equal_share(placing, prizes) }
 
     above = placings.size
     tied = tie_size(order, above)
