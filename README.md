@@ -72,12 +72,12 @@ fn main() {
 - After any series of appeals, everyone with a standing in a round entered that round, and each round's prizes and unawarded money add up to its prize table.
 - Among the entries that are ranked, a poet's place is one more than the number who beat them. Tied poets get equal shares of the prizes for the places that they occupy, rounded up or down to the fils.
 - Settling one poet's account for one round leaves them with at least their due, and tops them up by no more than the shortfall.
-- Given who qualifies, the poets who missed a round are exactly those who weren't invited to it and didn't enter it.
+- Of the poets who now qualify for a round, those counted as having missed it are exactly those who weren't invited to it and didn't enter it.
 - The total cost is the listed top-ups, compensation and certificates, less the listed repayments.
 - A refused appeal changes nothing.
 
 ## What's only tested
 
-These are compared with a plain model on 1,000 random competitions, each with four appeals: applying corrections, deciding which entries are struck out and who qualifies, tracking what each poet has been paid, listing every payment, and certificates.
+These are compared with a plain model on 1,000 random competitions, each with four appeals: applying corrections, deciding which entries are struck out and who qualifies, passing entries to the ranking and its places to the standings, tracking what each poet has been paid, listing every payment, and certificates.
 
-Other tests show that hearing an appeal again changes nothing, and that one poet's disqualification costs no other poet anything. Refusing bad records, reading the file and printing the reports are tested by example. A competition of 100,000 poets with 2,000 rulings takes about a second.
+Other tests show that hearing an appeal again changes nothing, and that one poet's disqualification costs no other poet anything, as long as no prize is larger than the one above it. Refusing bad records, reading the file and printing the reports are tested by example. A competition of 100,000 poets with 2,000 rulings takes about a second.
