@@ -1,6 +1,7 @@
 import ./competition { Entry, Round, Source, TieAtCut }
 import ./ledger { Payment }
-import ./revision { Cost, Entitlement, Unawarded }
+import ./results { Standing }
+import ./revision { Cost, Entitlement, Move, Unawarded }
 import ./samples { corrected, disqualified, ineligible, open_round, round_after }
 
 const lenient = Policy { overpayments: :keep, later_results: :stand }
@@ -57,6 +58,34 @@ test "several heats can feed one round" {
   expect awards.results[2].qualified.keys() == ["Amna", "Hind"]
 }
 
+test "every heat that feeds a final counts, each with its own number of places" {
+  var final = round_after("A", "Final", [], "Amna 1")
+  if edit final.qualifying is some(qualifying) {
+    for heat in ["B", "C", "D"] { qualifying.from.push(Source { round: heat, places: 1 }) }
+  }
+
+  var awards = awards_for([
+    open_round("A", [], "Amna 9, Badr 8, Dana 7"),
+    open_round("B", [], "Hind 9, Khalid 8"),
+    open_round("C", [], "Mariam 9, Noura 8"),
+    open_round("D", [], "Rashid 9, Saif 8"),
+    final,
+  ])
+  expect awards.results[4].qualified.keys() == ["Amna", "Badr", "Hind", "Mariam", "Rashid"]
+
+  changes = awards.revise([disqualified("Badr", true), corrected("B", "Khalid", 10)])
+  expect amounts(changes.compensation) == "Final Dana 75.00, Final Khalid 75.00"
+}
+
+test "marks count in the order of the round's tie-breaks, whatever order an entry has them in" {
+  (tie_breaks, winner) = each((["rhyme", "metre"], "Badr"), (["metre", "rhyme"], "Amna"))
+  var heat = open_round("Heat", [100], "Amna 9, Badr 9")
+  heat.tie_breaks = tie_breaks.map(mark => Text(mark))
+  heat.entries[0].marks = Map.of_pairs([("metre", 8), ("rhyme", 1)])
+  heat.entries[1].marks = Map.of_pairs([("rhyme", 2), ("metre", 7)])
+  expect awards_for([heat]).prizes(0)[0] == "{winner} 100.00"
+}
+
 test "an entrant who didn't qualify needs a wild card" {
   var rounds = heat_and_final()
   rounds[1].entries[0].poet = "Hind"
@@ -71,6 +100,21 @@ test "a corrected score reranks its round, pools a new tie and moves nothing els
   changes = awards.revise([corrected("Heat", "Hind", 70)])
   expect awards.prizes(0) == ["Amna 300.00", "Badr 200.00", "Dana 50.00", "Hind 50.00"]
   expect changes.moves.map(move => "{move.round} {move.after.poet}") == ["Heat Dana", "Heat Hind"]
+}
+
+test "a corrected score is listed even if it changes no place or prize" {
+  var awards = awards_for(heat_and_final())
+  before = copy awards.results[0].standings[3]
+  move = Move { round: "Heat", before, after: Standing { ..before, score: 61 } }
+  expect awards.revise([corrected("Heat", "Hind", 61)]) == Revision { moves: [move] }
+}
+
+test "unawarded money is listed when it shrinks, as well as when it grows" {
+  var awards = awards_for(heat_and_final(), strict)
+  expect awards.revise([corrected("Heat", "Badr", 0)]).unawarded
+    == [Unawarded { round: "Final", before: 0, after: 3000 }]
+  expect awards.revise([corrected("Heat", "Badr", 80)]).unawarded
+    == [Unawarded { round: "Final", before: 3000, after: 0 }]
 }
 
 test "a disqualification strikes the poet out of every round" {
