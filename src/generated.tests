@@ -8,26 +8,32 @@ import ./model { Model, poets }
 import ./money { Aed, Amount }
 import ./policy { Policy }
 import ./ranking { Score }
+import ./results { Standing }
 import ./revision { Revision }
 import ./rulings { Correction, Ruling }
 import ./samples { disqualified, ineligible }
 
 fn fils(edit rng: Rng, below: Int) -> Amount { Aed.units(rng.below(below)) }
 
-fn random_round(edit rng: Rng, name: Text, model: Model) -> Round {
+fn random_round(edit rng: Rng, name: Text, model: Model, prizes_descend: Bool) -> Round {
   var round = Round { name, entries: [] }
   for _ in 0..rng.below(5) { round.prizes.push(fils(edit rng, 40)) }
-  round.prizes.sort_by(prize => -prize.units)
+  if prizes_descend { round.prizes.sort_by(prize => -prize.units) }
   if rng.below(3) == 0 { round.certificates = rng.below(5) }
-  if rng.below(3) == 0 { round.tie_breaks = ["metre"] }
+  if rng.below(2) == 0 {
+    round.tie_breaks = ["diction", "metre", "rhyme"]
+    rng.shuffle(edit round.tie_breaks)
+    round.tie_breaks.truncate(1 + rng.below(3))
+  }
 
   var from = List<Source>()
-  for earlier in model.rounds.last_items(2) {
+  for earlier in model.rounds {
     if rng.below(3) > 0 {
       from.push(Source { round: earlier.name, places: rng.below(5) })
     }
   }
 
+  rng.shuffle(edit from)
   if not from.is_empty() {
     round.qualifying = Qualifying {
       from,
@@ -41,7 +47,9 @@ fn random_round(edit rng: Rng, name: Text, model: Model) -> Round {
     is_invited = round.qualifying is none or model.qualifies(round, poet)
     if not wild_card and (not is_invited or rng.below(8) == 0) { continue }
     var entry = Entry { poet, score: Score(rng.below(4)), wild_card }
-    for mark in round.tie_breaks { entry.marks[mark] = Score(rng.below(2)) }
+    var marks = copy round.tie_breaks
+    rng.shuffle(edit marks)
+    for mark in marks { entry.marks[mark] = Score(rng.below(2)) }
     round.entries.push(entry)
   }
 
@@ -49,7 +57,7 @@ fn random_round(edit rng: Rng, name: Text, model: Model) -> Round {
   round
 }
 
-fn random_competition(edit rng: Rng) -> (Awards, Model) {
+fn random_competition(edit rng: Rng, prizes_descend: Bool = false) -> (Awards, Model) {
   policy = Policy {
     overpayments: match rng.below(3) {
       0 => :keep
@@ -61,7 +69,12 @@ fn random_competition(edit rng: Rng) -> (Awards, Model) {
   }
 
   var model = Model { policy }
-  for number in 0..1 + rng.below(4) { model.hold(random_round(edit rng, "R{number}", model)) }
+  var names: List<Text> = ["A", "B", "C", "D", "E", "F"]
+  rng.shuffle(edit names)
+  for name in names[..1 + rng.below(names.size)] {
+    model.hold(random_round(edit rng, name, model, prizes_descend))
+  }
+
   (Awards.new(Competition { rounds: model.rounds }, policy), model)
 }
 
@@ -92,6 +105,7 @@ fn random_rulings(edit rng: Rng, competition: Competition) -> List<Ruling> {
     }
   }
 
+  rng.shuffle(edit rulings)
   rulings
 }
 
@@ -105,15 +119,43 @@ fn wording(certificate: Certificate?) -> Text {
   if certificate is some(one) { "{one.place} {one.joint}" } else { "none" }
 }
 
-fn in_model_words(awards: Awards, changes: Revision) -> List<Text> {
-  var lines: List<Text> = ["cost {changes.cost.total.units}"]
-  for judged in awards.results {
-    for standing in judged.standings {
-      :placed(at) = standing.outcome else continue
-      lines.push("placed {judged.round} {standing.poet} {at.place} {at.tied} {at.prize.units}")
-    }
+fn standing_words(standing: Standing) -> Text {
+  outcome: Text = match standing.outcome {
+    :placed(at) => "placed {at.place} {at.tied} {at.prize.units}"
+    :disqualified => "disqualified"
+    :ineligible => "ineligible"
+    :not_qualified => "not qualified"
   }
 
+  "{standing.poet} {standing.score} {outcome}"
+}
+
+fn result_lines(awards: Awards) -> List<Text> {
+  var lines = List<Text>()
+  for judged in awards.results {
+    lines += judged.standings.map(standing => "{judged.round} {standing_words(standing)}")
+    lines += judged.qualified.keys().sorted().map(poet => "{judged.round} qualified {poet}")
+    lines.push("{judged.round} unawarded {judged.unawarded.units}")
+  }
+
+  lines
+}
+
+fn revision_lines(changes: Revision) -> List<Text> {
+  cost = changes.cost
+  var lines: List<Text> = [
+    "cost {cost.total.units}",
+    "cost of top-ups {cost.top_ups.units}",
+    "cost of compensation {cost.compensation.units}",
+    "cost of certificates {cost.certificates.units}",
+    "cost of repayments {cost.repayments.units}",
+  ]
+  lines += changes.moves.map(
+    one => "move {one.round} {standing_words(one.before)} to {standing_words(one.after)}"
+  )
+  lines += changes.unawarded.map(
+    one => "unawarded {one.round} {one.before.units} to {one.after.units}"
+  )
   lines += changes.certificates.map(
     one => "certificate {one.round} {one.poet} {wording(one.withdrawn)} to {wording(one.issued)}"
   )
@@ -129,10 +171,11 @@ fn in_model_words(awards: Awards, changes: Revision) -> List<Text> {
 test "a series of appeals matches the model" {
   var rng = random.new(each(0..1000))
   var (awards, model) = random_competition(edit rng)
+  expect result_lines(awards) == model.results()
   for _ in 0..4 {
     rulings = random_rulings(edit rng, awards.competition)
-    changes = awards.revise(rulings)
-    expect in_model_words(awards, changes) == model.appeal(rulings)
+    expect revision_lines(awards.revise(rulings)) == model.appeal(rulings)
+    expect result_lines(awards) == model.results()
   }
 }
 
@@ -149,7 +192,7 @@ test "an appeal with no rulings, or one that's heard again, changes nothing" {
 
 test "one poet's disqualification costs no other poet a place or a fils" {
   var rng = random.new(each(0..500))
-  var (awards, _) = random_competition(edit rng)
+  var (awards, _) = random_competition(edit rng, prizes_descend: true)
   cheat = (awards.competition.rounds[0].entries.first() else return).poet
   changes = awards.revise([disqualified(cheat, at_fault: true)])
   expect (changes.repayments + changes.protected).all(line => line.poet == cheat)

@@ -6,12 +6,14 @@ import ./rulings { Ruling }
 
 type Seat = (Text, Text)  // This is a round and a poet.
 
-data Row { place: Int, tied: Int, prize: Int }
+// `turn` counts the poets who are ahead of this one for a tie's odd fils.
+data Row { place: Int, tied: Int, turn: Int, prize: Int }
 
 pub data Model {
   policy: Policy,
   rounds: List<Round> = [],
-  struck: Set<Seat> = Set(),
+  ineligible: Set<Seat> = Set(),
+  disqualified: Set<Text> = Set(),
   at_fault: Set<Text> = Set(),
   invited: Set<Seat> = Set(),
   qualified: Set<Seat> = Set(),
@@ -32,7 +34,7 @@ pub fn Model.qualifies(self, round: Round, poet: Text) -> Bool {
 }
 
 fn Model.counts(self, round: Round, entry: Entry) -> Bool {
-  if @struck.has((round.name, entry.poet)) { return false }
+  if @disqualified.has(entry.poet) or @ineligible.has((round.name, entry.poet)) { return false }
   if round.qualifying is none or entry.wild_card or @qualifies(round, entry.poet) { return true }
   @policy.later_results is :stand and not @at_fault.has(entry.poet)
 }
@@ -60,8 +62,44 @@ fn Model.place_entrants(edit self, round: Round, last: Map<Seat, Row>) {
       if tie[fils % tie.size].poet == entry.poet { prize += 1 }
     }
 
-    @rows[(round.name, entry.poet)] = Row { place, tied: tie.size, prize }
+    turn = tie.find_where(other => other.poet == entry.poet) else panic("it ties with itself")
+    @rows[(round.name, entry.poet)] = Row { place, tied: tie.size, turn, prize }
   }
+}
+
+fn Model.standing(self, round: Round, entry: Entry) -> Text {
+  who = "{entry.poet} {entry.score}"
+  if @rows.get((round.name, entry.poet)) is some(row) {
+    return "{who} placed {row.place} {row.tied} {row.prize}"
+  }
+
+  if @disqualified.has(entry.poet) { return "{who} disqualified" }
+  if @ineligible.has((round.name, entry.poet)) { "{who} ineligible" } else { "{who} not qualified" }
+}
+
+// Whatever the poets don't get of the prize table.
+fn Model.unawarded(self, round: Round) -> Int {
+  awarded = poets.sum(poet => @rows.get((round.name, poet))?.prize else 0)
+  round.prizes.sum(prize => prize.units) - awarded
+}
+
+// Describes every round as it now stands, with the best poet first and those struck out last.
+pub fn Model.results(self) -> List<Text> {
+  var lines = List<Text>()
+  for round in @rounds {
+    in_order = round.entries.sorted_by(entry => {
+      if @rows.get((round.name, entry.poet)) is some(row) { row.place + row.turn } else { 99 }
+    })
+
+    lines += in_order.map(entry => "{round.name} {@standing(round, entry)}")
+    for poet in poets {
+      if @qualifies(round, poet) { lines.push("{round.name} qualified {poet}") }
+    }
+
+    lines.push("{round.name} unawarded {@unawarded(round)}")
+  }
+
+  lines
 }
 
 // Holds a round, and pays its prizes.
@@ -92,11 +130,11 @@ fn Model.apply(edit self, ruling: Ruling) {
     }
     :rule_ineligible(finding) => {
       if finding.at_fault { @at_fault.add(finding.poet) }
-      @struck.add((finding.round, finding.poet))
+      @ineligible.add((finding.round, finding.poet))
     }
     :disqualify(finding) => {
       if finding.at_fault { @at_fault.add(finding.poet) }
-      for round in @rounds { @struck.add((round.name, finding.poet)) }
+      @disqualified.add(finding.poet)
     }
   }
 }
@@ -117,21 +155,27 @@ fn Model.may_keep(self, poet: Text, excess: Int) -> Int {
 }
 
 pub fn Model.appeal(edit self, rulings: [Ruling]) -> List<Text> {
-  for ruling in rulings { @apply(ruling) }
   before = copy self
+  for ruling in rulings { @apply(ruling) }
   @rows = Map()
   @qualified = Set()
 
-  var lines = List<Text>(), printing = 0
-  for round in before.rounds {
+  var lines = List<Text>(), printing = 0, top_ups = 0, compensation = 0, repayments = 0
+  for at, round in copy @rounds {
     @place_entrants(round, before.rows)
+    for number, entry in round.entries {
+      was = before.standing(round, before.rounds[at].entries[number])
+      now = @standing(round, entry)
+      if was != now { lines.push("move {round.name} {was} to {now}") }
+    }
+
+    if before.unawarded(round) != @unawarded(round) {
+      lines.push("unawarded {round.name} {before.unawarded(round)} to {@unawarded(round)}")
+    }
+
     for poet in poets {
       seat: Seat = (round.name, poet)
       who = "{round.name} {poet}"
-      if @rows.get(seat) is some(row) {
-        lines.push("placed {who} {row.place} {row.tied} {row.prize}")
-      }
-
       had = certificate(round, before.rows.get(seat))
       has = certificate(round, @rows.get(seat))
       if had != has { lines.push("certificate {who} {had} to {has}") }
@@ -149,8 +193,13 @@ pub fn Model.appeal(edit self, rulings: [Ruling]) -> List<Text> {
       paid = @held.get(seat) else 0
       kept = @may_keep(poet, paid - due)
       kind = if missed { "compensation" } else { "top-up" }
-      if due > paid { lines.push("{kind} {who} {due - paid} {paid} {due}") }
+      if due > paid {
+        lines.push("{kind} {who} {due - paid} {paid} {due}")
+        if missed { compensation += due - paid } else { top_ups += due - paid }
+      }
+
       if paid > due + kept {
+        repayments += paid - due - kept
         lines.push("repayment {who} {paid - due - kept} {paid} {due}")
       }
 
@@ -160,7 +209,12 @@ pub fn Model.appeal(edit self, rulings: [Ruling]) -> List<Text> {
     }
   }
 
-  // The cost comes from what the poets hold, and not from the lines above.
+  lines.push("cost of top-ups {top_ups}")
+  lines.push("cost of compensation {compensation}")
+  lines.push("cost of certificates {printing}")
+  lines.push("cost of repayments {repayments}")
+
+  // The total comes from what the poets hold, and not from the lines above.
   lines.push("cost {@held.values().sum() - before.held.values().sum() + printing}")
   lines.sorted()
 }
