@@ -18,6 +18,7 @@ pub type Awards {
   // No score or prize is invented, however many appeals there have been.
   claim @results.size == @competition.rounds.size
   claim every i in 0..@results.size { is_true_to(@results[i], @competition.rounds[i], @findings) }
+  claim @competition.has_no_repeats() and @findings.scores_by_ruling(@competition)
 
 // What the academy has done about a round: whom it let in, and whom it has paid.
 type Book { invited: Set<Text>, ledger: Ledger }
@@ -28,7 +29,9 @@ pub fn Awards.new(competition: Competition, policy: Policy) -> Awards fails Prob
     result.policy == policy and identical(result.competition, competition)
   }
 
-  claim if succeeds { result.findings.at_fault.is_empty() }
+  claim if succeeds {
+    result.findings.at_fault.is_empty() and result.findings.heard.size == 0
+  }
 
   competition.check()
 
@@ -66,6 +69,7 @@ pub fn Awards.revise(edit self, rulings: [Ruling]) -> Revision fails Problem {
   }
 
   claim if succeeds { blames_by_ruling(old @findings, rulings, @findings) }
+  claim if succeeds { identical(@findings.heard, old @findings.heard + rulings) }
 
   claim if succeeds {
     result.cost.total.units == fils_spent(result, @policy.certificate_cost)

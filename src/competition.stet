@@ -40,8 +40,14 @@ pub data Entry {
 
 // Fails if the records contradict themselves, or leave out a mark that a tie could depend on.
 pub fn Competition.check(self) fails Problem {
+  claim if succeeds { @has_no_repeats() }
+
   var earlier_rounds = Set<Text>()
-  for round in @rounds {
+  for at, round in @rounds {
+    invariant every i in 0..at { earlier_rounds.has(@rounds[i].name) }
+    invariant @rounds[..at].all_distinct(one => one.name)
+    invariant every i in 0..at { @rounds[i].has_no_repeats() }
+
     for source in round.sources() {
       if not earlier_rounds.has(source.round) {
         fail :not_an_earlier_round(round.name, source.round)
@@ -54,6 +60,13 @@ pub fn Competition.check(self) fails Problem {
 
   @check_spellings()
 }
+
+// Whether a round's name and a poet's name are enough to tell which entry is meant.
+pub spec fn Competition.has_no_repeats(self) -> Bool {
+  @rounds.all_distinct(round => round.name) and every round in @rounds { round.has_no_repeats() }
+}
+
+pub spec fn Round.has_no_repeats(self) -> Bool { @entries.all_distinct(entry => entry.poet) }
 
 pub fn Competition.find_entry(self, round_name: Str, poet: Str) -> (read Round, read Entry)
     fails Problem {
@@ -73,8 +86,13 @@ fn Round.sources(self) -> [Source] {
 }
 
 fn Round.check_entries(self) fails Problem {
+  claim if succeeds { @has_no_repeats() }
+
   var poets = Set<Text>()
-  for entry in @entries {
+  for at, entry in @entries {
+    invariant every i in 0..at { poets.has(@entries[i].poet) }
+    invariant @entries[..at].all_distinct(one => one.poet)
+
     if not poets.add(entry.poet) { fail :repeated_entry(@name, entry.poet) }
     @check_marks(entry)
   }
