@@ -4,7 +4,7 @@ import ./entitlements { dues, missed_by }
 import ./ledger { Ledger, is_allowed }
 import ./policy { Policy }
 import ./problems { Problem }
-import ./results { RoundResult, is_admitted, is_true_to, judge }
+import ./results { RoundResult, has_each_entrant_once, is_admitted, is_true_to, judge }
 import ./revision { Revision, fils_spent }
 import ./rulings { Findings, Ruling, blames_by_ruling }
 
@@ -18,6 +18,7 @@ pub type Awards {
   // No score or prize is invented, however many appeals there have been.
   claim @results.size == @competition.rounds.size
   claim every i in 0..@results.size { is_true_to(@results[i], @competition.rounds[i], @findings) }
+  claim every i in 0..@results.size { has_each_entrant_once(@results[i], @competition.rounds[i]) }
   claim @competition.has_no_repeats() and @findings.scores_by_ruling(@competition)
 
 // What the academy has done about a round: whom it let in, and whom it has paid.

@@ -1,4 +1,6 @@
 // Works out one round's result: who had earned a place in it, and how its entrants stand.
+part lemmas/results
+
 import json { Json }
 import ./competition { Entry, Round, TieAtCut }
 import ./money { Aed }
@@ -39,12 +41,18 @@ pub fn judge(
   policy: Policy,
   last: Map<Text, Standing> = Map(),
 ) -> RoundResult {
+  proved require round.has_no_repeats()
   claim is_true_to(result, round, findings)
+  claim has_each_entrant_once(result, round)
 
   qualified = qualifiers(round, earlier)
   var contenders = List<Contender>(), struck = List<Standing>()
   for at, original in round.entries {
     invariant contenders.size + struck.size == at
+    invariant is_permutation(
+      contenders.map(one => one.poet) + struck.map(one => one.poet),
+      round.entries[..at].map(one => Text(one.poet)),
+    )
     invariant every one in contenders { was_entered(one.poet, one.score, round, findings) }
     invariant every one in struck { was_entered(one.poet, one.score, round, findings) }
     invariant struck.sum(standing => standing.prize().units) == 0
@@ -57,11 +65,14 @@ pub fn judge(
     }
   }
 
+  placings = rank(contenders, round.prizes)
+  proof nobody_is_lost(placings, contenders, struck, round.entries)
+
   unfilled = round.prizes[min(contenders.size, round.prizes.size)..]
   RoundResult {
     round: round.name,
     qualified,
-    standings: rank(contenders, round.prizes).map(placed_standing) + struck,
+    standings: placings.map(placed_standing) + struck,
     unawarded: Aed.units(unfilled.sum(prize => prize.units)),
   }
 }
@@ -75,6 +86,14 @@ pub spec fn is_true_to(judged: RoundResult, round: Round, findings: Findings) ->
       was_entered(standing.poet, standing.score, round, findings)
     }
     and awarded + judged.unawarded.units == round.prizes.sum(prize => prize.units)
+}
+
+pub spec fn has_each_entrant_once(judged: RoundResult, round: Round) -> Bool {
+  judged.round == round.name
+    and judged.standings.all_distinct(standing => standing.poet)
+    and every entry in round.entries {
+      any standing in judged.standings { standing.poet == entry.poet }
+    }
 }
 
 spec fn was_entered(poet: Text, score: Score, round: Round, findings: Findings) -> Bool {
