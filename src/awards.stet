@@ -1,6 +1,7 @@
 // The library's entry point: what a finished competition has awarded, and how an appeal revises it.
 import ./competition { Competition }
 import ./entitlements { dues, missed_by }
+import ./judging_rules { is_judged_rightly }
 import ./ledger { Ledger, is_allowed }
 import ./policy { Policy }
 import ./problems { Problem }
@@ -19,6 +20,9 @@ pub type Awards {
   claim @results.size == @competition.rounds.size
   claim every i in 0..@results.size { is_true_to(@results[i], @competition.rounds[i], @findings) }
   claim every i in 0..@results.size { has_each_entrant_once(@results[i], @competition.rounds[i]) }
+  claim every i in 0..@results.size {
+    is_judged_rightly(@results[i], @competition.rounds[i], @findings, @policy)
+  }
   claim @competition.has_no_repeats() and @findings.scores_by_ruling(@competition)
 
 // What the academy has done about a round: whom it let in, and whom it has paid.

@@ -3,9 +3,10 @@ part lemmas/results
 
 import json { Json }
 import ./competition { Entry, Round, TieAtCut }
+import ./judging_rules { Merit, counts, is_judged_rightly, is_right_place, merit, stands_rightly }
 import ./money { Aed }
 import ./policy { Policy }
-import ./ranking { Contender, Placing, Score, rank }
+import ./ranking { Contender, Placing, Score, has_equal_share, has_right_place, rank }
 import ./rulings { Findings }
 
 pub data RoundResult is Json {
@@ -41,9 +42,10 @@ pub fn judge(
   policy: Policy,
   last: Map<Text, Standing> = Map(),
 ) -> RoundResult {
-  proved require round.has_no_repeats()
+  proved require round.has_no_repeats() and findings.scores_round_by_ruling(round)
   claim is_true_to(result, round, findings)
   claim has_each_entrant_once(result, round)
+  claim is_judged_rightly(result, round, findings, policy)
 
   qualified = qualifiers(round, earlier)
   var contenders = List<Contender>(), struck = List<Standing>()
@@ -56,6 +58,15 @@ pub fn judge(
     invariant every one in contenders { was_entered(one.poet, one.score, round, findings) }
     invariant every one in struck { was_entered(one.poet, one.score, round, findings) }
     invariant struck.sum(standing => standing.prize().units) == 0
+    invariant contenders.map(one => one.poet)
+      == round.entries[..at]
+        .filter(one => counts(one, round, qualified, findings, policy))
+        .map(one => Text(one.poet))
+    invariant contenders.map(one => merit_of(one))
+      == round.entries[..at]
+        .filter(one => counts(one, round, qualified, findings, policy))
+        .map(one => merit(one, round, findings))
+    invariant every one in struck { stands_rightly(one, round, qualified, findings, policy) }
 
     entry = findings.current(round.name, original)
     if exclusion(round, entry, qualified, findings, policy) is some(outcome) {
@@ -67,6 +78,7 @@ pub fn judge(
 
   placings = rank(contenders, round.prizes)
   proof nobody_is_lost(placings, contenders, struck, round.entries)
+  proof placed_rightly(placings, contenders, round, qualified, findings, policy)
 
   unfilled = round.prizes[min(contenders.size, round.prizes.size)..]
   RoundResult {
@@ -119,6 +131,9 @@ fn exclusion(
 }
 
 fn contender(round: Round, entry: Entry, last: Map<Text, Standing>) -> Contender {
+  claim result.poet == entry.poet and result.score == entry.score
+  claim result.tie_breaks == round.tie_breaks.map(mark => entry.marks.get(mark) else 0)
+
   tie_breaks = round.tie_breaks.map(mark => entry.marks.get(mark) else panic("marks were checked"))
   last_prize: Aed = if last.get(entry.poet) is some(standing) { standing.prize() } else { 0 }
   Contender { poet: entry.poet, score: entry.score, tie_breaks, last_prize }

@@ -147,9 +147,11 @@ pub fn Findings.after(self, rulings: [Ruling], competition: Competition) -> Find
 
 // Whether every score and mark is the one that the latest ruling on it gave, or else the original.
 pub spec fn Findings.scores_by_ruling(self, competition: Competition) -> Bool {
-  every round in competition.rounds {
-    every entry in round.entries { @is_scored_by_ruling(round.name, entry) }
-  }
+  every round in competition.rounds { @scores_round_by_ruling(round) }
+}
+
+pub spec fn Findings.scores_round_by_ruling(self, round: Round) -> Bool {
+  every entry in round.entries { @is_scored_by_ruling(round.name, entry) }
 }
 
 spec fn Findings.is_scored_by_ruling(self, round: Text, entry: Entry) -> Bool {

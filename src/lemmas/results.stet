@@ -28,3 +28,53 @@ proof fn nobody_is_lost(
   permutation_distinct(listed, entrants, poet => poet)
   prove every i in 0..entries.size { listed.has(entrants[i]) }
 }
+
+spec fn merit_of(contender: Contender) -> Merit {
+  Merit { score: contender.score, marks: contender.tie_breaks }
+}
+
+proof fn placed_rightly(
+  placings: [Placing],
+  contenders: [Contender],
+  round: Round,
+  qualified: Set<Text>,
+  findings: Findings,
+  policy: Policy,
+) {
+  spec field = round.entries.filter(entry => counts(entry, round, qualified, findings, policy))
+  spec merits = field.map(entry => merit(entry, round, findings))
+
+  require is_permutation(placings.map(one => one.contender), contenders)
+  require every placing in placings {
+    has_right_place(placing, contenders) and has_equal_share(placing, round.prizes)
+  }
+
+  require contenders.map(one => one.poet) == field.map(one => Text(one.poet))
+  require contenders.map(one => merit_of(one)) == merits
+
+  claim every placing in placings {
+    stands_rightly(placed_standing(placing), round, qualified, findings, policy)
+  }
+
+  prove every placing in placings {
+    stands_rightly(placed_standing(placing), round, qualified, findings, policy)
+  } by {
+    prove contenders.has(placing.contender)
+    if contenders.find(placing.contender) is some(at) {
+      place_by_merit(placing, contenders)
+      prove contenders.map(one => merit_of(one))[at] == merits[at]
+      prove contenders.map(one => one.poet)[at] == field.map(one => Text(one.poet))[at]
+      prove merit_of(placing.contender) == merit(field[at], round, findings)
+      prove round.entries.has(field[at]) and counts(field[at], round, qualified, findings, policy)
+    }
+  }
+}
+
+proof fn place_by_merit(placing: Placing, contenders: [Contender]) {
+  require has_right_place(placing, contenders)
+  claim is_right_place(
+    Place { place: placing.place, tied: placing.tied, prize: placing.prize },
+    merit_of(placing.contender),
+    contenders.map(one => merit_of(one)),
+  )
+}

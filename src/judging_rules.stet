@@ -1,0 +1,92 @@
+// What it means for a round to be judged rightly. Only claims use this, and it's worded from the
+// secretary's records and the rulings, so that it shares no decision with the code that it checks.
+import ./competition { Entry, Round }
+import ./policy { Policy }
+import ./pooling { fils_for_top, is_equal_share }
+import ./ranking { Score }
+import ./results { Place, RoundResult, Standing }
+import ./rulings { Findings, mark_after, score_after }
+
+// Whether every entry is placed, or else struck out, as the rulings and the policy say.
+pub spec fn is_judged_rightly(
+  judged: RoundResult,
+  round: Round,
+  findings: Findings,
+  policy: Policy,
+) -> Bool {
+  every standing in judged.standings {
+    stands_rightly(standing, round, judged.qualified, findings, policy)
+  }
+}
+
+pub spec fn stands_rightly(
+  standing: Standing,
+  round: Round,
+  qualified: Set<Text>,
+  findings: Findings,
+  policy: Policy,
+) -> Bool {
+  opaque
+
+  ranked = round.entries.filter(entry => counts(entry, round, qualified, findings, policy))
+  merits = ranked.map(entry => merit(entry, round, findings))
+  any entry in round.entries {
+    entry.poet == standing.poet
+      and standing.score == score_after(findings.heard, round.name, entry)
+      and (standing.outcome is :placed(_)) == counts(entry, round, qualified, findings, policy)
+      and if standing.outcome is :placed(placed) {
+        is_right_place(placed, merit(entry, round, findings), merits)
+          and is_right_share(placed, round)
+      } else {
+        is_right_reason(standing, round, findings)
+      }
+  }
+}
+
+// Whether an entry is one of those that are ranked.
+pub spec fn counts(
+  entry: Entry,
+  round: Round,
+  qualified: Set<Text>,
+  findings: Findings,
+  policy: Policy,
+) -> Bool {
+  is_struck =
+    findings.disqualified.has(entry.poet) or findings.is_ineligible(round.name, entry.poet)
+  has_seat = round.qualifying is none or entry.wild_card or qualified.has(entry.poet)
+  is_spared = policy.later_results is :stand and not findings.at_fault.has(entry.poet)
+  not is_struck and (has_seat or is_spared)
+}
+
+spec fn is_right_reason(standing: Standing, round: Round, findings: Findings) -> Bool {
+  if findings.disqualified.has(standing.poet) { return standing.outcome is :disqualified }
+  if findings.is_ineligible(round.name, standing.poet) { return standing.outcome is :ineligible }
+  standing.outcome is :not_qualified
+}
+
+// An entry's score and its marks, most important first, after every correction.
+pub spec data Merit { score: Score, marks: List<Score> }
+
+pub spec fn merit(entry: Entry, round: Round, findings: Findings) -> Merit {
+  Merit {
+    score: score_after(findings.heard, round.name, entry),
+    marks: round.tie_breaks.map(mark => mark_after(findings.heard, round.name, entry, mark) else 0),
+  }
+}
+
+spec fn is_better(a: Merit, b: Merit) -> Bool {
+  if a.score == b.score { a.marks > b.marks } else { a.score > b.score }
+}
+
+// A place is one more than the number who did better, and is shared by all who did just as well.
+pub spec fn is_right_place(placed: Place, own: Merit, merits: [Merit]) -> Bool {
+  placed.place == 1 + merits.count(other => is_better(other, own))
+    and placed.tied == merits.count(other => other == own)
+}
+
+// A prize is an equal share of those for the places that the tie occupies.
+spec fn is_right_share(placed: Place, round: Round) -> Bool {
+  above = placed.place - 1
+  pool = fils_for_top(round.prizes, above + placed.tied) - fils_for_top(round.prizes, above)
+  is_equal_share(placed.prize, pool, placed.tied)
+}
