@@ -1,7 +1,7 @@
 // The library's entry point: what a finished competition has awarded, and how an appeal revises it.
 import ./competition { Competition }
 import ./entitlements { dues, missed_by }
-import ./judging_rules { is_judged_rightly }
+import ./judging_rules { is_judged_rightly, is_qualified_rightly }
 import ./ledger { Ledger, is_allowed }
 import ./policy { Policy }
 import ./problems { Problem }
@@ -22,6 +22,9 @@ pub type Awards {
   claim every i in 0..@results.size { has_each_entrant_once(@results[i], @competition.rounds[i]) }
   claim every i in 0..@results.size {
     is_judged_rightly(@results[i], @competition.rounds[i], @findings, @policy)
+  }
+  claim every i in 0..@results.size {
+    is_qualified_rightly(@results[i].qualified, @competition.rounds[i], @results[..i])
   }
   claim @competition.has_no_repeats() and @findings.scores_by_ruling(@competition)
 

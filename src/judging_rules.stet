@@ -1,6 +1,6 @@
 // What it means for a round to be judged rightly. Only claims use this, and it's worded from the
 // secretary's records and the rulings, so that it shares no decision with the code that it checks.
-import ./competition { Entry, Round }
+import ./competition { Entry, Round, Source, TieAtCut }
 import ./policy { Policy }
 import ./pooling { fils_for_top, is_equal_share }
 import ./ranking { Score }
@@ -89,4 +89,37 @@ spec fn is_right_share(placed: Place, round: Round) -> Bool {
   above = placed.place - 1
   pool = fils_for_top(round.prizes, above + placed.tied) - fils_for_top(round.prizes, above)
   is_equal_share(placed.prize, pool, placed.tied)
+}
+
+// Whether those who qualify for a round are exactly those who make the cut in one that feeds it.
+pub spec fn is_qualified_rightly(
+  qualified: Set<Text>,
+  round: Round,
+  earlier: [RoundResult],
+) -> Bool {
+  every poet: Text {
+    qualified.has(poet)
+      == (round.qualifying is some(qualifying) and any source in qualifying.from {
+        goes_through(poet, source, qualifying.tie_at_cut, earlier)
+      })
+  }
+}
+
+pub spec fn goes_through(
+  poet: Text,
+  source: Source,
+  tie_at_cut: TieAtCut,
+  earlier: [RoundResult],
+) -> Bool {
+  any feeder in earlier {
+    feeder.round == source.round and any standing in feeder.standings {
+      standing.poet == poet and makes_cut(standing, source.places, tie_at_cut)
+    }
+  }
+}
+
+pub spec fn makes_cut(standing: Standing, places: Int, tie_at_cut: TieAtCut) -> Bool {
+  :placed(placed) = standing.outcome else return false
+  seats_left = places - (placed.place - 1)
+  seats_left >= if tie_at_cut is :all_advance { 1 } else { placed.tied }
 }

@@ -3,7 +3,10 @@ part lemmas/results
 
 import json { Json }
 import ./competition { Entry, Round, TieAtCut }
-import ./judging_rules { Merit, counts, is_judged_rightly, is_right_place, merit, stands_rightly }
+import ./judging_rules {
+  Merit, counts, goes_through, is_judged_rightly, is_qualified_rightly, makes_cut, is_right_place,
+  merit, stands_rightly,
+}
 import ./money { Aed }
 import ./policy { Policy }
 import ./ranking { Contender, Placing, Score, has_equal_share, has_right_place, rank }
@@ -43,6 +46,8 @@ pub fn judge(
   last: Map<Text, Standing> = Map(),
 ) -> RoundResult {
   proved require round.has_no_repeats() and findings.scores_round_by_ruling(round)
+  proved require earlier.all_distinct(judged => judged.round)
+  claim is_qualified_rightly(result.qualified, round, earlier)
   claim is_true_to(result, round, findings)
   claim has_each_entrant_once(result, round)
   claim is_judged_rightly(result, round, findings, policy)
@@ -148,12 +153,29 @@ fn placed_standing(placing: Placing) -> Standing {
 }
 
 fn qualifiers(round: Round, earlier: [RoundResult]) -> Set<Text> {
+  proved require earlier.all_distinct(judged => judged.round)
+  claim is_qualified_rightly(result, round, earlier)
+
   var poets = Set<Text>()
   qualifying = round.qualifying else return poets
-  for source in qualifying.from {
+  for at, source in qualifying.from {
+    invariant every poet: Text {
+      poets.has(poet) == any done in qualifying.from[..at] {
+        goes_through(poet, done, qualifying.tie_at_cut, earlier)
+      }
+    }
+
     feeder = earlier.first_where(judged => judged.round == source.round)
       else panic("a source was checked to be an earlier round")
-    for standing in feeder.standings {
+    spec already = poets
+    for number, standing in feeder.standings {
+      invariant every poet: Text {
+        poets.has(poet)
+          == (already.has(poet) or any done in feeder.standings[..number] {
+            done.poet == poet and makes_cut(done, source.places, qualifying.tie_at_cut)
+          })
+      }
+
       if standing.outcome is :placed(placed)
           and advances(placed, source.places, qualifying.tie_at_cut) {
         poets.add(standing.poet)
