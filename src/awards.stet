@@ -1,8 +1,9 @@
 // The library's entry point: what a finished competition has awarded, and how an appeal revises it.
-import ./competition { Competition }
+import ./competition { Competition, Round }
 import ./entitlements { dues, missed_by }
 import ./judging_rules { is_judged_rightly, is_qualified_rightly }
 import ./ledger { Ledger, is_allowed }
+import ./payment_rules { fair_holding, fils_due, fils_won }
 import ./policy { Policy }
 import ./problems { Problem }
 import ./results { RoundResult, has_each_entrant_once, is_admitted, is_true_to, judge }
@@ -27,9 +28,35 @@ pub type Awards {
     is_qualified_rightly(@results[i].qualified, @competition.rounds[i], @results[..i])
   }
   claim @competition.has_no_repeats() and @findings.scores_by_ruling(@competition)
+  // Nobody ever holds less than they're due.
+  claim @books.size == @results.size
+  claim every i in 0..@books.size { @books[i].covers(@competition.rounds[i], @results[i]) }
 
 // What the academy has done about a round: whom it let in, and whom it has paid.
 type Book { invited: Set<Text>, ledger: Ledger }
+
+spec fn Book.covers(self, round: Round, judged: RoundResult) -> Bool {
+  every poet: Text {
+    @ledger.held(poet) >= @ledger.due(poet)
+      and @ledger.due(poet) == fils_due(poet, round, judged, @invited)
+  }
+}
+
+// What a poet has been paid for the round at `at`, less what they've repaid, in fils.
+pub spec fn Awards.held(self, at: Int, poet: Text) -> Int {
+  if @books.get(at) is some(book) { book.ledger.held(poet) } else { 0 }
+}
+
+// What they're due for it, going by its standings.
+pub spec fn Awards.due(self, at: Int, poet: Text) -> Int {
+  if not (0 <= at < @books.size) { return 0 }
+  fils_due(poet, @competition.rounds[at], @results[at], @books[at].invited)
+}
+
+// The poets who qualified for that round when it was held.
+pub spec fn Awards.was_invited(self, at: Int, poet: Text) -> Bool {
+  @books.get(at) is some(book) and book.invited.has(poet)
+}
 
 // Works out what was awarded and paid when the competition ended.
 pub fn Awards.new(competition: Competition, policy: Policy) -> Awards fails Problem {
@@ -39,6 +66,16 @@ pub fn Awards.new(competition: Competition, policy: Policy) -> Awards fails Prob
 
   claim if succeeds {
     result.findings.at_fault.is_empty() and result.findings.heard.size == 0
+  }
+
+  // Each poet starts with the prize that they won, and those who qualified were invited.
+  claim if succeeds {
+    every at in 0..competition.rounds.size {
+      every poet: Text {
+        result.held(at, poet) == fils_won(poet, result.results[at])
+          and result.was_invited(at, poet) == result.results[at].qualified.has(poet)
+      }
+    }
   }
 
   competition.check()
@@ -81,6 +118,20 @@ pub fn Awards.revise(edit self, rulings: [Ruling]) -> Revision fails Problem {
 
   claim if succeeds {
     result.cost.total.units == fils_spent(result, @policy.certificate_cost)
+  }
+
+  // Each poet ends up with their due, and with what the policy protects of what they held before.
+  claim if succeeds {
+    every at in 0..@results.size {
+      every poet: Text {
+        @held(at, poet) == fair_holding(
+          (old self).held(at, poet),
+          @due(at, poet),
+          @findings.at_fault.has(poet),
+          @policy.overpayments,
+        ) and @was_invited(at, poet) == (old self).was_invited(at, poet)
+      }
+    }
   }
 
   @findings = @findings.after(rulings, @competition)

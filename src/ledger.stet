@@ -1,6 +1,7 @@
 // What each poet has been paid for one round, and the payments that put it right.
 import json { Json }
 import ./money { Aed }
+import ./payment_rules { fair_holding }
 import ./policy { Overpayments }
 import ./settlement { follows_policy, settle }
 
@@ -17,7 +18,19 @@ data Account { paid: Aed = 0, due: Aed = 0 }
 
 pub type Ledger { round: Text, accounts: Map<Text, Account> }
 
+pub spec fn Ledger.held(self, poet: Text) -> Int {
+  if @accounts.get(poet) is some(account) { account.paid.units } else { 0 }
+}
+
+pub spec fn Ledger.due(self, poet: Text) -> Int {
+  if @accounts.get(poet) is some(account) { account.due.units } else { 0 }
+}
+
 pub fn Ledger.paid_in_full(round: Str, dues: Map<Text, Aed>) -> Ledger {
+  claim every poet: Text {
+    result.due(poet) == (dues.get(poet) else 0).units and result.held(poet) == result.due(poet)
+  }
+
   var accounts = Map<Text, Account>()
   for poet, due in dues { accounts[poet] = Account { paid: due, due } }
   Ledger { round, accounts }
@@ -31,9 +44,26 @@ pub fn Ledger.reconcile(
   overpayments: Overpayments,
 ) -> Payments {
   claim every line in result.repayments { is_allowed(line, at_fault, overpayments) }
+  claim every poet: Text {
+    @due(poet) == (dues.get(poet) else 0).units
+      and @held(poet)
+        == fair_holding((old self).held(poet), @due(poet), at_fault.has(poet), overpayments)
+  }
 
   var payments = Payments {}
-  for poet in Set.of(dues.keys() + @accounts.keys()) {
+  poets = Set.of(dues.keys() + @accounts.keys())
+  prove every poet: Text { poets.has(poet) == (dues.has(poet) or @accounts.has(poet)) }
+  for poet in poets {
+    invariant every other: Text {
+      if poets.has(other) and not _rest.has(other) {
+        @due(other) == (dues.get(other) else 0).units
+          and @held(other)
+            == fair_holding((old self).held(other), @due(other), at_fault.has(other), overpayments)
+      } else {
+        @accounts.get(other) == (old @accounts).get(other)
+      }
+    }
+
     account = @accounts.get(poet) else Account {}
     due: Aed = dues.get(poet) else 0
     settled = settle(account.paid, due, at_fault.has(poet), overpayments)

@@ -1,0 +1,34 @@
+// What each poet is due and may keep for a round, in fils. Only claims use this, and it shares no
+// decision with the code that it checks.
+import ./competition { Round }
+import ./policy { Overpayments }
+import ./results { RoundResult }
+
+// Whether a poet has earned a place in a round that they weren't invited to and didn't enter.
+pub spec fn has_missed(poet: Text, round: Round, judged: RoundResult, invited: Set<Text>) -> Bool {
+  judged.qualified.has(poet)
+    and not invited.has(poet)
+    and every entry in round.entries { entry.poet != poet }
+}
+
+pub spec fn fils_due(poet: Text, round: Round, judged: RoundResult, invited: Set<Text>) -> Int {
+  if round.qualifying is some(qualifying) and has_missed(poet, round, judged, invited) {
+    return qualifying.compensation.units
+  }
+
+  fils_won(poet, judged)
+}
+
+pub spec fn fils_won(poet: Text, judged: RoundResult) -> Int {
+  judged.standings.sum(standing => if standing.poet == poet { standing.prize().units } else { 0 })
+}
+
+// What a poet who held `held` should hold once they're due `due`.
+pub spec fn fair_holding(held: Int, due: Int, at_fault: Bool, overpayments: Overpayments) -> Int {
+  if held <= due or at_fault { return due }
+  match overpayments {
+    :keep => held
+    :keep_up_to(limit) => min(held, due + limit.units)
+    :repay => due
+  }
+}
