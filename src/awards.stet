@@ -4,7 +4,7 @@ import ./entitlements { dues, missed_by }
 import ./judging_rules { is_judged_rightly, is_qualified_rightly }
 import ./ledger { Ledger, is_allowed }
 import ./payment_rules { fair_holding, fils_due, fils_won }
-import ./policy { Policy }
+import ./policy { Overpayments, Policy }
 import ./problems { Problem }
 import ./results { RoundResult, has_each_entrant_once, is_admitted, is_true_to, judge }
 import ./revision { Revision, fils_spent }
@@ -140,18 +140,40 @@ pub fn Awards.revise(edit self, rulings: [Ruling]) -> Revision fails Problem {
   for at, round in @competition.rounds {
     before = @results[at]
     after = judge(round, judged, @findings, @policy, before.by_poet())
-    edit book = @books[at]
-    missed = missed_by(round, after.qualified, book.invited)
-    payments =
-      book.ledger.reconcile(dues(round, after, missed), @findings.at_fault, @policy.overpayments)
-
-    changes.add_moves(round, before, after)
-    changes.add_entitlements(before, after, missed)
-    changes.add_payments(payments, missed)
+    changes.append(
+      @books[at].revise(round, before, after, @findings.at_fault, @policy.overpayments)
+    )
     judged.push(after)
   }
 
   @results = judged
   changes.cost = changes.add_up(@policy.certificate_cost)
+  changes
+}
+
+// Settles the round's accounts, and returns what has changed in that round.
+fn Book.revise(
+  edit self,
+  round: Round,
+  before: RoundResult,
+  after: RoundResult,
+  at_fault: Set<Text>,
+  overpayments: Overpayments,
+) -> Revision {
+  proved require has_each_entrant_once(after, round)
+  claim identical(@invited, old @invited) and @covers(round, after)
+  claim every line in result.repayments { is_allowed(line, at_fault, overpayments) }
+  claim every poet: Text {
+    @ledger.held(poet)
+      == fair_holding((old @ledger).held(poet), @ledger.due(poet), at_fault.has(poet), overpayments)
+  }
+
+  missed = missed_by(round, after.qualified, @invited)
+  payments = @ledger.reconcile(dues(round, after, missed), at_fault, overpayments)
+
+  var changes = Revision {}
+  changes.add_moves(round, before, after)
+  changes.add_entitlements(before, after, missed)
+  changes.add_payments(payments, missed)
   changes
 }

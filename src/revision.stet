@@ -77,6 +77,19 @@ pub fn Revision.add_payments(edit self, payments: Payments, missed: Set<Text>) {
   @protected += payments.protected
 }
 
+// Adds another round's lines. It leaves the cost to `add_up`.
+pub fn Revision.append(edit self, take other: Revision) {
+  @moves += take other.moves
+  @should_have_advanced += take other.should_have_advanced
+  @no_longer_qualified += take other.no_longer_qualified
+  @top_ups += take other.top_ups
+  @compensation += take other.compensation
+  @repayments += take other.repayments
+  @protected += take other.protected
+  @unawarded += take other.unawarded
+  @certificates += take other.certificates
+}
+
 pub fn Revision.add_up(self, certificate_cost: Amount) -> Cost {
   claim result.total.units == fils_spent(self, certificate_cost)
 
