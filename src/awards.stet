@@ -3,11 +3,11 @@ import ./competition { Competition, Round }
 import ./entitlements { dues, missed_by }
 import ./judging_rules { is_judged_rightly, is_qualified_rightly }
 import ./ledger { Ledger, is_allowed }
-import ./payment_rules { fair_holding, fils_due, fils_won }
+import ./payment_rules { Balance, fair_holding, fils_due, fils_won, has_missed }
 import ./policy { Overpayments, Policy }
 import ./problems { Problem }
 import ./results { RoundResult, has_each_entrant_once, is_admitted, is_true_to, judge }
-import ./revision { Revision, fils_spent }
+import ./revision { Cost, Revision, fils_spent }
 import ./rulings { Findings, Ruling, blames_by_ruling }
 
 pub type Awards {
@@ -36,7 +36,7 @@ pub type Awards {
 type Book { invited: Set<Text>, ledger: Ledger }
 
 spec fn Book.covers(self, round: Round, judged: RoundResult) -> Bool {
-  every poet: Text {
+  @ledger.round == round.name and every poet: Text {
     @ledger.held(poet) >= @ledger.due(poet)
       and @ledger.due(poet) == fils_due(poet, round, judged, @invited)
   }
@@ -56,6 +56,23 @@ pub spec fn Awards.due(self, at: Int, poet: Text) -> Int {
 // The poets who qualified for that round when it was held.
 pub spec fn Awards.was_invited(self, at: Int, poet: Text) -> Bool {
   @books.get(at) is some(book) and book.invited.has(poet)
+}
+
+// Whether they've earned a place in it, but had no chance to take part.
+pub spec fn Awards.has_missed(self, at: Int, poet: Text) -> Bool {
+  0 <= at < @books.size
+    and has_missed(poet, @competition.rounds[at], @results[at], @books[at].invited)
+}
+
+// How their money for it has changed since `before`.
+pub spec fn Awards.balance(self, before: Awards, at: Int, poet: Text) -> Balance {
+  Balance {
+    poet,
+    held: before.held(at, poet),
+    holds: @held(at, poet),
+    was_due: before.due(at, poet),
+    due: @due(at, poet),
+  }
 }
 
 // Works out what was awarded and paid when the competition ended.
@@ -134,10 +151,48 @@ pub fn Awards.revise(edit self, rulings: [Ruling]) -> Revision fails Problem {
     }
   }
 
+  // Each change in what a poet holds is listed once, with the true sums, and nothing else is
+  // listed.
+  claim if succeeds {
+    every at, round in @competition.rounds {
+      every poet: Text {
+        result.in_round(round.name).lists(@balance(old self, at, poet), @has_missed(at, poet))
+      }
+    }
+  }
+
+  claim if succeeds {
+    every name: Text {
+      @competition.rounds.any(round => round.name == name)
+        or identical(result.in_round(name), Revision {})
+    }
+  }
+
   @findings = @findings.after(rulings, @competition)
 
   var changes = Revision {}, judged = List<RoundResult>()
   for at, round in @competition.rounds {
+    invariant every line in changes.repayments {
+      is_allowed(line, @findings.at_fault, @policy.overpayments)
+    }
+
+    invariant judged.size == at and @books.size == @results.size
+    invariant every i in at..@books.size { identical(@books[i], (old @books)[i]) }
+    invariant every name: Text {
+      identical(changes.in_round(name), Revision {})
+        or any i in 0..at { @competition.rounds[i].name == name }
+    }
+
+    invariant every i in 0..at {
+      lists_round(
+        changes.in_round(@competition.rounds[i].name),
+        @competition.rounds[i],
+        judged[i],
+        (old @books)[i],
+        @books[i],
+      )
+    }
+
     before = @results[at]
     after = judge(round, judged, @findings, @policy, before.by_poet())
     changes.append(
@@ -160,7 +215,9 @@ fn Book.revise(
   at_fault: Set<Text>,
   overpayments: Overpayments,
 ) -> Revision {
-  proved require has_each_entrant_once(after, round)
+  proved require has_each_entrant_once(after, round) and @covers(round, before)
+  claim result.is_only_about(round.name) and result.cost == Cost {}
+  claim lists_round(result, round, after, old self, self)
   claim identical(@invited, old @invited) and @covers(round, after)
   claim every line in result.repayments { is_allowed(line, at_fault, overpayments) }
   claim every poet: Text {
@@ -176,4 +233,19 @@ fn Book.revise(
   changes.add_entitlements(before, after, missed)
   changes.add_payments(payments, missed)
   changes
+}
+
+spec fn lists_round(
+  changes: Revision,
+  round: Round,
+  judged: RoundResult,
+  before: Book,
+  after: Book,
+) -> Bool {
+  every poet: Text {
+    changes.lists(
+      after.ledger.balance(before.ledger, poet),
+      has_missed(poet, round, judged, after.invited),
+    )
+  }
 }

@@ -1,7 +1,7 @@
 // What each poet has been paid for one round, and the payments that put it right.
 import json { Json }
 import ./money { Aed }
-import ./payment_rules { fair_holding }
+import ./payment_rules { Balance, fair_holding, is_listed }
 import ./policy { Overpayments }
 import ./settlement { follows_policy, settle }
 
@@ -16,7 +16,7 @@ pub data Payments {
 
 data Account { paid: Aed = 0, due: Aed = 0 }
 
-pub type Ledger { round: Text, accounts: Map<Text, Account> }
+pub type Ledger { pub readonly round: Text, accounts: Map<Text, Account> }
 
 pub spec fn Ledger.held(self, poet: Text) -> Int {
   if @accounts.get(poet) is some(account) { account.paid.units } else { 0 }
@@ -26,7 +26,28 @@ pub spec fn Ledger.due(self, poet: Text) -> Int {
   if @accounts.get(poet) is some(account) { account.due.units } else { 0 }
 }
 
+pub spec fn Ledger.balance(self, before: Ledger, poet: Text) -> Balance {
+  Balance {
+    poet,
+    held: before.held(poet),
+    holds: @held(poet),
+    was_due: before.due(poet),
+    due: @due(poet),
+  }
+}
+
+pub spec fn Payments.lists(self, balance: Balance) -> Bool {
+  is_listed(@top_ups, balance, balance.gain())
+    and is_listed(@repayments, balance, -balance.gain())
+    and is_listed(@protected, balance, balance.newly_protected())
+}
+
+pub spec fn Payments.are_for(self, round: Text) -> Bool {
+  every line in @top_ups + @repayments + @protected { line.round == round }
+}
+
 pub fn Ledger.paid_in_full(round: Str, dues: Map<Text, Aed>) -> Ledger {
+  claim result.round == round
   claim every poet: Text {
     result.due(poet) == (dues.get(poet) else 0).units and result.held(poet) == result.due(poet)
   }
@@ -50,6 +71,9 @@ pub fn Ledger.reconcile(
         == fair_holding((old self).held(poet), @due(poet), at_fault.has(poet), overpayments)
   }
 
+  claim @round == old @round and result.are_for(@round)
+  claim every poet: Text { result.lists(@balance(old self, poet)) }
+
   var payments = Payments {}
   poets = Set.of(dues.keys() + @accounts.keys())
   prove every poet: Text { poets.has(poet) == (dues.has(poet) or @accounts.has(poet)) }
@@ -63,6 +87,9 @@ pub fn Ledger.reconcile(
         @accounts.get(other) == (old @accounts).get(other)
       }
     }
+
+    invariant payments.are_for(@round)
+    invariant every other: Text { payments.lists(@balance(old self, other)) }
 
     account = @accounts.get(poet) else Account {}
     due: Aed = dues.get(poet) else 0

@@ -1,6 +1,7 @@
 // What each poet is due and may keep for a round, in fils. Only claims use this, and it shares no
 // decision with the code that it checks.
 import ./competition { Round }
+import ./ledger { Payment }
 import ./policy { Overpayments }
 import ./results { RoundResult }
 
@@ -31,4 +32,24 @@ pub spec fn fair_holding(held: Int, due: Int, at_fault: Bool, overpayments: Over
     :keep_up_to(limit) => min(held, due + limit.units)
     :repay => due
   }
+}
+
+// What an appeal does to one poet's money for one round.
+pub spec data Balance { poet: Text, held: Int, holds: Int, was_due: Int, due: Int }
+
+// Whether the balance has one true line for `amount`, or none if that isn't positive.
+pub spec fn is_listed(lines: [Payment], balance: Balance, amount: Int) -> Bool {
+  own = lines.filter(line => line.poet == balance.poet)
+  if amount <= 0 { return own.size == 0 }
+  own.size == 1
+    and own[0].amount.units == amount
+    and own[0].paid.units == balance.held
+    and own[0].due.units == balance.due
+}
+
+pub spec fn Balance.gain(self) -> Int { @holds - @held }
+
+// Protected money is only news if what's due has changed.
+pub spec fn Balance.newly_protected(self) -> Int {
+  if @due == @was_due { 0 } else { @holds - @due }
 }

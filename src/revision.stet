@@ -1,9 +1,12 @@
 // Everything that one appeal changes.
+part lemmas/revision
+
 import json { Json }
 import ./certificates { CertificateChange, certificate_change }
 import ./competition { Round }
 import ./ledger { Payment, Payments }
 import ./money { Aed, Amount }
+import ./payment_rules { Balance, is_listed }
 import ./results { RoundResult, Standing }
 
 pub data Revision is Json {
@@ -37,9 +40,49 @@ pub data Unawarded { round: Text, before: Aed, after: Aed }
 // A poet's right to a place in a later round.
 pub data Entitlement { round: Text, poet: Text }
 
+// The lines that are about one round.
+pub spec fn Revision.in_round(self, round: Text) -> Revision {
+  Revision {
+    moves: @moves.filter(line => line.round == round),
+    should_have_advanced: @should_have_advanced.filter(line => line.round == round),
+    no_longer_qualified: @no_longer_qualified.filter(line => line.round == round),
+    top_ups: @top_ups.filter(line => line.round == round),
+    compensation: @compensation.filter(line => line.round == round),
+    repayments: @repayments.filter(line => line.round == round),
+    protected: @protected.filter(line => line.round == round),
+    unawarded: @unawarded.filter(line => line.round == round),
+    certificates: @certificates.filter(line => line.round == round),
+  }
+}
+
+pub spec fn Revision.is_only_about(self, round: Text) -> Bool {
+  @moves.all(line => line.round == round)
+    and @should_have_advanced.all(line => line.round == round)
+    and @no_longer_qualified.all(line => line.round == round)
+    and @top_ups.all(line => line.round == round)
+    and @compensation.all(line => line.round == round)
+    and @repayments.all(line => line.round == round)
+    and @protected.all(line => line.round == round)
+    and @unawarded.all(line => line.round == round)
+    and @certificates.all(line => line.round == round)
+}
+
+// Whether one round's lines say exactly what happens to a poet's money. What they gain is
+// compensation if they missed the round, and otherwise a top-up.
+pub spec fn Revision.lists(self, balance: Balance, has_missed: Bool) -> Bool {
+  is_listed(@top_ups, balance, if has_missed { 0 } else { balance.gain() })
+    and is_listed(@compensation, balance, if has_missed { balance.gain() } else { 0 })
+    and is_listed(@repayments, balance, -balance.gain())
+    and is_listed(@protected, balance, balance.newly_protected())
+}
+
 pub fn Revision.add_moves(edit self, round: Round, before: RoundResult, after: RoundResult) {
+  claim if (old self).is_only_about(round.name) { @is_only_about(round.name) }
+
   earlier = before.by_poet()
   for standing in after.standings {
+    invariant if (old self).is_only_about(round.name) { @is_only_about(round.name) }
+
     was = earlier.get(standing.poet) else panic("a round's entrants never change")
     if was == standing { continue }
     @moves.push(Move { round: round.name, before: was, after: standing })
@@ -61,16 +104,34 @@ pub fn Revision.add_entitlements(
   after: RoundResult,
   missed: Set<Text>,
 ) {
+  claim if (old self).is_only_about(after.round) { @is_only_about(after.round) }
+
   for poet in missed.difference(before.qualified) {
+    invariant if (old self).is_only_about(after.round) { @is_only_about(after.round) }
+
     @should_have_advanced.push(Entitlement { round: after.round, poet })
   }
 
   for poet in before.qualified.difference(after.qualified) {
+    invariant if (old self).is_only_about(after.round) { @is_only_about(after.round) }
+
     @no_longer_qualified.push(Entitlement { round: after.round, poet })
   }
 }
 
 pub fn Revision.add_payments(edit self, payments: Payments, missed: Set<Text>) {
+  proved require (@top_ups + @compensation + @repayments + @protected).size == 0
+  claim identical(@repayments, payments.repayments)
+  claim every round: Text {
+    if (old self).is_only_about(round) and payments.are_for(round) { @is_only_about(round) }
+  }
+
+  claim every balance: Balance {
+    if payments.lists(balance) { @lists(balance, missed.has(balance.poet)) }
+  } by {
+    splits_by_poet(payments.top_ups, missed, balance.poet)
+  }
+
   @top_ups += payments.top_ups.filter(line => not missed.has(line.poet))
   @compensation += payments.top_ups.filter(line => missed.has(line.poet))
   @repayments += payments.repayments
@@ -79,6 +140,20 @@ pub fn Revision.add_payments(edit self, payments: Payments, missed: Set<Text>) {
 
 // Adds another round's lines. It leaves the cost to `add_up`.
 pub fn Revision.append(edit self, take other: Revision) {
+  claim every round: Text {
+    if (old other).is_only_about(round) and identical((old self).in_round(round), Revision {}) {
+      identical(@in_round(round), Revision { ..old other, cost: Cost {} })
+    }
+  }
+
+  claim every round: Text {
+    every another: Text {
+      if (old other).is_only_about(round) and another != round {
+        identical(@in_round(another), (old self).in_round(another))
+      }
+    }
+  }
+
   @moves += take other.moves
   @should_have_advanced += take other.should_have_advanced
   @no_longer_qualified += take other.no_longer_qualified
