@@ -7,7 +7,7 @@ import ./payment_rules { Balance, fair_holding, fils_due, fils_won, has_missed }
 import ./policy { Overpayments, Policy }
 import ./problems { Problem }
 import ./results { RoundResult, has_each_entrant_once, is_admitted, is_true_to, judge }
-import ./revision { Cost, Revision, fils_spent }
+import ./revision { Cost, Revision, fils_spent, times_named }
 import ./rulings { Findings, Ruling, blames_by_ruling }
 
 pub type Awards {
@@ -168,6 +168,18 @@ pub fn Awards.revise(edit self, rulings: [Ruling]) -> Revision fails Problem {
     }
   }
 
+  // A poet is named once, by the appeal that earns them a place that they missed or takes one away.
+  claim if succeeds {
+    every at, round in @competition.rounds {
+      every poet: Text {
+        times_named(result.in_round(round.name).should_have_advanced, poet)
+            == Int(@has_missed(at, poet) and not (old self).has_missed(at, poet))
+          and times_named(result.in_round(round.name).no_longer_qualified, poet)
+            == Int((old @results)[at].qualified.has(poet) and not @results[at].qualified.has(poet))
+      }
+    }
+  }
+
   @findings = @findings.after(rulings, @competition)
 
   var changes = Revision {}, judged = List<RoundResult>()
@@ -190,6 +202,16 @@ pub fn Awards.revise(edit self, rulings: [Ruling]) -> Revision fails Problem {
         judged[i],
         (old @books)[i],
         @books[i],
+      )
+    }
+
+    invariant every i in 0..at {
+      names_rightly(
+        changes.in_round(@competition.rounds[i].name),
+        @competition.rounds[i],
+        @results[i],
+        judged[i],
+        @books[i].invited,
       )
     }
 
@@ -217,6 +239,7 @@ fn Book.revise(
 ) -> Revision {
   proved require has_each_entrant_once(after, round) and @covers(round, before)
   claim result.is_only_about(round.name) and result.cost == Cost {}
+  claim names_rightly(result, round, before, after, @invited)
   claim lists_round(result, round, after, old self, self)
   claim identical(@invited, old @invited) and @covers(round, after)
   claim every line in result.repayments { is_allowed(line, at_fault, overpayments) }
@@ -247,5 +270,21 @@ spec fn lists_round(
       after.ledger.balance(before.ledger, poet),
       has_missed(poet, round, judged, after.invited),
     )
+  }
+}
+
+spec fn names_rightly(
+  changes: Revision,
+  round: Round,
+  before: RoundResult,
+  after: RoundResult,
+  invited: Set<Text>,
+) -> Bool {
+  every poet: Text {
+    times_named(changes.should_have_advanced, poet) == Int(
+      has_missed(poet, round, after, invited) and not has_missed(poet, round, before, invited)
+    )
+      and times_named(changes.no_longer_qualified, poet)
+        == Int(before.qualified.has(poet) and not after.qualified.has(poet))
   }
 }

@@ -98,21 +98,46 @@ pub fn Revision.add_moves(edit self, round: Round, before: RoundResult, after: R
   }
 }
 
+pub spec fn times_named(lines: [Entitlement], poet: Text) -> Int {
+  lines.count(line => line.poet == poet)
+}
+
 pub fn Revision.add_entitlements(
   edit self,
   before: RoundResult,
   after: RoundResult,
   missed: Set<Text>,
 ) {
+  proved require @should_have_advanced.is_empty() and @no_longer_qualified.is_empty()
   claim if (old self).is_only_about(after.round) { @is_only_about(after.round) }
+  claim every poet: Text {
+    times_named(@should_have_advanced, poet)
+      == Int(missed.has(poet) and not before.qualified.has(poet))
+  }
 
-  for poet in missed.difference(before.qualified) {
+  claim every poet: Text {
+    times_named(@no_longer_qualified, poet)
+      == Int(before.qualified.has(poet) and not after.qualified.has(poet))
+  }
+
+  newly_missed = missed.difference(before.qualified)
+  for poet in newly_missed {
+    invariant every other: Text {
+      times_named(@should_have_advanced, other)
+        == Int(newly_missed.has(other) and not _rest.has(other))
+    }
+
     invariant if (old self).is_only_about(after.round) { @is_only_about(after.round) }
 
     @should_have_advanced.push(Entitlement { round: after.round, poet })
   }
 
-  for poet in before.qualified.difference(after.qualified) {
+  dropped = before.qualified.difference(after.qualified)
+  for poet in dropped {
+    invariant every other: Text {
+      times_named(@no_longer_qualified, other) == Int(dropped.has(other) and not _rest.has(other))
+    }
+
     invariant if (old self).is_only_about(after.round) { @is_only_about(after.round) }
 
     @no_longer_qualified.push(Entitlement { round: after.round, poet })
