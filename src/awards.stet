@@ -47,7 +47,10 @@ pub spec fn Awards.held(self, at: Int, poet: Text) -> Int {
   if @books.get(at) is some(book) { book.ledger.held(poet) } else { 0 }
 }
 
-// What they're due for it, going by its standings.
+// What all of the poets hold for all of the rounds.
+pub spec fn Awards.total_held(self) -> Int { @books.sum(book => book.ledger.total_held()) }
+
+// What a poet is due for the round at `at`, going by its standings.
 pub spec fn Awards.due(self, at: Int, poet: Text) -> Int {
   if not (0 <= at < @books.size) { return 0 }
   fils_due(poet, @competition.rounds[at], @results[at], @books[at].invited)
@@ -180,6 +183,16 @@ pub fn Awards.revise(edit self, rulings: [Ruling]) -> Revision fails Problem {
     }
   }
 
+  // The cost is the change in what the poets hold, and the price of the new certificates.
+  claim if succeeds {
+    result.cost.total.units
+      == @total_held()
+        - (old self).total_held()
+        + @policy.certificate_cost.units * result.certificates.count(
+          change => change.issued is not none
+        )
+  }
+
   @findings = @findings.after(rulings, @competition)
 
   var changes = Revision {}, judged = List<RoundResult>()
@@ -215,6 +228,9 @@ pub fn Awards.revise(edit self, rulings: [Ruling]) -> Revision fails Problem {
       )
     }
 
+    invariant changes.net()
+      == @books.sum(book => book.ledger.total_held()) - (old self).total_held()
+
     before = @results[at]
     after = judge(round, judged, @findings, @policy, before.by_poet())
     changes.append(
@@ -240,6 +256,7 @@ fn Book.revise(
   proved require has_each_entrant_once(after, round) and @covers(round, before)
   claim result.is_only_about(round.name) and result.cost == Cost {}
   claim names_rightly(result, round, before, after, @invited)
+  claim result.net() == @ledger.total_held() - (old @ledger).total_held()
   claim lists_round(result, round, after, old self, self)
   claim identical(@invited, old @invited) and @covers(round, after)
   claim every line in result.repayments { is_allowed(line, at_fault, overpayments) }

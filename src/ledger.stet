@@ -26,6 +26,12 @@ pub spec fn Ledger.due(self, poet: Text) -> Int {
   if @accounts.get(poet) is some(account) { account.due.units } else { 0 }
 }
 
+pub spec fn Ledger.total_held(self) -> Int { @accounts.values().sum(account => account.paid.units) }
+
+pub spec fn Payments.net(self) -> Int {
+  @top_ups.sum(line => line.amount.units) - @repayments.sum(line => line.amount.units)
+}
+
 pub spec fn Ledger.balance(self, before: Ledger, poet: Text) -> Balance {
   Balance {
     poet,
@@ -73,6 +79,7 @@ pub fn Ledger.reconcile(
 
   claim @round == old @round and result.are_for(@round)
   claim every poet: Text { result.lists(@balance(old self, poet)) }
+  claim result.net() == @total_held() - (old self).total_held()
 
   var payments = Payments {}
   poets = Set.of(dues.keys() + @accounts.keys())
@@ -89,6 +96,7 @@ pub fn Ledger.reconcile(
     }
 
     invariant payments.are_for(@round)
+    invariant payments.net() == @total_held() - (old self).total_held()
     invariant every other: Text { payments.lists(@balance(old self, other)) }
 
     account = @accounts.get(poet) else Account {}

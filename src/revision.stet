@@ -146,7 +146,7 @@ pub fn Revision.add_entitlements(
 
 pub fn Revision.add_payments(edit self, payments: Payments, missed: Set<Text>) {
   proved require (@top_ups + @compensation + @repayments + @protected).size == 0
-  claim identical(@repayments, payments.repayments)
+  claim identical(@repayments, payments.repayments) and @net() == payments.net()
   claim every round: Text {
     if (old self).is_only_about(round) and payments.are_for(round) { @is_only_about(round) }
   }
@@ -165,6 +165,7 @@ pub fn Revision.add_payments(edit self, payments: Payments, missed: Set<Text>) {
 
 // Adds another round's lines. It leaves the cost to `add_up`.
 pub fn Revision.append(edit self, take other: Revision) {
+  claim @net() == (old self).net() + (old other).net()
   claim every round: Text {
     if (old other).is_only_about(round) and identical((old self).in_round(round), Revision {}) {
       identical(@in_round(round), Revision { ..old other, cost: Cost {} })
@@ -199,6 +200,13 @@ pub fn Revision.add_up(self, certificate_cost: Amount) -> Cost {
   repayments = @repayments.sum(line => line.amount)
   total = top_ups + compensation + printing - repayments
   Cost { top_ups, compensation, certificates: printing, repayments, total }
+}
+
+// What its payments add to the money that the poets hold, in fils.
+pub spec fn Revision.net(self) -> Int {
+  @top_ups.sum(line => line.amount.units)
+    + @compensation.sum(line => line.amount.units)
+    - @repayments.sum(line => line.amount.units)
 }
 
 // What a revision's lines take from the academy, less what they bring back.
