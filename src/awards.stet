@@ -193,6 +193,13 @@ pub fn Awards.revise(edit self, rulings: [Ruling]) -> Revision fails Problem {
         )
   }
 
+  // Exactly the standings, certificates and unawarded sums that have changed are listed.
+  claim if succeeds {
+    every at, round in @competition.rounds {
+      result.in_round(round.name).lists_moves(round, (old @results)[at], @results[at])
+    }
+  }
+
   @findings = @findings.after(rulings, @competition)
 
   var changes = Revision {}, judged = List<RoundResult>()
@@ -230,6 +237,10 @@ pub fn Awards.revise(edit self, rulings: [Ruling]) -> Revision fails Problem {
 
     invariant changes.net()
       == @books.sum(book => book.ledger.total_held()) - (old self).total_held()
+    invariant every i in 0..at {
+      changes.in_round(@competition.rounds[i].name)
+        .lists_moves(@competition.rounds[i], @results[i], judged[i])
+    }
 
     before = @results[at]
     after = judge(round, judged, @findings, @policy, before.by_poet())
@@ -253,10 +264,12 @@ fn Book.revise(
   at_fault: Set<Text>,
   overpayments: Overpayments,
 ) -> Revision {
-  proved require has_each_entrant_once(after, round) and @covers(round, before)
+  proved require has_each_entrant_once(before, round) and has_each_entrant_once(after, round)
+  proved require @covers(round, before)
   claim result.is_only_about(round.name) and result.cost == Cost {}
   claim names_rightly(result, round, before, after, @invited)
   claim result.net() == @ledger.total_held() - (old @ledger).total_held()
+  claim result.lists_moves(round, before, after)
   claim lists_round(result, round, after, old self, self)
   claim identical(@invited, old @invited) and @covers(round, after)
   claim every line in result.repayments { is_allowed(line, at_fault, overpayments) }

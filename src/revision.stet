@@ -2,7 +2,7 @@
 part lemmas/revision
 
 import json { Json }
-import ./certificates { CertificateChange, certificate_change }
+import ./certificates { CertificateChange, certificate_change, replaces_rightly, true_certificate }
 import ./competition { Round }
 import ./ledger { Payment, Payments }
 import ./money { Aed, Amount }
@@ -76,11 +76,71 @@ pub spec fn Revision.lists(self, balance: Balance, has_missed: Bool) -> Bool {
     and is_listed(@protected, balance, balance.newly_protected())
 }
 
+// Whether one round's lines have each standing that has changed, once, and no others. The same goes
+// for its certificates, and for its unawarded money.
+pub spec fn Revision.lists_moves(
+  self,
+  round: Round,
+  before: RoundResult,
+  after: RoundResult,
+) -> Bool {
+  opaque
+
+  @lists_standings(round, before.standings, after.standings)
+    and if before.unawarded == after.unawarded {
+      @unawarded.size == 0
+    } else {
+      @unawarded
+        == [Unawarded { round: round.name, before: before.unawarded, after: after.unawarded }]
+    }
+}
+
+spec fn Revision.lists_standings(
+  self,
+  round: Round,
+  before: [Standing],
+  after: [Standing],
+) -> Bool {
+  every poet: Text {
+    moves = @moves.filter(move => move.after.poet == poet)
+    certificates = @certificates.filter(change => change.poet == poet)
+    if after.any(now => now.poet == poet) {
+      every now in after {
+        every was in before {
+          now.poet != poet
+            or was.poet != poet
+            or lists_standing(moves, certificates, round, was, now)
+        }
+      }
+    } else {
+      moves.size == 0 and certificates.size == 0
+    }
+  }
+}
+
+spec fn lists_standing(
+  moves: [Move],
+  certificates: [CertificateChange],
+  round: Round,
+  was: Standing,
+  now: Standing,
+) -> Bool {
+  moves.size == Int(was != now)
+    and moves.all(move => move.before == was and move.after == now)
+    and certificates.size == Int(true_certificate(round, was) != true_certificate(round, now))
+    and certificates.all(change => replaces_rightly(change, round, was, now))
+}
+
 pub fn Revision.add_moves(edit self, round: Round, before: RoundResult, after: RoundResult) {
+  proved require @moves.is_empty() and @certificates.is_empty() and @unawarded.is_empty()
+  proved require before.standings.all_distinct(one => one.poet)
+    and after.standings.all_distinct(one => one.poet)
   claim if (old self).is_only_about(round.name) { @is_only_about(round.name) }
+  claim @lists_moves(round, before, after)
 
   earlier = before.by_poet()
-  for standing in after.standings {
+  for at, standing in after.standings {
+    invariant @lists_standings(round, before.standings, after.standings[..at])
     invariant if (old self).is_only_about(round.name) { @is_only_about(round.name) }
 
     was = earlier.get(standing.poet) else panic("a round's entrants never change")
