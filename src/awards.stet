@@ -1,12 +1,19 @@
 // The library's entry point: what a finished competition has awarded, and how an appeal revises it.
+part lemmas/harms
+
 import ./competition { Competition, Round }
 import ./entitlements { dues, missed_by }
-import ./judging_rules { is_judged_rightly, is_qualified_rightly }
+import ./judging_rules {
+  Merit, counts, is_better, is_judged_rightly, is_qualified_rightly, is_right_place, merit,
+  stands_rightly,
+}
 import ./ledger { Ledger, is_allowed }
 import ./payment_rules { Balance, fair_holding, fils_due, fils_won, has_missed }
 import ./policy { Overpayments, Policy }
 import ./problems { Problem }
-import ./results { RoundResult, has_each_entrant_once, is_admitted, is_true_to, judge }
+import ./results {
+  Place, RoundResult, Standing, has_each_entrant_once, is_admitted, is_true_to, judge,
+}
 import ./revision { Cost, Revision, fils_spent, times_named }
 import ./rulings { Findings, Ruling, blames_by_ruling }
 
@@ -31,6 +38,10 @@ pub type Awards {
   // Nobody ever holds less than they're due.
   claim @books.size == @results.size
   claim every i in 0..@books.size { @books[i].covers(@competition.rounds[i], @results[i]) }
+  // Nor does anyone hold more than the policy lets them keep.
+  claim every i in 0..@books.size {
+    @books[i].is_settled(@findings.at_fault, @policy.overpayments)
+  }
 
 // What the academy has done about a round: whom it let in, and whom it has paid.
 type Book { invited: Set<Text>, ledger: Ledger }
@@ -39,6 +50,13 @@ spec fn Book.covers(self, round: Round, judged: RoundResult) -> Bool {
   @ledger.round == round.name and every poet: Text {
     @ledger.held(poet) >= @ledger.due(poet)
       and @ledger.due(poet) == fils_due(poet, round, judged, @invited)
+  }
+}
+
+spec fn Book.is_settled(self, at_fault: Set<Text>, overpayments: Overpayments) -> Bool {
+  every poet: Text {
+    @ledger.held(poet)
+      == fair_holding(@ledger.held(poet), @ledger.due(poet), at_fault.has(poet), overpayments)
   }
 }
 
@@ -200,6 +218,23 @@ pub fn Awards.revise(edit self, rulings: [Ruling]) -> Revision fails Problem {
     }
   }
 
+  // No poet is wronged, and no money moves unless what they're due or their fault has changed.
+  claim if succeeds {
+    every at in 0..@results.size {
+      every poet: Text { is_harmless(old self, self, at, poet) }
+    }
+  }
+
+  claim if succeeds {
+    every at in 0..@results.size {
+      every poet: Text {
+        @held(at, poet) == (old self).held(at, poet)
+          or @due(at, poet) != (old self).due(at, poet)
+          or rulings.any(ruling => ruling.blames(poet))
+      }
+    }
+  }
+
   @findings = @findings.after(rulings, @competition)
 
   var changes = Revision {}, judged = List<RoundResult>()
@@ -270,6 +305,7 @@ fn Book.revise(
   claim names_rightly(result, round, before, after, @invited)
   claim result.net() == @ledger.total_held() - (old @ledger).total_held()
   claim result.lists_moves(round, before, after)
+  claim @is_settled(at_fault, overpayments)
   claim lists_round(result, round, after, old self, self)
   claim identical(@invited, old @invited) and @covers(round, after)
   claim every line in result.repayments { is_allowed(line, at_fault, overpayments) }

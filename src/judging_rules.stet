@@ -74,7 +74,7 @@ pub spec fn merit(entry: Entry, round: Round, findings: Findings) -> Merit {
   }
 }
 
-spec fn is_better(a: Merit, b: Merit) -> Bool {
+pub spec fn is_better(a: Merit, b: Merit) -> Bool {
   if a.score == b.score { a.marks > b.marks } else { a.score > b.score }
 }
 

@@ -26,7 +26,7 @@ pub data Ineligibility { round: Text, poet: Text, at_fault: Bool }
 // This strikes out all of a poet's entries.
 pub data Disqualification { poet: Text, at_fault: Bool }
 
-fn Ruling.blames(self, poet: Str) -> Bool {
+pub spec fn Ruling.blames(self, poet: Str) -> Bool {
   match self {
     :correct_score(ruling) => ruling.at_fault and ruling.poet == poet
     :rule_ineligible(ruling) => ruling.at_fault and ruling.poet == poet
