@@ -5,7 +5,7 @@ import ./competition { Competition, Round }
 import ./entitlements { dues, missed_by }
 import ./judging_rules {
   Merit, counts, is_better, is_judged_rightly, is_qualified_rightly, is_right_place, merit,
-  stands_rightly,
+  pays_whole_pools, stands_rightly,
 }
 import ./ledger { Ledger, is_allowed }
 import ./payment_rules { Balance, fair_holding, fils_due, fils_won, has_missed }
@@ -33,6 +33,9 @@ pub type Awards {
   }
   claim every i in 0..@results.size {
     is_qualified_rightly(@results[i].qualified, @competition.rounds[i], @results[..i])
+  }
+  claim every i in 0..@results.size {
+    pays_whole_pools(@results[i].standings, @competition.rounds[i])
   }
   claim @competition.has_no_repeats() and @findings.scores_by_ruling(@competition)
   // Nobody ever holds less than they're due.

@@ -86,9 +86,31 @@ pub spec fn is_right_place(placed: Place, own: Merit, merits: [Merit]) -> Bool {
 
 // A prize is an equal share of those for the places that the tie occupies.
 spec fn is_right_share(placed: Place, round: Round) -> Bool {
+  is_equal_share(placed.prize, pool(placed, round), placed.tied)
+}
+
+// Whether each tie gets exactly those prizes between them, odd fils and all.
+pub spec fn pays_whole_pools(standings: [Standing], round: Round) -> Bool {
+  opaque
+
+  every standing in standings {
+    if standing.outcome is :placed(placed) {
+      fils_for_place(standings, placed.place) == pool(placed, round)
+    }
+  }
+}
+
+pub spec fn fils_for_place(standings: [Standing], place: Int) -> Int {
+  standings.sum(standing => if standing.outcome is :placed(placed) and placed.place == place {
+    placed.prize.units
+  } else {
+    0
+  })
+}
+
+spec fn pool(placed: Place, round: Round) -> Int {
   above = placed.place - 1
-  pool = fils_for_top(round.prizes, above + placed.tied) - fils_for_top(round.prizes, above)
-  is_equal_share(placed.prize, pool, placed.tied)
+  fils_for_top(round.prizes, above + placed.tied) - fils_for_top(round.prizes, above)
 }
 
 // Whether those who qualify for a round are exactly those who make the cut in one that feeds it.

@@ -42,6 +42,7 @@ pub fn rank(contenders: [Contender], prizes: [Amount]) -> List<Placing> {
   // The prizes for the places that are filled are paid out exactly.
   claim result.sum(placing => placing.prize.units) == fils_for_top(prizes, contenders.size)
   claim every placing in result { has_equal_share(placing, prizes) }
+  claim every placing in result { has_whole_pool(placing, result, prizes) }
 
   var order = copy contenders
   order.sort_with(is_listed_before)
@@ -53,10 +54,15 @@ pub fn rank(contenders: [Contender], prizes: [Amount]) -> List<Placing> {
     invariant placings.size <= order.size and starts_tie(order, placings.size)
     invariant placings.map(placing => placing.contender) == order[..placings.size]
     invariant every placing in placings { has_right_place(placing, order) }
+    invariant every placing in placings {
+      placing.place <= placings.size and has_whole_pool(placing, placings, prizes)
+    }
 
     above = placings.size
     tied = tie_size(order, above)
-    placings.append(place_tie(order[above..above + tied], above, prizes))
+    tie = place_tie(order[above..above + tied], above, prizes)
+    proof pools_stay_apart(placings, tie, prizes)
+    placings.append(tie)
   }
 
   placings
@@ -120,4 +126,33 @@ pub spec fn has_equal_share(placing: Placing, prizes: [Amount]) -> Bool {
   above = placing.place - 1
   pool = fils_for_top(prizes, above + placing.tied) - fils_for_top(prizes, above)
   is_equal_share(placing.prize, pool, placing.tied)
+}
+
+// Whether a poet's tie gets all of those prizes between them, with no fils from another tie's.
+pub spec fn has_whole_pool(placing: Placing, placings: [Placing], prizes: [Amount]) -> Bool {
+  above = placing.place - 1
+  fils_at(placings, placing.place)
+    == fils_for_top(prizes, above + placing.tied) - fils_for_top(prizes, above)
+}
+
+pub spec fn fils_at(placings: [Placing], place: Int) -> Int {
+  placings.sum(placing => if placing.place == place { placing.prize.units } else { 0 })
+}
+
+proof fn pools_stay_apart(placings: [Placing], tie: [Placing], prizes: [Amount]) {
+  spec above = placings.size
+
+  require every placing in placings {
+    placing.place <= above and has_whole_pool(placing, placings, prizes)
+  }
+
+  require every placing in tie { placing.place == above + 1 and placing.tied == tie.size }
+  require tie.sum(placing => placing.prize.units)
+    == fils_for_top(prizes, above + tie.size) - fils_for_top(prizes, above)
+
+  claim every placing in placings + tie { has_whole_pool(placing, placings + tie, prizes) }
+
+  prove fils_at(placings, above + 1) == 0
+  prove fils_at(tie, above + 1) == tie.sum(placing => placing.prize.units)
+  prove every placing in placings { fils_at(tie, placing.place) == 0 }
 }

@@ -4,12 +4,14 @@ part lemmas/results
 import json { Json }
 import ./competition { Entry, Round, TieAtCut }
 import ./judging_rules {
-  Merit, counts, goes_through, is_judged_rightly, is_qualified_rightly, makes_cut, is_right_place,
-  merit, stands_rightly,
+  Merit, counts, fils_for_place, pays_whole_pools, goes_through, is_judged_rightly,
+  is_qualified_rightly, makes_cut, is_right_place, merit, stands_rightly,
 }
 import ./money { Aed }
 import ./policy { Policy }
-import ./ranking { Contender, Placing, Score, has_equal_share, has_right_place, rank }
+import ./ranking {
+  Contender, Placing, Score, fils_at, has_equal_share, has_right_place, has_whole_pool, rank,
+}
 import ./rulings { Findings }
 
 pub data RoundResult is Json {
@@ -51,6 +53,7 @@ pub fn judge(
   claim is_true_to(result, round, findings)
   claim has_each_entrant_once(result, round)
   claim is_judged_rightly(result, round, findings, policy)
+  claim pays_whole_pools(result.standings, round)
 
   qualified = qualifiers(round, earlier)
   var contenders = List<Contender>(), struck = List<Standing>()
@@ -62,6 +65,7 @@ pub fn judge(
     )
     invariant every one in contenders { was_entered(one.poet, one.score, round, findings) }
     invariant every one in struck { was_entered(one.poet, one.score, round, findings) }
+    invariant every one in struck { one.outcome is not :placed(_) }
     invariant struck.sum(standing => standing.prize().units) == 0
     invariant contenders.map(one => one.poet)
       == round.entries[..at]
@@ -83,6 +87,7 @@ pub fn judge(
 
   placings = rank(contenders, round.prizes)
   proof nobody_is_lost(placings, contenders, struck, round.entries)
+  proof pools_are_paid(placings, struck, round)
   proof placed_rightly(placings, contenders, round, qualified, findings, policy)
 
   unfilled = round.prizes[min(contenders.size, round.prizes.size)..]

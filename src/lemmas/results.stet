@@ -78,3 +78,15 @@ proof fn place_by_merit(placing: Placing, contenders: [Contender]) {
     contenders.map(one => merit_of(one)),
   )
 }
+
+proof fn pools_are_paid(placings: [Placing], struck: [Standing], round: Round) {
+  spec standings = placings.map(placed_standing) + struck
+
+  require every placing in placings { has_whole_pool(placing, placings, round.prizes) }
+  require every one in struck { one.outcome is not :placed(_) }
+
+  claim pays_whole_pools(standings, round)
+
+  prove every place: Int { fils_for_place(struck, place) == 0 }
+  prove every place: Int { fils_for_place(standings, place) == fils_at(placings, place) }
+}
