@@ -1,20 +1,20 @@
 // The library's entry point: what a finished competition has awarded, and how an appeal revises it.
-part lemmas/harms
+part awards_rules, lemmas/awards
 
+import ./book { Book, describes }
 import ./competition { Competition, Round }
-import ./entitlements { dues, missed_by }
 import ./judging_rules {
   Merit, counts, is_better, is_judged_rightly, is_qualified_rightly, is_right_place, merit,
   pays_whole_pools, stands_rightly,
 }
-import ./ledger { Ledger, is_allowed }
+import ./ledger { is_allowed }
 import ./payment_rules { Balance, fair_holding, fils_due, fils_won, has_missed }
-import ./policy { Overpayments, Policy }
+import ./policy { Policy }
 import ./problems { Problem }
 import ./results {
   Place, RoundResult, Standing, has_each_entrant_once, is_admitted, is_true_to, judge,
 }
-import ./revision { Cost, Revision, fils_spent, times_named }
+import ./revision { Revision, fils_spent, times_named }
 import ./rulings { Findings, Ruling, blames_by_ruling }
 
 pub type Awards {
@@ -24,80 +24,26 @@ pub type Awards {
   pub readonly results: List<RoundResult>,  // There's one for each round, as it stands now.
   books: List<Book>,                        // There's one for each round.
 }
+  claim @results.size == @competition.rounds.size and @books.size == @results.size
   // No score or prize is invented, however many appeals there have been.
-  claim @results.size == @competition.rounds.size
+  claim @competition.has_no_repeats() and @findings.scores_by_ruling(@competition)
   claim every i in 0..@results.size { is_true_to(@results[i], @competition.rounds[i], @findings) }
   claim every i in 0..@results.size { has_each_entrant_once(@results[i], @competition.rounds[i]) }
+  // Every place and share is right, and so is the list of those who qualify.
   claim every i in 0..@results.size {
     is_judged_rightly(@results[i], @competition.rounds[i], @findings, @policy)
   }
   claim every i in 0..@results.size {
-    is_qualified_rightly(@results[i].qualified, @competition.rounds[i], @results[..i])
-  }
-  claim every i in 0..@results.size {
     pays_whole_pools(@results[i].standings, @competition.rounds[i])
   }
-  claim @competition.has_no_repeats() and @findings.scores_by_ruling(@competition)
-  // Nobody ever holds less than they're due.
-  claim @books.size == @results.size
+  claim every i in 0..@results.size {
+    is_qualified_rightly(@results[i].qualified, @competition.rounds[i], @results[..i])
+  }
+  // Nobody holds less than they're due, or more than the policy lets them keep.
   claim every i in 0..@books.size { @books[i].covers(@competition.rounds[i], @results[i]) }
-  // Nor does anyone hold more than the policy lets them keep.
   claim every i in 0..@books.size {
     @books[i].is_settled(@findings.at_fault, @policy.overpayments)
   }
-
-// What the academy has done about a round: whom it let in, and whom it has paid.
-type Book { invited: Set<Text>, ledger: Ledger }
-
-spec fn Book.covers(self, round: Round, judged: RoundResult) -> Bool {
-  @ledger.round == round.name and every poet: Text {
-    @ledger.held(poet) >= @ledger.due(poet)
-      and @ledger.due(poet) == fils_due(poet, round, judged, @invited)
-  }
-}
-
-spec fn Book.is_settled(self, at_fault: Set<Text>, overpayments: Overpayments) -> Bool {
-  every poet: Text {
-    @ledger.held(poet)
-      == fair_holding(@ledger.held(poet), @ledger.due(poet), at_fault.has(poet), overpayments)
-  }
-}
-
-// What a poet has been paid for the round at `at`, less what they've repaid, in fils.
-pub spec fn Awards.held(self, at: Int, poet: Text) -> Int {
-  if @books.get(at) is some(book) { book.ledger.held(poet) } else { 0 }
-}
-
-// What all of the poets hold for all of the rounds.
-pub spec fn Awards.total_held(self) -> Int { @books.sum(book => book.ledger.total_held()) }
-
-// What a poet is due for the round at `at`, going by its standings.
-pub spec fn Awards.due(self, at: Int, poet: Text) -> Int {
-  if not (0 <= at < @books.size) { return 0 }
-  fils_due(poet, @competition.rounds[at], @results[at], @books[at].invited)
-}
-
-// The poets who qualified for that round when it was held.
-pub spec fn Awards.was_invited(self, at: Int, poet: Text) -> Bool {
-  @books.get(at) is some(book) and book.invited.has(poet)
-}
-
-// Whether they've earned a place in it, but had no chance to take part.
-pub spec fn Awards.has_missed(self, at: Int, poet: Text) -> Bool {
-  0 <= at < @books.size
-    and has_missed(poet, @competition.rounds[at], @results[at], @books[at].invited)
-}
-
-// How their money for it has changed since `before`.
-pub spec fn Awards.balance(self, before: Awards, at: Int, poet: Text) -> Balance {
-  Balance {
-    poet,
-    held: before.held(at, poet),
-    holds: @held(at, poet),
-    was_due: before.due(at, poet),
-    due: @due(at, poet),
-  }
-}
 
 // Works out what was awarded and paid when the competition ended.
 pub fn Awards.new(competition: Competition, policy: Policy) -> Awards fails Problem {
@@ -135,8 +81,7 @@ pub fn Awards.new(competition: Competition, policy: Policy) -> Awards fails Prob
       }
     }
 
-    ledger = Ledger.paid_in_full(round.name, dues(round, first_result, missed: Set()))
-    books.push(Book { invited: first_result.qualified, ledger })
+    books.push(Book.new(round, first_result))
     judged.push(first_result)
   }
 
@@ -175,8 +120,7 @@ pub fn Awards.revise(edit self, rulings: [Ruling]) -> Revision fails Problem {
     }
   }
 
-  // Each change in what a poet holds is listed once, with the true sums, and nothing else is
-  // listed.
+  // Each change in what a poet holds is listed once, with the true sums.
   claim if succeeds {
     every at, round in @competition.rounds {
       every poet: Text {
@@ -185,6 +129,7 @@ pub fn Awards.revise(edit self, rulings: [Ruling]) -> Revision fails Problem {
     }
   }
 
+  // No line is about a round that doesn't exist.
   claim if succeeds {
     every name: Text {
       @competition.rounds.any(round => round.name == name)
@@ -242,42 +187,28 @@ pub fn Awards.revise(edit self, rulings: [Ruling]) -> Revision fails Problem {
 
   var changes = Revision {}, judged = List<RoundResult>()
   for at, round in @competition.rounds {
+    invariant judged.size == at and @books.size == @results.size
+    invariant every i in at..@books.size { identical(@books[i], (old @books)[i]) }
     invariant every line in changes.repayments {
       is_allowed(line, @findings.at_fault, @policy.overpayments)
     }
 
-    invariant judged.size == at and @books.size == @results.size
-    invariant every i in at..@books.size { identical(@books[i], (old @books)[i]) }
+    invariant changes.net()
+      == @books.sum(book => book.ledger.total_held()) - (old self).total_held()
     invariant every name: Text {
       identical(changes.in_round(name), Revision {})
         or any i in 0..at { @competition.rounds[i].name == name }
     }
 
-    invariant every i in 0..at {
-      lists_round(
-        changes.in_round(@competition.rounds[i].name),
-        @competition.rounds[i],
+    invariant every i, done in @competition.rounds[..at] {
+      describes(
+        changes.in_round(done.name),
+        done,
+        @results[i],
         judged[i],
         (old @books)[i],
         @books[i],
       )
-    }
-
-    invariant every i in 0..at {
-      names_rightly(
-        changes.in_round(@competition.rounds[i].name),
-        @competition.rounds[i],
-        @results[i],
-        judged[i],
-        @books[i].invited,
-      )
-    }
-
-    invariant changes.net()
-      == @books.sum(book => book.ledger.total_held()) - (old self).total_held()
-    invariant every i in 0..at {
-      changes.in_round(@competition.rounds[i].name)
-        .lists_moves(@competition.rounds[i], @results[i], judged[i])
     }
 
     before = @results[at]
@@ -291,69 +222,4 @@ pub fn Awards.revise(edit self, rulings: [Ruling]) -> Revision fails Problem {
   @results = judged
   changes.cost = changes.add_up(@policy.certificate_cost)
   changes
-}
-
-// Settles the round's accounts, and returns what has changed in that round.
-fn Book.revise(
-  edit self,
-  round: Round,
-  before: RoundResult,
-  after: RoundResult,
-  at_fault: Set<Text>,
-  overpayments: Overpayments,
-) -> Revision {
-  proved require has_each_entrant_once(before, round) and has_each_entrant_once(after, round)
-  proved require @covers(round, before)
-  claim result.is_only_about(round.name) and result.cost == Cost {}
-  claim names_rightly(result, round, before, after, @invited)
-  claim result.net() == @ledger.total_held() - (old @ledger).total_held()
-  claim result.lists_moves(round, before, after)
-  claim @is_settled(at_fault, overpayments)
-  claim lists_round(result, round, after, old self, self)
-  claim identical(@invited, old @invited) and @covers(round, after)
-  claim every line in result.repayments { is_allowed(line, at_fault, overpayments) }
-  claim every poet: Text {
-    @ledger.held(poet)
-      == fair_holding((old @ledger).held(poet), @ledger.due(poet), at_fault.has(poet), overpayments)
-  }
-
-  missed = missed_by(round, after.qualified, @invited)
-  payments = @ledger.reconcile(dues(round, after, missed), at_fault, overpayments)
-
-  var changes = Revision {}
-  changes.add_moves(round, before, after)
-  changes.add_entitlements(before, after, missed)
-  changes.add_payments(payments, missed)
-  changes
-}
-
-spec fn lists_round(
-  changes: Revision,
-  round: Round,
-  judged: RoundResult,
-  before: Book,
-  after: Book,
-) -> Bool {
-  every poet: Text {
-    changes.lists(
-      after.ledger.balance(before.ledger, poet),
-      has_missed(poet, round, judged, after.invited),
-    )
-  }
-}
-
-spec fn names_rightly(
-  changes: Revision,
-  round: Round,
-  before: RoundResult,
-  after: RoundResult,
-  invited: Set<Text>,
-) -> Bool {
-  every poet: Text {
-    times_named(changes.should_have_advanced, poet) == Int(
-      has_missed(poet, round, after, invited) and not has_missed(poet, round, before, invited)
-    )
-      and times_named(changes.no_longer_qualified, poet)
-        == Int(before.qualified.has(poet) and not after.qualified.has(poet))
-  }
 }

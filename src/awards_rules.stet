@@ -1,6 +1,42 @@
-// The wrongs that must never be done to a poet. These are worded without the rules' own formulas,
-// so that a mistake in one of those would show up here.
+// The terms that the claims of Awards use, and the wrongs that must never be done to a poet. Those
+// are worded without the rules' own formulas, so that a mistake in one of them would show up here.
 part of awards
+
+// What a poet has been paid for the round at `at`, less what they've repaid, in fils.
+pub spec fn Awards.held(self, at: Int, poet: Text) -> Int {
+  if @books.get(at) is some(book) { book.ledger.held(poet) } else { 0 }
+}
+
+// What all of the poets hold for all of the rounds.
+pub spec fn Awards.total_held(self) -> Int { @books.sum(book => book.ledger.total_held()) }
+
+// What a poet is due for the round at `at`, going by its standings.
+pub spec fn Awards.due(self, at: Int, poet: Text) -> Int {
+  if not (0 <= at < @books.size) { return 0 }
+  fils_due(poet, @competition.rounds[at], @results[at], @books[at].invited)
+}
+
+// Whether they qualified for it when it was held.
+pub spec fn Awards.was_invited(self, at: Int, poet: Text) -> Bool {
+  @books.get(at) is some(book) and book.invited.has(poet)
+}
+
+// Whether they've earned a place in it, but had no chance to take part.
+pub spec fn Awards.has_missed(self, at: Int, poet: Text) -> Bool {
+  0 <= at < @books.size
+    and has_missed(poet, @competition.rounds[at], @results[at], @books[at].invited)
+}
+
+// How their money for it has changed since `before`.
+pub spec fn Awards.balance(self, before: Awards, at: Int, poet: Text) -> Balance {
+  Balance {
+    poet,
+    held: before.held(at, poet),
+    holds: @held(at, poet),
+    was_due: before.due(at, poet),
+    due: @due(at, poet),
+  }
+}
 
 // No appeal takes protected money, or leaves a poet short, or pays them more than they're owed.
 spec fn is_harmless(before: Awards, after: Awards, at: Int, poet: Text) -> Bool {
@@ -43,46 +79,5 @@ pub proof fn nobody_is_passed_over(awards: Awards, at: Size, a: Standing, b: Sta
   prove stands_rightly(b, round, qualified, awards.findings, awards.policy)
   if a.outcome is :placed(first) and b.outcome is :placed(second) {
     places_follow_scores(a, b, first, second, round, qualified, awards.findings, awards.policy)
-  }
-}
-
-proof fn places_follow_scores(
-  a: Standing,
-  b: Standing,
-  first: Place,
-  second: Place,
-  round: Round,
-  qualified: Set<Text>,
-  findings: Findings,
-  policy: Policy,
-) {
-  require a.outcome == :placed(first) and b.outcome == :placed(second)
-  require stands_rightly(a, round, qualified, findings, policy)
-    and stands_rightly(b, round, qualified, findings, policy)
-  claim a.score <= b.score or first.place < second.place
-  claim first.place != second.place or first.tied == second.tied
-
-  spec ranked = round.entries.filter(entry => counts(entry, round, qualified, findings, policy))
-  spec merits = ranked.map(entry => merit(entry, round, findings))
-  prove every x in ranked { merits.has(merit(x, round, findings)) }
-  prove any x in merits { x.score == a.score and is_right_place(first, x, merits) }
-  prove any y in merits { y.score == b.score and is_right_place(second, y, merits) }
-  prove every x in merits {
-    every y in merits {
-      if is_right_place(first, x, merits) and is_right_place(second, y, merits) {
-        (x.score <= y.score or first.place < second.place)
-          and (first.place != second.place or first.tied == second.tied)
-      }
-    }
-  } by {
-    better_merit_is_ahead(merits, x, y)
-    better_merit_is_ahead(merits, y, x)
-  }
-}
-
-proof fn better_merit_is_ahead(merits: [Merit], a: Merit, b: Merit) {
-  claim if is_better(a, b) {
-    merits.count(other => is_better(other, a)) + merits.count(other => other == a)
-      <= merits.count(other => is_better(other, b))
   }
 }

@@ -1,0 +1,90 @@
+// What the academy has done about a round: whom it let in, and whom it has paid.
+import ./competition { Round }
+import ./entitlements { dues, missed_by }
+import ./ledger { Ledger, is_allowed }
+import ./payment_rules { fair_holding, fils_due, fils_won, has_missed }
+import ./policy { Overpayments }
+import ./results { RoundResult, has_each_entrant_once }
+import ./revision { Cost, Revision, times_named }
+
+pub type Book { pub readonly invited: Set<Text>, pub readonly ledger: Ledger }
+
+// When the round was held, those who qualified were invited and every prize was paid.
+pub fn Book.new(round: Round, judged: RoundResult) -> Book {
+  proved require has_each_entrant_once(judged, round)
+  claim identical(result.invited, judged.qualified) and result.covers(round, judged)
+  claim every poet: Text {
+    result.ledger.held(poet) == fils_won(poet, judged)
+      and result.ledger.due(poet) == fils_won(poet, judged)
+  }
+
+  ledger = Ledger.paid_in_full(round.name, dues(round, judged, missed: Set()))
+  Book { invited: judged.qualified, ledger }
+}
+
+// Settles the round's accounts, and returns what has changed in that round.
+pub fn Book.revise(
+  edit self,
+  round: Round,
+  before: RoundResult,
+  after: RoundResult,
+  at_fault: Set<Text>,
+  overpayments: Overpayments,
+) -> Revision {
+  proved require has_each_entrant_once(before, round) and has_each_entrant_once(after, round)
+  proved require @covers(round, before)
+  claim result.is_only_about(round.name) and result.cost == Cost {}
+  claim describes(result, round, before, after, old self, self)
+  claim result.net() == @ledger.total_held() - (old @ledger).total_held()
+  claim @is_settled(at_fault, overpayments)
+  claim identical(@invited, old @invited) and @covers(round, after)
+  claim every line in result.repayments { is_allowed(line, at_fault, overpayments) }
+  claim every poet: Text {
+    @ledger.held(poet)
+      == fair_holding((old @ledger).held(poet), @ledger.due(poet), at_fault.has(poet), overpayments)
+  }
+
+  missed = missed_by(round, after.qualified, @invited)
+  payments = @ledger.reconcile(dues(round, after, missed), at_fault, overpayments)
+
+  var changes = Revision {}
+  changes.add_moves(round, before, after)
+  changes.add_entitlements(before, after, missed)
+  changes.add_payments(payments, missed)
+  changes
+}
+
+// Whether every poet holds at least what the round's standings make them due.
+pub spec fn Book.covers(self, round: Round, judged: RoundResult) -> Bool {
+  @ledger.round == round.name and every poet: Text {
+    @ledger.held(poet) >= @ledger.due(poet)
+      and @ledger.due(poet) == fils_due(poet, round, judged, @invited)
+  }
+}
+
+// Whether nobody holds money that the policy would take back.
+pub spec fn Book.is_settled(self, at_fault: Set<Text>, overpayments: Overpayments) -> Bool {
+  every poet: Text {
+    @ledger.held(poet)
+      == fair_holding(@ledger.held(poet), @ledger.due(poet), at_fault.has(poet), overpayments)
+  }
+}
+
+// Whether one round's lines say just what has changed in its results and in its book.
+pub spec fn describes(
+  changes: Revision,
+  round: Round,
+  before: RoundResult,
+  after: RoundResult,
+  old_book: Book,
+  book: Book,
+) -> Bool {
+  changes.lists_moves(round, before, after) and every poet: Text {
+    had_missed = has_missed(poet, round, before, book.invited)
+    is_missed = has_missed(poet, round, after, book.invited)
+    is_dropped = before.qualified.has(poet) and not after.qualified.has(poet)
+    changes.lists(book.ledger.balance(old_book.ledger, poet), is_missed)
+      and times_named(changes.should_have_advanced, poet) == Int(is_missed and not had_missed)
+      and times_named(changes.no_longer_qualified, poet) == Int(is_dropped)
+  }
+}
