@@ -31,6 +31,11 @@ pub Outcome is Json { tag = :member("type") }
 pub data Place { place: Int, tied: Int, prize: Aed }
 
 pub fn Standing.prize(self) -> Aed {
+  claim match @outcome {
+    :placed(placed) => result == placed.prize
+    :disqualified | :ineligible | :not_qualified => result == 0
+  }
+
   if @outcome is :placed(placed) { placed.prize } else { 0 }
 }
 

@@ -96,6 +96,8 @@ pub fn Findings.current(self, round: Str, entry: Entry) -> Entry {
 }
 
 pub fn Findings.is_ineligible(self, round: Str, poet: Str) -> Bool {
+  claim result == @heard.any(ruling => ruling.makes_ineligible(round, poet))
+
   @ineligible.has(EntryKey { round, poet })
 }
 
