@@ -20,6 +20,7 @@ SPEC.md is a short brief, so these were decided here. The owner may want another
 
 ## Other rules
 - A tie's odd fils go one each to the poets whose prize in that round was largest before, and then in the order that the entries are listed.
+- Standings list tied poets with an odd fils first, and otherwise in the order of the entries.
 - A prize for a place that nobody fills stays with the academy, and is listed as unawarded.
 - A poet who qualified at the time and stayed away gets no compensation, and their seat isn't passed on.
 - A poet who entered a later round without qualifying or a wild card is taken for a mistake in the records, and the file is refused.

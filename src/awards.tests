@@ -109,6 +109,14 @@ test "a corrected score is listed even if it changes no place or prize" {
   expect awards.revise([corrected("Heat", "Hind", 61)]) == Revision { moves: [move] }
 }
 
+test "a later appeal doesn't reshuffle a tie that it leaves alone" {
+  var awards = awards_for([open_round("Heat", [300, 200], "Amna 8, Badr 9")])
+  _ = awards.revise([corrected("Heat", "Amna", 9)])
+  expect awards.prizes(0) == ["Amna 250.00", "Badr 250.00"]
+  _ = awards.revise([])
+  expect awards.prizes(0) == ["Amna 250.00", "Badr 250.00"]
+}
+
 test "unawarded money is listed when it shrinks, as well as when it grows" {
   var awards = awards_for(heat_and_final(), strict)
   expect awards.revise([corrected("Heat", "Badr", 0)]).unawarded

@@ -11,7 +11,7 @@ import ./ranking { Score }
 import ./results { Standing }
 import ./revision { Revision }
 import ./rulings { Correction, Ruling }
-import ./samples { disqualified, ineligible }
+import ./samples { corrected, disqualified, ineligible }
 
 fn fils(edit rng: Rng, below: Int) -> Amount { Aed.units(rng.below(below)) }
 
@@ -186,7 +186,8 @@ test "an appeal with no rulings, or one that's heard again, changes nothing" {
   for _ in 0..3 {
     rulings = random_rulings(edit rng, awards.competition)
     _ = awards.revise(rulings)
-    expect awards.revise(rulings) == Revision {}
+    settled = copy awards.results
+    expect awards.revise(rulings) == Revision {} and awards.results == settled
   }
 }
 
@@ -203,4 +204,27 @@ test "one poet's disqualification costs no other poet a place or a fils" {
       and move.after.outcome is :placed(now)
       and now.place <= was.place
   }
+}
+
+test "an appeal moves nothing in a round that it doesn't reach" {
+  var rng = random.new(each(0..500))
+  var (awards, _) = random_competition(edit rng)
+  _ = awards.revise(random_rulings(edit rng, awards.competition))
+  rounds = copy awards.competition.rounds
+  round = rounds[rng.below(rounds.size)]
+  poet = (rng.choice(round.entries) else return).poet
+
+  var reached = Set<Text>.of([round.name])
+  for later in rounds {
+    if later.qualifying is some(qualifying)
+        and qualifying.from.any(source => reached.has(source.round)) {
+      reached.add(later.name)
+    }
+  }
+
+  before = copy awards.results
+  changes = awards.revise([corrected(round.name, poet, Score(rng.below(4)))])
+  payments = changes.top_ups + changes.compensation + changes.repayments + changes.protected
+  expect payments.all(line => reached.has(line.round))
+  for at, was in before { expect reached.has(was.round) or awards.results[at] == was }
 }

@@ -6,8 +6,7 @@ import ./rulings { Ruling }
 
 type Seat = (Text, Text)  // This is a round and a poet.
 
-// `turn` counts the poets who are ahead of this one for a tie's odd fils.
-data Row { place: Int, tied: Int, turn: Int, prize: Int }
+data Row { place: Int, tied: Int, prize: Int }
 
 pub data Model {
   policy: Policy,
@@ -62,8 +61,7 @@ fn Model.place_entrants(edit self, round: Round, last: Map<Seat, Row>) {
       if tie[fils % tie.size].poet == entry.poet { prize += 1 }
     }
 
-    turn = tie.find_where(other => other.poet == entry.poet) else panic("it ties with itself")
-    @rows[(round.name, entry.poet)] = Row { place, tied: tie.size, turn, prize }
+    @rows[(round.name, entry.poet)] = Row { place, tied: tie.size, prize }
   }
 }
 
@@ -88,7 +86,11 @@ pub fn Model.results(self) -> List<Text> {
   var lines = List<Text>()
   for round in @rounds {
     in_order = round.entries.sorted_by(entry => {
-      if @rows.get((round.name, entry.poet)) is some(row) { row.place + row.turn } else { 99 }
+      if @rows.get((round.name, entry.poet)) is some(row) {
+        (row.place, -row.prize)
+      } else {
+        (99, 0)
+      }
     })
 
     lines += in_order.map(entry => "{round.name} {@standing(round, entry)}")

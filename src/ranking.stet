@@ -9,6 +9,7 @@ pub data Contender {
   score: Score,
   tie_breaks: List<Score> = [],  // These are compared in order, if the scores are equal.
   last_prize: Aed = 0,  // What the round awarded this poet the last time that it was ranked.
+  entry_number: Int = 0,  // Where the poet comes in the round's list of entries.
 }
 
 // Poets who tie have the same place, and the places below them are skipped, as in 1, 2, 2, 4.
@@ -33,7 +34,8 @@ fn is_listed_before(a: Contender, b: Contender) -> Bool {
   beats(a, b) or (ties_with(a, b) and a.last_prize > b.last_prize)
 }
 
-// Returns the placings, best first.
+// Returns the placings, best first. Within a tie, those with an odd fils come first, and otherwise
+// the order is that of the entries.
 pub fn rank(contenders: [Contender], prizes: [Amount]) -> List<Placing> {
   // Every contender is placed once, and nobody else is.
   claim is_permutation(result.map(placing => placing.contender), contenders)
@@ -65,6 +67,8 @@ pub fn rank(contenders: [Contender], prizes: [Amount]) -> List<Placing> {
     placings.append(tie)
   }
 
+  // If a tie stayed in the order of its last prizes, ranking it again would reshuffle it.
+  placings.sort_by(placing => (placing.place, -placing.prize.units, placing.contender.entry_number))
   placings
 }
 

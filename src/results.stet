@@ -86,7 +86,7 @@ pub fn judge(
     if exclusion(round, entry, qualified, findings, policy) is some(outcome) {
       struck.push(Standing { poet: entry.poet, score: entry.score, outcome })
     } else {
-      contenders.push(contender(round, entry, last))
+      contenders.push(contender(round, entry, at, last))
     }
   }
 
@@ -145,13 +145,18 @@ fn exclusion(
   if is_spared { none } else { :not_qualified }
 }
 
-fn contender(round: Round, entry: Entry, last: Map<Text, Standing>) -> Contender {
+fn contender(
+  round: Round,
+  entry: Entry,
+  entry_number: Int,
+  last: Map<Text, Standing>,
+) -> Contender {
   claim result.poet == entry.poet and result.score == entry.score
   claim result.tie_breaks == round.tie_breaks.map(mark => entry.marks.get(mark) else 0)
 
   tie_breaks = round.tie_breaks.map(mark => entry.marks.get(mark) else panic("marks were checked"))
   last_prize: Aed = if last.get(entry.poet) is some(standing) { standing.prize() } else { 0 }
-  Contender { poet: entry.poet, score: entry.score, tie_breaks, last_prize }
+  Contender { poet: entry.poet, score: entry.score, tie_breaks, last_prize, entry_number }
 }
 
 fn placed_standing(placing: Placing) -> Standing {
