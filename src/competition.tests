@@ -33,6 +33,33 @@ test "a poet's name is spelled one way" {
   ]) fails :two_spellings("Amna", "AMNA")
 }
 
+test "spaces and Unicode forms don't make a second poet" {
+  // The last pair writes one Arabic letter as one character, and then as two.
+  (first, second) = each(("Amna", " Amna"), ("Amna", "Amna "), ("\u{622}منة", "\u{627}\u{653}منة"))
+  entries: List<Entry> = [Entry { poet: first, score: 9 }, Entry { poet: second, score: 8 }]
+  expect check_rounds([Round { name: "Heat", entries }]) fails :two_spellings(_, _)
+}
+
+test "every source of a round is checked" {
+  var final = round_after("Heat", "Final", [], "Amna 8")
+  if edit final.qualifying is some(qualifying) {
+    qualifying.from.push(Source { round: "Semi", places: 1 })
+  }
+
+  expect check_rounds([open_round("Heat", [], "Amna 9"), final]) fails :not_an_earlier_round(
+    "Final",
+    "Semi",
+  )
+}
+
+test "every mark of every entry is checked" {
+  var heat = open_round("Heat", [], "Amna 9, Badr 8, Dana 7")
+  heat.tie_breaks = ["rhyme", "metre"]
+  for edit entry in heat.entries { entry.marks = Map.of_pairs([("metre", 1), ("rhyme", 2)]) }
+  _ = heat.entries[each(0..3)].marks.swap_remove(each("metre", "rhyme"))
+  expect check_rounds([heat]) fails :missing_mark("Heat", _, _)
+}
+
 test "an entry has exactly the marks that its round breaks ties by" {
   var heat = open_round("Heat", [], "Amna 9")
   heat.tie_breaks = ["metre"]

@@ -179,6 +179,21 @@ test "a series of appeals matches the model" {
   }
 }
 
+test "any entrant who needs a wild card is refused without it" {
+  var rng = random.new(each(0..200))
+  (awards, model) = random_competition(edit rng)
+  for at, round in model.rounds {
+    for number, entry in round.entries {
+      if round.qualifying is none or model.qualifies(round, entry.poet) { continue }
+      var rounds = copy model.rounds
+      rounds[at].entries[number].wild_card = false
+      expect Awards.new(Competition { rounds }, awards.policy) fails :never_qualified(name, poet)
+        and name == round.name
+        and poet == entry.poet
+    }
+  }
+}
+
 test "an appeal with no rulings, or one that's heard again, changes nothing" {
   var rng = random.new(each(0..500))
   var (awards, _) = random_competition(edit rng)

@@ -125,6 +125,28 @@ test "a mistake in the file is explained" with scenarios {
   })
 }
 
+test "a choice that decides who gets money has no default" with scenarios {
+  with_tool(() => {
+    expect_refusal(`"later_results": "stand", `, "", `"policy.later_results": is needed`)
+    expect_refusal(
+      `"tie_at_cut": "all_advance",`,
+      "",
+      `"competition.rounds[1].qualifying.tie_at_cut": is needed`,
+    )
+    expect_refusal(
+      ",\n          \"compensation\": 15000",
+      "",
+      `"competition.rounds[1].qualifying.compensation": is needed`,
+    )
+    expect_refusal(`, "at_fault": true`, "", `"appeals[0].rulings[0].at_fault": is needed`)
+    expect_refusal(
+      `"rule_ineligible", "round": "Heat", "poet": "Rashid", "at_fault": true`,
+      `"disqualify", "poet": "Rashid"`,
+      `"appeals[0].rulings[0].at_fault": is needed`,
+    )
+  })
+}
+
 test "a missing file or command exits with 2" with scenarios {
   with_tool(() => {
     expect run_command("standings x")
