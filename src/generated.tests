@@ -57,7 +57,7 @@ fn random_round(edit rng: Rng, name: Text, model: Model, prizes_descend: Bool) -
   round
 }
 
-fn random_competition(edit rng: Rng, prizes_descend: Bool = false) -> (Awards, Model) {
+pub fn random_competition(edit rng: Rng, prizes_descend: Bool = false) -> (Awards, Model) {
   policy = Policy {
     overpayments: match rng.below(3) {
       0 => :keep
@@ -78,7 +78,7 @@ fn random_competition(edit rng: Rng, prizes_descend: Bool = false) -> (Awards, M
   (Awards.new(Competition { rounds: model.rounds }, policy), model)
 }
 
-fn random_rulings(edit rng: Rng, competition: Competition) -> List<Ruling> {
+pub fn random_rulings(edit rng: Rng, competition: Competition) -> List<Ruling> {
   var rulings = List<Ruling>()
   for round in competition.rounds {
     for entry in round.entries {

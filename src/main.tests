@@ -41,6 +41,40 @@ test "revise takes earlier appeals as settled" with scenarios {
   })
 }
 
+// The sample with more appeals after its own, each with one ruling.
+fn sample_with(rulings: List<Text>) -> Text {
+  appeals = rulings.map(ruling => `, {"rulings": [` + ruling + "]\}").join("")
+  sample.replace("\n  ]\n\}", "{appeals}]\}")
+}
+
+test "every appeal is heard in turn, and only the last is reported" with scenarios {
+  // Khalid loses half of the final's pool but keeps the money, and is then found at fault.
+  file = sample_with([
+    `{"type": "correct_score", "round": "Final", "poet": "Khalid", "score": 95}`,
+    `{"type": "rule_ineligible", "round": "Final", "poet": "Khalid", "at_fault": true}`,
+  ])
+  with_tool(() => {
+    changes = json.parse(run_command("revise - --json", input: file).stdout)
+    expect changes.at("moves").item(0).at("before").at("score").json() == "95.0000"
+    expect changes.at("repayments").json()
+      == `[{"round":"Final","poet":"Khalid","amount":75000.00,"paid":75000.00,"due":0.00}]`
+    expect changes.at("cost").at("total").json() == "-75000.00"
+  })
+}
+
+test "a refusal says which appeal has the mistake" with scenarios {
+  file = sample_with([
+    `{"type": "disqualify", "poet": "Noura", "at_fault": false}`,
+    `{"type": "disqualify", "poet": "Zayed", "at_fault": false}`,
+  ])
+  with_tool(() => {
+    expect run_command("revise -", input: file) == CommandResult {
+      exit_code: 1,
+      stderr: "reaward: appeal 3: 'Zayed' didn't enter any round\n",
+    }
+  })
+}
+
 test "revise needs an appeal" with scenarios {
   file =
     `{"competition": {"rounds": []}, "policy": {"overpayments": "keep", "later_results": "stand"}}`

@@ -37,6 +37,12 @@ expect_exit 0 "$PROGRAM" revise case.json
 expect_text out '1,000.00  750.00  150.00  مريم'
 expect_text out 'Total          100.00'
 
+# A report that's cut short mustn't pass for a whole one.
+if [ -w /dev/full ]; then
+  expect_exit 3 sh -c '"$PROGRAM" revise case.json > /dev/full'
+  expect_text err 'the output is incomplete'
+fi
+
 echo '{' > broken.json
 expect_exit 1 "$PROGRAM" standings broken.json
 
