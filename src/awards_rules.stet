@@ -75,8 +75,6 @@ pub proof fn nobody_is_passed_over(awards: Awards, at: Size, a: Standing, b: Sta
 
   spec round = awards.competition.rounds[at]
   spec qualified = awards.results[at].qualified
-  prove stands_rightly(a, round, qualified, awards.findings, awards.policy)
-  prove stands_rightly(b, round, qualified, awards.findings, awards.policy)
   if a.outcome is :placed(first) and b.outcome is :placed(second) {
     places_follow_scores(a, b, first, second, round, qualified, awards.findings, awards.policy)
   }

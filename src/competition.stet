@@ -45,8 +45,6 @@ pub fn Competition.check(self) fails Problem {
   var earlier_rounds = Set<Text>()
   for at, round in @rounds {
     invariant every i in 0..at { earlier_rounds.has(@rounds[i].name) }
-    invariant @rounds[..at].all_distinct(one => one.name)
-    invariant every i in 0..at { @rounds[i].has_no_repeats() }
 
     for source in round.sources() {
       if not earlier_rounds.has(source.round) {
@@ -89,10 +87,7 @@ fn Round.check_entries(self) fails Problem {
   claim if succeeds { @has_no_repeats() }
 
   var poets = Set<Text>()
-  for at, entry in @entries {
-    invariant every i in 0..at { poets.has(@entries[i].poet) }
-    invariant @entries[..at].all_distinct(one => one.poet)
-
+  for entry in @entries {
     if not poets.add(entry.poet) { fail :repeated_entry(@name, entry.poet) }
     @check_marks(entry)
   }

@@ -37,12 +37,6 @@ pub fn dues(round: Round, judged: RoundResult, missed: Set<Text>) -> Map<Text, A
         == judged.standings[..at].sum(one => if one.poet == poet { one.prize().units } else { 0 })
     }
 
-    prove judged.standings[..at].sum(one => if one.poet == standing.poet {
-      one.prize().units
-    } else {
-      0
-    }) == 0
-
     amounts[standing.poet] = standing.prize()
   }
 

@@ -155,8 +155,4 @@ proof fn pools_stay_apart(placings: [Placing], tie: [Placing], prizes: [Amount])
     == fils_for_top(prizes, above + tie.size) - fils_for_top(prizes, above)
 
   claim every placing in placings + tie { has_whole_pool(placing, placings + tie, prizes) }
-
-  prove fils_at(placings, above + 1) == 0
-  prove fils_at(tie, above + 1) == tie.sum(placing => placing.prize.units)
-  prove every placing in placings { fils_at(tie, placing.place) == 0 }
 }

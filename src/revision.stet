@@ -50,7 +50,6 @@ pub fn Revision.add_moves(edit self, round: Round, before: RoundResult, after: R
   earlier = before.by_poet()
   for at, standing in after.standings {
     invariant @lists_standings(round, before.standings, after.standings[..at])
-    invariant if (old self).is_only_about(round.name) { @is_only_about(round.name) }
 
     was = earlier.get(standing.poet) else panic("a round's entrants never change")
     if was == standing { continue }
@@ -102,8 +101,6 @@ pub fn Revision.add_entitlements(
     invariant every other: Text {
       times_named(@no_longer_qualified, other) == Int(dropped.has(other) and not _rest.has(other))
     }
-
-    invariant if (old self).is_only_about(after.round) { @is_only_about(after.round) }
 
     @no_longer_qualified.push(Entitlement { round: after.round, poet })
   }

@@ -19,7 +19,6 @@ proof fn places_follow_scores(
 
   spec ranked = round.entries.filter(entry => counts(entry, round, qualified, findings, policy))
   spec merits = ranked.map(entry => merit(entry, round, findings))
-  prove every x in ranked { merits.has(merit(x, round, findings)) }
   prove any x in merits { x.score == a.score and is_right_place(first, x, merits) }
   prove any y in merits { y.score == b.score and is_right_place(second, y, merits) }
   prove every x in merits {

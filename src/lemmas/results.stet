@@ -24,9 +24,6 @@ proof fn nobody_is_lost(
   prove listed
     == placings.map(one => one.contender).map(one => one.poet) + struck.map(one => one.poet)
   prove is_permutation(listed, judged)
-  permutation_transitive(listed, judged, entrants)
-  permutation_distinct(listed, entrants, poet => poet)
-  prove every i in 0..entries.size { listed.has(entrants[i]) }
 }
 
 spec fn merit_of(contender: Contender) -> Merit {
@@ -62,10 +59,8 @@ proof fn placed_rightly(
     prove contenders.has(placing.contender)
     if contenders.find(placing.contender) is some(at) {
       place_by_merit(placing, contenders)
-      prove contenders.map(one => merit_of(one))[at] == merits[at]
       prove contenders.map(one => one.poet)[at] == field.map(one => Text(one.poet))[at]
       prove merit_of(placing.contender) == merit(field[at], round, findings)
-      prove round.entries.has(field[at]) and counts(field[at], round, qualified, findings, policy)
     }
   }
 }
@@ -88,5 +83,4 @@ proof fn pools_are_paid(placings: [Placing], struck: [Standing], round: Round) {
   claim pays_whole_pools(standings, round)
 
   prove every place: Int { fils_for_place(struck, place) == 0 }
-  prove every place: Int { fils_for_place(standings, place) == fils_at(placings, place) }
 }
