@@ -68,16 +68,28 @@ fn main() {
 
 ## What's proved
 
-- A repayment takes exactly what the policy leaves unprotected, given the sums paid and due on its line. Nobody is treated as at fault unless a ruling blames them.
-- After any series of appeals, everyone with a standing in a round entered that round, and each round's prizes and unawarded money add up to its prize table.
-- Among the entries that are ranked, a poet's place is one more than the number who beat them. Tied poets get equal shares of the prizes for the places that they occupy, rounded up or down to the fils.
-- Settling one poet's account for one round leaves them with at least their due, and tops them up by no more than the shortfall.
-- Of the poets who now qualify for a round, those counted as having missed it are exactly those who weren't invited to it and didn't enter it.
-- The total cost is the listed top-ups, compensation and certificates, less the listed repayments.
-- A refused appeal changes nothing.
+These hold of `Awards`, for any competition that it accepts and after any series of appeals. The numbers are those of the rules in [NOTES.md](NOTES.md), and the claims are in src/awards.stet and src/awards_rules.stet.
+
+1. **Protected money.** What a poet holds for a round starts as the prize that they won. Each appeal leaves them with their due, plus exactly what the policy protects of what they held. Every change in what they hold is listed once, with the true sums paid and due, and no other payment is listed. A poet is at fault only if a ruling has said so.
+2. **Nothing is invented.** Each entrant has exactly one standing in a round, and nobody else has one. Its score, and each mark that it's ranked by, is the one that the latest correction gave, or else the original. An entry is struck out exactly when a ruling or the policy says so, and for that reason.
+3. **Ties.** Each tie gets exactly the prizes for the places that it occupies, in equal shares to within a fils. A round's prizes and unawarded money add up to its prize table.
+4. **Places.** A poet's place is one more than the number of ranked entries that beat them, by score and then by marks in the order of the round's `tie_breaks`. So a higher score always has a better place. Nobody holds less than they're due, and no payment takes anyone above it.
+5. **Missed rounds.** Those who qualify are exactly those who make the cut in any round in `from`. If one of them wasn't invited and didn't enter, the appeal that earns them the place names them once, and pays what they don't already hold of the compensation. Later appeals neither name nor pay them again while they keep the place.
+6. **Changes.** An appeal lists exactly the standings, certificates and unawarded sums that it changes, and the poets who no longer qualify. A poet's money moves only if what they're due changes or a ruling in that appeal blames them. A refused appeal changes nothing.
+7. **Cost.** The total is the change in what all of the poets hold, plus the price of the certificates issued. It also equals the listed top-ups, compensation and certificates, less the listed repayments.
+
+The proofs stop at the values that `Awards.new` and `Awards.revise` return. They don't show that a call is accepted or that it can't panic, and they take every listed payment as made.
 
 ## What's only tested
 
-These are compared with a plain model on 1,000 random competitions, each with four appeals: applying corrections, deciding which entries are struck out and who qualifies, passing entries to the ranking and its places to the standings, tracking what each poet has been paid, listing every payment, and certificates.
+- **Which of a tie's poets get its odd fils,** and so that a round which no ruling reaches stays exactly as it was, and that hearing an appeal again changes nothing. These are tried on random competitions.
+- **That valid records and rulings are accepted,** the order of the standings, and the cost's four subtotals. These are compared with a plain model on 1,000 random competitions of up to six rounds, each with four appeals. That test also covers the rules above.
+- **That one poet's disqualification costs no other poet anything,** as long as no prize is larger than the one above it.
+- **Refusing bad records and rulings, reading the file and hearing its appeals in turn,** mostly by example.
+- **The printed reports,** which are read back for random competitions. The JSON output and the exit codes are tested by example.
 
-Other tests show that hearing an appeal again changes nothing, and that one poet's disqualification costs no other poet anything, as long as no prize is larger than the one above it. Refusing bad records, reading the file and printing the reports are tested by example. A competition of 100,000 poets with 2,000 rulings takes about a second.
+A competition of 100,000 poets with 2,000 rulings takes about a second.
+
+## What's checked at run time
+
+The range of each amount, and that no name is blank, are checked as the value is made. The program would panic on an overflow, or if a mark, a feeding round or an entrant were missing after the records had been checked.
