@@ -40,6 +40,13 @@ test "spaces and Unicode forms don't make a second poet" {
   expect check_rounds([Round { name: "Heat", entries }]) fails :two_spellings(_, _)
 }
 
+test "a direction mark that was pasted in with a name doesn't make a second poet" {
+  expect check_rounds([
+    open_round("Nabati", [], "مريم 9"),
+    open_round("Fusha", [], "مريم\u{200f} 9"),
+  ]) fails :two_spellings(_, _)
+}
+
 test "every source of a round is checked" {
   var final = round_after("Heat", "Final", [], "Amna 8")
   if edit final.qualifying is some(qualifying) {
