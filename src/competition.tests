@@ -1,3 +1,4 @@
+import random { Rng }
 import ./samples { open_round, round_after }
 
 fn check_rounds(rounds: List<Round>) { Competition { rounds }.check() }
@@ -45,6 +46,74 @@ test "a direction mark that was pasted in with a name doesn't make a second poet
     open_round("Nabati", [], "مريم 9"),
     open_round("Fusha", [], "مريم\u{200f} 9"),
   ]) fails :two_spellings(_, _)
+}
+
+// Each row has ways to write one character that a reader would take for the same.
+const letters: List<List<Text>> = [
+  ["a", "A", "\u{ff41}"],
+  ["\u{e9}", "e\u{301}", "\u{c9}"],
+  ["م", "\u{fee1}", "\u{fee3}", "م\u{640}\u{640}"],  // Its joined shapes, and one drawn out.
+  ["ر", "\u{feae}"],
+  ["\u{622}", "\u{627}\u{653}", "\u{fe81}"],
+  ["ا"],
+]
+
+const spaces: List<Text> = [" ", "  ", "\t", "\u{a0}", "\u{202f}", " \u{200f} "]
+
+const invisibles: Str =
+  "\u{ad}\u{61c}\u{200b}\u{200c}\u{200d}\u{200e}\u{200f}\u{202b}\u{202c}\u{2067}\u{feff}"
+
+fn pick(edit rng: Rng, choices: [Text]) -> Text { choices[rng.below(choices.size)] }
+
+fn clutter(edit rng: Rng, with_spaces: Bool) -> Text {
+  var text = ""
+  if rng.below(4) == 0 {
+    text.add(pick(edit rng, invisibles.char_list().map(c => "{c}")))
+  }
+
+  if with_spaces and rng.below(4) == 0 { text.add(pick(edit rng, spaces)) }
+  text
+}
+
+// Types a name in a random way. Each of its words is one of `letters`.
+fn typed(edit rng: Rng, words: [Size]) -> Text {
+  var text = clutter(edit rng, with_spaces: true)
+  for at, letter in words {
+    if at > 0 { text.add(pick(edit rng, spaces)) }
+    text.add(pick(edit rng, letters[letter]))
+    text.add(clutter(edit rng, with_spaces: false))
+  }
+
+  text + clutter(edit rng, with_spaces: true)
+}
+
+fn round_for(name: Str, poet: Str) -> Round { Round { name, entries: [Entry { poet, score: 9 }] } }
+
+test "two poets or two rounds are refused exactly when their names read alike" {
+  var rng = random.new(each(0..1000))
+  one = List<Size>.filled_by(2, _ => rng.below(letters.size))
+  var other = copy one
+  if rng.below(2) == 0 { other[rng.below(2)] = rng.below(letters.size) }
+  first = typed(edit rng, one)
+  second = typed(edit rng, other)
+
+  as_poets: List<Round> = [round_for("Nabati", first), round_for("Fusha", second)]
+  as_rounds: List<Round> = [round_for(first, "Amna"), round_for(second, "Amna")]
+  if one == other and first != second {
+    expect check_rounds(as_poets) fails :two_spellings(_, _)
+  } else {
+    check_rounds(as_poets)
+  }
+
+  if one == other {
+    expect check_rounds(as_rounds) fails :repeated_round(_)
+  } else {
+    check_rounds(as_rounds)
+  }
+}
+
+test "a name with nothing to see is blank" {
+  expect Name.of("{each(invisibles.char_list())}{each("", " ", "\u{a0}")}") is none
 }
 
 test "every source of a round is checked" {
