@@ -29,5 +29,5 @@ SPEC.md is a short brief, so these were decided here. The owner may want another
 - Compensation goes to anyone whose valid result earns the place, even if they're at fault. If a later appeal takes the place away, it's protected or repaid like a prize.
 - A certificate states a place and whether it's joint. It's replaced or withdrawn when that becomes untrue, even if the poet keeps the money. Only issuing one costs anything.
 - The total cost assumes that every repayment is collected, and is negative if more comes back than goes out.
-- Poets are told apart by name. Two names that differ only in case, surrounding spaces or Unicode form are refused.
+- Poets are told apart by name, and so are rounds. Two names are refused if they differ only in case, the kind or number of spaces, invisible characters, tatweel or Unicode form. A name with nothing to see is blank.
 - One appeal can't correct the same entry twice. A later appeal can correct it again, but can't lift a finding of fault or reinstate an entry.

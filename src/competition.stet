@@ -5,7 +5,9 @@ import ./money { Amount }
 import ./problems { Problem }
 import ./ranking { Score }
 
-pub type Name = Text where not it.is_blank(), "can't be blank"
+pub type Name = Text where it.chars.any(is_visible), "can't be blank"
+
+fn is_visible(c: Char) -> Bool { not c.is_space() and not unicode.is_default_ignorable(c) }
 
 // The rounds are in the order that they were held.
 pub data Competition is Json { rounds: List<Round> }
@@ -103,13 +105,27 @@ pub fn Round.check_marks(self, entry: Entry) fails Problem {
   }
 }
 
-// A ruling finds a poet by their exact name, so it would miss an entry with another spelling.
+// A ruling finds a round or a poet by its exact name, so it would miss one with another spelling.
 fn Competition.check_spellings(self) fails Problem {
-  var spellings = Map<Text, Text>()
+  var round_keys = Set<Text>(), spellings = Map<Text, Text>()
   for round in @rounds {
+    if not round_keys.add(reading_key(round.name)) { fail :repeated_round(round.name) }
     for entry in round.entries {
-      first = spellings.get_or_insert(unicode.name_key(entry.poet), entry.poet)
+      first = spellings.get_or_insert(reading_key(entry.poet), entry.poet)
       if first != entry.poet { fail :two_spellings(first, entry.poet) }
     }
   }
+}
+
+const tatweel: Char = '\u{640}'  // This stroke only draws an Arabic word out.
+
+// Names that read alike have the same key. Pasted Arabic often has invisible direction marks, and
+// text from a PDF has a separate character for each of a letter's joined shapes.
+fn reading_key(name: Str) -> Text {
+  var letters = ""
+  for c in unicode.nfkd(name).chars {
+    if c != tatweel and not unicode.is_default_ignorable(c) { letters.push_char(c) }
+  }
+
+  unicode.name_key(unicode.words(letters).join(" "))
 }
