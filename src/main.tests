@@ -94,6 +94,13 @@ test "a name can't send control characters to the terminal" with scenarios {
   })
 }
 
+test "an Arabic round name doesn't reverse the sums after it" with scenarios {
+  with_tool(() => {
+    output = run_command("revise -", input: sample.replace("Final", "النهائي")).stdout
+    expect output.contains("  \u{200e}النهائي\u{200e}  25,000.00  75,000.00  50,000.00  Khalid\n")
+  })
+}
+
 test "standings lists every placing after the appeal" with scenarios {
   expected = """
     Heat
