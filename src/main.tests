@@ -101,6 +101,37 @@ test "an Arabic round name doesn't reverse the sums after it" with scenarios {
   })
 }
 
+// By Unicode's bidirectional rules, a line may take its direction from its first letter or mark,
+// and a figure takes it from the last one before it.
+fn is_shown_in_order(row: Str) -> Bool {
+  var directions = List<Text>()
+  for c in row.chars {
+    if c is 'a'..='z' | 'A'..='Z' | '\u{200e}' { directions.push("left to right") }
+    if c is '\u{590}'..='\u{6ff}' | '\u{200f}' { directions.push("right to left") }
+    if c is '0'..='9' and directions.last() == "right to left" { return false }
+  }
+
+  directions.first() != "right to left"
+}
+
+test "every row is shown under its headings, whatever script its names are in" with scenarios {
+  round = each("النهائي", "Final النهائي", "النهائي\u{200f}", "النهائي  ٢ ", "גמר", "1")
+  command = each("revise", "standings")
+  var file = sample.replace("Final", round).replace("Heat", "{round}{round}")
+  if each(true, false) {
+    file = file.replace("Mariam", "مريم").replace("Rashid", "راشد").replace("Shamma", "شمة")
+  }
+
+  with_tool(() => {
+    output = run_command("{command} -", input: file).stdout
+    expect output.lines().filter(line => line.starts_with("  ")).all(is_shown_in_order)
+
+    // No row is lost, and a harmless mark in a name isn't shown as a broken character.
+    expect output.lines().size == run_command("{command} case.json").stdout.lines().size
+    expect not output.contains("\u{fffd}")
+  })
+}
+
 test "standings lists every placing after the appeal" with scenarios {
   expected = """
     Heat
