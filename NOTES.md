@@ -31,3 +31,4 @@ SPEC.md is a short brief, so these were decided here. The owner may want another
 - The total cost assumes that every repayment is collected, and is negative if more comes back than goes out.
 - Poets are told apart by name, and so are rounds. Two names are refused if they differ only in case, the kind or number of spaces, invisible characters, tatweel or Unicode form. A name with nothing to see is blank.
 - One appeal can't correct the same entry twice. A later appeal can correct it again, but can't lift a finding of fault or reinstate an entry.
+- In a printed table, a round's name that isn't in plain Latin letters has an invisible left-to-right mark on each side, if the row could otherwise be shown backward. JSON has the names as they were written.

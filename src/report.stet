@@ -1,6 +1,5 @@
 // Words the results for the secretary. A poet's name comes last on its line, so that a name in
 // Arabic doesn't reverse the columns after it.
-import printf
 import unicode
 import ./certificates { Certificate, CertificateChange }
 import ./ledger { Payment }
@@ -106,9 +105,29 @@ fn section(
 ) -> Text {
   if rows.is_empty() { return "" }
 
-  var text = "{printf.replace_control_chars(title)}\n"
-  for line in unicode.format_table([headings] + rows, alignments).lines() { text.add("  {line}\n") }
+  cells = [headings] + rows
+  var text = "{printable(title)}\n"
+  for at, line in unicode.format_table(cells, alignments).lines() {
+    text.add("  {left_to_right(line, first_cell: cells[at][0])}\n")
+  }
+
   text
+}
+
+// Returns the text as a table prints it, with no control characters or direction marks.
+fn printable(text: Text) -> Text { unicode.format_table([[text]], []).trim_end() }
+
+const left_to_right_mark: Str = "\u{200e}"
+
+// A row that doesn't start with a Latin word can take its direction from an Arabic name, and show
+// its sums backward, under the wrong headings. Marks around its first cell prevent that.
+fn left_to_right(line: Str, first_cell: Text) -> Text {
+  is_latin = first_cell.bytes.is_ascii() and first_cell.bytes.any(byte => byte.is_letter())
+  if is_latin or line.bytes.is_ascii() { return line }
+
+  start = printable(first_cell)
+  rest = line.strip_prefix(start) else panic("the first column is aligned left")
+  "{left_to_right_mark}{start}{left_to_right_mark}{rest}"
 }
 
 fn change_text(before: Str, after: Str) -> Text {
