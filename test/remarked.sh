@@ -23,3 +23,10 @@ ruling_on_everyone() {
 ruling_on_everyone '"type": "correct_score", "round": "Heat", "score": 5'
 "$PROGRAM" revise case.json > report
 grep -q '^  Repayments  *-149,999.00$' report
+
+# The other rulings strike everyone out, so the winner repays it all.
+for ruling in '"type": "rule_ineligible", "round": "Heat"' '"type": "disqualify"'; do
+  ruling_on_everyone "$ruling"', "at_fault": true'
+  "$PROGRAM" revise case.json > report
+  grep -q '^  Repayments  *-150,000.00$' report
+done
