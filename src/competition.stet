@@ -68,19 +68,6 @@ pub spec fn Competition.has_no_repeats(self) -> Bool {
 
 pub spec fn Round.has_no_repeats(self) -> Bool { @entries.all_distinct(entry => entry.poet) }
 
-pub fn Competition.find_entry(self, round_name: Str, poet: Str) -> (read Round, read Entry)
-    fails Problem {
-  round = @rounds.first_where(each_round => each_round.name == round_name)
-    else fail :unknown_round(round_name)
-  entry = round.entries.first_where(each_entry => each_entry.poet == poet)
-    else fail :never_entered(round_name, poet)
-  (round, entry)
-}
-
-pub fn Competition.has_poet(self, poet: Str) -> Bool {
-  @rounds.any(round => round.entries.any(entry => entry.poet == poet))
-}
-
 fn Round.sources(self) -> [Source] {
   if @qualifying is some(qualifying) { qualifying.from } else { [] }
 }

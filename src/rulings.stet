@@ -3,6 +3,7 @@ import json { Json }
 import ./competition { Competition, Entry, Round }
 import ./problems { Problem }
 import ./ranking { Score }
+import ./roster { Roster }
 
 pub type Ruling =
   | correct_score(Correction)
@@ -109,6 +110,7 @@ pub fn Findings.after(self, rulings: [Ruling], competition: Competition) -> Find
     result.scores_by_ruling(competition)
   }
 
+  roster = Roster.new(competition)
   var findings = copy self, corrected_now = Set<EntryKey>()
   for at, ruling in rulings {
     invariant identical(findings.heard, @heard + rulings[..at])
@@ -122,20 +124,20 @@ pub fn Findings.after(self, rulings: [Ruling], competition: Competition) -> Find
 
     match ruling {
       :correct_score(correction) => {
-        (round, entry) = competition.find_entry(correction.round, correction.poet)
+        (round, entry) = roster.find_entry(correction.round, correction.poet)
         key = EntryKey { round: round.name, poet: entry.poet }
         if not corrected_now.add(key) { fail :corrected_twice(key.round, key.poet) }
         findings.corrected[key] = correct(round, @current(round.name, entry), correction)
         if correction.at_fault { findings.at_fault.add(correction.poet) }
       }
       :rule_ineligible(ineligibility) => {
-        (round, entry) = competition.find_entry(ineligibility.round, ineligibility.poet)
+        (round, entry) = roster.find_entry(ineligibility.round, ineligibility.poet)
         findings.ineligible.add(EntryKey { round: round.name, poet: entry.poet })
         if ineligibility.at_fault { findings.at_fault.add(ineligibility.poet) }
       }
       :disqualify(disqualification) => {
         poet = disqualification.poet
-        if not competition.has_poet(poet) { fail :unknown_poet(poet) }
+        if not roster.has_poet(poet) { fail :unknown_poet(poet) }
         findings.disqualified.add(poet)
         if disqualification.at_fault { findings.at_fault.add(poet) }
       }
