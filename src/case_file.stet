@@ -29,20 +29,18 @@ pub Refusal is Shown {
   }
 }
 
-// Returns the awards after every appeal, and what each appeal changed.
-pub fn hear(source: [u8]) -> (Awards, List<Revision>) fails Refusal {
+// Returns the awards after every appeal, and what the last one changed, if there was one.
+pub fn hear(source: [u8]) -> (Awards, Revision?) fails Refusal {
   // A misspelled field is refused, since skipping one such as "at_fault" would move money.
   file = json.decode_strict<CaseFile>(source) catch e { fail :malformed("{e}") }
   var awards = Awards.new(file.competition, file.policy) catch problem {
     fail :bad_records(problem)
   }
 
-  var revisions = List<Revision>()
+  var latest: Revision? = none
   for at, appeal in file.appeals {
-    revisions.push(awards.revise(appeal.rulings) catch problem {
-      fail :bad_appeal(at + 1, problem)
-    })
+    latest = awards.revise(appeal.rulings) catch problem { fail :bad_appeal(at + 1, problem) }
   }
 
-  (awards, revisions)
+  (awards, latest)
 }

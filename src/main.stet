@@ -21,8 +21,7 @@ Options is cli.Cli { as_json as "--json", command as "COMMAND" }
 fn answer(options: Options) -> Text {
   match options.command {
     :revise(file) => {
-      (_, revisions) = hear(read_input(file))
-      latest = revisions.last() else fail Refusal.no_appeal
+      (_, some(latest)) = hear(read_input(file)) else fail Refusal.no_appeal
       if options.as_json { as_json(latest) } else { revision_report(latest) }
     }
     :standings(file) => {
