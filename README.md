@@ -84,7 +84,7 @@ The proofs stop at the values that `Awards.new` and `Awards.revise` return. They
 
 - **Which of a tie's poets get its odd fils,** and so that a round which no ruling reaches stays exactly as it was, and that hearing an appeal again changes nothing. These are tried on random competitions.
 - **That valid records and rulings are accepted,** the order of the standings, and the cost's four subtotals. These are compared with a plain model on 1,000 random competitions of up to six rounds, each with four appeals. That test also covers the rules above.
-- **That one poet's disqualification costs no other poet anything,** as long as no prize is larger than the one above it.
+- **That a first appeal which only disqualifies one poet costs no other poet anything,** as long as no prize is larger than the one above it. A later one can, if it brings back a result that was struck.
 - **Refusing bad records and rulings, reading the file and hearing its appeals in turn,** mostly by example.
 - **The printed reports,** which are read back for random competitions. The JSON output and the exit codes are tested by example.
 

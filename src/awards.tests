@@ -149,6 +149,14 @@ test "a later result stands only for an innocent poet, under a policy that lets 
   }
 }
 
+test "a disqualification can bring back a struck result, and so cost another poet a prize" {
+  var awards = awards_for(heat_and_final(), strict)
+  _ = awards.revise([corrected("Heat", "Dana", 85)])
+  changes = awards.revise([disqualified("Dana", at_fault: true)])
+  expect amounts(changes.top_ups) == "Heat Badr 100.00, Heat Hind 100.00, Final Badr 5000.00"
+  expect amounts(changes.repayments) == "Heat Dana 200.00, Final Amna 2000.00, Final Dana 75.00"
+}
+
 test "a wild card doesn't depend on an earlier round" {
   var rounds = heat_and_final()
   rounds[1].entries[1].wild_card = true
