@@ -76,14 +76,14 @@ These hold of `Awards`, for any competition that it accepts and after any series
 4. **Places.** A poet's place is one more than the number of ranked entries that beat them, by score and then by marks in the order of the round's `tie_breaks`. So a higher score always has a better place. Nobody holds less than they're due, and no payment takes anyone above it.
 5. **Missed rounds.** Those who qualify are exactly those who make the cut in any round in `from`. If one of them wasn't invited and didn't enter, the appeal that earns them the place names them once, and pays what they don't already hold of the compensation. Later appeals neither name nor pay them again while they keep the place.
 6. **Changes.** An appeal lists exactly the standings, certificates and unawarded sums that it changes, and the poets who no longer qualify. A poet's money moves only if what they're due changes or a ruling in that appeal blames them. A refused appeal changes nothing.
-7. **Cost.** The total is the change in what all of the poets hold, plus the price of the certificates issued. It also equals the listed top-ups, compensation and certificates, less the listed repayments.
+7. **Cost.** The total is the change in what all of the poets hold, plus the price of the certificates issued. It also equals the listed top-ups, compensation and certificates, less the listed repayments, and each of those four subtotals is the sum of its own lines.
 
 The proofs stop at the values that `Awards.new` and `Awards.revise` return. They don't show that a call is accepted or that it can't panic, and they take every listed payment as made.
 
 ## What's only tested
 
 - **Which of a tie's poets get its odd fils,** and so that a round which no ruling reaches stays exactly as it was, and that hearing an appeal again changes nothing. These are tried on random competitions.
-- **That valid records and rulings are accepted,** the order of the standings, and the cost's four subtotals. These are compared with a plain model on 1,000 random competitions of up to six rounds, each with four appeals. That test also covers the rules above.
+- **That valid records and rulings are accepted,** and the order of the standings. These are compared with a plain model on 1,000 random competitions of up to six rounds, each with four appeals. That test also covers the rules above.
 - **That a first appeal which only disqualifies one poet costs no other poet anything,** as long as no prize is larger than the one above it. A later one can, if it brings back a result that was struck.
 - **Refusing bad records and rulings, reading the file and hearing its appeals in turn,** mostly by example.
 - **The printed reports,** which are read back for random competitions. The JSON output and the exit codes are tested by example.

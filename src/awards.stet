@@ -14,7 +14,7 @@ import ./problems { Problem }
 import ./results {
   Place, RoundResult, Standing, has_each_entrant_once, is_admitted, is_true_to, judge,
 }
-import ./revision { Revision, fils_spent, times_named }
+import ./revision { Revision, fils_spent, has_true_subtotals, times_named }
 import ./rulings { Findings, Ruling, blames_by_ruling }
 
 pub type Awards {
@@ -104,6 +104,10 @@ pub fn Awards.revise(edit self, rulings: [Ruling]) -> Revision fails Problem {
 
   claim if succeeds {
     result.cost.total.units == fils_spent(result, @policy.certificate_cost)
+  }
+
+  claim if succeeds {
+    has_true_subtotals(result.cost, result, @policy.certificate_cost)
   }
 
   // Each poet ends up with their due, and with what the policy protects of what they held before.

@@ -155,6 +155,7 @@ pub fn Revision.append(edit self, take other: Revision) {
 
 pub fn Revision.add_up(self, certificate_cost: Amount) -> Cost {
   claim result.total.units == fils_spent(self, certificate_cost)
+  claim has_true_subtotals(result, self, certificate_cost)
 
   top_ups = @top_ups.sum(line => line.amount)
   compensation = @compensation.sum(line => line.amount)

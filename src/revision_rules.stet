@@ -110,3 +110,12 @@ pub spec fn fils_spent(changes: Revision, certificate_cost: Amount) -> Int {
     + certificate_cost.units * changes.certificates.count(change => change.issued is not none)
     - changes.repayments.sum(line => line.amount.units)
 }
+
+// Whether each of a cost's four parts is the sum of its own lines.
+pub spec fn has_true_subtotals(cost: Cost, changes: Revision, certificate_cost: Amount) -> Bool {
+  issued = changes.certificates.count(change => change.issued is not none)
+  cost.top_ups.units == changes.top_ups.sum(line => line.amount.units)
+    and cost.compensation.units == changes.compensation.sum(line => line.amount.units)
+    and cost.repayments.units == changes.repayments.sum(line => line.amount.units)
+    and cost.certificates.units == certificate_cost.units * issued
+}
