@@ -8,6 +8,13 @@ SPEC.md is a short brief, so these were decided here. The owner may want another
 - **Is protected money set against a top-up from another round?** No. That would take the money back by another route, so each round is settled by itself.
 - **Is fault a matter of one entry or of the poet?** Of the poet. Once a ruling blames them, the policy protects them in no round, though they keep the prizes that their valid entries still earn.
 - **What was paid?** Exactly what the original scores, tie rules and prize table give. If the academy rounded a shared prize some other way, the file has no field for that.
+- **Are أحمد and احمد one poet?** They're taken as two, with no warning, as are names that differ by a vowel sign, a Persian ی or the space in عبد الله. So a disqualification misses an entry under the other spelling. Refusing such pairs would also refuse some names that really differ.
+- **Can a later appeal clear a poet?** No. A ruling with `"at_fault": false`, or a new score for a struck entry, is accepted, but the poet stays at fault or struck out and gets nothing back. It could be refused instead, or there could be a ruling that reinstates.
+- **May a lower place have a larger prize?** Yes, so a mistyped table isn't noticed. With prizes of 100 and 500 under `"repay"`, a poet who moves up to first repays 400. Such a table could be refused.
+- **Does a poet who makes the cut in two feeding rounds free a seat?** No. If an appeal lifts the winner of a second-chance round into the heat's own places, that round's runner-up isn't named or compensated. The seat could pass down.
+- **Does `keep_up_to` look back to the first payment?** No, only to what the poet holds now. With a limit of 100, a poet whose due goes from 1,000 to 0 and then to 500 ends with 500, but would keep 600 if one appeal had done it. The difference could be paid back.
+- **Can the policy change between appeals, or two appeals be paid together?** No. The file has one policy and no record of payments, and `revise` lists only the last appeal. Either mistake gives wrong sums with no warning. The file could record what was paid.
+- **Should other projects be able to import the library?** Today only code in this project can. It could be made a package, with the command in a folder of its own.
 
 ## Rules that must always hold
 1. A poet who did nothing wrong keeps the money that the policy protects.
@@ -19,8 +26,9 @@ SPEC.md is a short brief, so these were decided here. The owner may want another
 7. The total cost is exactly what leaves the academy, less what comes back.
 
 ## Other rules
-- A tie's odd fils go one each to the poets whose prize in that round was largest before, and then in the order that the entries are listed.
+- A tie's odd fils go one each to the poets whose prize in that round was largest before, and then in the order that the entries are listed. Protected money isn't counted, so the academy may pay a fils that another choice would have saved.
 - Standings list tied poets with an odd fils first, and otherwise in the order of the entries.
+- A poet whose tie only grows or shrinks is listed under Placings, though the row shows no change.
 - A prize for a place that nobody fills stays with the academy, and is listed as unawarded.
 - A poet who qualified at the time and stayed away gets no compensation, and their seat isn't passed on.
 - A poet who entered a later round without qualifying or a wild card is taken for a mistake in the records, and the file is refused.

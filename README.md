@@ -33,7 +33,7 @@ Start from [samples/nabati.json](samples/nabati.json). Amounts are dirhams, from
 | `later_results` | `"stand"` or `"struck"`: what becomes of a result in a round that the poet no longer qualifies for. |
 | `certificate_cost`? | What it costs to issue one certificate. |
 
-**`appeals`** lists the appeals, oldest first, each with its `rulings`. Leave the original scores as they were, and add each new appeal at the end. The earlier ones are taken as settled.
+**`appeals`** lists the appeals, oldest first, each with its `rulings`. Leave the original scores as they were, and add each new appeal at the end. The earlier ones are taken as settled, so run `revise` after adding each one. They're worked out again from the file, so don't change the policy once an appeal has been paid.
 
 | A ruling's `type` | Its fields |
 |-|-|
@@ -43,7 +43,7 @@ Start from [samples/nabati.json](samples/nabati.json). Amounts are dirhams, from
 
 ## Using the library
 
-Start at `Awards` in src/awards.stet. The library reads no files and prints nothing. This program goes in src/.
+Start at `Awards` in src/awards.stet. The library reads no files and prints nothing. It isn't a package that another project can add, so this program goes in src/.
 
 ```stet
 import ./awards { Awards }
@@ -74,22 +74,22 @@ These hold of `Awards`, for any competition that it accepts and after any series
 2. **Nothing is invented.** Each entrant has exactly one standing in a round, and nobody else has one. Its score, and each mark that it's ranked by, is the one that the latest correction gave, or else the original. An entry is struck out exactly when a ruling or the policy says so, and for that reason.
 3. **Ties.** Each tie gets exactly the prizes for the places that it occupies, in equal shares to within a fils. A round's prizes and unawarded money add up to its prize table.
 4. **Places.** A poet's place is one more than the number of ranked entries that beat them, by score and then by marks in the order of the round's `tie_breaks`. So a higher score always has a better place. Nobody holds less than they're due, and no payment takes anyone above it.
-5. **Missed rounds.** Those who qualify are exactly those who make the cut in any round in `from`. If one of them wasn't invited and didn't enter, the appeal that earns them the place names them once, and pays what they don't already hold of the compensation. Later appeals neither name nor pay them again while they keep the place.
+5. **Missed rounds.** Those who qualify are exactly those who make the cut in any round in `from`. If one of them didn't qualify at the time and didn't enter, the appeal that earns them the place names them once, and pays what they don't already hold of the compensation. Later appeals neither name nor pay them again while they keep the place.
 6. **Changes.** An appeal lists exactly the standings, certificates and unawarded sums that it changes, and the poets who no longer qualify. A poet's money moves only if what they're due changes or a ruling in that appeal blames them. A refused appeal changes nothing.
 7. **Cost.** The total is the change in what all of the poets hold, plus the price of the certificates issued. It also equals the listed top-ups, compensation and certificates, less the listed repayments, and each of those four subtotals is the sum of its own lines.
 
-The proofs stop at the values that `Awards.new` and `Awards.revise` return. They don't show that a call is accepted or that it can't panic, and they take every listed payment as made.
+The proofs stop at the values that `Awards.new` and `Awards.revise` return. They don't show that a call is accepted or that it can't panic, and they take every listed payment as made. They also take each spelling of a name as a different poet.
 
 ## What's only tested
 
 - **Which of a tie's poets get its odd fils,** and so that a round which no ruling reaches stays exactly as it was, and that hearing an appeal again changes nothing. These are tried on random competitions.
 - **That valid records and rulings are accepted,** and the order of the standings. These are compared with a plain model on 1,000 random competitions of up to six rounds, each with four appeals. That test also covers the rules above.
 - **That a first appeal which only disqualifies one poet costs no other poet anything,** as long as no prize is larger than the one above it. A later one can, if it brings back a result that was struck.
-- **Refusing bad records and rulings, reading the file and hearing its appeals in turn,** mostly by example.
-- **The printed reports,** which are read back for random competitions. The JSON output and the exit codes are tested by example.
+- **Refusing bad records and rulings, reading the file and hearing its appeals in turn,** mostly by example. Refusing two names that read alike is tried on random spellings.
+- **The printed reports,** which are read back for random competitions. The order of columns beside Arabic names, the JSON output and the exit codes are tested by example.
 
-A competition of 100,000 poets with 2,000 rulings takes about a second.
+One appeal on 100,000 poets takes about a second, even if it rules on all of them. Each earlier appeal in the file adds about a quarter of a second at that size.
 
 ## What's checked at run time
 
-The range of each amount, and that no name is blank, are checked as the value is made. The program would panic on an overflow, or if a mark, a feeding round or an entrant were missing after the records had been checked.
+The range of each amount, and that no name is blank, are checked as the value is made. The program would panic on an overflow, if a mark, a feeding round or an entrant were missing after the records had been checked, or if a printed row didn't start with its first cell.
