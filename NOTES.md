@@ -1,20 +1,8 @@
 # Notes
 
 ## Open questions
-SPEC.md is a short brief, so these were decided here. The owner may want another answer.
-
-- **Does an innocent poet keep a later round's result after losing the place that let them in?** The academy's policy says, and there's no default.
-- **How far does compensation reach?** It covers only the round that the poet had earned a place in. Paying for the rounds after it would assume a score that they never got.
-- **Is protected money set against a top-up from another round?** No. That would take the money back by another route, so each round is settled by itself.
-- **Is fault a matter of one entry or of the poet?** Of the poet. Once a ruling blames them, the policy protects them in no round, though they keep the prizes that their valid entries still earn.
-- **What was paid?** Exactly what the original scores, tie rules and prize table give. If the academy rounded a shared prize some other way, the file has no field for that.
 - **Are أحمد and احمد one poet?** They're taken as two, with no warning, as are names that differ by a vowel sign, a Persian ی or the space in عبد الله. So a disqualification misses an entry under the other spelling. Refusing such pairs would also refuse some names that really differ.
-- **Can a later appeal clear a poet?** No. A ruling with `"at_fault": false`, or a new score for a struck entry, is accepted, but the poet stays at fault or struck out and gets nothing back. It could be refused instead, or there could be a ruling that reinstates.
 - **May a lower place have a larger prize?** Yes, so a mistyped table isn't noticed. With prizes of 100 and 500 under `"repay"`, a poet who moves up to first repays 400. Such a table could be refused.
-- **Does a poet who makes the cut in two feeding rounds free a seat?** No. If an appeal lifts the winner of a second-chance round into the heat's own places, that round's runner-up isn't named or compensated. The seat could pass down.
-- **Does `keep_up_to` look back to the first payment?** No, only to what the poet holds now. With a limit of 100, a poet whose due goes from 1,000 to 0 and then to 500 ends with 500, but would keep 600 if one appeal had done it. The difference could be paid back.
-- **Can the policy change between appeals, or two appeals be paid together?** No. The file has one policy and no record of payments, and `revise` lists only the last appeal. Either mistake gives wrong sums with no warning. The file could record what was paid.
-- **Should other projects be able to import the library?** Today only code in this project can. It could be made a package, with the command in a folder of its own.
 
 ## Rules that must always hold
 1. A poet who did nothing wrong keeps the money that the policy protects.
@@ -26,6 +14,19 @@ SPEC.md is a short brief, so these were decided here. The owner may want another
 7. The total cost is exactly what leaves the academy, less what comes back.
 
 ## Other rules
+The owner has decided these:
+- The academy's policy says whether an innocent poet keeps a later round's result after losing the place that let them in. There's no default.
+- Compensation covers only the round that the poet had earned a place in. A result that stands can earn it for the next round.
+- Each round is settled by itself, so protected money isn't set against a top-up from another.
+- Fault belongs to the poet. Once a ruling blames them, the policy protects them in no round, though they keep the prizes that their valid entries still earn.
+- What was paid is exactly what the original scores, tie rules and prize table give.
+- A seat isn't passed down when a poet makes the cut in two feeding rounds.
+- `keep_up_to` looks only at what the poet holds now. With a limit of 100, a poet whose due goes from 1,000 to 0 and then to 500 ends with 500, but would keep 600 if one appeal had done it.
+- A ruling with `"at_fault": false`, or a new score for a struck entry, is accepted and clears nobody.
+- The file has one policy, for all of its appeals.
+- The library stays inside this project.
+
+These were chosen here:
 - A tie's odd fils go one each to the poets whose prize in that round was largest before, and then in the order that the entries are listed. Protected money isn't counted, so the academy may pay a fils that another choice would have saved.
 - Standings list tied poets with an odd fils first, and otherwise in the order of the entries.
 - A poet whose tie only grows or shrinks is listed under Placings, though the row shows no change.
@@ -38,5 +39,5 @@ SPEC.md is a short brief, so these were decided here. The owner may want another
 - A certificate states a place and whether it's joint. It's replaced or withdrawn when that becomes untrue, even if the poet keeps the money. Only issuing one costs anything.
 - The total cost assumes that every repayment is collected, and is negative if more comes back than goes out.
 - Poets are told apart by name, and so are rounds. Two names are refused if they differ only in case, the kind or number of spaces, invisible characters, tatweel or Unicode form. A name with nothing to see is blank.
-- One appeal can't correct the same entry twice. A later appeal can correct it again, but can't lift a finding of fault or reinstate an entry.
+- One appeal can't correct the same entry twice. A later appeal can correct it again.
 - In a printed table, a round's name that isn't in plain Latin letters has an invisible left-to-right mark on each side, if the row could otherwise be shown backward. JSON has the names as they were written.

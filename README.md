@@ -41,6 +41,8 @@ Start from [samples/nabati.json](samples/nabati.json). Amounts are dirhams, from
 | `rule_ineligible` | `round`, `poet` and `at_fault`. It strikes out one entry. |
 | `disqualify` | `poet` and `at_fault`. It strikes out all of the poet's entries. |
 
+No ruling clears a poet. One with `"at_fault": false`, or a new score for a struck entry, is accepted, but a poet who was at fault stays at fault, and a struck entry stays struck.
+
 ## Using the library
 
 Start at `Awards` in src/awards.stet. The library reads no files and prints nothing. It isn't a package that another project can add, so this program goes in src/.

@@ -205,6 +205,15 @@ test "a later finding of fault takes back what was protected, but not what's sti
   expect amounts(changes.repayments) == "Final Badr 5000.00"
 }
 
+test "a later ruling of no fault, or a new score for a struck entry, clears nobody" {
+  var awards = awards_for(heat_and_final())
+  _ = awards.revise([ineligible("Final", "Badr", at_fault: true)])
+  later = each(ineligible("Final", "Badr", at_fault: false), corrected("Final", "Badr", 99))
+  expect awards.revise([later]).cost == Cost {}
+  expect awards.findings.at_fault.has("Badr")
+  expect awards.results[1].standings[1].outcome == :ineligible
+}
+
 test "a poet who should have advanced is compensated, and isn't placed in the round" {
   var awards = awards_for(heat_and_final())
   changes = awards.revise([corrected("Heat", "Dana", 85)])
