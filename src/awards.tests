@@ -2,7 +2,9 @@ import ./competition { Entry, Round, Source, TieAtCut }
 import ./ledger { Payment }
 import ./results { Standing }
 import ./revision { Cost, Entitlement, Move, Unawarded }
-import ./samples { corrected, disqualified, ineligible, open_round, round_after }
+import ./samples {
+  corrected, disqualified, double_spellings, ineligible, nabati_and_fusha, open_round, round_after,
+}
 
 const lenient = Policy { overpayments: :keep, later_results: :stand }
 const strict = Policy { overpayments: :repay, later_results: :struck }
@@ -265,4 +267,42 @@ test "the cost is what goes out, less what comes back" {
   var awards = awards_for(heat_and_final(), Policy { ..lenient, certificate_cost: 10 })
   expect awards.revise([disqualified("Badr", at_fault: true)]).cost
     == Cost { top_ups: 2200, compensation: 75, certificates: 30, repayments: 5200, total: -2895 }
+}
+
+test "one name in two spellings is refused, whether they're in two rounds or in one" {
+  (first, second) = each(double_spellings)
+  rounds = each(nabati_and_fusha(first, second), [open_round("Heat", [], "{first} 9, {second} 8")])
+  expect awards_for(rounds) fails :two_spellings(one, other) and one == first and other == second
+}
+
+test "a disqualification leaves a poet with a similar name alone" {
+  (first, second) =
+    each(("حسن", "حسين"), ("عمر", "عمرو"), ("علاء", "علا"), ("Mohammed", "Muhammad"))
+  var awards = awards_for(nabati_and_fusha(first, second))
+  fusha = copy awards.results[1]
+  changes = awards.revise([disqualified(first, at_fault: true)])
+  expect awards.results[1] == fusha
+  expect amounts(changes.repayments) == "Nabati {first} 1000.00"
+  expect amounts(changes.top_ups) == "Nabati Hind 500.00"
+  expect changes.cost.total == -500
+}
+
+test "a disqualification reaches every round that has the poet's name" {
+  (one, other) = each(("Nabati", "Fusha"), ("Heat 1-2", "Heat 12"))
+  var rounds = nabati_and_fusha("أحمد", "أحمد")
+  rounds[0].name = one
+  rounds[1].name = other
+  var awards = awards_for(rounds)
+  changes = awards.revise([disqualified("أحمد", at_fault: true)])
+  expect amounts(changes.repayments) == "{one} أحمد 1000.00, {other} أحمد 5000.00"
+  expect amounts(changes.top_ups) == "{one} Hind 500.00, {other} Hind 3000.00"
+  expect changes.cost.total == -2500
+}
+
+test "a ruling needs the poet's exact spelling" {
+  (name, other) = each(double_spellings)
+  var awards = awards_for(nabati_and_fusha(name, name))
+  expect awards.revise([disqualified(other, true)]) fails :unknown_poet(_)
+  expect awards.revise([ineligible("Fusha", other, true)]) fails :never_entered("Fusha", _)
+  expect awards.revise([corrected("Fusha", other, 1)]) fails :never_entered("Fusha", _)
 }

@@ -1,5 +1,8 @@
 // These tests run the real main on a simulated machine.
 import server/scenarios { CommandResult, run_command, start_command }
+import ./competition { Competition, Round }
+import ./rulings { Ruling }
+import ./samples { disqualified, double_spellings, nabati_and_fusha }
 
 const sample: Str = embed "../samples/nabati.json"
 const sample_report: Str = embed "../samples/nabati.txt"
@@ -194,6 +197,35 @@ test "a mistake in the file is explained" with scenarios {
       `"Final", "poet": "Shamma"`,
       "appeal 1: 'Shamma' never entered 'Final', so there's no entry to rule on",
     )
+  })
+}
+
+// A file in which each appeal has one ruling.
+fn case_text(rounds: List<Round>, overpayments: Str, rulings: [Ruling]) -> Text {
+  appeals = rulings.map(ruling => `{"rulings": [` + json.encode(ruling) + "]\}").join(", ")
+  """
+    \{"competition": {json.encode(Competition { rounds })},
+    "policy": \{"overpayments": "{overpayments}", "later_results": "stand"\},
+    "appeals": [{appeals}]\}
+    """
+}
+
+test "both commands refuse one name in two spellings, and give both" with scenarios {
+  (first, second) = each(double_spellings)
+  rulings: List<Ruling> = each([], [disqualified(first, at_fault: true)])
+  file = case_text(nabati_and_fusha(first, second), "keep", rulings)
+  message = "'{first}' and '{second}' look like one poet, so spell them alike or tell them apart"
+  with_tool(() => {
+    expect run_command("{each("revise", "standings")} -", input: file)
+      == CommandResult { exit_code: 1, stderr: "reaward: {message}\n" }
+  })
+}
+
+test "a name is printed as it was written" with scenarios {
+  name = each("أحمد", "مُحَمَّد", "Al-Falasi")
+  file = case_text(nabati_and_fusha(name, name), "keep", [disqualified(name, at_fault: true)])
+  with_tool(() => {
+    expect run_command("{each("revise", "standings")} -", input: file).stdout.contains(" {name}\n")
   })
 }
 

@@ -7,7 +7,7 @@ import ./rulings { Correction, Disqualification, Ineligibility, Ruling }
 // Reads entries such as "Amna 90, Badr 80".
 pub fn entries(text: Str) -> List<Entry> {
   text.split_text(", ").map(item => {
-    (poet, some(score)) = item.cut(' ') else panic("an entry has a name and a score")
+    (poet, some(score)) = item.cut_last(' ') else panic("an entry has a name and a score")
     Entry { poet, score: Score.read(score) else panic("a score is a number") }
   })
 }
@@ -26,6 +26,27 @@ pub fn round_after(source: Str, name: Str, prizes: List<Amount>, scores: Str) ->
 
   Round { name, qualifying, prizes, entries: entries(scores) }
 }
+
+// Two open rounds that Hind loses, first to one poet and then to another.
+pub fn nabati_and_fusha(first: Str, second: Str) -> List<Round> {
+  [
+    open_round("Nabati", [1000, 500], "{first} 90, Hind 80"),
+    open_round("Fusha", [5000, 2000], "{second} 90, Hind 80"),
+  ]
+}
+
+// Each pair is one name, as two people might type it.
+pub const double_spellings: List<(Text, Text)> = [
+  ("أحمد", "احمد"),
+  ("إبراهيم", "ابراهيم"),
+  ("آمنة", "امنه"),
+  ("محمد", "مُحَمَّد"),
+  ("علي", "على"),
+  ("علي", "عل\u{6cc}"),
+  ("كريم", "\u{6a9}ريم"),
+  ("عبد الله", "عبدالله"),
+  ("Al-Falasi", "al falasi"),
+]
 
 pub fn corrected(round: Str, poet: Str, score: Score) -> Ruling {
   :correct_score(Correction { round, poet, score })
