@@ -1,5 +1,5 @@
 import random { Rng }
-import ./samples { open_round, round_after }
+import ./samples { double_spellings, open_round, round_after }
 
 fn check_rounds(rounds: List<Round>) { Competition { rounds }.check() }
 
@@ -89,7 +89,7 @@ fn typed(edit rng: Rng, words: [Size]) -> Text {
 
 fn round_for(name: Str, poet: Str) -> Round { Round { name, entries: [Entry { poet, score: 9 }] } }
 
-test "two poets or two rounds are refused exactly when their names read alike" {
+test "two rounds are refused exactly when their names read alike" {
   var rng = random.new(each(0..1000))
   one = List<Size>.filled_by(2, _ => rng.below(letters.size))
   var other = copy one
@@ -97,19 +97,106 @@ test "two poets or two rounds are refused exactly when their names read alike" {
   first = typed(edit rng, one)
   second = typed(edit rng, other)
 
-  as_poets: List<Round> = [round_for("Nabati", first), round_for("Fusha", second)]
-  as_rounds: List<Round> = [round_for(first, "Amna"), round_for(second, "Amna")]
-  if one == other and first != second {
-    expect check_rounds(as_poets) fails :two_spellings(_, _)
+  rounds: List<Round> = [round_for(first, "Amna"), round_for(second, "Amna")]
+  if one == other {
+    expect check_rounds(rounds) fails :repeated_round(_)
   } else {
-    check_rounds(as_poets)
+    check_rounds(rounds)
+  }
+}
+
+test "a spelling that's too close for two poets still tells two rounds apart" {
+  (first, second) = each(double_spellings)
+  check_rounds([round_for(first, "Amna"), round_for(second, "Amna")])
+}
+
+// Each row has the ways to write one letter of a poet's name.
+const poets_letters: List<List<Text>> = letters[..4] + [
+  letters[4] + ["ا", "أ", "إ", "ٱ", "\u{fb50}", "\u{fe87}"],
+  ["و", "ؤ", "\u{fe85}"],
+  ["ي", "ئ", "ى", "\u{6cc}", "\u{feef}", "\u{fbfe}", "\u{fe8b}"],
+  ["ك", "\u{6a9}", "\u{fb90}"],
+  ["ه", "ة", "\u{fe94}"],
+  ["ء", "\u{fe80}"],
+  ["ت"],
+]
+
+const marks: Str =
+  "\u{64b}\u{64c}\u{64d}\u{64e}\u{64f}\u{650}\u{651}\u{652}\u{653}\u{654}\u{655}\u{670}"
+
+const hyphens: Str = "-\u{2010}\u{2011}"
+
+// Types a poet's name in a random way, with or without marks, hyphens and spaces.
+fn typed_poet(edit rng: Rng, name: [Size]) -> Text {
+  // The last two are a fatha and a hyphen in other Unicode forms.
+  extras: List<Text> = "{marks}{hyphens}\u{fe76}\u{ff0d}".char_list().map(c => "{c}")
+  var text = clutter(edit rng, with_spaces: true)
+  for letter in name {
+    text.add(pick(edit rng, poets_letters[letter]))
+    for _ in 0..rng.below(3) {
+      text.add(pick(edit rng, extras))
+      text.add(clutter(edit rng, with_spaces: true))
+    }
+
+    text.add(clutter(edit rng, with_spaces: true))
   }
 
-  if one == other {
-    expect check_rounds(as_rounds) fails :repeated_round(_)
-  } else {
-    check_rounds(as_rounds)
+  text
+}
+
+test "two poets are refused exactly when their names read alike, wherever they're entered" {
+  var rng = random.new(each(0..2000))
+  one = List<Size>.filled_by(1 + rng.below(4), _ => rng.below(poets_letters.size))
+  var other = copy one
+  match rng.below(4) {
+    0 => other[rng.below(one.size)] = rng.below(poets_letters.size)
+    1 => other.insert(rng.below(one.size + 1), rng.below(poets_letters.size))
+    else => {}
   }
+
+  first = typed_poet(edit rng, one)
+  second = typed_poet(edit rng, other)
+  var rounds = List.filled_by(3, at => open_round("Heat {at}", [], "Hind 9, Saif 8"))
+  for poet in [first, second] {
+    edit entries = rounds[rng.below(3)].entries
+    if entries.all(entry => entry.poet != poet) {
+      entries.insert(rng.below(entries.size + 1), Entry { poet, score: 7 })
+    }
+  }
+
+  if one == other and first != second {
+    expect check_rounds(rounds) fails :two_spellings(a, b)
+      and [a, b].sorted() == [first, second].sorted()
+  } else {
+    check_rounds(rounds)
+  }
+}
+
+fn are_refused(first: Str, second: Str) -> Bool {
+  check_rounds([round_for("Nabati", first), round_for("Fusha", second)]) catch problem {
+    return problem is :two_spellings(_, _)
+  }
+
+  false
+}
+
+fn chars_in(first: Int, last: Int) -> List<Char> {
+  List.filled_by(last - first + 1, at => Char.of(u32(first + at)) else panic("it's a character"))
+}
+
+test "of all Arabic characters and dashes, a poet's name ignores only those in the rule" {
+  candidates = chars_in(0x20, 0x7e) + chars_in(0x600, 0x6ff) + chars_in(0x2010, 0x2027)
+  expect candidates.filter(c => are_refused("عمر", "عم{c}ر"))
+    == " {hyphens}\u{61c}\u{640}{marks}".char_list().sorted()
+}
+
+test "of all Arabic letters, only those in the rule stand for one another" {
+  alphabet = chars_in(0x621, 0x63f) + chars_in(0x641, 0x64a) + chars_in(0x671, 0x6bf) + ['\u{6cc}']
+  letter = each(alphabet)
+  alike =
+    ["اآأإٱ", "وؤ", "يئى\u{6cc}", "ك\u{6a9}", "هة"].first_where(row => row.contains("{letter}"))
+  expect alphabet.filter(c => c == letter or are_refused("عم{letter}", "عم{c}"))
+    == (alike else "{letter}").char_list().sorted()
 }
 
 test "a name with nothing to see is blank" {
