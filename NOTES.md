@@ -1,7 +1,6 @@
 # Notes
 
 ## Open questions
-- **Are أحمد and احمد one poet?** They're taken as two, with no warning, as are names that differ by a vowel sign, a Persian ی or the space in عبد الله. So a disqualification misses an entry under the other spelling. Refusing such pairs would also refuse some names that really differ.
 - **May a lower place have a larger prize?** Yes, so a mistyped table isn't noticed. With prizes of 100 and 500 under `"repay"`, a poet who moves up to first repays 400. Such a table could be refused.
 
 ## Rules that must always hold
@@ -12,6 +11,7 @@
 5. A poet who should have advanced is named and compensated, once.
 6. Nothing moves unless a ruling makes it move.
 7. The total cost is exactly what leaves the academy, less what comes back.
+8. Records in which two poets' names read alike, by the rule in README.md, are never accepted.
 
 ## Other rules
 The owner has decided these:
@@ -38,6 +38,6 @@ These were chosen here:
 - Compensation goes to anyone whose valid result earns the place, even if they're at fault. If a later appeal takes the place away, it's protected or repaid like a prize.
 - A certificate states a place and whether it's joint. It's replaced or withdrawn when that becomes untrue, even if the poet keeps the money. Only issuing one costs anything.
 - The total cost assumes that every repayment is collected, and is negative if more comes back than goes out.
-- Poets are told apart by name, and so are rounds. Two names are refused if they differ only in case, the kind or number of spaces, invisible characters, tatweel or Unicode form. A name with nothing to see is blank.
+- A name with nothing to see is blank.
 - One appeal can't correct the same entry twice. A later appeal can correct it again.
 - In a printed table, a round's name that isn't in plain Latin letters has an invisible left-to-right mark on each side, if the row could otherwise be shown backward. JSON has the names as they were written.

@@ -43,6 +43,18 @@ Start from [samples/nabati.json](samples/nabati.json). Amounts are dirhams, from
 
 No ruling clears a poet. One with `"at_fault": false`, or a new score for a struck entry, is accepted, but a poet who was at fault stays at fault, and a struck entry stays struck.
 
+### Names
+
+Poets are told apart by name, and so are rounds. Names are never merged: they're printed as written, and a ruling needs the exact spelling. So a file is refused if two names read alike.
+
+Two rounds' names read alike if they differ only in case, the kind or number of spaces, invisible characters, tatweel or Unicode form. Two poets' names read alike if they differ only in any mix of those and these:
+
+- Arabic vowel signs, shadda, or a hamza or madda on or under a letter (U+064B to U+0655 and U+0670, also as part of أ, إ, آ, ؤ or ئ). A ء that stands alone is a letter, and counts.
+- ٱ for ا, ى or ی for ي, ک for ك, or ة for ه.
+- Spaces or hyphens (U+002D, U+2010, U+2011), present or absent.
+
+The message gives both poets' names. If they're one poet, spell them alike, and if they're two, add a family name. **Any other spellings, such as Mohammed and Muhammad, are two poets,** and a ruling on one doesn't reach the other.
+
 ## Using the library
 
 Start at `Awards` in src/awards.stet. The library reads no files and prints nothing. It isn't a package that another project can add, so this program goes in src/.

@@ -96,9 +96,9 @@ pub fn Round.check_marks(self, entry: Entry) fails Problem {
 fn Competition.check_spellings(self) fails Problem {
   var round_keys = Set<Text>(), spellings = Map<Text, Text>()
   for round in @rounds {
-    if not round_keys.add(reading_key(round.name)) { fail :repeated_round(round.name) }
+    if not round_keys.add(round_key(round.name)) { fail :repeated_round(round.name) }
     for entry in round.entries {
-      first = spellings.get_or_insert(reading_key(entry.poet), entry.poet)
+      first = spellings.get_or_insert(poet_key(entry.poet), entry.poet)
       if first != entry.poet { fail :two_spellings(first, entry.poet) }
     }
   }
@@ -106,13 +106,40 @@ fn Competition.check_spellings(self) fails Problem {
 
 const tatweel: Char = '\u{640}'  // This stroke only draws an Arabic word out.
 
-// Names that read alike have the same key. Pasted Arabic often has invisible direction marks, and
-// text from a PDF has a separate character for each of a letter's joined shapes.
-fn reading_key(name: Str) -> Text {
+// Rounds whose names read alike have the same key. Pasted Arabic often has invisible direction
+// marks, and text from a PDF has a separate character for each of a letter's joined shapes.
+fn round_key(name: Str) -> Text {
   var letters = ""
   for c in unicode.nfkd(name).chars {
     if c != tatweel and not unicode.is_default_ignorable(c) { letters.push_char(c) }
   }
 
   unicode.name_key(unicode.words(letters).join(" "))
+}
+
+// A poet's name is typed by several hands, so its key leaves out more than a round's does. Two
+// different poets may share a key, so it's only for refusing names, and never for merging them.
+fn poet_key(name: Str) -> Text {
+  var letters = ""
+  for c in unicode.nfkd(name).chars {  // This parts a letter such as أ from its hamza.
+    if is_visible(c) and not is_optional(c) { letters.push_char(usual_letter(c)) }
+  }
+
+  unicode.name_key(letters)
+}
+
+fn is_optional(c: Char) -> Bool {
+  is_mark = c is '\u{64b}'..='\u{655}' | '\u{670}'  // It's a vowel sign, shadda, hamza or madda.
+  is_hyphen = c is '-' | '\u{2010}' | '\u{2011}'
+  is_mark or is_hyphen or c == tatweel
+}
+
+fn usual_letter(c: Char) -> Char {
+  match c {
+    '\u{671}' => '\u{627}'              // Alef wasla stands for alef,
+    '\u{649}' | '\u{6cc}' => '\u{64a}'  // alef maksura and Persian yeh for yeh,
+    '\u{6a9}' => '\u{643}'              // keheh for kaf,
+    '\u{629}' => '\u{647}'              // and teh marbuta for heh.
+    else => c
+  }
 }
