@@ -2,7 +2,7 @@
 import server/scenarios { CommandResult, run_command, start_command }
 import ./competition { Competition, Round }
 import ./rulings { Ruling }
-import ./samples { disqualified, double_spellings, nabati_and_fusha }
+import ./samples { corrected, disqualified, double_spellings, nabati_and_fusha, open_round }
 
 const sample: Str = embed "../samples/nabati.json"
 const sample_report: Str = embed "../samples/nabati.txt"
@@ -226,6 +226,20 @@ test "a name is printed as it was written" with scenarios {
   file = case_text(nabati_and_fusha(name, name), "keep", [disqualified(name, at_fault: true)])
   with_tool(() => {
     expect run_command("{each("revise", "standings")} -", input: file).stdout.contains(" {name}\n")
+  })
+}
+
+test "both commands refuse a prize table that rises, and say where" with scenarios {
+  (final, places) = each(
+    (open_round("Final", [10_000, 50_000, 25_000], "Mariam 96, Rashid 93, Khalid 90"), "1 and 2"),
+    (open_round("Final", [1000, 0, 0.01], "Rashid 93"), "2 and 3"),
+  )
+  file = case_text([final], "repay", [corrected("Final", "Rashid", 97)])
+  with_tool(() => {
+    expect run_command("{each("revise", "standings")} -", input: file) == CommandResult {
+      exit_code: 1,
+      stderr: "reaward: the prizes in 'Final' rise between places {places}, so check the table\n",
+    }
   })
 }
 
