@@ -4,12 +4,13 @@ part awards_rules, lemmas/awards
 import ./book { Book, describes }
 import ./competition { Competition, Round }
 import ./judging_rules {
-  Merit, counts, is_better, is_judged_rightly, is_qualified_rightly, is_right_place, merit,
-  pays_whole_pools, stands_rightly,
+  Merit, counts, is_better, is_judged_rightly, is_qualified_rightly, is_right_place, is_right_share,
+  merit, pays_whole_pools, stands_rightly,
 }
 import ./ledger { is_allowed }
 import ./payment_rules { Balance, fair_holding, fils_due, fils_won, has_missed }
 import ./policy { Policy }
+import ./pooling { fils_for_top }
 import ./problems { Problem }
 import ./results {
   Place, RoundResult, Standing, has_each_entrant_once, is_admitted, is_true_to, judge,
@@ -29,6 +30,8 @@ pub type Awards {
   claim @competition.has_no_repeats() and @findings.scores_by_ruling(@competition)
   claim every i in 0..@results.size { is_true_to(@results[i], @competition.rounds[i], @findings) }
   claim every i in 0..@results.size { has_each_entrant_once(@results[i], @competition.rounds[i]) }
+  // No prize table gives more for a worse place.
+  claim every round in @competition.rounds { round.has_no_rising_prize() }
   // Every place and share is right, and so is the list of those who qualify.
   claim every i in 0..@results.size {
     is_judged_rightly(@results[i], @competition.rounds[i], @findings, @policy)

@@ -79,3 +79,19 @@ pub proof fn nobody_is_passed_over(awards: Awards, at: Size, a: Standing, b: Sta
     places_follow_scores(a, b, first, second, round, qualified, awards.findings, awards.policy)
   }
 }
+
+// A better place never has a smaller prize, however the ties fall and whoever gets their odd fils.
+pub proof fn better_places_win_no_less(awards: Awards, at: Size, a: Standing, b: Standing) {
+  require at < awards.results.size
+  require awards.results[at].standings.has(a) and awards.results[at].standings.has(b)
+  claim if a.outcome is :placed(first) and b.outcome is :placed(second) {
+    first.place >= second.place or first.prize >= second.prize
+  }
+
+  spec round = awards.competition.rounds[at]
+  spec qualified = awards.results[at].qualified
+  if a.outcome is :placed(first) and b.outcome is :placed(second) and first.place < second.place {
+    places_follow_scores(a, b, first, second, round, qualified, awards.findings, awards.policy)
+    shares_follow_places(first, second, round)
+  }
+}

@@ -68,6 +68,12 @@ pub spec fn Competition.has_no_repeats(self) -> Bool {
 
 pub spec fn Round.has_no_repeats(self) -> Bool { @entries.all_distinct(entry => entry.poet) }
 
+pub spec fn Round.has_no_rising_prize(self) -> Bool {
+  every lower in 0..@prizes.size {
+    every higher in 0..lower { @prizes[higher] >= @prizes[lower] }
+  }
+}
+
 fn Round.sources(self) -> [Source] {
   if @qualifying is some(qualifying) { qualifying.from } else { [] }
 }

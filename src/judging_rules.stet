@@ -85,7 +85,7 @@ pub spec fn is_right_place(placed: Place, own: Merit, merits: [Merit]) -> Bool {
 }
 
 // A prize is an equal share of those for the places that the tie occupies.
-spec fn is_right_share(placed: Place, round: Round) -> Bool {
+pub spec fn is_right_share(placed: Place, round: Round) -> Bool {
   is_equal_share(placed.prize, pool(placed, round), placed.tied)
 }
 

@@ -1,4 +1,4 @@
-// Why counting the poets who did better puts the places in order.
+// Why counting the poets who did better puts the places in order, and their prizes too.
 part of awards
 
 proof fn places_follow_scores(
@@ -16,6 +16,8 @@ proof fn places_follow_scores(
     and stands_rightly(b, round, qualified, findings, policy)
   claim a.score <= b.score or first.place < second.place
   claim first.place != second.place or first.tied == second.tied
+  claim first.place >= second.place or first.place + first.tied <= second.place
+  claim first.place >= 1 and first.tied >= 1 and second.tied >= 1
 
   spec ranked = round.entries.filter(entry => counts(entry, round, qualified, findings, policy))
   spec merits = ranked.map(entry => merit(entry, round, findings))
@@ -26,6 +28,7 @@ proof fn places_follow_scores(
       if is_right_place(first, x, merits) and is_right_place(second, y, merits) {
         (x.score <= y.score or first.place < second.place)
           and (first.place != second.place or first.tied == second.tied)
+          and (first.place >= second.place or first.place + first.tied <= second.place)
       }
     }
   } by {
@@ -39,4 +42,32 @@ proof fn better_merit_is_ahead(merits: [Merit], a: Merit, b: Merit) {
     merits.count(other => is_better(other, a)) + merits.count(other => other == a)
       <= merits.count(other => is_better(other, b))
   }
+}
+
+// The prize for the first tie's last place lies between the two ties' shares.
+proof fn shares_follow_places(first: Place, second: Place, round: Round) {
+  require round.has_no_rising_prize()
+  require first.place >= 1 and first.tied >= 1 and second.tied >= 1
+  require first.place + first.tied <= second.place
+  require is_right_share(first, round) and is_right_share(second, round)
+  claim first.prize >= second.prize
+
+  spec last = first.place + first.tied - 2
+  spec between = round.prizes.get(last)?.units else 0
+  pool_is_bounded(round, first.place - 1, first.tied, last)
+  pool_is_bounded(round, second.place - 1, second.tied, last)
+  prove first.prize.units >= between
+  prove second.prize.units <= between
+}
+
+// A run of places is worth at least a later prize for each, and at most an earlier one.
+proof fn pool_is_bounded(round: Round, above: Int, tied: Int, at: Int) {
+  require round.has_no_rising_prize() and above >= 0 and tied >= 0 and at >= 0
+
+  spec pool = fils_for_top(round.prizes, above + tied) - fils_for_top(round.prizes, above)
+  spec prize = round.prizes.get(at)?.units else 0
+  claim if above + tied - 1 <= at { pool >= prize * tied }
+  claim if at <= above { pool <= prize * tied }
+
+  if tied > 0 { pool_is_bounded(round, above, tied - 1, at) }
 }
