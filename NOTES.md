@@ -1,7 +1,7 @@
 # Notes
 
 ## Open questions
-- **May a lower place have a larger prize?** Yes, so a mistyped table isn't noticed. With prizes of 100 and 500 under `"repay"`, a poet who moves up to first repays 400. Such a table could be refused.
+None.
 
 ## Rules that must always hold
 1. A poet who did nothing wrong keeps the money that the policy protects.
@@ -12,6 +12,7 @@
 6. Nothing moves unless a ruling makes it move.
 7. The total cost is exactly what leaves the academy, less what comes back.
 8. Records in which two poets' names read alike, by the rule in README.md, are never accepted.
+9. In any accepted round, a better place never has a smaller prize.
 
 ## Other rules
 The owner has decided these:

@@ -20,7 +20,7 @@ Start from [samples/nabati.json](samples/nabati.json). Amounts are dirhams, from
 |-|-|
 | `name` | The round's own name. |
 | `entries` | Each has a `poet`, a `score`, `marks`? and `wild_card`?, which is true for a poet who was let in without qualifying. |
-| `prizes`? | The prize for first place, then second, and so on. |
+| `prizes`? | The prize for first place, then second, and so on. A prize may be zero or equal to the one above it, but a larger one is refused. |
 | `tie_breaks`? | The marks that separate equal scores, most important first. Every entry needs all of them. Poets who are still level share a place, as in 1, 2, 2, 4. |
 | `certificates`? | How many places get a certificate. By default, it's as many as there are prizes. |
 | `qualifying`? | For a later round. `from` lists earlier rounds, each as a `round` and how many `places` go through. `tie_at_cut` is `"all_advance"` or `"none_advance"`. `compensation` is paid to each poet who was wrongly left out. |
@@ -98,7 +98,7 @@ The proofs stop at the values that `Awards.new` and `Awards.revise` return. They
 
 - **Which of a tie's poets get its odd fils,** and so that a round which no ruling reaches stays exactly as it was, and that hearing an appeal again changes nothing. These are tried on random competitions.
 - **That valid records and rulings are accepted,** and the order of the standings. These are compared with a plain model on 1,000 random competitions of up to six rounds, each with four appeals. That test also covers the rules above.
-- **That a first appeal which only disqualifies one poet costs no other poet anything,** as long as no prize is larger than the one above it. A later one can, if it brings back a result that was struck.
+- **That a first appeal which only disqualifies one poet costs no other poet anything.** A later one can, if it brings back a result that was struck.
 - **Refusing bad records and rulings, reading the file and hearing its appeals in turn,** mostly by example. Refusing two names that read alike is tried on random spellings.
 - **The printed reports,** which are read back for random competitions. The order of columns beside Arabic names, the JSON output and the exit codes are tested by example.
 

@@ -306,3 +306,12 @@ test "a ruling needs the poet's exact spelling" {
   expect awards.revise([ineligible("Fusha", other, true)]) fails :never_entered("Fusha", _)
   expect awards.revise([corrected("Fusha", other, 1)]) fails :never_entered("Fusha", _)
 }
+
+test "places can have equal prizes, or a prize of zero" {
+  final = open_round("Final", [500, 500, 0], "Mariam 96, Rashid 93, Khalid 90")
+  var awards = awards_for([final], strict)
+  changes = awards.revise([corrected("Final", "Khalid", 97)])
+  expect amounts(changes.top_ups) == "Final Khalid 500.00"
+  expect amounts(changes.repayments) == "Final Rashid 500.00"
+  expect changes.protected.is_empty() and changes.cost.total == 0
+}

@@ -40,9 +40,13 @@ pub data Entry {
   wild_card: Bool = false,  // The poet was let in without having to qualify.
 }
 
-// Fails if the records contradict themselves, or leave out a mark that a tie could depend on.
+// Fails if the records contradict themselves, have a prize table that rises, or leave out a mark
+// that a tie could depend on.
 pub fn Competition.check(self) fails Problem {
   claim if succeeds { @has_no_repeats() }
+  claim if succeeds {
+    every round in @rounds { round.has_no_rising_prize() }
+  }
 
   var earlier_rounds = Set<Text>()
   for at, round in @rounds {
@@ -55,6 +59,7 @@ pub fn Competition.check(self) fails Problem {
     }
 
     if not earlier_rounds.add(round.name) { fail :repeated_round(round.name) }
+    round.check_prizes()
     round.check_entries()
   }
 
@@ -76,6 +81,14 @@ pub spec fn Round.has_no_rising_prize(self) -> Bool {
 
 fn Round.sources(self) -> [Source] {
   if @qualifying is some(qualifying) { qualifying.from } else { [] }
+}
+
+fn Round.check_prizes(self) fails Problem {
+  claim succeeds == @has_no_rising_prize()
+
+  for at in 1..@prizes.size {
+    if @prizes[at] > @prizes[at - 1] { fail :rising_prizes(@name, at) }
+  }
 }
 
 fn Round.check_entries(self) fails Problem {

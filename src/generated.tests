@@ -15,10 +15,10 @@ import ./samples { corrected, disqualified, ineligible }
 
 fn fils(edit rng: Rng, below: Int) -> Amount { Aed.units(rng.below(below)) }
 
-fn random_round(edit rng: Rng, name: Text, model: Model, prizes_descend: Bool) -> Round {
+fn random_round(edit rng: Rng, name: Text, model: Model) -> Round {
   var round = Round { name, entries: [] }
   for _ in 0..rng.below(5) { round.prizes.push(fils(edit rng, 40)) }
-  if prizes_descend { round.prizes.sort_by(prize => -prize.units) }
+  round.prizes.sort_by(prize => -prize.units)
   if rng.below(3) == 0 { round.certificates = rng.below(5) }
   if rng.below(2) == 0 {
     round.tie_breaks = ["diction", "metre", "rhyme"]
@@ -57,7 +57,7 @@ fn random_round(edit rng: Rng, name: Text, model: Model, prizes_descend: Bool) -
   round
 }
 
-pub fn random_competition(edit rng: Rng, prizes_descend: Bool = false) -> (Awards, Model) {
+pub fn random_competition(edit rng: Rng) -> (Awards, Model) {
   policy = Policy {
     overpayments: match rng.below(3) {
       0 => :keep
@@ -71,9 +71,7 @@ pub fn random_competition(edit rng: Rng, prizes_descend: Bool = false) -> (Award
   var model = Model { policy }
   var names: List<Text> = ["A", "B", "C", "D", "E", "F"]
   rng.shuffle(edit names)
-  for name in names[..1 + rng.below(names.size)] {
-    model.hold(random_round(edit rng, name, model, prizes_descend))
-  }
+  for name in names[..1 + rng.below(names.size)] { model.hold(random_round(edit rng, name, model)) }
 
   (Awards.new(Competition { rounds: model.rounds }, policy), model)
 }
@@ -194,6 +192,25 @@ test "any entrant who needs a wild card is refused without it" {
   }
 }
 
+test "a prize table is refused exactly when it rises, at the first place where it does" {
+  var rng = random.new(each(0..500))
+  (awards, model) = random_competition(edit rng)
+  var rounds = copy model.rounds
+  at = rng.below(rounds.size)
+  prizes = List<Amount>.filled_by(rng.below(7), _ => fils(edit rng, 3))
+  rounds[at].prizes = prizes
+
+  // This is how many places from the top are in order.
+  in_order = List.filled_by(prizes.size, n => prizes[..=n].reversed()).count(top => top.is_sorted())
+  if in_order == prizes.size {
+    _ = Awards.new(Competition { rounds }, awards.policy)
+  } else {
+    expect Awards.new(Competition { rounds }, awards.policy) fails :rising_prizes(name, place)
+      and name == rounds[at].name
+      and place == in_order
+  }
+}
+
 test "an appeal with no rulings, or one that's heard again, changes nothing" {
   var rng = random.new(each(0..500))
   var (awards, _) = random_competition(edit rng)
@@ -208,7 +225,7 @@ test "an appeal with no rulings, or one that's heard again, changes nothing" {
 
 test "one poet's disqualification costs no other poet a place or a fils" {
   var rng = random.new(each(0..500))
-  var (awards, _) = random_competition(edit rng, prizes_descend: true)
+  var (awards, _) = random_competition(edit rng)
   cheat = (awards.competition.rounds[0].entries.first() else return).poet
   changes = awards.revise([disqualified(cheat, at_fault: true)])
   expect (changes.repayments + changes.protected).all(line => line.poet == cheat)

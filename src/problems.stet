@@ -3,6 +3,7 @@
 pub type Problem =
   | repeated_round(round: Text)
   | not_an_earlier_round(round: Text, source: Text)
+  | rising_prizes(round: Text, place: Int)  // The next place has a larger prize than this one.
   | repeated_entry(round: Text, poet: Text)
   | two_spellings(first: Text, second: Text)
   | missing_mark(round: Text, poet: Text, mark: Text)
@@ -19,6 +20,8 @@ pub Problem is Shown {
       :repeated_round(round) => "there are two rounds named '{round}'"
       :not_an_earlier_round(round, source) =>
         "'{round}' takes poets from '{source}', which isn't an earlier round"
+      :rising_prizes(round, place) =>
+        "the prizes in '{round}' rise between places {place} and {place + 1}, so check the table"
       :repeated_entry(round, poet) => "'{poet}' has two entries in '{round}'"
       :two_spellings(first, second) =>
         "'{first}' and '{second}' look like one poet, so spell them alike or tell them apart"
