@@ -33,7 +33,9 @@ Start from [samples/nabati.json](samples/nabati.json). Amounts are dirhams, from
 | `later_results` | `"stand"` or `"struck"`: what becomes of a result in a round that the poet no longer qualifies for. |
 | `certificate_cost`? | What it costs to issue one certificate. |
 
-**`appeals`** lists the appeals, oldest first, each with its `rulings`. Leave the original scores as they were, and add each new appeal at the end. The earlier ones are taken as settled, so run `revise` after adding each one. They're worked out again from the file, so don't change the policy once an appeal has been paid.
+**`appeals`** lists the appeals, oldest first, each with its `rulings`. Leave the original scores as they were, and add each new appeal at the end. The earlier ones are taken as settled, so run `revise` after adding each one. They're worked out again from the file, so don't change the policy once an appeal has been paid. When there are two or more, the printed `revise` report begins with a reminder:
+
+    Appeal 2 only. Earlier appeals are taken as paid, under the same policy.
 
 | A ruling's `type` | Its fields |
 |-|-|

@@ -29,8 +29,9 @@ pub Refusal is Shown {
   }
 }
 
-// Returns the awards after every appeal, and what the last one changed, if there was one.
-pub fn hear(source: [u8]) -> (Awards, Revision?) fails Refusal {
+// Returns the awards after every appeal, what the last one changed, if there was one, and how many
+// there were.
+pub fn hear(source: [u8]) -> (Awards, Revision?, Size) fails Refusal {
   // A misspelled field is refused, since skipping one such as "at_fault" would move money.
   file = json.decode_strict<CaseFile>(source) catch e { fail :malformed("{e}") }
   var awards = Awards.new(file.competition, file.policy) catch problem {
@@ -42,5 +43,5 @@ pub fn hear(source: [u8]) -> (Awards, Revision?) fails Refusal {
     latest = awards.revise(appeal.rulings) catch problem { fail :bad_appeal(at + 1, problem) }
   }
 
-  (awards, latest)
+  (awards, latest, file.appeals.size)
 }

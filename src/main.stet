@@ -21,11 +21,15 @@ Options is cli.Cli { as_json as "--json", command as "COMMAND" }
 fn answer(options: Options) -> Text {
   match options.command {
     :revise(file) => {
-      (_, some(latest)) = hear(read_input(file)) else fail Refusal.no_appeal
-      if options.as_json { as_json(latest) } else { revision_report(latest) }
+      (_, some(latest), appeals) = hear(read_input(file)) else fail Refusal.no_appeal
+      if options.as_json {
+        as_json(latest)
+      } else {
+        revision_report(latest, appeal_number: appeals)
+      }
     }
     :standings(file) => {
-      (awards, _) = hear(read_input(file))
+      (awards, _, _) = hear(read_input(file))
       if options.as_json { as_json(awards.results) } else { standings_report(awards.results) }
     }
   }

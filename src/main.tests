@@ -25,6 +25,8 @@ test "revise lists what the appeal changes" with scenarios {
 test "revise takes earlier appeals as settled" with scenarios {
   second = `{"rulings": [{"type": "disqualify", "poet": "Noura", "at_fault": false}]}`
   expected = """
+    Appeal 2 only. Earlier appeals are taken as paid, under the same policy.
+
     Placings
       Round  Place                Score  Poet
       Heat   4th -> disqualified  79     Noura
@@ -239,6 +241,61 @@ test "both commands refuse a prize table that rises, and say where" with scenari
     expect run_command("{each("revise", "standings")} -", input: file) == CommandResult {
       exit_code: 1,
       stderr: "reaward: the prizes in 'Final' rise between places {places}, so check the table\n",
+    }
+  })
+}
+
+test "the report says which appeal it covers once there are two" with scenarios {
+  final = open_round("Final", [500, 500, 0], "Mariam 96, Rashid 93, Khalid 90")
+  rulings = [corrected("Final", "Khalid", 97), corrected("Final", "Rashid", 96)]
+  expected = """
+    Appeal 2 only. Earlier appeals are taken as paid, under the same policy.
+
+    Placings
+      Round  Place             Score     Poet
+      Final  2nd -> joint 2nd  96        Mariam
+      Final  3rd -> joint 2nd  93 -> 96  Rashid
+
+    Top-ups
+      Round  Paid     Due     Pay  Poet
+      Final  0.00  250.00  250.00  Rashid
+
+    Repayments
+      Round    Paid     Due   Repay  Poet
+      Final  500.00  250.00  250.00  Mariam
+
+    Certificates
+      Round  Withdraw  Issue      Poet
+      Final  2nd       joint 2nd  Mariam
+      Final  3rd       joint 2nd  Rashid
+
+    Cost to the academy
+      Item              AED
+      Top-ups        250.00
+      Compensation     0.00
+      Certificates     0.00
+      Repayments    -250.00
+      Total            0.00
+
+    """
+  with_tool(() => {
+    expect run_command("revise -", input: case_text([final], "repay", rulings[..1])).stdout
+      .starts_with("Placings\n")
+    expect run_command("revise -", input: case_text([final], "repay", rulings))
+      == CommandResult { stdout: expected }
+  })
+}
+
+test "every appeal is counted, but not in JSON or the standings" with scenarios {
+  added = each(1, 2, 11)
+  file = sample.replace(`"appeals": [`, `"appeals": [` + `{"rulings": []}, `.repeat(added))
+  line = "Appeal {added + 1} only. Earlier appeals are taken as paid, under the same policy."
+  with_tool(() => {
+    expect run_command("revise -", input: file)
+      == CommandResult { stdout: "{line}\n\n{sample_report}" }
+    for command in ["revise --json", "standings", "standings --json"] {
+      expect run_command("{command} -", input: file)
+        == CommandResult { stdout: run_command("{command} case.json").stdout }
     }
   })
 }

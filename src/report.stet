@@ -23,8 +23,9 @@ fn round_section(judged: RoundResult) -> Text {
 }
 
 // A section with nothing in it is left out, apart from the cost.
-pub fn revision_report(changes: Revision) -> Text {
+pub fn revision_report(changes: Revision, appeal_number: Size) -> Text {
   sections: List<Text> = [
+    scope_section(appeal_number),
     moves_section(changes.moves),
     entitlements_section("Should have advanced", changes.should_have_advanced),
     entitlements_section("No longer qualified", changes.no_longer_qualified),
@@ -37,6 +38,11 @@ pub fn revision_report(changes: Revision) -> Text {
     cost_section(changes.cost),
   ]
   sections.filter(text => not text.is_empty()).join("\n")
+}
+
+fn scope_section(appeal_number: Size) -> Text {
+  if appeal_number < 2 { return "" }
+  "Appeal {appeal_number} only. Earlier appeals are taken as paid, under the same policy.\n"
 }
 
 fn moves_section(moves: [Move]) -> Text {

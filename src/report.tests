@@ -51,9 +51,9 @@ fn entitlement_row(line: Entitlement) -> Text { "{line.round} {line.poet}" }
 test "a revision's report has each of its lines" {
   var rng = random.new(each(0..200))
   var (awards, _) = random_competition(edit rng)
-  for _ in 0..3 {
+  for appeal_number in 1..=3 {
     changes = awards.revise(random_rulings(edit rng, awards.competition))
-    report = revision_report(changes)
+    report = revision_report(changes, appeal_number)
     expect rows_under(report, "Placings") == changes.moves.map(move_row)
     expect rows_under(report, "Should have advanced")
       == changes.should_have_advanced.map(entitlement_row)
