@@ -93,16 +93,18 @@ These hold of `Awards`, for any competition that it accepts and after any series
 5. **Missed rounds.** Those who qualify are exactly those who make the cut in any round in `from`. If one of them didn't qualify at the time and didn't enter, the appeal that earns them the place names them once, and pays what they don't already hold of the compensation. Later appeals neither name nor pay them again while they keep the place.
 6. **Changes.** An appeal lists exactly the standings, certificates and unawarded sums that it changes, and the poets who no longer qualify. A poet's money moves only if what they're due changes or a ruling in that appeal blames them. A refused appeal changes nothing.
 7. **Cost.** The total is the change in what all of the poets hold, plus the price of the certificates issued. It also equals the listed top-ups, compensation and certificates, less the listed repayments, and each of those four subtotals is the sum of its own lines.
+8. **Names.** Every poet's name is compared with every other, in the same round and in all the rest, and no two different names that the comparison finds alike are accepted. That the comparison follows the rule under [Names](#names) is only tested.
+9. **Prize order.** No prize in a table is larger than one above it, and a poet with a better place never wins a smaller prize in that round, even with ties and odd fils. Money that the policy protects isn't counted as a prize.
 
-The proofs stop at the values that `Awards.new` and `Awards.revise` return. They don't show that a call is accepted or that it can't panic, and they take every listed payment as made. They also take each spelling of a name as a different poet.
+The proofs stop at the values that `Awards.new` and `Awards.revise` return. They don't show that a call is accepted or that it can't panic, and they take every listed payment as made. They also take each accepted spelling as a different poet.
 
 ## What's only tested
 
 - **Which of a tie's poets get its odd fils,** and so that a round which no ruling reaches stays exactly as it was, and that hearing an appeal again changes nothing. These are tried on random competitions.
 - **That valid records and rulings are accepted,** and the order of the standings. These are compared with a plain model on 1,000 random competitions of up to six rounds, each with four appeals. That test also covers the rules above.
 - **That a first appeal which only disqualifies one poet costs no other poet anything.** A later one can, if it brings back a result that was struck.
-- **Refusing bad records and rulings, reading the file and hearing its appeals in turn,** mostly by example. Refusing two names that read alike is tried on random spellings.
-- **The printed reports,** which are read back for random competitions. The order of columns beside Arabic names, the JSON output and the exit codes are tested by example.
+- **Refusing bad records and rulings, reading the file and hearing its appeals in turn,** mostly by example. Which names read alike is tried on random spellings, and on Arabic letters and marks one by one. The places that are named for a rising prize table are tried on random tables.
+- **The printed reports,** which are read back for random competitions. The line that says which appeal is covered, the order of columns beside Arabic names, the JSON output and the exit codes are tested by example.
 
 One appeal on 100,000 poets takes about a second, even if it rules on all of them. Each earlier appeal in the file adds about a quarter of a second at that size.
 

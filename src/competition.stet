@@ -43,7 +43,7 @@ pub data Entry {
 // Fails if the records contradict themselves, have a prize table that rises, or leave out a mark
 // that a tie could depend on.
 pub fn Competition.check(self) fails Problem {
-  claim if succeeds { @has_no_repeats() }
+  claim if succeeds { @has_no_repeats() and @spells_poets_one_way() }
   claim if succeeds {
     every round in @rounds { round.has_no_rising_prize() }
   }
@@ -72,6 +72,15 @@ pub spec fn Competition.has_no_repeats(self) -> Bool {
 }
 
 pub spec fn Round.has_no_repeats(self) -> Bool { @entries.all_distinct(entry => entry.poet) }
+
+// Whether entries whose names read alike, in one round or in two, have the very same name.
+pub spec fn Competition.spells_poets_one_way(self) -> Bool {
+  every round in @rounds, other in @rounds {
+    every a in round.entries, b in other.entries {
+      a.poet == b.poet or poet_key(a.poet) != poet_key(b.poet)
+    }
+  }
+}
 
 pub spec fn Round.has_no_rising_prize(self) -> Bool {
   every lower in 0..@prizes.size {
@@ -113,14 +122,25 @@ pub fn Round.check_marks(self, entry: Entry) fails Problem {
 
 // A ruling finds a round or a poet by its exact name, so it would miss one with another spelling.
 fn Competition.check_spellings(self) fails Problem {
+  claim if succeeds { @spells_poets_one_way() }
+
   var round_keys = Set<Text>(), spellings = Map<Text, Text>()
-  for round in @rounds {
+  for at, round in @rounds {
+    invariant every done in @rounds[..at] { are_spelled_as(done.entries, spellings) }
+
     if not round_keys.add(round_key(round.name)) { fail :repeated_round(round.name) }
-    for entry in round.entries {
+    for number, entry in round.entries {
+      invariant every done in @rounds[..at] { are_spelled_as(done.entries, spellings) }
+      invariant are_spelled_as(round.entries[..number], spellings)
+
       first = spellings.get_or_insert(poet_key(entry.poet), entry.poet)
       if first != entry.poet { fail :two_spellings(first, entry.poet) }
     }
   }
+}
+
+spec fn are_spelled_as(entries: [Entry], spellings: Map<Text, Text>) -> Bool {
+  every entry in entries { spellings.get(poet_key(entry.poet)) == Text(entry.poet) }
 }
 
 const tatweel: Char = '\u{640}'  // This stroke only draws an Arabic word out.
