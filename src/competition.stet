@@ -126,8 +126,6 @@ fn Competition.check_spellings(self) fails Problem {
 
   var round_keys = Set<Text>(), spellings = Map<Text, Text>()
   for at, round in @rounds {
-    invariant every done in @rounds[..at] { are_spelled_as(done.entries, spellings) }
-
     if not round_keys.add(round_key(round.name)) { fail :repeated_round(round.name) }
     for number, entry in round.entries {
       invariant every done in @rounds[..at] { are_spelled_as(done.entries, spellings) }

@@ -44,7 +44,6 @@ proof fn better_merit_is_ahead(merits: [Merit], a: Merit, b: Merit) {
   }
 }
 
-// The prize for the first tie's last place lies between the two ties' shares.
 proof fn shares_follow_places(first: Place, second: Place, round: Round) {
   require round.has_no_rising_prize()
   require first.place >= 1 and first.tied >= 1 and second.tied >= 1
@@ -52,12 +51,12 @@ proof fn shares_follow_places(first: Place, second: Place, round: Round) {
   require is_right_share(first, round) and is_right_share(second, round)
   claim first.prize >= second.prize
 
+  // The first tie's share is at least the prize for its last place,
   spec last = first.place + first.tied - 2
-  spec between = round.prizes.get(last)?.units else 0
   pool_is_bounded(round, first.place - 1, first.tied, last)
+
+  // and the second tie's is at most that prize.
   pool_is_bounded(round, second.place - 1, second.tied, last)
-  prove first.prize.units >= between
-  prove second.prize.units <= between
 }
 
 // A run of places is worth at least a later prize for each, and at most an earlier one.
