@@ -30,8 +30,6 @@ pub type Awards {
   claim @competition.has_no_repeats() and @findings.scores_by_ruling(@competition)
   claim every i in 0..@results.size { is_true_to(@results[i], @competition.rounds[i], @findings) }
   claim every i in 0..@results.size { has_each_entrant_once(@results[i], @competition.rounds[i]) }
-  // No ruling can miss an entry whose name reads like the one that it gives.
-  claim @competition.spells_poets_one_way()
   // No prize table gives more for a worse place.
   claim every round in @competition.rounds { round.has_no_rising_prize() }
   // Every place and share is right, and so is the list of those who qualify.
@@ -59,6 +57,9 @@ pub fn Awards.new(competition: Competition, policy: Policy) -> Awards fails Prob
   claim if succeeds {
     result.findings.at_fault.is_empty() and result.findings.heard.size == 0
   }
+
+  // A ruling on a poet can't miss an entry under a spelling that reads alike.
+  claim if succeeds { competition.spells_poets_one_way() }
 
   // Each poet starts with the prize that they won, and those who qualified were invited.
   claim if succeeds {
