@@ -43,7 +43,7 @@ Start from [samples/nabati.json](samples/nabati.json). Amounts are dirhams, from
 | `rule_ineligible` | `round`, `poet` and `at_fault`. It strikes out one entry. |
 | `disqualify` | `poet` and `at_fault`. It strikes out all of the poet's entries. |
 
-No ruling clears a poet. One with `"at_fault": false`, or a new score for a struck entry, is accepted, but a poet who was at fault stays at fault, and a struck entry stays struck.
+No ruling clears a poet. One with `"at_fault": false`, or a new score for a struck entry, is accepted, but a poet who was at fault stays at fault, and an entry that a ruling struck out stays struck.
 
 ### Names
 
