@@ -1,18 +1,23 @@
 # Notes
 
 ## Open questions
-None.
+1. Should a poet who earns a missed place, loses it and earns it back be named a second time under "Should have advanced"? For now they are, as they always were. "Nobody is named again" is taken to mean that unpaid compensation doesn't bring the name back.
+2. Should the academy's "written off" total be what's now forgiven, or all that was ever written off? For now it's what's now forgiven, so that it's the sum of the poets' own lines.
 
 ## Rules that must always hold
 1. A poet who did nothing wrong keeps the money that the policy protects.
 2. Nobody gets a score, a place or a prize in a round that they never entered.
 3. Tied poets share the prizes for the places that they occupy, and every dirham is accounted for.
-4. Nobody is placed below a poet with a worse result, and nobody ends up with less than they're due.
+4. Nobody is placed below a poet with a worse result, and once everything is settled, nobody has less than they're due.
 5. A poet who should have advanced is named and compensated, once.
-6. Nothing moves unless a ruling makes it move.
-7. The total cost is exactly what leaves the academy, less what comes back.
+6. Nothing moves unless a ruling or a payment makes it move.
+7. An appeal's total cost is exactly what it adds to the money that leaves the academy, less what it adds to the money that comes back. What was brought forward isn't counted again.
 8. Records in which two poets' names read alike, by the rule in README.md, are never accepted.
 9. In any accepted round, a better place never has a smaller prize.
+10. For every poet and round, first won + paid − collected = holds = due + protected + written off + to collect − to pay.
+11. The policy protects only money that a poet really holds. Nobody is paid twice, or asked for money that they never received or that's forgiven.
+12. A payment is above zero and at most what's outstanding in its direction, for its poet and round. A refused payment changes nothing.
+13. Files without `payments`, and programs that record none, get the placings and sums that they'd get if every appeal were settled before the next.
 
 ## Other rules
 The owner has decided these:
@@ -20,10 +25,13 @@ The owner has decided these:
 - Compensation covers only the round that the poet had earned a place in. A result that stands can earn it for the next round.
 - Each round is settled by itself, so protected money isn't set against a top-up from another.
 - Fault belongs to the poet. Once a ruling blames them, the policy protects them in no round, though they keep the prizes that their valid entries still earn.
-- What was paid is exactly what the original scores, tie rules and prize table give.
+- What was paid at the competition is exactly what the original scores, tie rules and prize table give. Certificates are taken as issued.
 - A seat isn't passed down when a poet makes the cut in two feeding rounds.
 - `keep_up_to` looks only at what the poet holds now. With a limit of 100, a poet whose due goes from 1,000 to 0 and then to 500 ends with 500, but would keep 600 if one appeal had done it.
 - A ruling with `"at_fault": false`, or a new score for a struck entry, is accepted and clears nobody.
+- An appeal without `payments` has had none if it's the last, or if an earlier one has the list. Otherwise it's taken as settled.
+- Of what a poet holds beyond their due in a round, the policy protects its part first. Then up to the total ever written off there is forgiven, even if they're at fault. The rest is to collect.
+- A poet's sums to pay and to collect are never set against each other.
 - The file has one policy, for all of its appeals.
 - The library stays inside this project.
 
@@ -38,7 +46,11 @@ These were chosen here:
 - An innocent poet's result that stands counts in full: it can win a top-up, and a place in the next round.
 - Compensation goes to anyone whose valid result earns the place, even if they're at fault. If a later appeal takes the place away, it's protected or repaid like a prize.
 - A certificate states a place and whether it's joint. It's replaced or withdrawn when that becomes untrue, even if the poet keeps the money. Only issuing one costs anything.
-- The total cost assumes that every repayment is collected, and is negative if more comes back than goes out.
+- An appeal's total cost assumes that every repayment that isn't yet written off is collected, and is negative if more comes back than goes out. A write-off is in no appeal's total, but it raises the statement's cost once settled.
+- `revise` lists protected money only when the appeal changes what that poet is due, and doesn't list forgiven money. So a repayment can be less than Paid less Due. The statement shows both.
+- An appeal that's taken as settled counts in the statement's sums paid and collected.
+- A payment for a round in which a known poet has nothing outstanding, even one that they never entered, is refused as too large.
+- A payment that can't be read at all, such as one with three decimals or with more than about 9 × 10¹⁶ dirhams, is refused like any other malformed field. That message counts from 0, as in `appeals[0].payments[4].amount`.
 - A name with nothing to see is blank.
 - One appeal can't correct the same entry twice. A later appeal can correct it again.
 - In a printed table, a round's name that isn't in plain Latin letters has an invisible left-to-right mark on each side, if the row could otherwise be shown backward. JSON has the names as they were written.
