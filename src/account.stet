@@ -1,0 +1,108 @@
+// One poet's money for one round: what has really changed hands, and what still has to.
+import ./money { Aed }
+import ./payment_rules { fair_holding }
+import ./policy { Overpayments }
+import ./settlement { settle }
+
+pub type Account {
+  pub readonly first_won: Aed = 0,
+  pub readonly paid: Aed = 0,  // This and `collected` count from the end of the competition.
+  pub readonly collected: Aed = 0,
+  pub readonly ever_written_off: Aed = 0,
+  pub readonly holds: Aed = 0,
+  pub readonly due: Aed = 0,
+  pub readonly protected: Aed = 0,
+  pub readonly forgiven: Aed = 0,
+  pub readonly to_pay: Aed = 0,
+  pub readonly to_collect: Aed = 0,
+}
+  // Every dirham is accounted for, both by where it came from and by whose it is.
+  claim @first_won + @paid - @collected == @holds
+  claim @holds == @due + @protected + @forgiven + @to_collect - @to_pay
+  claim @first_won >= 0 and @paid >= 0 and @collected >= 0 and @due >= 0
+  claim @protected >= 0 and @forgiven >= 0 and @to_collect >= 0
+  // Only a shortfall is paid, so nothing is paid twice.
+  claim @to_pay == max(@due - @holds, 0)
+  // Only money that the poet really holds is protected, forgiven or asked for.
+  claim @protected + @forgiven + @to_collect <= @holds
+  // Nothing is asked for until all that was ever written off is forgiven.
+  claim @forgiven == min(@ever_written_off, @forgiven + @to_collect)
+
+// The ways in which an outstanding sum goes down.
+pub type Movement = pay | collect | write_off
+
+pub fn Account.empty() -> Account { Account {} }
+
+// The prize was paid when the round was held.
+pub fn Account.new(prize: Aed) -> Account {
+  require prize >= 0
+
+  Account { first_won: prize, holds: prize, due: prize }
+}
+
+// Works out what's outstanding now that the poet is due `due`. No money moves.
+pub fn Account.reassess(edit self, due: Aed, at_fault: Bool, overpayments: Overpayments) {
+  require due >= 0
+  claim @due == due and @obeys(at_fault, overpayments) and @follows(old self, 0, 0, 0)
+
+  settled = settle(@holds, due, at_fault, overpayments, @ever_written_off)
+  @due = due
+  @protected = settled.protected
+  @forgiven = settled.forgiven
+  @to_pay = settled.top_up
+  @to_collect = settled.repayment
+}
+
+pub fn Account.outstanding(self, movement: Movement) -> Aed {
+  match movement {
+    :pay => @to_pay
+    :collect | :write_off => @to_collect
+  }
+}
+
+pub fn Account.record(edit self, movement: Movement, amount: Aed) {
+  proved require 0 <= amount <= @outstanding(movement)
+
+  match movement {
+    :pay => {
+      @to_pay -= amount
+      @paid += amount
+      @holds += amount
+    }
+    :collect => {
+      @to_collect -= amount
+      @collected += amount
+      @holds -= amount
+    }
+    :write_off => {
+      @to_collect -= amount
+      @ever_written_off += amount
+      @forgiven += amount
+    }
+  }
+}
+
+// Pays or collects everything that's outstanding.
+pub fn Account.settle(edit self) {
+  @record(:pay, @to_pay)
+  @record(:collect, @to_collect)
+}
+
+// Whether exactly the policy's part of what the poet holds is protected.
+pub spec fn Account.obeys(self, at_fault: Bool, overpayments: Overpayments) -> Bool {
+  @due.units + @protected.units == fair_holding(@holds.units, @due.units, at_fault, overpayments)
+}
+
+// Whether just these fils have been paid, collected and written off since `before`.
+pub spec fn Account.follows(
+  self,
+  before: Account,
+  paid: Int,
+  collected: Int,
+  written_off: Int,
+) -> Bool {
+  @first_won == before.first_won
+    and @paid.units == before.paid.units + paid
+    and @collected.units == before.collected.units + collected
+    and @ever_written_off.units == before.ever_written_off.units + written_off
+}
