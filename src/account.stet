@@ -36,6 +36,7 @@ pub fn Account.empty() -> Account { Account {} }
 // The prize was paid when the round was held.
 pub fn Account.new(prize: Aed) -> Account {
   require prize >= 0
+  claim result.has_only_won(prize.units)
 
   Account { first_won: prize, holds: prize, due: prize }
 }
@@ -84,6 +85,8 @@ pub fn Account.record(edit self, movement: Movement, amount: Aed) {
 
 // Pays or collects everything that's outstanding.
 pub fn Account.settle(edit self) {
+  claim @settles(old self)
+
   @record(:pay, @to_pay)
   @record(:collect, @to_collect)
 }
@@ -106,3 +109,22 @@ pub spec fn Account.follows(
     and @collected.units == before.collected.units + collected
     and @ever_written_off.units == before.ever_written_off.units + written_off
 }
+
+// Whether the poet won these fils and is due them, and nothing else has happened.
+pub spec fn Account.has_only_won(self, fils: Int) -> Bool {
+  @first_won.units == fils
+    and @due.units == fils
+    and @paid == 0
+    and @collected == 0
+    and @ever_written_off == 0
+}
+
+// Whether all that was outstanding in `before` has been paid or collected, and that's all.
+pub spec fn Account.settles(self, before: Account) -> Bool {
+  @follows(before, before.to_pay.units, before.to_collect.units, 0)
+    and @due == before.due
+    and @protected == before.protected
+}
+
+// What the poet will hold once nothing is outstanding, in fils.
+pub spec fn Account.once_settled(self) -> Int { @holds.units + @to_pay.units - @to_collect.units }

@@ -1,6 +1,7 @@
 // The library's entry point: what a finished competition has awarded, and how an appeal revises it.
 part awards_rules, lemmas/awards
 
+import ./account { Account }
 import ./book { Book, describes }
 import ./competition { Competition, Round }
 import ./judging_rules {
@@ -42,11 +43,9 @@ pub type Awards {
   claim every i in 0..@results.size {
     is_qualified_rightly(@results[i].qualified, @competition.rounds[i], @results[..i])
   }
-  // Nobody holds less than they're due, or more than the policy lets them keep.
+  // Each account has the poet's true due, and protects exactly what the policy says.
   claim every i in 0..@books.size { @books[i].covers(@competition.rounds[i], @results[i]) }
-  claim every i in 0..@books.size {
-    @books[i].is_settled(@findings.at_fault, @policy.overpayments)
-  }
+  claim every i in 0..@books.size { @books[i].obeys(@findings.at_fault, @policy.overpayments) }
 
 // Works out what was awarded and paid when the competition ended.
 pub fn Awards.new(competition: Competition, policy: Policy) -> Awards fails Problem {
@@ -65,7 +64,7 @@ pub fn Awards.new(competition: Competition, policy: Policy) -> Awards fails Prob
   claim if succeeds {
     every at in 0..competition.rounds.size {
       every poet: Text {
-        result.held(at, poet) == fils_won(poet, result.results[at])
+        result.account(at, poet).has_only_won(fils_won(poet, result.results[at]))
           and result.was_invited(at, poet) == result.results[at].qualified.has(poet)
       }
     }
@@ -116,12 +115,12 @@ pub fn Awards.revise(edit self, rulings: [Ruling]) -> Revision fails Problem {
     has_true_subtotals(result.cost, result, @policy.certificate_cost)
   }
 
-  // Each poet ends up with their due, and with what the policy protects of what they held before.
+  // Once settled, each poet has their due, and what the policy protects of what they held before.
   claim if succeeds {
     every at in 0..@results.size {
       every poet: Text {
-        @held(at, poet) == fair_holding(
-          (old self).held(at, poet),
+        @account(at, poet).once_settled() == fair_holding(
+          (old self).account(at, poet).once_settled(),
           @due(at, poet),
           @findings.at_fault.has(poet),
           @policy.overpayments,
@@ -130,7 +129,7 @@ pub fn Awards.revise(edit self, rulings: [Ruling]) -> Revision fails Problem {
     }
   }
 
-  // Each change in what a poet holds is listed once, with the true sums.
+  // Everything that's outstanding is listed once, with the true sums.
   claim if succeeds {
     every at, round in @competition.rounds {
       every poet: Text {
@@ -159,11 +158,11 @@ pub fn Awards.revise(edit self, rulings: [Ruling]) -> Revision fails Problem {
     }
   }
 
-  // The cost is the change in what the poets hold, and the price of the new certificates.
+  // The cost is the change in what the poets will hold, and the price of the new certificates.
   claim if succeeds {
     result.cost.total.units
-      == @total_held()
-        - (old self).total_held()
+      == @total_once_settled()
+        - (old self).total_once_settled()
         + @policy.certificate_cost.units * result.certificates.count(
           change => change.issued is not none
         )
@@ -186,25 +185,28 @@ pub fn Awards.revise(edit self, rulings: [Ruling]) -> Revision fails Problem {
   claim if succeeds {
     every at in 0..@results.size {
       every poet: Text {
-        @held(at, poet) == (old self).held(at, poet)
+        @account(at, poet).once_settled() == (old self).account(at, poet).once_settled()
           or @due(at, poet) != (old self).due(at, poet)
           or rulings.any(ruling => ruling.blames(poet))
       }
     }
   }
 
-  @findings = @findings.after(rulings, @competition)
+  findings = @findings.after(rulings, @competition)
+  @settle_all()
+  spec opening = self
+  @findings = findings
 
   var changes = Revision {}, judged = List<RoundResult>()
   for at, round in @competition.rounds {
     invariant judged.size == at and @books.size == @results.size
-    invariant every i in at..@books.size { identical(@books[i], (old @books)[i]) }
+    invariant every i in at..@books.size { identical(@books[i], opening.books[i]) }
     invariant every line in changes.repayments {
       is_allowed(line, @findings.at_fault, @policy.overpayments)
     }
 
-    invariant changes.net()
-      == @books.sum(book => book.ledger.total_held()) - (old self).total_held()
+    invariant changes.net() == @books[..at].sum(book => book.ledger.fils_outstanding())
+    invariant @books.sum(book => book.ledger.total_held()) == opening.total_held()
     invariant every name: Text {
       identical(changes.in_round(name), Revision {})
         or any i in 0..at { @competition.rounds[i].name == name }
@@ -216,7 +218,7 @@ pub fn Awards.revise(edit self, rulings: [Ruling]) -> Revision fails Problem {
         done,
         @results[i],
         judged[i],
-        (old @books)[i],
+        opening.books[i],
         @books[i],
       )
     }
@@ -232,4 +234,8 @@ pub fn Awards.revise(edit self, rulings: [Ruling]) -> Revision fails Problem {
   @results = judged
   changes.cost = changes.add_up(@policy.certificate_cost)
   changes
+}
+
+fn Awards.settle_all(edit self) {
+  for edit book in @books { book.settle_all() }
 }

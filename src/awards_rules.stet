@@ -2,13 +2,20 @@
 // are worded without the rules' own formulas, so that a mistake in one of them would show up here.
 part of awards
 
-// What a poet has been paid for the round at `at`, less what they've repaid, in fils.
-pub spec fn Awards.held(self, at: Int, poet: Text) -> Int {
-  if @books.get(at) is some(book) { book.ledger.held(poet) } else { 0 }
+// A poet's money for the round at `at`.
+pub spec fn Awards.account(self, at: Int, poet: Text) -> Account {
+  if @books.get(at) is some(book) { book.ledger.account(poet) } else { Account.empty() }
 }
 
 // What all of the poets hold for all of the rounds.
 pub spec fn Awards.total_held(self) -> Int { @books.sum(book => book.ledger.total_held()) }
+
+// What's to pay them all, less what's to collect.
+pub spec fn Awards.fils_outstanding(self) -> Int {
+  @books.sum(book => book.ledger.fils_outstanding())
+}
+
+pub spec fn Awards.total_once_settled(self) -> Int { @total_held() + @fils_outstanding() }
 
 // What a poet is due for the round at `at`, going by its standings.
 pub spec fn Awards.due(self, at: Int, poet: Text) -> Int {
@@ -29,19 +36,13 @@ pub spec fn Awards.has_missed(self, at: Int, poet: Text) -> Bool {
 
 // How their money for it has changed since `before`.
 pub spec fn Awards.balance(self, before: Awards, at: Int, poet: Text) -> Balance {
-  Balance {
-    poet,
-    held: before.held(at, poet),
-    holds: @held(at, poet),
-    was_due: before.due(at, poet),
-    due: @due(at, poet),
-  }
+  Balance { poet, was_due: before.due(at, poet), now: @account(at, poet) }
 }
 
 // No appeal takes protected money, or leaves a poet short, or pays them more than they're owed.
 spec fn is_harmless(before: Awards, after: Awards, at: Int, poet: Text) -> Bool {
-  held = before.held(at, poet)
-  holds = after.held(at, poet)
+  held = before.account(at, poet).once_settled()
+  holds = after.account(at, poet).once_settled()
   due = after.due(at, poet)
   is_innocent = not after.findings.at_fault.has(poet)
   keeps_protected = match after.policy.overpayments {

@@ -2,7 +2,7 @@
 import ./competition { Round }
 import ./entitlements { dues, missed_by }
 import ./ledger { Ledger, is_allowed }
-import ./payment_rules { fair_holding, fils_due, fils_won, has_missed }
+import ./payment_rules { fils_due, fils_won, has_missed }
 import ./policy { Overpayments }
 import ./results { RoundResult, has_each_entrant_once }
 import ./revision { Cost, Revision, times_named }
@@ -14,15 +14,14 @@ pub fn Book.new(round: Round, judged: RoundResult) -> Book {
   proved require has_each_entrant_once(judged, round)
   claim identical(result.invited, judged.qualified) and result.covers(round, judged)
   claim every poet: Text {
-    result.ledger.held(poet) == fils_won(poet, judged)
-      and result.ledger.due(poet) == fils_won(poet, judged)
+    result.ledger.account(poet).has_only_won(fils_won(poet, judged))
   }
 
   ledger = Ledger.paid_in_full(round.name, dues(round, judged, missed: Set()))
   Book { invited: judged.qualified, ledger }
 }
 
-// Settles the round's accounts, and returns what has changed in that round.
+// Reassesses the round's accounts, and returns what has changed and what's outstanding.
 pub fn Book.revise(
   edit self,
   round: Round,
@@ -35,13 +34,13 @@ pub fn Book.revise(
   proved require @covers(round, before)
   claim result.is_only_about(round.name) and result.cost == Cost {}
   claim describes(result, round, before, after, old self, self)
-  claim result.net() == @ledger.total_held() - (old @ledger).total_held()
-  claim @is_settled(at_fault, overpayments)
+  claim result.net() == @ledger.fils_outstanding()
+  claim @ledger.total_held() == (old @ledger).total_held()
+  claim @obeys(at_fault, overpayments)
   claim identical(@invited, old @invited) and @covers(round, after)
   claim every line in result.repayments { is_allowed(line, at_fault, overpayments) }
   claim every poet: Text {
-    @ledger.held(poet)
-      == fair_holding((old @ledger).held(poet), @ledger.due(poet), at_fault.has(poet), overpayments)
+    @ledger.account(poet).follows((old @ledger).account(poet), 0, 0, 0)
   }
 
   missed = missed_by(round, after.qualified, @invited)
@@ -54,19 +53,19 @@ pub fn Book.revise(
   changes
 }
 
-// Whether every poet holds at least what the round's standings make them due.
+pub fn Book.settle_all(edit self) { @ledger.settle_all() }
+
+// Whether every poet's account has what the round's standings make them due.
 pub spec fn Book.covers(self, round: Round, judged: RoundResult) -> Bool {
   @ledger.round == round.name and every poet: Text {
-    @ledger.held(poet) >= @ledger.due(poet)
-      and @ledger.due(poet) == fils_due(poet, round, judged, @invited)
+    @ledger.account(poet).due.units == fils_due(poet, round, judged, @invited)
   }
 }
 
-// Whether nobody holds money that the policy would take back.
-pub spec fn Book.is_settled(self, at_fault: Set<Text>, overpayments: Overpayments) -> Bool {
+// Whether exactly the policy's part of what each poet holds is protected.
+pub spec fn Book.obeys(self, at_fault: Set<Text>, overpayments: Overpayments) -> Bool {
   every poet: Text {
-    @ledger.held(poet)
-      == fair_holding(@ledger.held(poet), @ledger.due(poet), at_fault.has(poet), overpayments)
+    @ledger.account(poet).obeys(at_fault.has(poet), overpayments)
   }
 }
 

@@ -1,11 +1,11 @@
 // What each poet has been paid for one round, and the payments that put it right.
 import json { Json }
+import ./account { Account }
 import ./money { Aed }
 import ./payment_rules { Balance, fair_holding, is_listed }
 import ./policy { Overpayments }
-import ./settlement { follows_policy, settle }
 
-// `paid` is what the poet held for the round before this appeal, and `due` is what they're now due.
+// `paid` is what the poet holds for the round at this appeal, and `due` is what they're now due.
 pub data Payment is Json { round: Text, poet: Text, amount: Aed, paid: Aed, due: Aed }
 
 pub data Payments {
@@ -14,37 +14,30 @@ pub data Payments {
   protected: List<Payment> = [],  // This is money that stays where it is.
 }
 
-data Account { paid: Aed = 0, due: Aed = 0 }
-
 pub type Ledger { pub readonly round: Text, accounts: Map<Text, Account> }
 
-pub spec fn Ledger.held(self, poet: Text) -> Int {
-  if @accounts.get(poet) is some(account) { account.paid.units } else { 0 }
+pub fn Ledger.account(self, poet: Str) -> Account { @accounts.get(poet) else Account.empty() }
+
+pub spec fn Ledger.total_held(self) -> Int {
+  @accounts.values().sum(account => account.holds.units)
 }
 
-pub spec fn Ledger.due(self, poet: Text) -> Int {
-  if @accounts.get(poet) is some(account) { account.due.units } else { 0 }
+// What's to pay, less what's to collect.
+pub spec fn Ledger.fils_outstanding(self) -> Int {
+  @accounts.values().sum(account => account.to_pay.units - account.to_collect.units)
 }
-
-pub spec fn Ledger.total_held(self) -> Int { @accounts.values().sum(account => account.paid.units) }
 
 pub spec fn Payments.net(self) -> Int {
   @top_ups.sum(line => line.amount.units) - @repayments.sum(line => line.amount.units)
 }
 
 pub spec fn Ledger.balance(self, before: Ledger, poet: Text) -> Balance {
-  Balance {
-    poet,
-    held: before.held(poet),
-    holds: @held(poet),
-    was_due: before.due(poet),
-    due: @due(poet),
-  }
+  Balance { poet, was_due: before.account(poet).due.units, now: @account(poet) }
 }
 
 pub spec fn Payments.lists(self, balance: Balance) -> Bool {
-  is_listed(@top_ups, balance, balance.gain())
-    and is_listed(@repayments, balance, -balance.gain())
+  is_listed(@top_ups, balance, balance.now.to_pay.units)
+    and is_listed(@repayments, balance, balance.now.to_collect.units)
     and is_listed(@protected, balance, balance.newly_protected())
 }
 
@@ -55,15 +48,15 @@ pub spec fn Payments.are_for(self, round: Text) -> Bool {
 pub fn Ledger.paid_in_full(round: Str, dues: Map<Text, Aed>) -> Ledger {
   claim result.round == round
   claim every poet: Text {
-    result.due(poet) == (dues.get(poet) else 0).units and result.held(poet) == result.due(poet)
+    result.account(poet).has_only_won((dues.get(poet) else 0).units)
   }
 
   var accounts = Map<Text, Account>()
-  for poet, due in dues { accounts[poet] = Account { paid: due, due } }
+  for poet, due in dues { accounts[poet] = Account.new(due) }
   Ledger { round, accounts }
 }
 
-// Brings the accounts into line with `dues`, in which a missing poet is due nothing.
+// Works out what's outstanding under `dues`, in which a missing poet is due nothing.
 pub fn Ledger.reconcile(
   edit self,
   dues: Map<Text, Aed>,
@@ -72,68 +65,60 @@ pub fn Ledger.reconcile(
 ) -> Payments {
   claim every line in result.repayments { is_allowed(line, at_fault, overpayments) }
   claim every poet: Text {
-    @due(poet) == (dues.get(poet) else 0).units
-      and @held(poet)
-        == fair_holding((old self).held(poet), @due(poet), at_fault.has(poet), overpayments)
+    @account(poet).due == (dues.get(poet) else 0)
+      and @account(poet).obeys(at_fault.has(poet), overpayments)
+      and @account(poet).follows((old self).account(poet), 0, 0, 0)
   }
 
   claim @round == old @round and result.are_for(@round)
   claim every poet: Text { result.lists(@balance(old self, poet)) }
-  claim result.net() == @total_held() - (old self).total_held()
+  claim result.net() == @fils_outstanding() and @total_held() == (old self).total_held()
 
   var payments = Payments {}
   poets = Set.of(dues.keys() + @accounts.keys())
-  prove every poet: Text { poets.has(poet) == (dues.has(poet) or @accounts.has(poet)) }
   for poet in poets {
-    invariant every other: Text {
-      if poets.has(other) and not _rest.has(other) {
-        @due(other) == (dues.get(other) else 0).units
-          and @held(other)
-            == fair_holding((old self).held(other), @due(other), at_fault.has(other), overpayments)
-      } else {
-        @accounts.get(other) == (old @accounts).get(other)
-      }
+    before = @account(poet)
+    var account = copy before
+    account.reassess(dues.get(poet) else 0, at_fault.has(poet), overpayments)
+
+    line = Payment { round: @round, poet, amount: 0, paid: account.holds, due: account.due }
+    if account.to_pay > 0 {
+      payments.top_ups.push(Payment { ..line, amount: account.to_pay })
     }
 
-    invariant payments.are_for(@round)
-    invariant payments.net() == @total_held() - (old self).total_held()
-    invariant every other: Text { payments.lists(@balance(old self, other)) }
-
-    account = @accounts.get(poet) else Account {}
-    due: Aed = dues.get(poet) else 0
-    settled = settle(account.paid, due, at_fault.has(poet), overpayments)
-
-    line = Payment { round: @round, poet, amount: 0, paid: account.paid, due }
-    if settled.top_up > 0 {
-      payments.top_ups.push(Payment { ..line, amount: settled.top_up })
-    }
-
-    if settled.repayment > 0 {
-      payments.repayments.push(Payment { ..line, amount: settled.repayment })
+    if account.to_collect > 0 {
+      payments.repayments.push(Payment { ..line, amount: account.to_collect })
     }
 
     // Money that an earlier appeal protected isn't listed again unless this one changes the sum.
-    if settled.protected > 0 and due != account.due {
-      payments.protected.push(Payment { ..line, amount: settled.protected })
+    if account.protected > 0 and account.due != before.due {
+      payments.protected.push(Payment { ..line, amount: account.protected })
     }
 
-    @accounts[poet] = Account { paid: due + settled.protected, due }
+    @accounts[poet] = account
   }
 
   payments
 }
 
+// Pays or collects everything that's outstanding.
+pub fn Ledger.settle_all(edit self) {
+  claim @round == old @round
+  claim every poet: Text { @account(poet).settles((old self).account(poet)) }
+  claim @fils_outstanding() == 0
+  claim @total_held() == (old self).total_held() + (old self).fils_outstanding()
+
+  for _, edit account in @accounts { account.settle() }
+}
+
+// Whether a repayment leaves the poet with all that the policy protects.
 pub spec fn is_allowed(
   repayment: Payment,
   at_fault: Set<Text>,
   overpayments: Overpayments,
 ) -> Bool {
+  held = repayment.paid.units
   repayment.amount > 0
-    and follows_policy(
-      repayment.paid,
-      repayment.due,
-      repayment.amount,
-      at_fault.has(repayment.poet),
-      overpayments,
-    )
+    and held - repayment.amount.units
+      >= fair_holding(held, repayment.due.units, at_fault.has(repayment.poet), overpayments)
 }

@@ -1,5 +1,6 @@
 // What each poet is due and may keep for a round, in fils. Only claims use this, and it shares no
 // decision with the code that it checks.
+import ./account { Account }
 import ./competition { Round }
 import ./ledger { Payment }
 import ./policy { Overpayments }
@@ -24,7 +25,7 @@ pub spec fn fils_won(poet: Text, judged: RoundResult) -> Int {
   judged.standings.sum(standing => if standing.poet == poet { standing.prize().units } else { 0 })
 }
 
-// What a poet who held `held` should hold once they're due `due`.
+// What the policy leaves with a poet who held `held`, once they're due `due`.
 pub spec fn fair_holding(held: Int, due: Int, at_fault: Bool, overpayments: Overpayments) -> Int {
   if held <= due or at_fault { return due }
   match overpayments {
@@ -34,8 +35,8 @@ pub spec fn fair_holding(held: Int, due: Int, at_fault: Bool, overpayments: Over
   }
 }
 
-// What an appeal does to one poet's money for one round.
-pub spec data Balance { poet: Text, held: Int, holds: Int, was_due: Int, due: Int }
+// How one poet's money for one round stands just after an appeal's rulings.
+pub spec data Balance { poet: Text, was_due: Int, now: Account }
 
 // Whether the balance has one true line for `amount`, or none if that isn't positive.
 pub spec fn is_listed(lines: [Payment], balance: Balance, amount: Int) -> Bool {
@@ -43,13 +44,11 @@ pub spec fn is_listed(lines: [Payment], balance: Balance, amount: Int) -> Bool {
   if amount <= 0 { return own.size == 0 }
   own.size == 1
     and own[0].amount.units == amount
-    and own[0].paid.units == balance.held
-    and own[0].due.units == balance.due
+    and own[0].paid == balance.now.holds
+    and own[0].due == balance.now.due
 }
-
-pub spec fn Balance.gain(self) -> Int { @holds - @held }
 
 // Protected money is only news if what's due has changed.
 pub spec fn Balance.newly_protected(self) -> Int {
-  if @due == @was_due { 0 } else { @holds - @due }
+  if @now.due.units == @was_due { 0 } else { @now.protected.units }
 }

@@ -28,12 +28,12 @@ pub spec fn Revision.is_only_about(self, round: Text) -> Bool {
     and @certificates.all(line => line.round == round)
 }
 
-// Whether one round's lines say exactly what happens to a poet's money. What they gain is
+// Whether one round's lines say exactly what's outstanding for a poet. What's to pay is
 // compensation if they missed the round, and otherwise a top-up.
 pub spec fn Revision.lists(self, balance: Balance, has_missed: Bool) -> Bool {
-  is_listed(@top_ups, balance, if has_missed { 0 } else { balance.gain() })
-    and is_listed(@compensation, balance, if has_missed { balance.gain() } else { 0 })
-    and is_listed(@repayments, balance, -balance.gain())
+  is_listed(@top_ups, balance, if has_missed { 0 } else { balance.now.to_pay.units })
+    and is_listed(@compensation, balance, if has_missed { balance.now.to_pay.units } else { 0 })
+    and is_listed(@repayments, balance, balance.now.to_collect.units)
     and is_listed(@protected, balance, balance.newly_protected())
 }
 
@@ -97,7 +97,7 @@ pub spec fn times_named(lines: [Entitlement], poet: Text) -> Int {
   lines.count(line => line.poet == poet)
 }
 
-// What its payments add to the money that the poets hold, in fils.
+// What its payments would add to the money that the poets hold, in fils.
 pub spec fn Revision.net(self) -> Int {
   @top_ups.sum(line => line.amount.units)
     + @compensation.sum(line => line.amount.units)
