@@ -25,6 +25,7 @@ pub type Awards {
   pub readonly findings: Findings,
   pub readonly results: List<RoundResult>,  // There's one for each round, as it stands now.
   books: List<Book>,                        // There's one for each round.
+  pub readonly is_tracking: Bool = false,   // A payment now counts only if it's recorded.
 }
   claim @results.size == @competition.rounds.size and @books.size == @results.size
   // No score or prize is invented, however many appeals there have been.
@@ -46,6 +47,9 @@ pub type Awards {
   // Each account has the poet's true due, and protects exactly what the policy says.
   claim every i in 0..@books.size { @books[i].covers(@competition.rounds[i], @results[i]) }
   claim every i in 0..@books.size { @books[i].obeys(@findings.at_fault, @policy.overpayments) }
+  claim @is_tracking or every book in @books {
+    every poet: Text { book.ledger.account(poet).ever_written_off == 0 }
+  }
 
 // Works out what was awarded and paid when the competition ended.
 pub fn Awards.new(competition: Competition, policy: Policy) -> Awards fails Problem {
@@ -54,7 +58,9 @@ pub fn Awards.new(competition: Competition, policy: Policy) -> Awards fails Prob
   }
 
   claim if succeeds {
-    result.findings.at_fault.is_empty() and result.findings.heard.size == 0
+    result.findings.at_fault.is_empty()
+      and result.findings.heard.size == 0
+      and not result.is_tracking
   }
 
   // A ruling on a poet can't miss an entry under a spelling that reads alike.
@@ -93,13 +99,14 @@ pub fn Awards.new(competition: Competition, policy: Policy) -> Awards fails Prob
   Awards { competition, policy, findings, results: judged, books }
 }
 
-// Applies one appeal's rulings, and returns what they change. A later appeal starts from there,
-// as if these payments had all been made.
+// Applies one appeal's rulings, and returns what they change and everything that's then
+// outstanding. Unless payments are being tracked, the appeal before it is first taken as settled.
 pub fn Awards.revise(edit self, rulings: [Ruling]) -> Revision fails Problem {
   claim if fails { identical(self, old self) }
 
   // Nobody is asked for money that the policy protects, or blamed without a ruling.
   claim @policy == old @policy and identical(@competition, old @competition)
+  claim @is_tracking == old @is_tracking
   claim if succeeds {
     every line in result.repayments { is_allowed(line, @findings.at_fault, @policy.overpayments) }
   }
@@ -108,15 +115,38 @@ pub fn Awards.revise(edit self, rulings: [Ruling]) -> Revision fails Problem {
   claim if succeeds { identical(@findings.heard, old @findings.heard + rulings) }
 
   claim if succeeds {
-    result.cost.total.units == fils_spent(result, @policy.certificate_cost)
+    result.cost.total.units
+      == fils_spent(result, @policy.certificate_cost) - result.cost.brought_forward.units
+  }
+
+  claim if succeeds {
+    result.carries_forward == @is_tracking
+      and result.cost.brought_forward.units
+        == if @is_tracking { (old self).fils_outstanding() } else { 0 }
   }
 
   claim if succeeds {
     has_true_subtotals(result.cost, result, @policy.certificate_cost)
   }
 
-  // Once settled, each poet has their due, and what the policy protects of what they held before.
+  // An appeal moves no money itself, apart from settling the one before if nothing is tracked.
   claim if succeeds {
+    every at in 0..@results.size {
+      every poet: Text {
+        was = (old self).account(at, poet)
+        @was_invited(at, poet) == (old self).was_invited(at, poet)
+          and if @is_tracking {
+            @account(at, poet).follows(was, 0, 0, 0)
+          } else {
+            @account(at, poet).follows(was, was.to_pay.units, was.to_collect.units, 0)
+          }
+      }
+    }
+  }
+
+  // If nothing is tracked, each poet ends up with their due, and with what the policy protects of
+  // what the appeal before left them.
+  claim if succeeds and not @is_tracking {
     every at in 0..@results.size {
       every poet: Text {
         @account(at, poet).once_settled() == fair_holding(
@@ -124,7 +154,7 @@ pub fn Awards.revise(edit self, rulings: [Ruling]) -> Revision fails Problem {
           @due(at, poet),
           @findings.at_fault.has(poet),
           @policy.overpayments,
-        ) and @was_invited(at, poet) == (old self).was_invited(at, poet)
+        )
       }
     }
   }
@@ -193,8 +223,9 @@ pub fn Awards.revise(edit self, rulings: [Ruling]) -> Revision fails Problem {
   }
 
   findings = @findings.after(rulings, @competition)
-  @settle_all()
+  if not @is_tracking { @settle_all() }
   spec opening = self
+  brought_forward = @books.sum(book => book.ledger.outstanding())
   @findings = findings
 
   var changes = Revision {}, judged = List<RoundResult>()
@@ -232,8 +263,16 @@ pub fn Awards.revise(edit self, rulings: [Ruling]) -> Revision fails Problem {
   }
 
   @results = judged
-  changes.cost = changes.add_up(@policy.certificate_cost)
+  changes.cost = changes.add_up(@policy.certificate_cost, brought_forward)
+  changes.carries_forward = @is_tracking
   changes
+}
+
+// From the latest appeal on, nothing is taken as paid or collected unless it's recorded.
+pub fn Awards.track_payments(edit self) {
+  claim identical(self, Awards { ..old self, is_tracking: true })
+
+  @is_tracking = true
 }
 
 fn Awards.settle_all(edit self) {

@@ -315,3 +315,33 @@ test "places can have equal prizes, or a prize of zero" {
   expect amounts(changes.repayments) == "Final Rashid 500.00"
   expect changes.protected.is_empty() and changes.cost.total == 0
 }
+
+test "what's unpaid is listed again, but isn't the next appeal's cost, and nobody is named again" {
+  var awards = awards_for(heat_and_final())
+  first = awards.revise([disqualified("Badr", at_fault: true)])
+  awards.track_payments()
+  expect awards.revise([]) == Revision {
+    top_ups: first.top_ups,
+    compensation: first.compensation,
+    repayments: first.repayments,
+    cost: Cost { ..first.cost, brought_forward: -2925, total: 0 },
+    carries_forward: true,
+  }
+}
+
+test "an unpaid top-up or compensation lapses, and isn't protected" {
+  var awards = awards_for(heat_and_final())
+  _ = awards.revise([corrected("Heat", "Dana", 85)])
+  awards.track_payments()
+  changes = awards.revise([corrected("Heat", "Dana", 70)])
+  expect amounts(changes.top_ups + changes.compensation + changes.protected) == ""
+  expect changes.cost == Cost { brought_forward: 175, total: -175 }
+}
+
+test "a refused appeal doesn't settle the one before it" {
+  var awards = awards_for(heat_and_final())
+  _ = awards.revise([corrected("Heat", "Dana", 85)])
+  expect awards.revise([disqualified("Nobody", at_fault: true)]) fails :unknown_poet(_)
+  awards.track_payments()
+  expect awards.revise([]).cost.brought_forward == 175
+}

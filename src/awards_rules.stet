@@ -39,9 +39,11 @@ pub spec fn Awards.balance(self, before: Awards, at: Int, poet: Text) -> Balance
   Balance { poet, was_due: before.due(at, poet), now: @account(at, poet) }
 }
 
-// No appeal takes protected money, or leaves a poet short, or pays them more than they're owed.
+// Settling an appeal never takes money that's protected or written off, or that the poet doesn't
+// have. Nor does it leave them short, or pay them more than they're owed.
 spec fn is_harmless(before: Awards, after: Awards, at: Int, poet: Text) -> Bool {
-  held = before.account(at, poet).once_settled()
+  was = before.account(at, poet)
+  held = if before.is_tracking { was.holds.units } else { was.once_settled() }
   holds = after.account(at, poet).once_settled()
   due = after.due(at, poet)
   is_innocent = not after.findings.at_fault.has(poet)
@@ -51,7 +53,11 @@ spec fn is_harmless(before: Awards, after: Awards, at: Int, poet: Text) -> Bool 
     :repay => true
   }
 
-  holds >= due and (holds <= held or holds == due) and (keeps_protected or not is_innocent)
+  keeps_written_off = holds >= held or holds - due >= was.ever_written_off.units
+  holds >= due >= 0
+    and (holds <= held or holds == due)
+    and (keeps_protected or not is_innocent)
+    and keeps_written_off
 }
 
 // A poet who never entered a round wins nothing in it.

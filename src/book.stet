@@ -32,7 +32,7 @@ pub fn Book.revise(
 ) -> Revision {
   proved require has_each_entrant_once(before, round) and has_each_entrant_once(after, round)
   proved require @covers(round, before)
-  claim result.is_only_about(round.name) and result.cost == Cost {}
+  claim result.is_only_about(round.name) and result.cost == Cost {} and not result.carries_forward
   claim describes(result, round, before, after, old self, self)
   claim result.net() == @ledger.fils_outstanding()
   claim @ledger.total_held() == (old @ledger).total_held()

@@ -147,6 +147,7 @@ fn revision_lines(changes: Revision) -> List<Text> {
     "cost of compensation {cost.compensation.units}",
     "cost of certificates {cost.certificates.units}",
     "cost of repayments {cost.repayments.units}",
+    "brought forward {cost.brought_forward.units}",
   ]
   lines += changes.moves.map(
     one => "move {one.round} {standing_words(one.before)} to {standing_words(one.after)}"
@@ -174,6 +175,21 @@ test "a series of appeals matches the model" {
     rulings = random_rulings(edit rng, awards.competition)
     expect revision_lines(awards.revise(rulings)) == model.appeal(rulings)
     expect result_lines(awards) == model.results()
+  }
+}
+
+test "a series of appeals matches the model when payments are tracked" {
+  var rng = random.new(each(0..1000))
+  var (awards, model) = random_competition(edit rng)
+  first_tracked = rng.below(3)
+  for at in 0..5 {
+    rulings = random_rulings(edit rng, awards.competition)
+    expect revision_lines(awards.revise(rulings)) == model.appeal(rulings)
+    expect result_lines(awards) == model.results()
+    if at == first_tracked {
+      awards.track_payments()
+      model.is_tracking = true
+    }
   }
 }
 

@@ -27,6 +27,12 @@ pub spec fn Ledger.fils_outstanding(self) -> Int {
   @accounts.values().sum(account => account.to_pay.units - account.to_collect.units)
 }
 
+pub fn Ledger.outstanding(self) -> Aed {
+  claim result.units == @fils_outstanding()
+
+  @accounts.values().sum(account => account.to_pay - account.to_collect)
+}
+
 pub spec fn Payments.net(self) -> Int {
   @top_ups.sum(line => line.amount.units) - @repayments.sum(line => line.amount.units)
 }

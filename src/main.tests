@@ -17,6 +17,8 @@ test "revise lists what the appeal changes" with scenarios {
 
     changes = json.parse(run_command("revise case.json --json").stdout)
     expect changes.at("cost").at("total").json() == "15750.00"
+    expect changes.at("cost").at("brought_forward").json() == "0.00"
+    expect changes.root().get("carries_forward") is none
     expect changes.at("compensation").item(0).json()
       == `{"round":"Final","poet":"Shamma","amount":15000.00,"paid":0.00,"due":15000.00}`
   })

@@ -19,6 +19,7 @@ pub data Model {
   rows: Map<Seat, Row> = Map(),
   due: Map<Seat, Int> = Map(),
   held: Map<Seat, Int> = Map(),
+  is_tracking: Bool = false,
 }
 
 pub const poets: List<Text> = ["Amna", "Badr", "Dana", "Hind", "Saif", "Zayed"]
@@ -156,7 +157,28 @@ fn Model.may_keep(self, poet: Text, excess: Int) -> Int {
   }
 }
 
+fn Model.seats(self) -> List<Seat> { @due.keys() }
+
+fn Model.excess(self, seat: Seat) -> Int { (@held.get(seat) else 0) - (@due.get(seat) else 0) }
+
+pub fn Model.to_pay(self, seat: Seat) -> Int { max(-@excess(seat), 0) }
+
+fn Model.protected(self, seat: Seat) -> Int { @may_keep(seat.1, @excess(seat)) }
+
+pub fn Model.to_collect(self, seat: Seat) -> Int { max(@excess(seat) - @protected(seat), 0) }
+
+fn Model.outstanding(self) -> Int { @seats().sum(seat => @to_pay(seat) - @to_collect(seat)) }
+
+fn Model.settle(edit self, seat: Seat) {
+  change = @to_pay(seat) - @to_collect(seat)
+  @held.get_or_insert(seat, 0) += change
+}
+
 pub fn Model.appeal(edit self, rulings: [Ruling]) -> List<Text> {
+  if not @is_tracking {
+    for seat in @seats() { @settle(seat) }
+  }
+
   before = copy self
   for ruling in rulings { @apply(ruling) }
   @rows = Map()
@@ -207,7 +229,6 @@ pub fn Model.appeal(edit self, rulings: [Ruling]) -> List<Text> {
 
       if kept > 0 and @due.get(seat) != due { lines.push("protected {who} {kept} {paid} {due}") }
       @due[seat] = due
-      @held[seat] = due + kept
     }
   }
 
@@ -215,8 +236,9 @@ pub fn Model.appeal(edit self, rulings: [Ruling]) -> List<Text> {
   lines.push("cost of compensation {compensation}")
   lines.push("cost of certificates {printing}")
   lines.push("cost of repayments {repayments}")
+  lines.push("brought forward {before.outstanding()}")
 
-  // The total comes from what the poets hold, and not from the lines above.
-  lines.push("cost {@held.values().sum() - before.held.values().sum() + printing}")
+  // The total comes from what's outstanding, and not from the lines above.
+  lines.push("cost {@outstanding() - before.outstanding() + printing}")
   lines.sorted()
 }

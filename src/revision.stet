@@ -9,7 +9,7 @@ import ./money { Aed, Amount }
 import ./payment_rules { Balance, is_listed }
 import ./results { RoundResult, Standing }
 
-pub data Revision is Json {
+pub data Revision {
   moves: List<Move> = [],
   should_have_advanced: List<Entitlement> = [],
   no_longer_qualified: List<Entitlement> = [],
@@ -20,14 +20,18 @@ pub data Revision is Json {
   unawarded: List<Unawarded> = [],
   certificates: List<CertificateChange> = [],
   cost: Cost = Cost {},
+  carries_forward: Bool = false,  // The earlier appeals weren't simply taken as settled.
 }
 
-// The total is negative if more comes back to the academy than goes out.
+pub Revision is Json { skip carries_forward }
+
+// The total is this appeal's own cost, and is negative if more comes back than goes out.
 pub data Cost {
   top_ups: Aed = 0,
   compensation: Aed = 0,
   certificates: Aed = 0,
   repayments: Aed = 0,
+  brought_forward: Aed = 0,  // What was to pay, less what was to collect, before the rulings.
   total: Aed = 0,
 }
 
@@ -130,7 +134,7 @@ pub fn Revision.append(edit self, take other: Revision) {
   claim @net() == (old self).net() + (old other).net()
   claim every round: Text {
     if (old other).is_only_about(round) and identical((old self).in_round(round), Revision {}) {
-      identical(@in_round(round), Revision { ..old other, cost: Cost {} })
+      identical(@in_round(round), Revision { ..old other, cost: Cost {}, carries_forward: false })
     }
   }
 
@@ -153,14 +157,15 @@ pub fn Revision.append(edit self, take other: Revision) {
   @certificates += take other.certificates
 }
 
-pub fn Revision.add_up(self, certificate_cost: Amount) -> Cost {
-  claim result.total.units == fils_spent(self, certificate_cost)
+pub fn Revision.add_up(self, certificate_cost: Amount, brought_forward: Aed = 0) -> Cost {
+  claim result.total.units == fils_spent(self, certificate_cost) - brought_forward.units
+  claim result.brought_forward == brought_forward
   claim has_true_subtotals(result, self, certificate_cost)
 
   top_ups = @top_ups.sum(line => line.amount)
   compensation = @compensation.sum(line => line.amount)
   printing = certificate_cost * @certificates.count(change => change.issued is not none)
   repayments = @repayments.sum(line => line.amount)
-  total = top_ups + compensation + printing - repayments
-  Cost { top_ups, compensation, certificates: printing, repayments, total }
+  total = top_ups + compensation + printing - repayments - brought_forward
+  Cost { top_ups, compensation, certificates: printing, repayments, brought_forward, total }
 }
