@@ -29,7 +29,11 @@ pub type Account {
   claim @forgiven == min(@ever_written_off, @forgiven + @to_collect)
 
 // The ways in which an outstanding sum goes down.
-pub type Movement = pay | collect | write_off
+pub table Movement | direction: Str {
+  pay              | "pay to"
+  collect          | "collect from"
+  write_off        | "collect from"
+}
 
 pub fn Account.empty() -> Account { Account {} }
 

@@ -1,7 +1,7 @@
 // The library's entry point: what a finished competition has awarded, and how an appeal revises it.
 part awards_rules, lemmas/awards
 
-import ./account { Account }
+import ./account { Account, Movement }
 import ./book { Book, describes }
 import ./competition { Competition, Round }
 import ./judging_rules {
@@ -18,6 +18,7 @@ import ./results {
 }
 import ./revision { Revision, fils_spent, has_true_subtotals, times_named }
 import ./rulings { Findings, Ruling, blames_by_ruling }
+import ./transactions { Sum, Transaction }
 
 pub type Awards {
   pub readonly competition: Competition,
@@ -25,9 +26,11 @@ pub type Awards {
   pub readonly findings: Findings,
   pub readonly results: List<RoundResult>,  // There's one for each round, as it stands now.
   books: List<Book>,                        // There's one for each round.
+  poets: Set<Text>,                         // They're in order of first appearance in the records.
   pub readonly is_tracking: Bool = false,   // A payment now counts only if it's recorded.
 }
   claim @results.size == @competition.rounds.size and @books.size == @results.size
+  claim every poet: Text { @poets.has(poet) == @competition.has_entrant(poet) }
   // No score or prize is invented, however many appeals there have been.
   claim @competition.has_no_repeats() and @findings.scores_by_ruling(@competition)
   claim every i in 0..@results.size { is_true_to(@results[i], @competition.rounds[i], @findings) }
@@ -96,7 +99,7 @@ pub fn Awards.new(competition: Competition, policy: Policy) -> Awards fails Prob
     judged.push(first_result)
   }
 
-  Awards { competition, policy, findings, results: judged, books }
+  Awards { competition, policy, findings, results: judged, books, poets: competition.poets() }
 }
 
 // Applies one appeal's rulings, and returns what they change and everything that's then
@@ -273,6 +276,48 @@ pub fn Awards.track_payments(edit self) {
   claim identical(self, Awards { ..old self, is_tracking: true })
 
   @is_tracking = true
+}
+
+// Records something that has happened since the latest appeal, and tracks payments from then on.
+pub fn Awards.record(edit self, transaction: Transaction) fails Problem {
+  claim succeeds == (old self).allows(transaction)
+  claim if fails { identical(self, old self) }
+
+  // Nothing changes but the accounts that it names, and those by just its amount.
+  claim if succeeds {
+    identical(self, Awards { ..old self, books: @books, is_tracking: true })
+  }
+
+  claim if succeeds {
+    every at, round in @competition.rounds {
+      every poet: Text {
+        transaction.turns(round.name, poet, (old self).account(at, poet), @account(at, poet))
+          and @was_invited(at, poet) == (old self).was_invited(at, poet)
+      }
+    }
+  }
+
+  match transaction {
+    :paid(sum) => @record_sum(:pay, sum)
+    :collected(sum) => @record_sum(:collect, sum)
+    :written_off(sum) => @record_sum(:write_off, sum)
+    :settled(whose) => if whose.poet is some(poet) { @settle(poet) } else { @settle_all() }
+  }
+
+  @is_tracking = true
+}
+
+fn Awards.record_sum(edit self, movement: Movement, sum: Sum) fails Problem {
+  at = @competition.rounds.find_where(round => round.name == sum.round)
+    else fail :unknown_round(sum.round)
+  if not @poets.has(sum.poet) { fail :unknown_poet(sum.poet) }
+  @books[at].record(movement, sum)
+  @is_tracking = true  // This can't wait, since only tracked awards may have a write-off.
+}
+
+fn Awards.settle(edit self, poet: Text) fails Problem {
+  if not @poets.has(poet) { fail :unknown_poet(poet) }
+  for edit book in @books { book.settle(poet) }
 }
 
 fn Awards.settle_all(edit self) {

@@ -3,7 +3,8 @@ import ./ledger { Payment }
 import ./results { Standing }
 import ./revision { Cost, Entitlement, Move, Unawarded }
 import ./samples {
-  corrected, disqualified, double_spellings, ineligible, nabati_and_fusha, open_round, round_after,
+  collected, corrected, disqualified, double_spellings, ineligible, nabati_and_fusha, open_round,
+  paid, round_after, settled, written_off,
 }
 
 const lenient = Policy { overpayments: :keep, later_results: :stand }
@@ -344,4 +345,32 @@ test "a refused appeal doesn't settle the one before it" {
   expect awards.revise([disqualified("Nobody", at_fault: true)]) fails :unknown_poet(_)
   awards.track_payments()
   expect awards.revise([]).cost.brought_forward == 175
+}
+
+test "the next appeal starts from the payments that were recorded" {
+  var awards = awards_for(heat_and_final())
+  _ = awards.revise([disqualified("Badr", at_fault: true)])
+  awards.record(settled("Dana"))
+  awards.record(paid("Final", "Amna", 1500))
+  awards.record(collected("Heat", "Badr", 200))
+  awards.record(written_off("Final", "Badr", 1000))
+  changes = awards.revise([])
+  expect amounts(changes.top_ups) == "Heat Hind 100.00, Final Amna 500.00"
+  expect amounts(changes.repayments) == "Final Badr 4000.00"
+  expect changes.compensation.is_empty() and changes.cost.total == 0
+}
+
+test "a refused payment changes nothing, not even whether payments are tracked" {
+  var awards = awards_for(heat_and_final())
+  _ = awards.revise([disqualified("Badr", at_fault: true)])
+  before = copy awards.books
+  expect awards.record(paid("Final", "Amna", 2000.01)) fails :more_than_outstanding(:pay, _, left)
+    and left == 2000
+  expect awards.record(paid("Final", "Hind", 1)) fails :more_than_outstanding(:pay, _, nothing)
+    and nothing == 0
+  expect awards.record(collected("Final", "Amna", 1)) fails :more_than_outstanding(:collect, _, _)
+  expect awards.record(written_off("Final", "Badr", each(0, -1))) fails :not_above_zero(_)
+  expect awards.record(paid("Semi", "Amna", 1)) fails :unknown_round("Semi")
+  expect awards.record(each(paid("Final", "Anna", 1), settled("Anna"))) fails :unknown_poet("Anna")
+  expect awards.books == before and awards.revise([]) == Revision {}
 }

@@ -39,6 +39,20 @@ pub spec fn Awards.balance(self, before: Awards, at: Int, poet: Text) -> Balance
   Balance { poet, was_due: before.due(at, poet), now: @account(at, poet) }
 }
 
+// Whether a transaction names a real round and poet, and an amount that's outstanding for them.
+pub spec fn Awards.allows(self, transaction: Transaction) -> Bool {
+  match transaction {
+    :paid(sum) => @competition.has_entrant(sum.poet) and any at, round in @competition.rounds {
+      round.name == sum.round and 0 < sum.amount <= @account(at, sum.poet).to_pay
+    }
+    :collected(sum) | :written_off(sum) => @competition.has_entrant(sum.poet)
+      and any at, round in @competition.rounds {
+        round.name == sum.round and 0 < sum.amount <= @account(at, sum.poet).to_collect
+      }
+    :settled(whose) => if whose.poet is some(poet) { @competition.has_entrant(poet) } else { true }
+  }
+}
+
 // Settling an appeal never takes money that's protected or written off, or that the poet doesn't
 // have. Nor does it leave them short, or pay them more than they're owed.
 spec fn is_harmless(before: Awards, after: Awards, at: Int, poet: Text) -> Bool {

@@ -1,11 +1,14 @@
 // What the academy has done about a round: whom it let in, and whom it has paid.
+import ./account { Movement }
 import ./competition { Round }
 import ./entitlements { dues, missed_by }
 import ./ledger { Ledger, is_allowed }
 import ./payment_rules { fils_due, fils_won, has_missed }
 import ./policy { Overpayments }
+import ./problems { Problem }
 import ./results { RoundResult, has_each_entrant_once }
 import ./revision { Cost, Revision, times_named }
+import ./transactions { Sum }
 
 pub type Book { pub readonly invited: Set<Text>, pub readonly ledger: Ledger }
 
@@ -52,6 +55,12 @@ pub fn Book.revise(
   changes.add_payments(payments, missed)
   changes
 }
+
+pub fn Book.record(edit self, movement: Movement, sum: Sum) fails Problem {
+  @ledger.record(movement, sum)
+}
+
+pub fn Book.settle(edit self, poet: Str) { @ledger.settle(poet) }
 
 pub fn Book.settle_all(edit self) { @ledger.settle_all() }
 

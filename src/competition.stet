@@ -66,6 +66,24 @@ pub fn Competition.check(self) fails Problem {
   @check_spellings()
 }
 
+// Returns everyone who entered a round, in order of first appearance.
+pub fn Competition.poets(self) -> Set<Text> {
+  claim every poet: Text { result.has(poet) == @has_entrant(poet) }
+
+  var poets = Set<Text>()
+  for round in @rounds {
+    for entry in round.entries { poets.add(entry.poet) }
+  }
+
+  poets
+}
+
+pub spec fn Competition.has_entrant(self, poet: Text) -> Bool {
+  any round in @rounds {
+    any entry in round.entries { entry.poet == poet }
+  }
+}
+
 // Whether a round's name and a poet's name are enough to tell which entry is meant.
 pub spec fn Competition.has_no_repeats(self) -> Bool {
   @rounds.all_distinct(round => round.name) and every round in @rounds { round.has_no_repeats() }

@@ -11,7 +11,8 @@ import ./ranking { Score }
 import ./results { Standing }
 import ./revision { Revision }
 import ./rulings { Correction, Ruling }
-import ./samples { corrected, disqualified, ineligible }
+import ./samples { collected, corrected, disqualified, ineligible, paid, settled, written_off }
+import ./transactions { Transaction }
 
 fn fils(edit rng: Rng, below: Int) -> Amount { Aed.units(rng.below(below)) }
 
@@ -107,6 +108,46 @@ pub fn random_rulings(edit rng: Rng, competition: Competition) -> List<Ruling> {
   rulings
 }
 
+// Many of these are for all that's outstanding or a part of it, and many others must be refused.
+pub fn random_transactions(edit rng: Rng, model: Model) -> List<Transaction> {
+  var transactions = List<Transaction>()
+  if rng.below(4) == 0 { return transactions }
+  for round in model.rounds {
+    for poet in poets {
+      outstanding = model.to_pay((round.name, poet)) + model.to_collect((round.name, poet))
+      if outstanding == 0 and rng.below(10) > 0 { continue }
+      for _ in 0..rng.below(4) {
+        amount = Aed.units(rng.below(outstanding + 3) - 1)
+        transactions.push(match rng.below(10) {
+          0..=2 => paid(round.name, poet, amount)
+          3..=5 => collected(round.name, poet, amount)
+          6..=8 => written_off(round.name, poet, amount)
+          else => settled(poet)
+        })
+      }
+    }
+  }
+
+  if rng.below(6) == 0 { transactions.push(settled()) }
+  rng.shuffle(edit transactions)
+  transactions
+}
+
+// Offers the same transactions to both, and returns those that were accepted.
+pub fn record_some(edit rng: Rng, edit awards: Awards, edit model: Model) -> List<Transaction> {
+  var accepted = List<Transaction>()
+  for transaction in random_transactions(edit rng, model) {
+    if model.record(transaction) {
+      awards.record(transaction)
+      accepted.push(transaction)
+    } else {
+      expect awards.record(transaction) fails _
+    }
+  }
+
+  accepted
+}
+
 fn payment_lines(kind: Str, payments: [Payment]) -> List<Text> {
   payments.map(
     line => "{kind} {line.round} {line.poet} {line.amount.units} {line.paid.units} {line.due.units}"
@@ -186,7 +227,8 @@ test "a series of appeals matches the model when payments are tracked" {
     rulings = random_rulings(edit rng, awards.competition)
     expect revision_lines(awards.revise(rulings)) == model.appeal(rulings)
     expect result_lines(awards) == model.results()
-    if at == first_tracked {
+    if at >= first_tracked { _ = record_some(edit rng, edit awards, edit model) }
+    if at == first_tracked and rng.below(2) == 0 {
       awards.track_payments()
       model.is_tracking = true
     }

@@ -1,9 +1,11 @@
 // What each poet has been paid for one round, and the payments that put it right.
 import json { Json }
-import ./account { Account }
+import ./account { Account, Movement }
 import ./money { Aed }
 import ./payment_rules { Balance, fair_holding, is_listed }
 import ./policy { Overpayments }
+import ./problems { Problem }
+import ./transactions { Sum }
 
 // `paid` is what the poet holds for the round at this appeal, and `due` is what they're now due.
 pub data Payment is Json { round: Text, poet: Text, amount: Aed, paid: Aed, due: Aed }
@@ -107,7 +109,23 @@ pub fn Ledger.reconcile(
   payments
 }
 
-// Pays or collects everything that's outstanding.
+pub fn Ledger.record(edit self, movement: Movement, sum: Sum) fails Problem {
+  claim if fails { identical(self, old self) }
+
+  var account = @account(sum.poet)
+  outstanding = account.outstanding(movement)
+  if sum.amount <= 0 { fail :not_above_zero(sum.amount) }
+  if sum.amount > outstanding { fail :more_than_outstanding(movement, sum, outstanding) }
+  account.record(movement, sum.amount)
+  @accounts[sum.poet] = account
+}
+
+// Pays or collects everything that's outstanding for one poet.
+pub fn Ledger.settle(edit self, poet: Str) {
+  if edit @accounts.get(poet) is some(account) { account.settle() }
+}
+
+// Does the same for everyone.
 pub fn Ledger.settle_all(edit self) {
   claim @round == old @round
   claim every poet: Text { @account(poet).settles((old self).account(poet)) }

@@ -3,6 +3,7 @@
 import ./competition { Entry, Round }
 import ./policy { Policy }
 import ./rulings { Ruling }
+import ./transactions { Transaction }
 
 type Seat = (Text, Text)  // This is a round and a poet.
 
@@ -19,6 +20,7 @@ pub data Model {
   rows: Map<Seat, Row> = Map(),
   due: Map<Seat, Int> = Map(),
   held: Map<Seat, Int> = Map(),
+  written_off: Map<Seat, Int> = Map(),
   is_tracking: Bool = false,
 }
 
@@ -165,13 +167,49 @@ pub fn Model.to_pay(self, seat: Seat) -> Int { max(-@excess(seat), 0) }
 
 fn Model.protected(self, seat: Seat) -> Int { @may_keep(seat.1, @excess(seat)) }
 
-pub fn Model.to_collect(self, seat: Seat) -> Int { max(@excess(seat) - @protected(seat), 0) }
+pub fn Model.to_collect(self, seat: Seat) -> Int {
+  max(@excess(seat) - @protected(seat) - (@written_off.get(seat) else 0), 0)
+}
 
 fn Model.outstanding(self) -> Int { @seats().sum(seat => @to_pay(seat) - @to_collect(seat)) }
 
 fn Model.settle(edit self, seat: Seat) {
   change = @to_pay(seat) - @to_collect(seat)
   @held.get_or_insert(seat, 0) += change
+}
+
+fn Model.has_poet(self, poet: Text) -> Bool {
+  @rounds.any(round => round.entries.any(entry => entry.poet == poet))
+}
+
+// Returns false if the transaction is refused.
+pub fn Model.record(edit self, transaction: Transaction) -> Bool {
+  match transaction {
+    :paid(sum) => {
+      seat: Seat = (sum.round, sum.poet)
+      if not (0 < sum.amount.units <= @to_pay(seat)) { return false }
+      @held.get_or_insert(seat, 0) += sum.amount.units
+    }
+    :collected(sum) => {
+      seat: Seat = (sum.round, sum.poet)
+      if not (0 < sum.amount.units <= @to_collect(seat)) { return false }
+      @held.get_or_insert(seat, 0) -= sum.amount.units
+    }
+    :written_off(sum) => {
+      seat: Seat = (sum.round, sum.poet)
+      if not (0 < sum.amount.units <= @to_collect(seat)) { return false }
+      @written_off.get_or_insert(seat, 0) += sum.amount.units
+    }
+    :settled(whose) => {
+      if whose.poet is some(poet) and not @has_poet(poet) { return false }
+      for seat in @seats() {
+        if whose.poet is none or whose.poet == seat.1 { @settle(seat) }
+      }
+    }
+  }
+
+  @is_tracking = true
+  true
 }
 
 pub fn Model.appeal(edit self, rulings: [Ruling]) -> List<Text> {
@@ -222,9 +260,10 @@ pub fn Model.appeal(edit self, rulings: [Ruling]) -> List<Text> {
         if missed { compensation += due - paid } else { top_ups += due - paid }
       }
 
-      if paid > due + kept {
-        repayments += paid - due - kept
-        lines.push("repayment {who} {paid - due - kept} {paid} {due}")
+      repayment = paid - due - kept - (@written_off.get(seat) else 0)
+      if repayment > 0 {
+        repayments += repayment
+        lines.push("repayment {who} {repayment} {paid} {due}")
       }
 
       if kept > 0 and @due.get(seat) != due { lines.push("protected {who} {kept} {paid} {due}") }

@@ -1,4 +1,7 @@
-// The reasons why a competition's records or an appeal's rulings are refused.
+// The reasons why a competition's records, an appeal's rulings or a payment are refused.
+import ./account { Movement }
+import ./money { Aed, dirhams }
+import ./transactions { Sum }
 
 pub type Problem =
   | repeated_round(round: Text)
@@ -13,6 +16,8 @@ pub type Problem =
   | unknown_poet(poet: Text)
   | never_entered(round: Text, poet: Text)
   | corrected_twice(round: Text, poet: Text)
+  | not_above_zero(amount: Aed)
+  | more_than_outstanding(Movement, Sum, outstanding: Aed)
 
 pub Problem is Shown {
   fn text(self) -> Text {
@@ -35,6 +40,10 @@ pub Problem is Shown {
       :never_entered(round, poet) =>
         "'{poet}' never entered '{round}', so there's no entry to rule on"
       :corrected_twice(round, poet) => "the score of '{poet}' in '{round}' is corrected twice"
+      :not_above_zero(amount) => "the amount is {dirhams(amount)}, but must be above zero"
+      :more_than_outstanding(movement, sum, outstanding) =>
+        "{dirhams(sum.amount)} is too much, as {dirhams(outstanding)} is outstanding"
+          + " to {movement.direction} '{sum.poet}' for '{sum.round}'"
     }
   }
 }

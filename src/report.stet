@@ -3,7 +3,7 @@
 import unicode
 import ./certificates { Certificate, CertificateChange }
 import ./ledger { Payment }
-import ./money { Aed }
+import ./money { dirhams }
 import ./ranking { Score }
 import ./results { Outcome, RoundResult }
 import ./revision { Cost, Entitlement, Move, Revision, Unawarded }
@@ -167,8 +167,6 @@ table ordinal_suffix(last_two_digits: Int, last_digit: Int) -> Str {
 }
 
 fn score_text(score: Score) -> Text { score.text().without_trailing_zeros() }
-
-fn dirhams(amount: Aed) -> Text { amount.text().with_commas() }
 
 expect [1, 2, 3, 4, 11, 13, 21, 112].map(place => place_text(place, joint: false)).join(" ")
   == "1st 2nd 3rd 4th 11th 13th 21st 112th"

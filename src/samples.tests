@@ -1,8 +1,9 @@
 // Short ways for tests to write a competition and its rulings.
 import ./competition { Entry, Qualifying, Round, Source }
-import ./money { Amount }
+import ./money { Aed, Amount }
 import ./ranking { Score }
 import ./rulings { Correction, Disqualification, Ineligibility, Ruling }
+import ./transactions { Sum, Transaction, Whose }
 
 // Reads entries such as "Amna 90, Badr 80".
 pub fn entries(text: Str) -> List<Entry> {
@@ -59,3 +60,17 @@ pub fn ineligible(round: Str, poet: Str, at_fault: Bool) -> Ruling {
 pub fn disqualified(poet: Str, at_fault: Bool) -> Ruling {
   :disqualify(Disqualification { poet, at_fault })
 }
+
+pub fn paid(round: Str, poet: Str, amount: Aed) -> Transaction {
+  :paid(Sum { round, poet, amount })
+}
+
+pub fn collected(round: Str, poet: Str, amount: Aed) -> Transaction {
+  :collected(Sum { round, poet, amount })
+}
+
+pub fn written_off(round: Str, poet: Str, amount: Aed) -> Transaction {
+  :written_off(Sum { round, poet, amount })
+}
+
+pub fn settled(poet: Text? = none) -> Transaction { :settled(Whose { poet }) }

@@ -1,0 +1,39 @@
+// What the academy and the poets have really done about the money that was outstanding.
+import json { Json }
+import ./account { Account }
+import ./money { Aed }
+
+pub type Transaction =
+  | paid(Sum)         // The academy paid a top-up or compensation.
+  | collected(Sum)    // The poet repaid.
+  | written_off(Sum)  // The academy gave up collecting this much.
+  | settled(Whose)    // Everything outstanding was paid or collected.
+
+pub Transaction is Json { tag = :member("type") }
+
+// Any amount can be read, so that a wrong one is refused along with what's outstanding.
+pub data Sum { round: Text, poet: Text, amount: Aed }
+
+// With no poet, it's everyone's.
+pub data Whose { poet: Text? = none }
+
+// Whether `after` is just what the transaction makes of a poet's account for a round.
+pub spec fn Transaction.turns(
+  self,
+  round: Text,
+  poet: Text,
+  before: Account,
+  after: Account,
+) -> Bool {
+  match self {
+    :paid(sum) => after.follows(before, sum.fils_for(round, poet), 0, 0)
+    :collected(sum) => after.follows(before, 0, sum.fils_for(round, poet), 0)
+    :written_off(sum) => after.follows(before, 0, 0, sum.fils_for(round, poet))
+    :settled(whose) if whose.poet is some(other) and other != poet => after == before
+    :settled(_) => after.settles(before) and after.to_pay == 0 and after.to_collect == 0
+  }
+}
+
+spec fn Sum.fils_for(self, round: Text, poet: Text) -> Int {
+  if @round == round and @poet == poet { @amount.units } else { 0 }
+}
