@@ -2,7 +2,9 @@
 import server/scenarios { CommandResult, run_command, start_command }
 import ./competition { Competition, Round }
 import ./rulings { Ruling }
-import ./samples { corrected, disqualified, double_spellings, nabati_and_fusha, open_round }
+import ./samples {
+  corrected, disqualified, double_spellings, nabati_and_fusha, open_round, rows_under,
+}
 
 const sample: Str = embed "../samples/nabati.json"
 const sample_report: Str = embed "../samples/nabati.txt"
@@ -337,5 +339,224 @@ test "a reader that goes away ends the tool with 141" with scenarios {
     process = start_command("standings case.json")
     process.close_output()
     expect process.wait_for_exit(1m) == 141
+  })
+}
+
+const four_payments: List<Text> = [
+  `{"type": "settled", "poet": "Mariam"}`,
+  `{"type": "paid", "round": "Final", "poet": "Khalid", "amount": 20000}`,
+  `{"type": "collected", "round": "Heat", "poet": "Rashid", "amount": 10000}`,
+  `{"type": "written_off", "round": "Final", "poet": "Rashid", "amount": 15000}`,
+]
+
+const khalid_back: Text =
+  `{"type": "correct_score", "round": "Final", "poet": "Khalid", "score": 90}`
+
+const noura_up: Text = `{"type": "correct_score", "round": "Heat", "poet": "Noura", "score": 85}`
+
+// The sample with payments after its appeal, and then more appeals, each with one ruling.
+fn paid_sample(payments: List<Text> = four_payments, later: List<Text> = []) -> Text {
+  sample_with(later).replace("96\}\n      ]", "96\}], \"payments\": [{payments.join(", ")}]")
+}
+
+fn cost_rows(report: Str) -> List<Text> { rows_under(report, "Cost to the academy") }
+
+test "an appeal's own payments don't change its report" with scenarios {
+  with_tool(() => {
+    expect paid_sample() != sample
+    for command in ["revise", "revise --json", "standings"] {
+      expect run_command("{command} -", input: paid_sample()) == run_command("{command} case.json")
+    }
+  })
+}
+
+test "a later appeal starts from what poets really hold" with scenarios {
+  expected = """
+    Appeal 2, with anything still outstanding from earlier appeals.
+
+    Placings
+      Round  Place             Score     Poet
+      Final  joint 1st -> 1st  96        Mariam
+      Final  joint 1st -> 2nd  96 -> 90  Khalid
+
+    Top-ups
+      Round       Paid        Due       Pay  Poet
+      Heat    4,000.00   6,000.00  2,000.00  Khalid
+      Heat        0.00   4,000.00  4,000.00  Shamma
+      Final  45,000.00  50,000.00  5,000.00  Khalid
+
+    Compensation for missed rounds
+      Round  Paid        Due        Pay  Poet
+      Final  0.00  15,000.00  15,000.00  Shamma
+
+    Repayments
+      Round       Paid   Due      Repay  Poet
+      Final  50,000.00  0.00  35,000.00  Rashid
+
+    Certificates
+      Round  Withdraw   Issue  Poet
+      Final  joint 1st  1st    Mariam
+      Final  joint 1st  2nd    Khalid
+
+    Cost to the academy
+      Item                    AED
+      Top-ups           11,000.00
+      Compensation      15,000.00
+      Certificates         300.00
+      Repayments       -35,000.00
+      Brought forward  -16,000.00
+      Total            -24,700.00
+
+    """
+  file = paid_sample(later: [khalid_back])
+  with_tool(() => {
+    expect run_command("revise -", input: file) == CommandResult { stdout: expected }
+    changes = json.parse(run_command("revise - --json", input: file).stdout)
+    expect changes.at("cost").at("brought_forward").json() == "16000.00"
+  })
+}
+
+test "after an appeal with a list of payments, one without it has had none" with scenarios {
+  with_tool(() => {
+    report = run_command("revise -", input: paid_sample(later: [khalid_back, noura_up])).stdout
+    expect report.starts_with("Appeal 3, with anything still outstanding")
+    expect rows_under(report, "Should have advanced") == ["Final Noura"]
+    expect rows_under(report, "No longer qualified") == ["Final Shamma"]
+    expect rows_under(report, "Top-ups") == [
+      "Heat 4,000.00 6,000.00 2,000.00 Khalid",
+      "Heat 0.00 4,000.00 4,000.00 Noura",
+      "Final 45,000.00 50,000.00 5,000.00 Khalid",
+    ]
+    expect rows_under(report, "Compensation for missed rounds")
+      == ["Final 0.00 15,000.00 15,000.00 Noura"]
+    expect rows_under(report, "Protected by the policy").is_empty()
+    expect cost_rows(report)[4..] == ["Brought forward 9,000.00", "Total 150.00"]
+  })
+}
+
+fn payment(kind: Str, round: Str, poet: Str, amount: Str) -> Text {
+  "\{\"type\": \"{kind}\", \"round\": \"{round}\", \"poet\": \"{poet}\", \"amount\": {amount}\}"
+}
+
+const bad_payments: List<(Text, Text)> = [
+  (
+    payment("paid", "Final", "Khalid", "30000.01"),
+    "30,000.01 is too much, as 30,000.00 is outstanding to pay to 'Khalid' for 'Final'",
+  ),
+  (
+    payment("collected", "Final", "Rashid", "35000.01"),
+    "35,000.01 is too much, as 35,000.00 is outstanding to collect from 'Rashid' for 'Final'",
+  ),
+  (
+    payment("collected", "Final", "Mariam", "1"),
+    "1.00 is too much, as 0.00 is outstanding to collect from 'Mariam' for 'Final'",
+  ),
+  (
+    payment("written_off", "Final", "Mariam", "1"),
+    "1.00 is too much, as 0.00 is outstanding to collect from 'Mariam' for 'Final'",
+  ),
+  (
+    payment("paid", "Heat", "Rashid", "1"),
+    "1.00 is too much, as 0.00 is outstanding to pay to 'Rashid' for 'Heat'",
+  ),
+  (
+    payment("paid", "Heat", "Khalid", "2000000000"),
+    "2,000,000,000.00 is too much, as 2,000.00 is outstanding to pay to 'Khalid' for 'Heat'",
+  ),
+  (payment("paid", "Final", "Khalid", "0"), "the amount is 0.00, but must be above zero"),
+  (payment("paid", "Final", "Khalid", "-5"), "the amount is -5.00, but must be above zero"),
+  (payment("paid", "Semi", "Khalid", "1"), "there's no round named 'Semi'"),
+  (payment("paid", "Final", "Nora", "1"), "'Nora' didn't enter any round"),
+  (`{"type": "settled", "poet": "Nora"}`, "'Nora' didn't enter any round"),
+  (`{"type": "settled", "poet": ""}`, "'' didn't enter any round"),
+]
+
+test "every command refuses a bad payment, and says which it is" with scenarios {
+  (fifth, message) = each(bad_payments)
+  file = paid_sample(four_payments + [fifth])
+  with_tool(() => {
+    for command in ["revise", "standings"] {
+      expect run_command("{command} -", input: file)
+        == CommandResult { exit_code: 1, stderr: "reaward: appeal 1, payment 5: {message}\n" }
+    }
+  })
+}
+
+test "a slip in a settlement's fields doesn't settle more than was meant" with scenarios {
+  slip = each(`"poets": "Khalid"`, `"poet": "Khalid", "round": "Heat"`)
+  with_tool(() => {
+    outcome = run_command("revise -", input: paid_sample([`{"type": "settled", ` + slip + "\}"]))
+    expect outcome.exit_code == 1 and outcome.stderr.contains("isn't allowed here")
+  })
+}
+
+// Mariam has won 1,000 and Rashid 500. Each appeal has a ruling, and maybe a list of payments.
+fn small_final(overpayments: Str, appeals: List<(Ruling, Text?)>) -> Text {
+  rounds = [open_round("Final", [1000, 500], "Mariam 9, Rashid 8")]
+  written = appeals.map(((ruling, payments)) => {
+    list = payments.map(text => ", \"payments\": [{text}]") else ""
+    "\{\"rulings\": [{json.encode(ruling)}]{list}\}"
+  })
+
+  """
+    \{"competition": {json.encode(Competition { rounds })},
+    "policy": \{"overpayments": {overpayments}, "later_results": "stand"\},
+    "appeals": [{written.join(", ")}]\}
+    """
+}
+
+// Rashid is put first, and then back in second place.
+fn there_and_back(first_payments: Text?, last_payments: Text? = none) -> Text {
+  small_final(`"keep"`, [
+    (corrected("Final", "Rashid", 10), first_payments),
+    (corrected("Final", "Rashid", 8), last_payments),
+  ])
+}
+
+test "the policy protects only what was really paid" with scenarios {
+  with_tool(() => {
+    unpaid = run_command("revise -", input: there_and_back("")).stdout
+    expect not unpaid.contains("Keeps") and not unpaid.contains("Pay")
+    expect cost_rows(unpaid)[4..] == ["Brought forward -500.00", "Total -500.00"]
+
+    file = there_and_back(payment("paid", "Final", "Rashid", "200"))
+    part_paid = run_command("revise -", input: file).stdout
+    expect rows_under(part_paid, "Protected by the policy") == ["Final 700.00 500.00 200.00 Rashid"]
+    expect cost_rows(part_paid)[4..] == ["Brought forward -300.00", "Total -300.00"]
+  })
+}
+
+test "an appeal before the first list of payments is taken as settled" with scenarios {
+  last_payments: Text? = each(none, "")
+  with_tool(() => {
+    report = run_command("revise -", input: there_and_back(none, last_payments)).stdout
+    expect report.starts_with("Appeal 2 only.")
+    expect rows_under(report, "Protected by the policy") == ["Final 1,000.00 500.00 500.00 Rashid"]
+    expect cost_rows(report)[4..] == ["Total 0.00"]
+  })
+}
+
+// Some of Mariam's repayment is written off. She then ties for first, and is then disqualified.
+fn forgiving_final(appeals: Size) -> Text {
+  all: List<(Ruling, Text?)> = [
+    (
+      corrected("Final", "Rashid", 10),
+      payment("written_off", "Final", "Mariam", "300") + `, {"type": "settled"}`,
+    ),
+    (corrected("Final", "Mariam", 10), none),
+    (disqualified("Mariam", at_fault: true), none),
+  ]
+  small_final(`{"keep_up_to": 100}`, all[..appeals])
+}
+
+test "a write-off stays forgiven, even once the poet is at fault" with scenarios {
+  with_tool(() => {
+    second = run_command("revise -", input: forgiving_final(appeals: 2)).stdout
+    expect rows_under(second, "Repayments") == ["Final 1,000.00 750.00 150.00 Rashid"]
+    expect cost_rows(second)[4..] == ["Brought forward 0.00", "Total -150.00"]
+
+    third = run_command("revise -", input: forgiving_final(appeals: 3)).stdout
+    expect rows_under(third, "Repayments") == ["Final 900.00 0.00 600.00 Mariam"]
+    expect cost_rows(third)[4..] == ["Brought forward 150.00", "Total -450.00"]
   })
 }

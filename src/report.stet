@@ -25,7 +25,7 @@ fn round_section(judged: RoundResult) -> Text {
 // A section with nothing in it is left out, apart from the cost.
 pub fn revision_report(changes: Revision, appeal_number: Size) -> Text {
   sections: List<Text> = [
-    scope_section(appeal_number),
+    scope_section(appeal_number, changes.carries_forward),
     moves_section(changes.moves),
     entitlements_section("Should have advanced", changes.should_have_advanced),
     entitlements_section("No longer qualified", changes.no_longer_qualified),
@@ -35,13 +35,17 @@ pub fn revision_report(changes: Revision, appeal_number: Size) -> Text {
     payments_section("Protected by the policy", "Keeps", changes.protected),
     unawarded_section(changes.unawarded),
     certificates_section(changes.certificates),
-    cost_section(changes.cost),
+    cost_section(changes.cost, changes.carries_forward),
   ]
   sections.filter(text => not text.is_empty()).join("\n")
 }
 
-fn scope_section(appeal_number: Size) -> Text {
+fn scope_section(appeal_number: Size, carries_forward: Bool) -> Text {
   if appeal_number < 2 { return "" }
+  if carries_forward {
+    return "Appeal {appeal_number}, with anything still outstanding from earlier appeals.\n"
+  }
+
   "Appeal {appeal_number} only. Earlier appeals are taken as paid, under the same policy.\n"
 }
 
@@ -92,14 +96,18 @@ fn certificates_section(changes: [CertificateChange]) -> Text {
   section("Certificates", ["Round", "Withdraw", "Issue", "Poet"], [], rows)
 }
 
-fn cost_section(cost: Cost) -> Text {
-  rows: List<List<Text>> = [
+fn cost_section(cost: Cost, carries_forward: Bool) -> Text {
+  var rows: List<List<Text>> = [
     ["Top-ups", dirhams(cost.top_ups)],
     ["Compensation", dirhams(cost.compensation)],
     ["Certificates", dirhams(cost.certificates)],
     ["Repayments", dirhams(-cost.repayments)],
-    ["Total", dirhams(cost.total)],
   ]
+  if carries_forward {
+    rows.push(["Brought forward", dirhams(-cost.brought_forward)])
+  }
+
+  rows.push(["Total", dirhams(cost.total)])
   section("Cost to the academy", ["Item", "AED"], [:left, :right], rows)
 }
 

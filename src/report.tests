@@ -3,13 +3,7 @@
 import random
 import ./generated { random_competition, random_rulings }
 import ./results { Standing }
-
-// Returns a section's rows without its headings, and with one space between their words.
-fn rows_under(report: Str, title: Str) -> List<Text> {
-  lines = (report.split_text("\n\n").first_where(text => text.starts_with("{title}\n"))
-    else return []).lines()
-  lines[2..].map(line => line.words().list().join(" "))
-}
+import ./samples { rows_under }
 
 fn place_words(place: Int, joint: Bool) -> Text {
   ordinal = ["1st", "2nd", "3rd", "4th", "5th", "6th"][place - 1]

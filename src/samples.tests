@@ -74,3 +74,10 @@ pub fn written_off(round: Str, poet: Str, amount: Aed) -> Transaction {
 }
 
 pub fn settled(poet: Text? = none) -> Transaction { :settled(Whose { poet }) }
+
+// Returns a section's rows without its headings, and with one space between their words.
+pub fn rows_under(report: Str, title: Str) -> List<Text> {
+  lines = (report.split_text("\n\n").first_where(text => text.starts_with("{title}\n"))
+    else return []).lines()
+  lines[2..].map(line => line.words().list().join(" "))
+}
