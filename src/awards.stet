@@ -9,6 +9,7 @@ import ./judging_rules {
   merit, pays_whole_pools, stands_rightly,
 }
 import ./ledger { is_allowed }
+import ./money { Aed }
 import ./payment_rules { Balance, fair_holding, fils_due, fils_won, has_missed }
 import ./policy { Policy }
 import ./pooling { fils_for_top }
@@ -18,6 +19,7 @@ import ./results {
 }
 import ./revision { Revision, fils_spent, has_true_subtotals, times_named }
 import ./rulings { Findings, Ruling, blames_by_ruling }
+import ./statement { PoetStatement, Statement, Totals }
 import ./transactions { Sum, Transaction }
 
 pub type Awards {
@@ -27,7 +29,8 @@ pub type Awards {
   pub readonly results: List<RoundResult>,  // There's one for each round, as it stands now.
   books: List<Book>,                        // There's one for each round.
   poets: Set<Text>,                         // They're in order of first appearance in the records.
-  pub readonly is_tracking: Bool = false,   // A payment now counts only if it's recorded.
+  pub readonly spent_on_certificates: Aed = 0,
+  pub readonly is_tracking: Bool = false,  // A payment now counts only if it's recorded.
 }
   claim @results.size == @competition.rounds.size and @books.size == @results.size
   claim every poet: Text { @poets.has(poet) == @competition.has_entrant(poet) }
@@ -65,6 +68,8 @@ pub fn Awards.new(competition: Competition, policy: Policy) -> Awards fails Prob
       and result.findings.heard.size == 0
       and not result.is_tracking
   }
+
+  claim if succeeds { result.spent_on_certificates == 0 }
 
   // A ruling on a poet can't miss an entry under a spelling that reads alike.
   claim if succeeds { competition.spells_poets_one_way() }
@@ -130,6 +135,10 @@ pub fn Awards.revise(edit self, rulings: [Ruling]) -> Revision fails Problem {
 
   claim if succeeds {
     has_true_subtotals(result.cost, result, @policy.certificate_cost)
+  }
+
+  claim if succeeds {
+    @spent_on_certificates == old @spent_on_certificates + result.cost.certificates
   }
 
   // An appeal moves no money itself, apart from settling the one before if nothing is tracked.
@@ -268,6 +277,7 @@ pub fn Awards.revise(edit self, rulings: [Ruling]) -> Revision fails Problem {
   @results = judged
   changes.cost = changes.add_up(@policy.certificate_cost, brought_forward)
   changes.carries_forward = @is_tracking
+  @spent_on_certificates += changes.cost.certificates
   changes
 }
 
@@ -322,4 +332,19 @@ fn Awards.settle(edit self, poet: Text) fails Problem {
 
 fn Awards.settle_all(edit self) {
   for edit book in @books { book.settle_all() }
+}
+
+// Returns how things stand for each poet whose money has changed, and for the academy.
+pub fn Awards.statement(self) -> Statement {
+  everyone = @poets.keys().map(poet => PoetStatement.new(poet, @books))
+  Statement {
+    poets: everyone.filter(one => one.has_changed()),
+    totals: Totals.new(@books, @spent_on_certificates),
+  }
+}
+
+// Returns how things stand for one entrant, whether or not anything has changed.
+pub fn Awards.statement_for(self, poet: Text) -> PoetStatement fails Problem {
+  if not @poets.has(poet) { fail :unknown_poet(poet) }
+  PoetStatement.new(poet, @books)
 }

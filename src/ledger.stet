@@ -16,7 +16,7 @@ pub data Payments {
   protected: List<Payment> = [],  // This is money that stays where it is.
 }
 
-pub type Ledger { pub readonly round: Text, accounts: Map<Text, Account> }
+pub type Ledger { pub readonly round: Text, pub readonly accounts: Map<Text, Account> }
 
 pub fn Ledger.account(self, poet: Str) -> Account { @accounts.get(poet) else Account.empty() }
 

@@ -20,7 +20,11 @@ pub data Model {
   rows: Map<Seat, Row> = Map(),
   due: Map<Seat, Int> = Map(),
   held: Map<Seat, Int> = Map(),
+  first_won: Map<Seat, Int> = Map(),
+  paid: Map<Seat, Int> = Map(),
+  collected: Map<Seat, Int> = Map(),
   written_off: Map<Seat, Int> = Map(),
+  printing: Int = 0,
   is_tracking: Bool = false,
 }
 
@@ -120,6 +124,7 @@ pub fn Model.hold(edit self, round: Round) {
 
     @due[seat] = @rows.get(seat)?.prize else 0
     @held[seat] = @rows.get(seat)?.prize else 0
+    @first_won[seat] = @rows.get(seat)?.prize else 0
   }
 }
 
@@ -173,12 +178,15 @@ pub fn Model.to_collect(self, seat: Seat) -> Int {
 
 fn Model.outstanding(self) -> Int { @seats().sum(seat => @to_pay(seat) - @to_collect(seat)) }
 
-fn Model.settle(edit self, seat: Seat) {
-  change = @to_pay(seat) - @to_collect(seat)
+fn Model.transfer(edit self, seat: Seat, change: Int) {
   @held.get_or_insert(seat, 0) += change
+  @paid.get_or_insert(seat, 0) += max(change, 0)
+  @collected.get_or_insert(seat, 0) += max(-change, 0)
 }
 
-fn Model.has_poet(self, poet: Text) -> Bool {
+fn Model.settle(edit self, seat: Seat) { @transfer(seat, @to_pay(seat) - @to_collect(seat)) }
+
+pub fn Model.has_poet(self, poet: Text) -> Bool {
   @rounds.any(round => round.entries.any(entry => entry.poet == poet))
 }
 
@@ -188,12 +196,12 @@ pub fn Model.record(edit self, transaction: Transaction) -> Bool {
     :paid(sum) => {
       seat: Seat = (sum.round, sum.poet)
       if not (0 < sum.amount.units <= @to_pay(seat)) { return false }
-      @held.get_or_insert(seat, 0) += sum.amount.units
+      @transfer(seat, sum.amount.units)
     }
     :collected(sum) => {
       seat: Seat = (sum.round, sum.poet)
       if not (0 < sum.amount.units <= @to_collect(seat)) { return false }
-      @held.get_or_insert(seat, 0) -= sum.amount.units
+      @transfer(seat, -sum.amount.units)
     }
     :written_off(sum) => {
       seat: Seat = (sum.round, sum.poet)
@@ -271,6 +279,7 @@ pub fn Model.appeal(edit self, rulings: [Ruling]) -> List<Text> {
     }
   }
 
+  @printing += printing
   lines.push("cost of top-ups {top_ups}")
   lines.push("cost of compensation {compensation}")
   lines.push("cost of certificates {printing}")
@@ -280,4 +289,59 @@ pub fn Model.appeal(edit self, rulings: [Ruling]) -> List<Text> {
   // The total comes from what's outstanding, and not from the lines above.
   lines.push("cost {@outstanding() - before.outstanding() + printing}")
   lines.sorted()
+}
+
+fn Model.forgiven(self, seat: Seat) -> Int {
+  max(@excess(seat), 0) - @protected(seat) - @to_collect(seat)
+}
+
+// Describes each of the poet's rounds that isn't all zeros, and then their two sums.
+pub fn Model.statement_for(self, poet: Text) -> List<Text> {
+  seats = @seats().filter(seat => seat.1 == poet)
+  var lines = List<Text>()
+  for seat in seats {
+    sums: List<Int> = [
+      @first_won.get(seat) else 0,
+      @paid.get(seat) else 0,
+      @collected.get(seat) else 0,
+      @held.get(seat) else 0,
+      @due.get(seat) else 0,
+      @protected(seat),
+      @forgiven(seat),
+      @to_pay(seat),
+      @to_collect(seat),
+    ]
+    if sums.any(sum => sum != 0) { lines.push("{seat.0} {sums}") }
+  }
+
+  lines + ["{poet} +{seats.sum(seat => @to_pay(seat))} -{seats.sum(seat => @to_collect(seat))}"]
+}
+
+pub fn Model.changed_poets(self) -> List<Text> {
+  var changed = List<Text>()
+  for round in @rounds {
+    for entry in round.entries {
+      has_changed = @seats().any(
+        seat => seat.1 == entry.poet
+          and ((@paid.get(seat) else 0) + (@collected.get(seat) else 0) > 0 or @excess(seat) != 0)
+      )
+      if has_changed and not changed.has(entry.poet) { changed.push(entry.poet) }
+    }
+  }
+
+  changed
+}
+
+pub fn Model.totals(self) -> List<Int> {
+  spent = @held.values().sum() - @first_won.values().sum() + @printing
+  [
+    @paid.values().sum(),
+    @collected.values().sum(),
+    @seats().sum(seat => @forgiven(seat)),
+    @seats().sum(seat => @to_pay(seat)),
+    @seats().sum(seat => @to_collect(seat)),
+    @printing,
+    spent,
+    spent + @outstanding(),
+  ]
 }
