@@ -4,7 +4,8 @@ import io
 import json
 import system
 import ./case_file { Refusal, hear }
-import ./report { revision_report, standings_report }
+import ./problems { Problem }
+import ./report { poet_report, revision_report, standings_report, statement_report }
 
 // Revises a finished poetry competition after an appeal or a disqualification.
 data Options {
@@ -13,8 +14,15 @@ data Options {
 }
 
 type Command =
-  | revise(file: cli.FileOrDash)     // list what the file's last appeal changes, and its cost
+  | revise(file: cli.FileOrDash)  // list what the file's last appeal changes, and its cost
   | standings(file: cli.FileOrDash)  // list every placing, after all of the file's appeals
+  | statement(file: cli.FileOrDash, Addressee)  // list what's been paid, and what's outstanding
+
+data Addressee {
+  poet: Text?,  // give just this poet's statement, fit to send them
+}
+
+Addressee is cli.Cli { poet as "--poet NAME" }
 
 Options is cli.Cli { as_json as "--json", command as "COMMAND" }
 
@@ -32,6 +40,16 @@ fn answer(options: Options) -> Text {
       (awards, _, _) = hear(read_input(file))
       if options.as_json { as_json(awards.results) } else { standings_report(awards.results) }
     }
+    :statement(file, addressee) => {
+      (awards, _, _) = hear(read_input(file))
+      if addressee.poet is some(poet) {
+        own = awards.statement_for(poet)
+        if options.as_json { as_json(own) } else { poet_report(own) }
+      } else {
+        whole = awards.statement()
+        if options.as_json { as_json(whole) } else { statement_report(whole) }
+      }
+    }
   }
 }
 
@@ -48,6 +66,7 @@ fn main() -> u8 {
   output = answer(options) catch failure {
     return match failure {
       Refusal(refusal) => report_error(1, refusal.text())
+      Problem(problem) => report_error(1, problem.text())
       io.Error(e) => report_error(2, "{e}")
     }
   }

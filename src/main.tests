@@ -7,6 +7,7 @@ import ./samples {
 }
 
 const sample: Str = embed "../samples/nabati.json"
+const sample_statement: Str = embed "../samples/nabati-statement.txt"
 const sample_report: Str = embed "../samples/nabati.txt"
 
 fn with_tool(scene: fn()) {
@@ -98,7 +99,7 @@ test "revise needs an appeal" with scenarios {
 test "a name can't send control characters to the terminal" with scenarios {
   hostile = sample.replace("Final", `Fi\u001bnal`).replace("Mariam", `Ma\u001briam`)
   with_tool(() => {
-    output = run_command("{each("revise", "standings")} -", input: hostile).stdout
+    output = run_command("{each("revise", "standings", "statement")} -", input: hostile).stdout
     expect output.contains("riam") and not output.has(0x1b)
   })
 }
@@ -125,7 +126,7 @@ fn is_shown_in_order(row: Str) -> Bool {
 
 test "every row is shown under its headings, whatever script its names are in" with scenarios {
   round = each("النهائي", "Final النهائي", "النهائي\u{200f}", "النهائي  ٢ ", "גמר", "1")
-  command = each("revise", "standings")
+  command = each("revise", "standings", "statement")
   var file = sample.replace("Final", round).replace("Heat", "{round}{round}")
   if each(true, false) {
     file = file.replace("Mariam", "مريم").replace("Rashid", "راشد").replace("Shamma", "شمة")
@@ -475,7 +476,7 @@ test "every command refuses a bad payment, and says which it is" with scenarios 
   (fifth, message) = each(bad_payments)
   file = paid_sample(four_payments + [fifth])
   with_tool(() => {
-    for command in ["revise", "standings"] {
+    for command in ["revise", "standings", "statement", "statement --poet Noura"] {
       expect run_command("{command} -", input: file)
         == CommandResult { exit_code: 1, stderr: "reaward: appeal 1, payment 5: {message}\n" }
     }
@@ -558,5 +559,104 @@ test "a write-off stays forgiven, even once the poet is at fault" with scenarios
     third = run_command("revise -", input: forgiving_final(appeals: 3)).stdout
     expect rows_under(third, "Repayments") == ["Final 900.00 0.00 600.00 Mariam"]
     expect cost_rows(third)[4..] == ["Brought forward 150.00", "Total -450.00"]
+  })
+}
+
+test "statement lists each poet whose money has changed, and the academy's totals" with scenarios {
+  with_tool(() => {
+    expect run_command("statement case.json") == CommandResult { stdout: sample_statement }
+  })
+}
+
+fn statement_of(file: Str) -> Text { run_command("statement -", input: file).stdout }
+
+fn totals_of(file: Str) -> List<Text> { rows_under(statement_of(file), "The academy's totals") }
+
+test "the totals count what has been recorded, and settling a poet again changes nothing"
+    with scenarios {
+  file = paid_sample(each(four_payments, four_payments + [four_payments[0]]))
+  with_tool(() => {
+    expect totals_of(file) == [
+      "Paid 24,000.00",
+      "Collected 10,000.00",
+      "Written off 15,000.00",
+      "To pay 51,000.00",
+      "To collect 35,000.00",
+      "Certificates 750.00",
+      "Spent so far 14,750.00",
+      "Cost once settled 30,750.00",
+    ]
+    expect statement_of(file) == statement_of(paid_sample())
+  })
+}
+
+test "the statement follows later appeals, and drops a poet whose money has lapsed" with scenarios {
+  with_tool(() => {
+    second = paid_sample(later: [khalid_back])
+    expect rows_under(statement_of(second), "Khalid")[1]
+      == "Final 25,000.00 20,000.00 0.00 45,000.00 50,000.00 0.00 0.00 5,000.00 0.00"
+    expect totals_of(second).last() == "Cost once settled 6,050.00"
+
+    third = paid_sample(later: [khalid_back, noura_up])
+    expect not statement_of(third).contains("Shamma")
+    expect rows_under(statement_of(third), "Noura").last() == "Total 19,000.00 0.00"
+    expect totals_of(third).last() == "Cost once settled 6,200.00"
+  })
+}
+
+test "the statement lists nobody if nothing has changed, or there are no appeals" with scenarios {
+  file = each(there_and_back(""), small_final(`"keep"`, []))
+  with_tool(() => {
+    expect statement_of(file).starts_with("The academy's totals\n")
+    expect totals_of(file).size == 8 and totals_of(file).all(row => row.ends_with(" 0.00"))
+  })
+}
+
+test "the statement shows what's now forgiven, and not all that was written off" with scenarios {
+  with_tool(() => {
+    rows = [1, 2, 3].map(appeals => rows_under(statement_of(forgiving_final(appeals)), "Mariam")[0])
+    expect rows == [
+      "Final 1,000.00 0.00 100.00 900.00 500.00 100.00 300.00 0.00 0.00",
+      "Final 1,000.00 0.00 100.00 900.00 750.00 100.00 50.00 0.00 0.00",
+      "Final 1,000.00 0.00 100.00 900.00 0.00 0.00 300.00 0.00 600.00",
+    ]
+    expect rows_under(statement_of(forgiving_final(appeals: 3)), "Rashid")[1] == "Total 0.00 0.00"
+  })
+}
+
+test "a poet's own statement has no other poet and no totals" with scenarios {
+  noura = """
+    Noura
+      Round  First won  Paid  Collected  Holds  Due  Protected  Written off  To pay  To collect
+      Total                                                                    0.00        0.00
+
+    Amounts are in dirhams. "To pay" is what we owe you, and "To collect" is what you owe us.
+
+    """
+  with_tool(() => {
+    expect run_command("statement case.json --poet Noura") == CommandResult { stdout: noura }
+    expect run_command("statement case.json --poet Mariam").stdout
+      == "{sample_statement.split_text("\n\n").list()[1]}\n\n{noura.lines()[4]}\n"
+    expect run_command("statement case.json --poet Nora {each("", "--json")}")
+      == CommandResult { exit_code: 1, stderr: "reaward: 'Nora' didn't enter any round\n" }
+    expect run_command("revise case.json --poet Noura").exit_code == 2
+  })
+}
+
+test "a statement can be printed as JSON" with scenarios {
+  shamma = `{"poet":"Shamma","rounds":[`
+    + `{"round":"Heat","first_won":0.00,"paid":0.00,"collected":0.00,"holds":0.00,"due":4000.00,`
+    + `"protected":0.00,"written_off":0.00,"to_pay":4000.00,"to_collect":0.00},`
+    + `{"round":"Final","first_won":0.00,"paid":0.00,"collected":0.00,"holds":0.00,"due":15000.00,`
+    + `"protected":0.00,"written_off":0.00,"to_pay":15000.00,"to_collect":0.00}`
+    + `],"to_pay":19000.00,"to_collect":0.00}`
+  totals = `{"paid":0.00,"collected":0.00,"written_off":0.00,"to_pay":75000.00,`
+    + `"to_collect":60000.00,"certificates":750.00,"spent_so_far":750.00,`
+    + `"cost_once_settled":15750.00}`
+  with_tool(() => {
+    whole = json.parse(run_command("statement case.json --json").stdout)
+    expect whole.at("poets").item(3).json() == shamma and whole.at("totals").json() == totals
+    expect json.parse(run_command("statement case.json --poet Shamma --json").stdout).json()
+      == shamma
   })
 }

@@ -7,6 +7,7 @@ import ./money { dirhams }
 import ./ranking { Score }
 import ./results { Outcome, RoundResult }
 import ./revision { Cost, Entitlement, Move, Revision, Unawarded }
+import ./statement { PoetStatement, Statement, Totals }
 
 pub fn standings_report(results: [RoundResult]) -> Text { results.map(round_section).join("\n") }
 
@@ -109,6 +110,55 @@ fn cost_section(cost: Cost, carries_forward: Bool) -> Text {
 
   rows.push(["Total", dirhams(cost.total)])
   section("Cost to the academy", ["Item", "AED"], [:left, :right], rows)
+}
+
+pub fn statement_report(whole: Statement) -> Text {
+  (whole.poets.map(poet_section) + [totals_section(whole.totals)]).join("\n")
+}
+
+// This is sent to the poet, who might otherwise read "To pay" as their own debt.
+pub fn poet_report(own: PoetStatement) -> Text {
+  key = `Amounts are in dirhams. "To pay" is what we owe you, and "To collect" is what you owe us.`
+  "{poet_section(own)}\n{key}\n"
+}
+
+const statement_headings: List<Text> = [
+  "Round", "First won", "Paid", "Collected", "Holds", "Due", "Protected", "Written off", "To pay",
+  "To collect",
+]
+
+fn poet_section(own: PoetStatement) -> Text {
+  var rows: List<List<Text>> = own.rounds.map(line => [
+    line.round,
+    dirhams(line.first_won),
+    dirhams(line.paid),
+    dirhams(line.collected),
+    dirhams(line.holds),
+    dirhams(line.due),
+    dirhams(line.protected),
+    dirhams(line.written_off),
+    dirhams(line.to_pay),
+    dirhams(line.to_collect),
+  ])
+  rows.push(["Total", "", "", "", "", "", "", "", dirhams(own.to_pay), dirhams(own.to_collect)])
+
+  var alignments = List.filled(statement_headings.size, unicode.Align.right)
+  alignments[0] = :left
+  section(own.poet, statement_headings, alignments, rows)
+}
+
+fn totals_section(totals: Totals) -> Text {
+  rows: List<List<Text>> = [
+    ["Paid", dirhams(totals.paid)],
+    ["Collected", dirhams(totals.collected)],
+    ["Written off", dirhams(totals.written_off)],
+    ["To pay", dirhams(totals.to_pay)],
+    ["To collect", dirhams(totals.to_collect)],
+    ["Certificates", dirhams(totals.certificates)],
+    ["Spent so far", dirhams(totals.spent_so_far)],
+    ["Cost once settled", dirhams(totals.cost_once_settled)],
+  ]
+  section("The academy's totals", ["Item", "AED"], [:left, :right], rows)
 }
 
 fn section(
