@@ -67,6 +67,7 @@ pub fn Account.outstanding(self, movement: Movement) -> Aed {
 
 pub fn Account.record(edit self, movement: Movement, amount: Aed) {
   proved require 0 <= amount <= @outstanding(movement)
+  claim @records(old self, movement, amount.units)
 
   match movement {
     :pay => {
@@ -112,6 +113,15 @@ pub spec fn Account.follows(
     and @paid.units == before.paid.units + paid
     and @collected.units == before.collected.units + collected
     and @ever_written_off.units == before.ever_written_off.units + written_off
+}
+
+// Whether one movement of these fils is all that has happened since `before`.
+pub spec fn Account.records(self, before: Account, movement: Movement, fils: Int) -> Bool {
+  @due == before.due and @protected == before.protected and match movement {
+    :pay => @follows(before, fils, 0, 0) and 0 <= fils <= before.to_pay.units
+    :collect => @follows(before, 0, fils, 0) and 0 <= fils <= before.to_collect.units
+    :write_off => @follows(before, 0, 0, fils) and 0 <= fils <= before.to_collect.units
+  }
 }
 
 // Whether the poet won these fils and is due them, and nothing else has happened.

@@ -318,6 +318,26 @@ pub fn Awards.record(edit self, transaction: Transaction) fails Problem {
 }
 
 fn Awards.record_sum(edit self, movement: Movement, sum: Sum) fails Problem {
+  claim succeeds
+    == (@poets.has(sum.poet) and any i, round in @competition.rounds {
+      round.name == sum.round
+        and 0 < sum.amount <= (old self).account(i, sum.poet).outstanding(movement)
+    })
+
+  claim if fails { identical(self, old self) }
+  claim if succeeds {
+    identical(self, Awards { ..old self, books: @books, is_tracking: true })
+  }
+
+  claim if succeeds {
+    every i, round in @competition.rounds {
+      identical(@books[i].invited, (old @books)[i].invited) and every poet: Text {
+        @account(i, poet)
+          .records((old self).account(i, poet), movement, sum.fils_for(round.name, poet))
+      }
+    }
+  }
+
   at = @competition.rounds.find_where(round => round.name == sum.round)
     else fail :unknown_round(sum.round)
   if not @poets.has(sum.poet) { fail :unknown_poet(sum.poet) }
@@ -326,12 +346,39 @@ fn Awards.record_sum(edit self, movement: Movement, sum: Sum) fails Problem {
 }
 
 fn Awards.settle(edit self, poet: Text) fails Problem {
+  claim succeeds == @poets.has(poet)
+  claim if fails { identical(self, old self) }
+  claim identical(self, Awards { ..old self, books: @books })
+  claim if succeeds {
+    every i in 0..@books.size { @books[i].settles((old @books)[i], poet) }
+  }
+
   if not @poets.has(poet) { fail :unknown_poet(poet) }
-  for edit book in @books { book.settle(poet) }
+  for at in 0..@books.size {
+    invariant @books.size == @results.size
+    invariant every i in 0..at { @books[i].settles((old @books)[i], poet) }
+    invariant every i in at..@books.size { identical(@books[i], (old @books)[i]) }
+
+    @books[at].settle(poet)
+  }
 }
 
 fn Awards.settle_all(edit self) {
-  for edit book in @books { book.settle_all() }
+  claim identical(self, Awards { ..old self, books: @books })
+  claim every i in 0..@books.size { @books[i].settles((old @books)[i], none) }
+  claim @fils_outstanding() == 0 and @total_held() == (old self).total_once_settled()
+
+  for at in 0..@books.size {
+    invariant @books.size == @results.size
+    invariant every i in 0..at { @books[i].settles((old @books)[i], none) }
+    invariant every i in at..@books.size { identical(@books[i], (old @books)[i]) }
+    invariant @books[..at].sum(book => book.ledger.fils_outstanding()) == 0
+    invariant @books.sum(book => book.ledger.total_held())
+        + @books.sum(book => book.ledger.fils_outstanding())
+      == (old self).total_once_settled()
+
+    @books[at].settle_all()
+  }
 }
 
 // Returns how things stand for each poet whose money has changed, and for the academy.

@@ -60,9 +60,32 @@ pub fn Book.record(edit self, movement: Movement, sum: Sum) fails Problem {
   @ledger.record(movement, sum)
 }
 
-pub fn Book.settle(edit self, poet: Str) { @ledger.settle(poet) }
+pub fn Book.settle(edit self, poet: Text) {
+  claim @settles(old self, poet)
 
-pub fn Book.settle_all(edit self) { @ledger.settle_all() }
+  @ledger.settle(poet)
+}
+
+pub fn Book.settle_all(edit self) {
+  claim @settles(old self, none) and @ledger.fils_outstanding() == 0
+  claim @ledger.total_held() == (old @ledger).total_held() + (old @ledger).fils_outstanding()
+
+  @ledger.settle_all()
+}
+
+// Whether all that was outstanding in `before` has been paid or collected, for `whom` or else for
+// everyone, and that's all.
+pub spec fn Book.settles(self, before: Book, whom: Text?) -> Bool {
+  identical(@invited, before.invited)
+    and @ledger.round == before.ledger.round
+    and every poet: Text {
+      if whom is none or whom == poet {
+        @ledger.account(poet).settles(before.ledger.account(poet))
+      } else {
+        @ledger.account(poet) == before.ledger.account(poet)
+      }
+    }
+}
 
 // Whether every poet's account has what the round's standings make them due.
 pub spec fn Book.covers(self, round: Round, judged: RoundResult) -> Bool {

@@ -49,6 +49,12 @@ pub spec fn Payments.lists(self, balance: Balance) -> Bool {
     and is_listed(@protected, balance, balance.newly_protected())
 }
 
+spec fn Payments.leaves_out(self, poet: Text) -> Bool {
+  @top_ups.filter(line => line.poet == poet).size == 0
+    and @repayments.filter(line => line.poet == poet).size == 0
+    and @protected.filter(line => line.poet == poet).size == 0
+}
+
 pub spec fn Payments.are_for(self, round: Text) -> Bool {
   every line in @top_ups + @repayments + @protected { line.round == round }
 }
@@ -84,33 +90,98 @@ pub fn Ledger.reconcile(
 
   var payments = Payments {}
   poets = Set.of(dues.keys() + @accounts.keys())
+  prove every poet: Text { poets.has(poet) == (dues.has(poet) or @accounts.has(poet)) }
+  spec var unlisted = SpecMap.of(@accounts)
   for poet in poets {
-    before = @account(poet)
-    var account = copy before
+    invariant every other: Text {
+      if poets.has(other) and not _rest.has(other) {
+        @account(other).due == (dues.get(other) else 0)
+          and @account(other).obeys(at_fault.has(other), overpayments)
+          and @account(other).follows((old self).account(other), 0, 0, 0)
+          and not unlisted.has(other)
+      } else {
+        @accounts.get(other) == (old @accounts).get(other)
+          and unlisted.get(other) == @accounts.get(other)
+      }
+    }
+
+    invariant payments.are_for(@round) and @total_held() == (old self).total_held()
+    invariant payments.net()
+        + unlisted.entry_list().sum(one => one.value.to_pay.units - one.value.to_collect.units)
+      == @fils_outstanding()
+    invariant every line in payments.repayments { is_allowed(line, at_fault, overpayments) }
+    invariant every other: Text {
+      if poets.has(other) and not _rest.has(other) {
+        payments.lists(@balance(old self, other))
+      } else {
+        payments.leaves_out(other)
+      }
+    }
+
+    var account = @account(poet)
+    was_due = account.due
     account.reassess(dues.get(poet) else 0, at_fault.has(poet), overpayments)
-
-    line = Payment { round: @round, poet, amount: 0, paid: account.holds, due: account.due }
-    if account.to_pay > 0 {
-      payments.top_ups.push(Payment { ..line, amount: account.to_pay })
-    }
-
-    if account.to_collect > 0 {
-      payments.repayments.push(Payment { ..line, amount: account.to_collect })
-    }
-
-    // Money that an earlier appeal protected isn't listed again unless this one changes the sum.
-    if account.protected > 0 and account.due != before.due {
-      payments.protected.push(Payment { ..line, amount: account.protected })
-    }
-
+    payments.add(@round, poet, account, was_due)
     @accounts[poet] = account
+    spec unlisted = unlisted.without(poet)
+  }
+
+  prove unlisted.is_empty() by {
+    prove every poet: Text { not unlisted.has(poet) }
   }
 
   payments
 }
 
+fn Payments.add(edit self, round: Text, poet: Text, account: Account, was_due: Aed) {
+  proved require @leaves_out(poet) and @are_for(round)
+  claim @lists(Balance { poet, was_due: was_due.units, now: account }) and @are_for(round)
+  claim @net() == (old self).net() + account.to_pay.units - account.to_collect.units
+  claim every other: Text {
+    other == poet or @leaves_out(other) == (old self).leaves_out(other)
+  }
+
+  claim every balance: Balance {
+    balance.poet == poet or @lists(balance) == (old self).lists(balance)
+  }
+
+  claim every one in @repayments {
+    (old @repayments).has(one)
+      or (one.amount > 0
+        and one == Payment {
+          round,
+          poet,
+          amount: account.to_collect,
+          paid: account.holds,
+          due: account.due,
+        })
+  }
+
+  line = Payment { round, poet, amount: 0, paid: account.holds, due: account.due }
+  if account.to_pay > 0 { @top_ups.push(Payment { ..line, amount: account.to_pay }) }
+  if account.to_collect > 0 {
+    @repayments.push(Payment { ..line, amount: account.to_collect })
+  }
+
+  // Money that an earlier appeal protected isn't listed again unless this one changes the sum.
+  if account.protected > 0 and account.due != was_due {
+    @protected.push(Payment { ..line, amount: account.protected })
+  }
+}
+
 pub fn Ledger.record(edit self, movement: Movement, sum: Sum) fails Problem {
+  claim succeeds == (0 < sum.amount <= (old self).account(sum.poet).outstanding(movement))
   claim if fails { identical(self, old self) }
+  claim @round == old @round
+  claim if succeeds {
+    every poet: Text {
+      @account(poet).records(
+        (old self).account(poet),
+        movement,
+        if poet == sum.poet { sum.amount.units } else { 0 },
+      )
+    }
+  }
 
   var account = @account(sum.poet)
   outstanding = account.outstanding(movement)
@@ -121,7 +192,12 @@ pub fn Ledger.record(edit self, movement: Movement, sum: Sum) fails Problem {
 }
 
 // Pays or collects everything that's outstanding for one poet.
-pub fn Ledger.settle(edit self, poet: Str) {
+pub fn Ledger.settle(edit self, poet: Text) {
+  claim @round == old @round and @account(poet).settles((old self).account(poet))
+  claim every other: Text {
+    other == poet or @account(other) == (old self).account(other)
+  }
+
   if edit @accounts.get(poet) is some(account) { account.settle() }
 }
 

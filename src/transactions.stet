@@ -34,6 +34,6 @@ pub spec fn Transaction.turns(
   }
 }
 
-spec fn Sum.fils_for(self, round: Text, poet: Text) -> Int {
+pub spec fn Sum.fils_for(self, round: Text, poet: Text) -> Int {
   if @round == round and @poet == poet { @amount.units } else { 0 }
 }
