@@ -19,7 +19,7 @@ import ./results {
 }
 import ./revision { Revision, fils_spent, has_true_subtotals, times_named }
 import ./rulings { Findings, Ruling, blames_by_ruling }
-import ./statement { PoetStatement, Statement, Totals }
+import ./statement { PoetStatement, Statement, Totals, has_changed_in }
 import ./transactions { Sum, Transaction }
 
 pub type Awards {
@@ -307,6 +307,13 @@ pub fn Awards.record(edit self, transaction: Transaction) fails Problem {
     }
   }
 
+  // No payment takes a poet past their due, or takes money that's protected or forgiven.
+  claim every at in 0..@results.size {
+    every poet: Text {
+      is_harmless_payment((old self).account(at, poet), @account(at, poet))
+    }
+  }
+
   match transaction {
     :paid(sum) => @record_sum(:pay, sum)
     :collected(sum) => @record_sum(:collect, sum)
@@ -383,15 +390,36 @@ fn Awards.settle_all(edit self) {
 
 // Returns how things stand for each poet whose money has changed, and for the academy.
 pub fn Awards.statement(self) -> Statement {
-  everyone = @poets.keys().map(poet => PoetStatement.new(poet, @books))
-  Statement {
-    poets: everyone.filter(one => one.has_changed()),
-    totals: Totals.new(@books, @spent_on_certificates),
+  claim result.poets.map(one => one.poet)
+    == @poets.keys().filter(poet => has_changed_in(@books, poet))
+  claim every one in result.poets { one.is_true_to(@books) }
+  claim every one in result.poets {
+    every line in one.rounds { line.adds_up() }
   }
+
+  claim result.totals.certificates == @spent_on_certificates and result.totals.is_true_to(@books)
+
+  everyone = @poets.keys()
+  var changed = List<PoetStatement>()
+  for at, name in everyone {
+    invariant changed.map(one => one.poet)
+      == everyone[..at].filter(poet => has_changed_in(@books, poet))
+
+    own = PoetStatement.new(name, @books)
+    if own.has_changed() { changed.push(own) }
+  }
+
+  Statement { poets: changed, totals: Totals.new(@books, @spent_on_certificates) }
 }
 
 // Returns how things stand for one entrant, whether or not anything has changed.
 pub fn Awards.statement_for(self, poet: Text) -> PoetStatement fails Problem {
+  claim succeeds == @competition.has_entrant(poet)
+  claim if succeeds { result.poet == poet and result.is_true_to(@books) }
+  claim if succeeds {
+    every line in result.rounds { line.adds_up() }
+  }
+
   if not @poets.has(poet) { fail :unknown_poet(poet) }
   PoetStatement.new(poet, @books)
 }

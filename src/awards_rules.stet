@@ -74,6 +74,16 @@ spec fn is_harmless(before: Awards, after: Awards, at: Int, poet: Text) -> Bool 
     and keeps_written_off
 }
 
+// Nobody is paid twice, or repays money that's theirs to keep.
+spec fn is_harmless_payment(before: Account, after: Account) -> Bool {
+  may_keep = before.due.units + before.protected.units + before.forgiven.units
+  (after.holds <= before.holds or after.holds <= before.due)
+    and (after.holds >= before.holds or after.holds.units >= may_keep)
+    and after.due == before.due
+    and after.protected == before.protected
+    and after.forgiven >= before.forgiven
+}
+
 // A poet who never entered a round wins nothing in it.
 pub proof fn absent_poets_win_nothing(awards: Awards, at: Size, poet: Text) {
   require at < awards.results.size

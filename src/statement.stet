@@ -1,4 +1,6 @@
 // How the money stands now, for each poet and for the academy.
+part statement_rules
+
 import json { Json }
 import ./account { Account }
 import ./book { Book }
@@ -35,6 +37,10 @@ pub data Totals {
 }
 
 pub fn PoetStatement.new(poet: Text, books: [Book]) -> PoetStatement {
+  claim result.poet == poet and result.is_true_to(books)
+  claim every line in result.rounds { line.adds_up() }
+  claim result.has_changed() == has_changed_in(books, poet)
+
   rounds = books.filter_map(book => line_for(book.ledger.round, book.ledger.account(poet)))
   to_pay = rounds.sum(line => line.to_pay)
   to_collect = rounds.sum(line => line.to_collect)
@@ -43,6 +49,9 @@ pub fn PoetStatement.new(poet: Text, books: [Book]) -> PoetStatement {
 
 // Returns none if every sum would be zero.
 fn line_for(round: Text, account: Account) -> Line? {
+  claim (result is none) == is_blank(account)
+  claim if result is some(line) { line == true_line(round, account) }
+
   if account.first_won == 0 and account.paid == 0 and account.due == 0 { return none }
   Line {
     round,
@@ -63,6 +72,8 @@ pub fn PoetStatement.has_changed(self) -> Bool {
 }
 
 pub fn Totals.new(books: [Book], certificates: Aed) -> Totals {
+  claim result.certificates == certificates and result.is_true_to(books)
+
   paid = total(books, account => account.paid)
   collected = total(books, account => account.collected)
   to_pay = total(books, account => account.to_pay)
