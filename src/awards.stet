@@ -366,6 +366,9 @@ fn Awards.settle(edit self, poet: Text) fails Problem {
     invariant every i in 0..at { @books[i].settles((old @books)[i], poet) }
     invariant every i in at..@books.size { identical(@books[i], (old @books)[i]) }
 
+    // The proof passes without this, but only by a long search.
+    invariant every i in 0..@books.size { @books[i].covers(@competition.rounds[i], @results[i]) }
+
     @books[at].settle(poet)
   }
 }
@@ -401,10 +404,7 @@ pub fn Awards.statement(self) -> Statement {
 
   everyone = @poets.keys()
   var changed = List<PoetStatement>()
-  for at, name in everyone {
-    invariant changed.map(one => one.poet)
-      == everyone[..at].filter(poet => has_changed_in(@books, poet))
-
+  for name in everyone {
     own = PoetStatement.new(name, @books)
     if own.has_changed() { changed.push(own) }
   }

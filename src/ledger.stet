@@ -91,7 +91,7 @@ pub fn Ledger.reconcile(
   var payments = Payments {}
   poets = Set.of(dues.keys() + @accounts.keys())
   prove every poet: Text { poets.has(poet) == (dues.has(poet) or @accounts.has(poet)) }
-  spec var unlisted = SpecMap.of(@accounts)
+  spec var unlisted = SpecMap.of(@accounts)  // These accounts have no lines yet.
   for poet in poets {
     invariant every other: Text {
       if poets.has(other) and not _rest.has(other) {
