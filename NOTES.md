@@ -50,6 +50,7 @@ These were chosen here:
 - `revise` lists protected money only when the appeal changes what that poet is due, and doesn't list forgiven money. So a repayment can be less than Paid less Due. The statement shows both.
 - An appeal that's taken as settled counts in the statement's sums paid and collected.
 - A payment for a round in which a known poet has nothing outstanding, even one that they never entered, is refused as too large.
+- A `null` for `payments`, or for the `poet` of `settled`, is the same as leaving it out.
 - A payment that can't be read at all, such as one with three decimals or with more than about 9 × 10¹⁶ dirhams, is refused like any other malformed field. That message counts from 0, as in `appeals[0].payments[4].amount`.
 - A name with nothing to see is blank.
 - One appeal can't correct the same entry twice. A later appeal can correct it again.

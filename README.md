@@ -1,14 +1,16 @@
 # Poetry Prizes Reawarded
 
-A library that revises a finished poetry competition after an appeal or a disqualification, and a small command that drives it. It reranks the rounds, pools prizes across new ties and finds the poets who should have advanced. Then it lists the top-ups, repayments, compensation and replacement certificates, with the total cost to the academy.
+A library that revises a finished poetry competition after an appeal or a disqualification, and a small command that drives it. It reranks the rounds, pools prizes across new ties and finds the poets who should have advanced. Then it lists the top-ups, repayments, compensation and replacement certificates, with the total cost to the academy. It also records what was really paid, and gives each poet a statement.
 
 ## Running it
 
     stet build
     tmp/main revise samples/nabati.json       # what the last appeal changes, and its cost
     tmp/main standings samples/nabati.json    # every placing as it now stands
+    tmp/main statement samples/nabati.json    # what's been paid, and what's outstanding
+    tmp/main statement samples/nabati.json --poet Mariam    # one poet's, fit to send them
 
-[samples/nabati.txt](samples/nabati.txt) is what the first one prints. Add `--json` for JSON, or give `-` to read standard input. The exit code is 1 for a mistake in the file, 2 for a bad command line or an unreadable file, and 3 if output was lost.
+[samples/nabati.txt](samples/nabati.txt) is what the first one prints, and [samples/nabati-statement.txt](samples/nabati-statement.txt) is the third. Add `--json` for JSON, or give `-` to read standard input. The exit code is 1 for a mistake in the file or an unknown `--poet`, 2 for a bad command line or an unreadable file, and 3 if output was lost.
 
 ## The case file
 
@@ -33,7 +35,7 @@ Start from [samples/nabati.json](samples/nabati.json). Amounts are dirhams, from
 | `later_results` | `"stand"` or `"struck"`: what becomes of a result in a round that the poet no longer qualifies for. |
 | `certificate_cost`? | What it costs to issue one certificate. |
 
-**`appeals`** lists the appeals, oldest first, each with its `rulings`. Leave the original scores as they were, and add each new appeal at the end. The earlier ones are taken as settled, so run `revise` after adding each one. They're worked out again from the file, so don't change the policy once an appeal has been paid. When there are two or more, the printed `revise` report begins with a reminder:
+**`appeals`** lists the appeals, oldest first, each with its `rulings` and [`payments`](#payments)?. Leave the original scores as they were, add each new appeal at the end, and run `revise` after adding each one. They're all worked out again from the file, so don't change the policy once an appeal has been paid. If there are earlier appeals and none of them has `payments`, they're taken as settled, and the printed `revise` report begins with a reminder:
 
     Appeal 2 only. Earlier appeals are taken as paid, under the same policy.
 
@@ -44,6 +46,34 @@ Start from [samples/nabati.json](samples/nabati.json). Amounts are dirhams, from
 | `disqualify` | `poet` and `at_fault`. It strikes out all of the poet's entries. |
 
 No ruling clears a poet. One with `"at_fault": false`, or a new score for a struck entry, is accepted, but a poet who was at fault stays at fault, and an entry that a ruling struck out stays struck.
+
+### Payments
+
+An appeal's `payments` lists what happened between its rulings and the next appeal's, in order.
+
+```json
+"payments": [
+  {"type": "settled", "poet": "Mariam"},
+  {"type": "paid", "round": "Final", "poet": "Khalid", "amount": 20000}
+]
+```
+
+| A payment's `type` | Its fields | Meaning |
+|-|-|-|
+| `paid` | `round`, `poet` and `amount` | The academy paid a top-up or compensation. |
+| `collected` | the same | The poet repaid. |
+| `written_off` | the same | The academy gave up collecting this much. |
+| `settled` | `poet`? | Everything outstanding for that poet, or else for everyone, was paid or collected. |
+
+An amount must be above zero, and at most what's then outstanding in that direction, for that poet and round. Otherwise, or for an unknown poet or round, every command refuses the file and says which payment is wrong. The original prizes are always taken as paid, and certificates as issued.
+
+An appeal without the list has had no payments if it's the last, or if an earlier one has the list. Otherwise it's taken as settled. **So if nothing has been paid when a second appeal comes, give the first `"payments": []`.**
+
+Each appeal starts from what poets really hold, so an unpaid top-up or compensation shrinks or lapses when it's no longer due. Of what a poet holds beyond their due in a round, the policy protects its part first. Then up to the total ever written off for that poet and round is forgiven, even if they're later found at fault. The rest is to collect. Forgiven money still counts as held.
+
+`revise` lists everything to pay or collect just after the last appeal's rulings, and before that appeal's own payments. That includes what's left from earlier appeals, which the cost subtracts, so that Total is this appeal's own cost. In JSON, the cost's `brought_forward` is what was to pay, less what was to collect, just before the rulings. If an earlier appeal has the list, the printed cost has a row "Brought forward", with that sign reversed, and the report begins:
+
+    Appeal 2, with anything still outstanding from earlier appeals.
 
 ### Names
 
@@ -57,6 +87,18 @@ Two rounds' names read alike if they differ only in case, the kind or number of 
 
 The message gives both poets' names. If they're one poet, spell them alike, and if they're two, add a family name. **Any other spellings, such as Mohammed and Muhammad, are two poets,** and a ruling on one doesn't reach the other.
 
+## The statement
+
+`statement` shows how things stand after the whole file, even one with no appeals. It lists each poet who has been paid or has repaid since the competition, or who holds more or less than their due in a round, in order of first appearance in the records. They have a row for each round that isn't all zeros, in which
+
+    first won + paid − collected = holds = due + protected + written off + to collect − to pay
+
+"Written off" is what's now forgiven, which can be less than was ever written off. A poet's sums to pay and to collect are never set against each other.
+
+It ends with the academy's totals, which leave out the original prizes. "Spent so far" is what was paid, less what was collected, plus the certificates from all appeals. "Cost once settled" adds what's to pay, and subtracts what's to collect.
+
+`--poet NAME` gives one entrant's statement, changed or not, with no other poet and no totals. In JSON, a statement has `poets` and `totals`, and with `--poet` it's just one such poet: `poet`, `rounds`, `to_pay` and `to_collect`.
+
 ## Using the library
 
 Start at `Awards` in src/awards.stet. The library reads no files and prints nothing. It isn't a package that another project can add, so this program goes in src/.
@@ -66,6 +108,7 @@ import ./awards { Awards }
 import ./competition { Competition, Entry, Round }
 import ./policy { Policy }
 import ./rulings { Correction }
+import ./transactions { Sum }
 
 fn main() {
   final = Round {
@@ -79,35 +122,46 @@ fn main() {
   changes = awards.revise([:correct_score(Correction { round: "Final", poet: "Rashid", score: 9 })])
   for line in changes.top_ups { Console.print("Pay {line.poet} {line.amount}") }  // Rashid 250.00
   Console.print("Cost {changes.cost.total}")  // It's 250.00, since Mariam keeps her 1,000.
+
+  awards.record(:paid(Sum { round: "Final", poet: "Rashid", amount: 100 }))
+  Console.print("Rashid is owed {awards.statement_for("Rashid").to_pay}")  // It's 150.00.
+  Console.print("Spent {awards.statement().totals.spent_so_far}")          // It's 100.00.
 }
 ```
 
+Each `revise` takes the appeal before it as settled, until `record` has accepted a payment or `track_payments` has been called. The latter is the library's empty list of payments.
+
 ## What's proved
 
-These hold of `Awards`, for any competition that it accepts and after any series of appeals. The numbers are those of the rules in [NOTES.md](NOTES.md), and the claims are in src/awards.stet and src/awards_rules.stet.
+These hold of `Awards`, for any competition that it accepts and after any series of appeals and payments. The numbers are those of the rules in [NOTES.md](NOTES.md), and the claims are in src/awards.stet, src/awards_rules.stet and src/account.stet.
 
-1. **Protected money.** What a poet holds for a round starts as the prize that they won. Each appeal leaves them with their due, plus exactly what the policy protects of what they held. Every change in what they hold is listed once, with the true sums paid and due, and no other payment is listed. A poet is at fault only if a ruling has said so.
+1. **Protected money.** What a poet holds for a round starts as the prize that they won. Exactly the policy's part of what they hold beyond their due is protected, and it's never asked for. An appeal lists every sum to pay or collect once, with the true sums held and due, and lists no other. A poet is at fault only if a ruling has said so.
 2. **Nothing is invented.** Each entrant has exactly one standing in a round, and nobody else has one. Its score, and each mark that it's ranked by, is the one that the latest correction gave, or else the original. An entry is struck out exactly when a ruling or the policy says so, and for that reason.
 3. **Ties.** Each tie gets exactly the prizes for the places that it occupies, in equal shares to within a fils. A round's prizes and unawarded money add up to its prize table.
-4. **Places.** A poet's place is one more than the number of ranked entries that beat them, by score and then by marks in the order of the round's `tie_breaks`. So a higher score always has a better place. Nobody holds less than they're due, and no payment takes anyone above it.
-5. **Missed rounds.** Those who qualify are exactly those who make the cut in any round in `from`. If one of them didn't qualify at the time and didn't enter, the appeal that earns them the place names them once, and pays what they don't already hold of the compensation. Later appeals neither name nor pay them again while they keep the place.
-6. **Changes.** An appeal lists exactly the standings, certificates and unawarded sums that it changes, and the poets who no longer qualify. A poet's money moves only if what they're due changes or a ruling in that appeal blames them. A refused appeal changes nothing.
-7. **Cost.** The total is the change in what all of the poets hold, plus the price of the certificates issued. It also equals the listed top-ups, compensation and certificates, less the listed repayments, and each of those four subtotals is the sum of its own lines.
+4. **Places.** A poet's place is one more than the number of ranked entries that beat them, by score and then by marks in the order of the round's `tie_breaks`. So a higher score always has a better place. Whatever a poet lacks of their due is to pay, and no payment takes anyone above it.
+5. **Missed rounds.** Those who qualify are exactly those who make the cut in any round in `from`. If one of them didn't qualify at the time and didn't enter, the appeal that earns them the place names them once, and lists what they don't already hold of the compensation. While they keep the place, later appeals don't name them again, and list only what's still unpaid.
+6. **Changes.** An appeal lists exactly the standings, certificates and unawarded sums that it changes, and the poets who no longer qualify. It changes what a poet will hold once settled only if what they're due changes or one of its rulings blames them. A refused appeal changes nothing.
+7. **Cost.** The total is the change in what all of the poets will hold once settled, plus the price of the certificates issued. It also equals the listed top-ups, compensation and certificates, less the listed repayments and what was brought forward, and each of those four subtotals is the sum of its own lines.
 8. **Names.** Every poet's name is compared with every other, in the same round and in all the rest, and no two different names that the comparison finds alike are accepted. That the comparison follows the rule under [Names](#names) is only tested.
 9. **Prize order.** No prize in a table is larger than one above it, and a poet with a better place never wins a smaller prize in that round, even with ties and odd fils. Money that the policy protects isn't counted as a prize.
+10. **Statements.** Every row adds up as [shown above](#the-statement), and has the true sums for its poet and round. Only rows of zeros are left out, exactly the poets whose money has changed are listed, and each poet's sums and the academy's totals are right.
+11. **Real money.** Only money that a poet holds is protected, forgiven or asked for. Nothing is asked for until all that was ever written off for that poet and round is forgiven, and no payment takes money that's protected or forgiven.
+12. **Payments.** A payment is accepted exactly when its poet and round exist and its amount is above zero and outstanding. It changes only the accounts that it names, by just that amount, and `settled` leaves nothing outstanding in them. A refused payment changes nothing. Once payments are tracked, nothing else moves money.
+13. **Without payments.** Until then, each appeal first settles the one before. Once it's settled in turn, each poet has their due, plus exactly what the policy protects of what the appeal before left them.
 
-The proofs stop at the values that `Awards.new` and `Awards.revise` return. They don't show that a call is accepted or that it can't panic, and they take every listed payment as made. They also take each accepted spelling as a different poet.
+The proofs stop at the values that the methods of `Awards` return. They don't show that records or rulings are accepted, or that a call can't panic. They also take each accepted spelling as a different poet.
 
 ## What's only tested
 
 - **Which of a tie's poets get its odd fils,** and so that a round which no ruling reaches stays exactly as it was, and that hearing an appeal again changes nothing. These are tried on random competitions.
-- **That valid records and rulings are accepted,** and the order of the standings. These are compared with a plain model on 1,000 random competitions of up to six rounds, each with four appeals. That test also covers the rules above.
+- **That valid records and rulings are accepted,** and the order of the standings. These are compared with a plain model on 1,000 random competitions of up to six rounds, each with four appeals, and again with five appeals and random payments. Those tests also cover the rules above.
+- **The order of the poets in a statement,** which is compared with the same model, and that the cost once settled is the sum of the appeals' totals and the write-offs.
 - **That a first appeal which only disqualifies one poet costs no other poet anything.** A later one can, if it brings back a result that was struck.
-- **Refusing bad records and rulings, reading the file and hearing its appeals in turn,** mostly by example. Which names read alike is tried on random spellings, and on Arabic letters and marks one by one. The places that are named for a rising prize table are tried on random tables.
-- **The printed reports,** which are read back for random competitions. The line that says which appeal is covered, the order of columns beside Arabic names, the JSON output and the exit codes are tested by example.
+- **Refusing bad records and rulings, reading the file and hearing its appeals and payments in turn,** mostly by example. That includes which appeals without a list are taken as settled. Which names read alike is tried on random spellings, and on Arabic letters and marks one by one. The places that are named for a rising prize table are tried on random tables.
+- **The printed reports,** which are read back for random competitions. The printed statements, the line that says which appeal is covered, the row "Brought forward", the order of columns beside Arabic names, the JSON output and the exit codes are tested by example.
 
-One appeal on 100,000 poets takes about a second, even if it rules on all of them. Each earlier appeal in the file adds about a quarter of a second at that size.
+One appeal on 100,000 poets takes about a second, even if it rules on all of them. Each earlier appeal in the file adds about a quarter of a second at that size. A statement with a payment for each of them takes under a second, or about two if they're spread over 1,000 rounds.
 
 ## What's checked at run time
 
-The range of each amount, and that no name is blank, are checked as the value is made. The program would panic on an overflow, if a mark, a feeding round or an entrant were missing after the records had been checked, or if a printed row didn't start with its first cell.
+The range of each amount, and that no name is blank, are checked as the value is made. That nobody is due less than nothing, which rule 11 relies on, is checked each time that an account is worked out. The program would panic on an overflow, if a mark, a feeding round or an entrant were missing after the records had been checked, or if a printed row didn't start with its first cell.
