@@ -366,9 +366,6 @@ fn Awards.settle(edit self, poet: Text) fails Problem {
     invariant every i in 0..at { @books[i].settles((old @books)[i], poet) }
     invariant every i in at..@books.size { identical(@books[i], (old @books)[i]) }
 
-    // The proof passes without this, but only by a long search.
-    invariant every i in 0..@books.size { @books[i].covers(@competition.rounds[i], @results[i]) }
-
     @books[at].settle(poet)
   }
 }
