@@ -9,7 +9,7 @@ pub type Account {
   pub readonly paid: Aed = 0,  // This and `collected` count from the end of the competition.
   pub readonly collected: Aed = 0,
   pub readonly ever_written_off: Aed = 0,
-  pub readonly holds: Aed = 0,
+  pub readonly holds: Aed = 0,  // It can be negative if they repaid a transfer that then came back.
   pub readonly due: Aed = 0,
   pub readonly protected: Aed = 0,
   pub readonly forgiven: Aed = 0,
@@ -24,16 +24,12 @@ pub type Account {
   // Only a shortfall is paid, so nothing is paid twice.
   claim @to_pay == max(@due - @holds, 0)
   // Only money that the poet really holds is protected, forgiven or asked for.
-  claim @protected + @forgiven + @to_collect <= @holds
+  claim @protected + @forgiven + @to_collect <= max(@holds, 0)
   // Nothing is asked for until all that was ever written off is forgiven.
   claim @forgiven == min(@ever_written_off, @forgiven + @to_collect)
 
-// The ways in which an outstanding sum goes down.
-pub table Movement | direction: Str {
-  pay              | "pay to"
-  collect          | "collect from"
-  write_off        | "collect from"
-}
+// The ways in which an account changes between appeals. It's the bank that sends a transfer back.
+pub type Movement = pay | collect | write_off | send_back
 
 pub fn Account.empty() -> Account { Account {} }
 
@@ -58,15 +54,17 @@ pub fn Account.reassess(edit self, due: Aed, at_fault: Bool, overpayments: Overp
   @to_collect = settled.repayment
 }
 
-pub fn Account.outstanding(self, movement: Movement) -> Aed {
+// The largest amount that can be recorded.
+pub fn Account.limit(self, movement: Movement) -> Aed {
   match movement {
     :pay => @to_pay
     :collect | :write_off => @to_collect
+    :send_back => @paid
   }
 }
 
 pub fn Account.record(edit self, movement: Movement, amount: Aed) {
-  proved require 0 <= amount <= @outstanding(movement)
+  proved require 0 <= amount <= @limit(movement)
   claim @records(old self, movement, amount.units)
 
   match movement {
@@ -84,6 +82,17 @@ pub fn Account.record(edit self, movement: Movement, amount: Aed) {
       @to_collect -= amount
       @ever_written_off += amount
       @forgiven += amount
+    }
+    :send_back => {
+      @paid -= amount
+      @holds -= amount
+
+      // Their due may have fallen since the transfer, and they can only keep what they still hold.
+      excess = max(@holds - @due, 0)
+      @protected = min(@protected, excess)
+      @forgiven = min(@forgiven, excess - @protected)
+      @to_collect = excess - @protected - @forgiven
+      @to_pay = max(@due - @holds, 0)
     }
   }
 }
@@ -117,10 +126,17 @@ pub spec fn Account.follows(
 
 // Whether one movement of these fils is all that has happened since `before`.
 pub spec fn Account.records(self, before: Account, movement: Movement, fils: Int) -> Bool {
-  @due == before.due and @protected == before.protected and match movement {
+  still_protected = if movement is :send_back {
+    min(before.protected, max(@holds - @due, 0))
+  } else {
+    before.protected
+  }
+
+  @due == before.due and @protected == still_protected and match movement {
     :pay => @follows(before, fils, 0, 0) and 0 <= fils <= before.to_pay.units
     :collect => @follows(before, 0, fils, 0) and 0 <= fils <= before.to_collect.units
     :write_off => @follows(before, 0, 0, fils) and 0 <= fils <= before.to_collect.units
+    :send_back => @follows(before, -fils, 0, 0) and 0 <= fils <= before.paid.units
   }
 }
 

@@ -32,3 +32,39 @@ test "what's paid and what's collected are added up apart" {
 
   expect (account.first_won, account.paid, account.collected, account.holds) == (500, 800, 700, 600)
 }
+
+test "a transfer that's sent back is to pay again, and isn't collected" {
+  var account = Account.new(500)
+  account.reassess(1000, false, :keep)
+  account.settle()
+  account.record(:send_back, 200)
+  expect account.summary() == "holds 800.00, protected 0.00, forgiven 0.00, +200.00 -0.00"
+  expect (account.paid, account.collected, account.limit(:send_back)) == (300, 0, 300)
+}
+
+test "a return comes off what's to collect, then what's forgiven, and then what's protected" {
+  var account = Account.new(500)
+  account.reassess(1000, false, :keep_up_to(100))
+  account.settle()
+  account.reassess(700, false, :keep_up_to(100))
+  account.record(:write_off, 100)
+  account.record(:send_back, 50)
+  expect account.summary() == "holds 950.00, protected 100.00, forgiven 100.00, +0.00 -50.00"
+  account.record(:send_back, 100)
+  expect account.summary() == "holds 850.00, protected 100.00, forgiven 50.00, +0.00 -0.00"
+  account.record(:send_back, 100)
+  expect account.summary() == "holds 750.00, protected 50.00, forgiven 0.00, +0.00 -0.00"
+  account.record(:send_back, 100)
+  expect account.summary() == "holds 650.00, protected 0.00, forgiven 0.00, +50.00 -0.00"
+}
+
+test "a poet who repaid a transfer that never reached them is owed that money" {
+  var account = Account.empty()
+  for due in [75, 0] {
+    account.reassess(Aed(due), false, :repay)
+    account.settle()
+  }
+
+  account.record(:send_back, 75)
+  expect account.summary() == "holds -75.00, protected 0.00, forgiven 0.00, +75.00 -0.00"
+}

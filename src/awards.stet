@@ -327,8 +327,7 @@ pub fn Awards.record(edit self, transaction: Transaction) fails Problem {
 fn Awards.record_sum(edit self, movement: Movement, sum: Sum) fails Problem {
   claim succeeds
     == (@poets.has(sum.poet) and any i, round in @competition.rounds {
-      round.name == sum.round
-        and 0 < sum.amount <= (old self).account(i, sum.poet).outstanding(movement)
+      round.name == sum.round and 0 < sum.amount <= (old self).account(i, sum.poet).limit(movement)
     })
 
   claim if fails { identical(self, old self) }

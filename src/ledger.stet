@@ -170,7 +170,7 @@ fn Payments.add(edit self, round: Text, poet: Text, account: Account, was_due: A
 }
 
 pub fn Ledger.record(edit self, movement: Movement, sum: Sum) fails Problem {
-  claim succeeds == (0 < sum.amount <= (old self).account(sum.poet).outstanding(movement))
+  claim succeeds == (0 < sum.amount <= (old self).account(sum.poet).limit(movement))
   claim if fails { identical(self, old self) }
   claim @round == old @round
   claim if succeeds {
@@ -184,9 +184,13 @@ pub fn Ledger.record(edit self, movement: Movement, sum: Sum) fails Problem {
   }
 
   var account = @account(sum.poet)
-  outstanding = account.outstanding(movement)
+  limit = account.limit(movement)
   if sum.amount <= 0 { fail :not_above_zero(sum.amount) }
-  if sum.amount > outstanding { fail :more_than_outstanding(movement, sum, outstanding) }
+  if sum.amount > limit {
+    if movement is :send_back { fail :more_than_paid(sum, limit) }
+    fail :more_than_outstanding(movement, sum, limit)
+  }
+
   account.record(movement, sum.amount)
   @accounts[sum.poet] = account
 }

@@ -18,6 +18,7 @@ pub type Problem =
   | corrected_twice(round: Text, poet: Text)
   | not_above_zero(amount: Aed)
   | more_than_outstanding(Movement, Sum, outstanding: Aed)
+  | more_than_paid(Sum, paid: Aed)
 
 pub Problem is Shown {
   fn text(self) -> Text {
@@ -41,9 +42,14 @@ pub Problem is Shown {
         "'{poet}' never entered '{round}', so there's no entry to rule on"
       :corrected_twice(round, poet) => "the score of '{poet}' in '{round}' is corrected twice"
       :not_above_zero(amount) => "the amount is {dirhams(amount)}, but must be above zero"
-      :more_than_outstanding(movement, sum, outstanding) =>
+      :more_than_outstanding(movement, sum, outstanding) => {
+        direction = if movement is :pay { "pay to" } else { "collect from" }
         "{dirhams(sum.amount)} is too much, as {dirhams(outstanding)} is outstanding"
-          + " to {movement.direction} '{sum.poet}' for '{sum.round}'"
+          + " to {direction} '{sum.poet}' for '{sum.round}'"
+      }
+      :more_than_paid(sum, paid) =>
+        "{dirhams(sum.amount)} is too much, as {dirhams(paid)} has been paid"
+          + " to '{sum.poet}' for '{sum.round}' since the competition"
     }
   }
 }
