@@ -307,10 +307,16 @@ pub fn Awards.record(edit self, transaction: Transaction) fails Problem {
     }
   }
 
-  // No payment takes a poet past their due, or takes money that's protected or forgiven.
+  // No payment takes a poet past their due. Only a return takes money that's protected or forgiven,
+  // since that never reached them.
   claim every at in 0..@results.size {
     every poet: Text {
-      is_harmless_payment((old self).account(at, poet), @account(at, poet))
+      was = (old self).account(at, poet)
+      if transaction is :returned(_) {
+        is_harmless_return(was, @account(at, poet))
+      } else {
+        is_harmless_payment(was, @account(at, poet))
+      }
     }
   }
 
@@ -318,6 +324,7 @@ pub fn Awards.record(edit self, transaction: Transaction) fails Problem {
     :paid(sum) => @record_sum(:pay, sum)
     :collected(sum) => @record_sum(:collect, sum)
     :written_off(sum) => @record_sum(:write_off, sum)
+    :returned(sum) => @record_sum(:send_back, sum)
     :settled(whose) => if whose.poet is some(poet) { @settle(poet) } else { @settle_all() }
   }
 

@@ -4,7 +4,7 @@ import ./results { Standing }
 import ./revision { Cost, Entitlement, Move, Unawarded }
 import ./samples {
   collected, corrected, disqualified, double_spellings, ineligible, nabati_and_fusha, open_round,
-  paid, round_after, settled, written_off,
+  paid, returned, round_after, settled, written_off,
 }
 
 const lenient = Policy { overpayments: :keep, later_results: :stand }
@@ -373,4 +373,31 @@ test "a refused payment changes nothing, not even whether payments are tracked" 
   expect awards.record(paid("Semi", "Amna", 1)) fails :unknown_round("Semi")
   expect awards.record(each(paid("Final", "Anna", 1), settled("Anna"))) fails :unknown_poet("Anna")
   expect awards.books == before and awards.revise([]) == Revision {}
+}
+
+test "a return can be for an appeal that was taken as settled, and is then brought forward" {
+  var awards = awards_for(heat_and_final())
+  _ = awards.revise([disqualified("Badr", at_fault: true)])
+  expect awards.record(returned("Final", "Dana", 75)) fails :more_than_paid(_, _)
+  _ = awards.revise([])
+  awards.record(returned("Final", "Dana", 75))
+  changes = awards.revise([])
+  expect amounts(changes.compensation) == "Final Dana 75.00"
+  expect changes.should_have_advanced.is_empty()
+  expect changes.cost == Cost { compensation: 75, brought_forward: 75 }
+}
+
+test "a poet who repaid compensation that then comes back is shown as owed it, and is paid once" {
+  var awards = awards_for(heat_and_final(), strict)
+  _ = awards.revise([corrected("Heat", "Dana", 85)])
+  _ = awards.revise([corrected("Heat", "Dana", 70)])
+  awards.record(settled())
+  awards.record(returned("Final", "Dana", 75))
+  own = awards.statement_for("Dana")
+  expect own.rounds[1].holds == -75 and own.to_pay == 75
+  expect amounts(awards.revise([]).top_ups) == "Final Dana 75.00"
+
+  awards.record(settled())
+  line = awards.statement_for("Dana").rounds[1]
+  expect (line.paid, line.collected, line.holds, line.to_pay) == (75, 75, 0, 0)
 }

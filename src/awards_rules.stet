@@ -39,7 +39,8 @@ pub spec fn Awards.balance(self, before: Awards, at: Int, poet: Text) -> Balance
   Balance { poet, was_due: before.due(at, poet), now: @account(at, poet) }
 }
 
-// Whether a transaction names a real round and poet, and an amount that's outstanding for them.
+// Whether a transaction names a real round and poet, and an amount that's outstanding for them or,
+// for a return, that they've been paid.
 pub spec fn Awards.allows(self, transaction: Transaction) -> Bool {
   match transaction {
     :paid(sum) => @competition.has_entrant(sum.poet) and any at, round in @competition.rounds {
@@ -49,6 +50,9 @@ pub spec fn Awards.allows(self, transaction: Transaction) -> Bool {
       and any at, round in @competition.rounds {
         round.name == sum.round and 0 < sum.amount <= @account(at, sum.poet).to_collect
       }
+    :returned(sum) => @competition.has_entrant(sum.poet) and any at, round in @competition.rounds {
+      round.name == sum.round and 0 < sum.amount <= @account(at, sum.poet).paid
+    }
     :settled(whose) => if whose.poet is some(poet) { @competition.has_entrant(poet) } else { true }
   }
 }
@@ -82,6 +86,17 @@ spec fn is_harmless_payment(before: Account, after: Account) -> Bool {
     and after.due == before.due
     and after.protected == before.protected
     and after.forgiven >= before.forgiven
+}
+
+// A return never takes an original prize, puts a poet further in debt or leaves them short. If they
+// held no more than their due, all that came back is to pay again.
+spec fn is_harmless_return(before: Account, after: Account) -> Bool {
+  came_back = before.holds.units - after.holds.units
+  after.holds.units + after.collected.units >= before.first_won.units
+    and after.to_collect <= before.to_collect
+    and after.due == before.due
+    and before.due.units <= after.once_settled() <= before.once_settled()
+    and (before.holds > before.due or after.to_pay.units == before.to_pay.units + came_back)
 }
 
 // A poet who never entered a round wins nothing in it.

@@ -11,7 +11,9 @@ import ./ranking { Score }
 import ./results { Standing }
 import ./revision { Revision }
 import ./rulings { Correction, Ruling }
-import ./samples { collected, corrected, disqualified, ineligible, paid, settled, written_off }
+import ./samples {
+  collected, corrected, disqualified, ineligible, paid, returned, settled, written_off,
+}
 import ./transactions { Transaction }
 
 fn fils(edit rng: Rng, below: Int) -> Amount { Aed.units(rng.below(below)) }
@@ -108,12 +110,22 @@ pub fn random_rulings(edit rng: Rng, competition: Competition) -> List<Ruling> {
   rulings
 }
 
-// Many of these are for all that's outstanding or a part of it, and many others must be refused.
+// Many of these are for all or part of what's outstanding or paid, and many others must be refused.
 pub fn random_transactions(edit rng: Rng, model: Model) -> List<Transaction> {
   var transactions = List<Transaction>()
   if rng.below(4) == 0 { return transactions }
   for round in model.rounds {
     for poet in poets {
+      sent = model.paid.get((round.name, poet)) else 0
+      if sent > 0 and rng.below(4) == 0 {
+        transactions.push(returned(round.name, poet, Aed.units(sent)))
+      }
+
+      if rng.below(4) == 0 {
+        most = sent + model.to_pay((round.name, poet))
+        transactions.push(returned(round.name, poet, Aed.units(rng.below(most + 3) - 1)))
+      }
+
       outstanding = model.to_pay((round.name, poet)) + model.to_collect((round.name, poet))
       if outstanding == 0 and rng.below(10) > 0 { continue }
       for _ in 0..rng.below(4) {

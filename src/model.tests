@@ -208,6 +208,12 @@ pub fn Model.record(edit self, transaction: Transaction) -> Bool {
       if not (0 < sum.amount.units <= @to_collect(seat)) { return false }
       @written_off.get_or_insert(seat, 0) += sum.amount.units
     }
+    :returned(sum) => {
+      seat: Seat = (sum.round, sum.poet)
+      if not (0 < sum.amount.units <= (@paid.get(seat) else 0)) { return false }
+      @paid.get_or_insert(seat, 0) -= sum.amount.units
+      @held.get_or_insert(seat, 0) -= sum.amount.units
+    }
     :settled(whose) => {
       if whose.poet is some(poet) and not @has_poet(poet) { return false }
       for seat in @seats() {
@@ -294,6 +300,9 @@ pub fn Model.appeal(edit self, rulings: [Ruling]) -> List<Text> {
 fn Model.forgiven(self, seat: Seat) -> Int {
   max(@excess(seat), 0) - @protected(seat) - @to_collect(seat)
 }
+
+// What all of the poets keep beyond their due.
+pub fn Model.kept(self) -> Int { @seats().sum(seat => @protected(seat) + @forgiven(seat)) }
 
 // Describes each of the poet's rounds that isn't all zeros, and then their two sums.
 pub fn Model.statement_for(self, poet: Text) -> List<Text> {

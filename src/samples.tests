@@ -73,6 +73,10 @@ pub fn written_off(round: Str, poet: Str, amount: Aed) -> Transaction {
   :written_off(Sum { round, poet, amount })
 }
 
+pub fn returned(round: Str, poet: Str, amount: Aed) -> Transaction {
+  :returned(Sum { round, poet, amount })
+}
+
 pub fn settled(poet: Text? = none) -> Transaction { :settled(Whose { poet }) }
 
 // Returns a section's rows without its headings, and with one space between their words.

@@ -52,7 +52,10 @@ fn line_for(round: Text, account: Account) -> Line? {
   claim (result is none) == is_blank(account)
   claim if result is some(line) { line == true_line(round, account) }
 
-  if account.first_won == 0 and account.paid == 0 and account.due == 0 { return none }
+  if account.first_won == 0 and account.paid == 0 and account.collected == 0 and account.due == 0 {
+    return none
+  }
+
   Line {
     round,
     first_won: account.first_won,

@@ -3,7 +3,7 @@ import random
 import ./awards { Awards }
 import ./generated { random_competition, random_rulings, record_some }
 import ./model { Model, poets }
-import ./samples { settled }
+import ./samples { paid, returned, settled }
 
 fn Line.sums(self) -> List<Aed> {
   [@first_won, @paid, @collected, @holds, @due, @protected, @written_off, @to_pay, @to_collect]
@@ -55,6 +55,7 @@ test "the statements match the model before and after each appeal's payments" {
   }
 }
 
+// It also falls by any protected or forgiven money that's returned.
 test "the cost once settled is the appeals' totals and the write-offs, and settling spends it" {
   var rng = random.new(each(0..500))
   var (awards, model) = random_competition(edit rng)
@@ -63,8 +64,12 @@ test "the cost once settled is the appeals' totals and the write-offs, and settl
     rulings = random_rulings(edit rng, awards.competition)
     cost += awards.revise(rulings).cost.total
     _ = model.appeal(rulings)
+    var replay = copy model
     for transaction in record_some(edit rng, edit awards, edit model) {
+      kept = replay.kept()
+      expect replay.record(transaction)
       if transaction is :written_off(sum) { cost += sum.amount }
+      if transaction is :returned(_) { cost -= Aed.units(kept - replay.kept()) }
     }
 
     expect awards.statement().totals.cost_once_settled == cost
@@ -85,5 +90,26 @@ test "settling after each appeal is the same as recording nothing" {
     changes.carries_forward = false
     expect changes == untracked.revise(rulings) and tracked.statement() == untracked.statement()
     tracked.record(settled())
+  }
+}
+
+test "paying a sum and recording its return leaves the statement as it was" {
+  var rng = random.new(each(0..300))
+  var (awards, model) = random_competition(edit rng)
+  for _ in 0..4 {
+    rulings = random_rulings(edit rng, awards.competition)
+    _ = awards.revise(rulings)
+    _ = model.appeal(rulings)
+    _ = record_some(edit rng, edit awards, edit model)
+    before = awards.statement()
+    for own in before.poets {
+      for line in own.rounds.filter(one => one.to_pay > 0) {
+        amount = Aed.units(1 + rng.below(line.to_pay.units))
+        var after = copy awards
+        after.record(paid(line.round, own.poet, amount))
+        after.record(returned(line.round, own.poet, amount))
+        expect after.statement() == before
+      }
+    }
   }
 }

@@ -6,7 +6,7 @@ pub spec fn Line.adds_up(self) -> Bool {
   beyond_due = @protected.units + @written_off.units + @to_collect.units
   @first_won.units + @paid.units - @collected.units == @holds.units
     and @holds.units == @due.units + beyond_due - @to_pay.units
-    and beyond_due <= @holds.units
+    and beyond_due <= max(@holds.units, 0)
 }
 
 // Whether it has each of the poet's accounts that isn't blank, in order, and their two sums.

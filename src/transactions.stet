@@ -7,11 +7,12 @@ pub type Transaction =
   | paid(Sum)         // The academy paid a top-up or compensation.
   | collected(Sum)    // The poet repaid.
   | written_off(Sum)  // The academy gave up collecting this much.
+  | returned(Sum)     // The bank sent back a top-up or compensation.
   | settled(Whose)    // Everything outstanding was paid or collected.
 
 pub Transaction is Json { tag = :member("type") }
 
-// Any amount can be read, so that a wrong one is refused along with what's outstanding.
+// Any amount can be read, so that a wrong one is refused along with its limit.
 pub data Sum { round: Text, poet: Text, amount: Aed }
 
 // With no poet, it's everyone's.
@@ -29,6 +30,7 @@ pub spec fn Transaction.turns(
     :paid(sum) => after.follows(before, sum.fils_for(round, poet), 0, 0)
     :collected(sum) => after.follows(before, 0, sum.fils_for(round, poet), 0)
     :written_off(sum) => after.follows(before, 0, 0, sum.fils_for(round, poet))
+    :returned(sum) => after.follows(before, -sum.fils_for(round, poet), 0, 0)
     :settled(whose) if whose.poet is some(other) and other != poet => after == before
     :settled(_) => after.settles(before) and after.to_pay == 0 and after.to_collect == 0
   }
