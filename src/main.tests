@@ -5,6 +5,7 @@ import ./rulings { Ruling }
 import ./samples {
   corrected, disqualified, double_spellings, nabati_and_fusha, open_round, rows_under,
 }
+import ./transactions { Transaction }
 
 const sample: Str = embed "../samples/nabati.json"
 const sample_statement: Str = embed "../samples/nabati-statement.txt"
@@ -658,5 +659,127 @@ test "a statement can be printed as JSON" with scenarios {
     expect whole.at("poets").item(3).json() == shamma and whole.at("totals").json() == totals
     expect json.parse(run_command("statement case.json --poet Shamma --json").stdout).json()
       == shamma
+  })
+}
+
+const khalid_returned: List<Text> = [
+  `{"type": "settled"}`,
+  payment("returned", "Final", "Khalid", "50000"),
+]
+
+test "a returned transfer comes off what was paid, and is to pay again" with scenarios {
+  file = paid_sample(khalid_returned)
+  with_tool(() => {
+    expect rows_under(statement_of(file), "Khalid") == [
+      "Heat 4,000.00 2,000.00 0.00 6,000.00 6,000.00 0.00 0.00 0.00 0.00",
+      "Final 25,000.00 0.00 0.00 25,000.00 75,000.00 0.00 0.00 50,000.00 0.00",
+      "Total 50,000.00 0.00",
+    ]
+    expect totals_of(file) == [
+      "Paid 25,000.00",
+      "Collected 60,000.00",
+      "Written off 0.00",
+      "To pay 50,000.00",
+      "To collect 0.00",
+      "Certificates 750.00",
+      "Spent so far -34,250.00",
+      "Cost once settled 15,750.00",
+    ]
+    for command in ["revise", "revise --json", "standings"] {
+      expect run_command("{command} -", input: file) == run_command("{command} case.json")
+    }
+  })
+}
+
+test "a returned transfer that's paid again counts once" with scenarios {
+  file = paid_sample(khalid_returned + [`{"type": "settled", "poet": "Khalid"}`])
+  with_tool(() => {
+    expect statement_of(file) == statement_of(paid_sample([khalid_returned[0]]))
+    for row in ["Paid 75,000.00", "To pay 0.00", "Spent so far 15,750.00"] {
+      expect totals_of(file).has(row)
+    }
+  })
+}
+
+test "a return needn't match any one transfer" with scenarios {
+  payments: List<Text> = [
+    payment("paid", "Final", "Shamma", "10000"),
+    payment("paid", "Final", "Shamma", "5000"),
+    payment("returned", "Final", "Shamma", "12000.50"),
+  ]
+  the_rest = payment("returned", "Final", "Shamma", "2999.50")
+  with_tool(() => {
+    expect rows_under(statement_of(paid_sample(payments)), "Shamma")[1]
+      == "Final 0.00 2,999.50 0.00 2,999.50 15,000.00 0.00 0.00 12,000.50 0.00"
+    expect statement_of(paid_sample(payments + [the_rest])) == sample_statement
+  })
+}
+
+const bad_returns: List<(Text, Text)> = [
+  (
+    payment("returned", "Heat", "Khalid", "2000.01"),
+    "2,000.01 is too much, as 2,000.00 has been paid to 'Khalid' for 'Heat' since the competition",
+  ),
+  (
+    payment("returned", "Final", "Khalid", "0.01"),
+    "0.01 is too much, as 0.00 has been paid to 'Khalid' for 'Final' since the competition",
+  ),
+  (
+    payment("returned", "Final", "Mariam", "1"),
+    "1.00 is too much, as 0.00 has been paid to 'Mariam' for 'Final' since the competition",
+  ),
+  (payment("returned", "Heat", "Khalid", "0"), "the amount is 0.00, but must be above zero"),
+  (payment("returned", "Heat", "Khalid", "-1"), "the amount is -1.00, but must be above zero"),
+  (payment("returned", "Heat", "Nora", "1"), "'Nora' didn't enter any round"),
+  (payment("returned", "Semi", "Khalid", "1"), "there's no round named 'Semi'"),
+]
+
+test "every command refuses a bad return, and says which it is" with scenarios {
+  (third, message) = each(bad_returns)
+  file = paid_sample(khalid_returned + [third])
+  with_tool(() => {
+    for command in ["revise", "standings", "statement"] {
+      expect run_command("{command} -", input: file)
+        == CommandResult { exit_code: 1, stderr: "reaward: appeal 1, payment 3: {message}\n" }
+    }
+  })
+}
+
+test "the library refuses a bad return, and changes nothing" {
+  (third, message) = each(bad_returns)
+  var (awards, _, _) = hear(paid_sample(khalid_returned))
+  before = awards.statement()
+  expect awards.record(json.decode<Transaction>(third)) fails Problem(problem)
+    and problem.text() == message
+  expect awards.statement() == before
+}
+
+test "compensation that was taken as paid can come back under a later appeal" with scenarios {
+  second = `{"rulings": [`
+    + json.encode(corrected("Heat", "Noura", 80))
+    + `], "payments": [`
+    + payment("returned", "Final", "Shamma", "15000")
+    + "]\}"
+  third = `{"rulings": [` + json.encode(corrected("Heat", "Noura", 81)) + "]\}"
+  with_tool(() => {
+    totals = totals_of(sample.replace("\n  ]\n\}", ", {second}]\}"))
+    expect totals.has("Paid 60,000.00") and totals.has("To pay 15,000.00")
+
+    file = sample.replace("\n  ]\n\}", ", {second}, {third}]\}")
+    report = run_command("revise -", input: file).stdout
+    expect rows_under(report, "Compensation for missed rounds")
+      == ["Final 0.00 15,000.00 15,000.00 Shamma"]
+    expect not report.contains("Should have advanced")
+    expect cost_rows(report)[4..] == ["Brought forward -15,000.00", "Total 0.00"]
+  })
+}
+
+test "a transfer that comes back once it's no longer due is neither protected nor paid again"
+    with scenarios {
+  file = there_and_back(none, payment("returned", "Final", "Rashid", "300"))
+  with_tool(() => {
+    expect rows_under(statement_of(file), "Rashid")[0]
+      == "Final 500.00 200.00 0.00 700.00 500.00 200.00 0.00 0.00 0.00"
+    expect totals_of(file).last() == "Cost once settled 200.00"
   })
 }
