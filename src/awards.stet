@@ -8,7 +8,7 @@ import ./judging_rules {
   Merit, counts, is_better, is_judged_rightly, is_qualified_rightly, is_right_place, is_right_share,
   merit, pays_whole_pools, stands_rightly,
 }
-import ./ledger { is_allowed }
+import ./ledger { Ledger, is_allowed }
 import ./money { Aed }
 import ./payment_rules { Balance, fair_holding, fils_due, fils_won, has_missed }
 import ./policy { Policy }
@@ -222,6 +222,8 @@ pub fn Awards.revise(edit self, rulings: [Ruling]) -> Revision fails Problem {
     every at in 0..@results.size {
       every poet: Text { is_harmless(old self, self, at, poet) }
     }
+  } by {
+    appeal_is_harmless(old self, self, at, poet)
   }
 
   claim if succeeds {
@@ -232,18 +234,29 @@ pub fn Awards.revise(edit self, rulings: [Ruling]) -> Revision fails Problem {
           or rulings.any(ruling => ruling.blames(poet))
       }
     }
+  } by {
+    appeal_is_harmless(old self, self, at, poet)
   }
 
   findings = @findings.after(rulings, @competition)
   if not @is_tracking { @settle_all() }
   spec opening = self
   brought_forward = @books.sum(book => book.ledger.outstanding())
+  prove brought_forward.units == opening.fils_outstanding()
   @findings = findings
 
   var changes = Revision {}, judged = List<RoundResult>()
   for at, round in @competition.rounds {
     invariant judged.size == at and @books.size == @results.size
     invariant every i in at..@books.size { identical(@books[i], opening.books[i]) }
+    invariant every i in 0..at { @books[i].covers(@competition.rounds[i], judged[i]) }
+    invariant every i in 0..at { identical(@books[i].invited, opening.books[i].invited) }
+    invariant every i in 0..at {
+      every poet: Text {
+        @books[i].ledger.account(poet).follows(opening.books[i].ledger.account(poet), 0, 0, 0)
+      }
+    }
+
     invariant every line in changes.repayments {
       is_allowed(line, @findings.at_fault, @policy.overpayments)
     }
@@ -307,6 +320,12 @@ pub fn Awards.record(edit self, transaction: Transaction) fails Problem {
     }
   }
 
+  // Recording a sum opens no account, and leaves them all in their order.
+  claim transaction is :settled(_) or every at in 0..@books.size {
+    @books[at].ledger.has_poets_of((old @books)[at].ledger)
+      and identical(@books[at].invited, (old @books)[at].invited)
+  }
+
   // No payment takes a poet past their due. Only a return takes money that's protected or forgiven,
   // since that never reached them.
   claim every at in 0..@results.size {
@@ -350,6 +369,8 @@ fn Awards.record_sum(edit self, movement: Movement, sum: Sum) fails Problem {
       }
     }
   }
+
+  claim every i in 0..@books.size { @books[i].ledger.has_poets_of((old @books)[i].ledger) }
 
   at = @competition.rounds.find_where(round => round.name == sum.round)
     else fail :unknown_round(sum.round)

@@ -99,6 +99,26 @@ spec fn is_harmless_return(before: Account, after: Account) -> Bool {
     and (before.holds > before.due or after.to_pay.units == before.to_pay.units + came_back)
 }
 
+// A sum that has just been paid can always be returned, and the statement is then as it was.
+// Nothing calls this. It's a function because a claim can't record a payment itself.
+pub fn return_undoes_payment(awards: Awards, sum: Sum) -> Bool {
+  claim result
+
+  var after = copy awards
+  after.record(:paid(sum)) catch _ { return true }
+  prove after.allows(:returned(sum)) by { can_return_payment(awards, after, sum) }
+  spec between = after
+  after.record(:returned(sum)) catch _ { return false }
+  prove every at in 0..awards.books.size {
+    every poet: Text { after.account(at, poet) == awards.account(at, poet) }
+  } by {
+    return_restores_account(awards, between, after, sum, at, poet)
+  }
+
+  proof same_accounts_same_books(after, awards)
+  after.statement() == awards.statement()
+}
+
 // A poet who never entered a round wins nothing in it.
 pub proof fn absent_poets_win_nothing(awards: Awards, at: Size, poet: Text) {
   require at < awards.results.size

@@ -20,6 +20,10 @@ pub type Ledger { pub readonly round: Text, pub readonly accounts: Map<Text, Acc
 
 pub fn Ledger.account(self, poet: Str) -> Account { @accounts.get(poet) else Account.empty() }
 
+pub spec fn Ledger.has_poets_of(self, other: Ledger) -> Bool {
+  @accounts.keys() == other.accounts.keys()
+}
+
 pub spec fn Ledger.total_held(self) -> Int {
   @accounts.values().sum(account => account.holds.units)
 }
@@ -172,7 +176,7 @@ fn Payments.add(edit self, round: Text, poet: Text, account: Account, was_due: A
 pub fn Ledger.record(edit self, movement: Movement, sum: Sum) fails Problem {
   claim succeeds == (0 < sum.amount <= (old self).account(sum.poet).limit(movement))
   claim if fails { identical(self, old self) }
-  claim @round == old @round
+  claim @round == old @round and @has_poets_of(old self)
   claim if succeeds {
     every poet: Text {
       @account(poet).records(

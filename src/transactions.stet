@@ -30,7 +30,8 @@ pub spec fn Transaction.turns(
     :paid(sum) => after.follows(before, sum.fils_for(round, poet), 0, 0)
     :collected(sum) => after.follows(before, 0, sum.fils_for(round, poet), 0)
     :written_off(sum) => after.follows(before, 0, 0, sum.fils_for(round, poet))
-    :returned(sum) => after.follows(before, -sum.fils_for(round, poet), 0, 0)
+    :returned(sum) if sum.round != round or sum.poet != poet => after == before
+    :returned(sum) => after.follows(before, -sum.amount.units, 0, 0)
     :settled(whose) if whose.poet is some(other) and other != poet => after == before
     :settled(_) => after.settles(before) and after.to_pay == 0 and after.to_collect == 0
   }

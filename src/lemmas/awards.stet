@@ -1,4 +1,5 @@
-// Why counting the poets who did better puts the places in order, and their prizes too.
+// Why counting the poets who did better puts the places in order, and their prizes too. Then why an
+// appeal wrongs nobody, and why a return undoes a payment.
 part of awards
 
 proof fn places_follow_scores(
@@ -69,4 +70,85 @@ proof fn pool_is_bounded(round: Round, above: Int, tied: Int, at: Int) {
   claim if at <= above { pool <= prize * tied }
 
   if tied > 0 { pool_is_bounded(round, above, tied - 1, at) }
+}
+
+// Whether an appeal has moved none of a poet's money, apart from settling the one before.
+spec fn is_carried_over(before: Awards, after: Awards, at: Int, poet: Text) -> Bool {
+  was = before.account(at, poet)
+  if before.is_tracking {
+    after.account(at, poet).follows(was, 0, 0, 0)
+  } else {
+    after.account(at, poet).follows(was, was.to_pay.units, was.to_collect.units, 0)
+  }
+}
+
+proof fn appeal_is_harmless(before: Awards, after: Awards, at: Int, poet: Text) {
+  require 0 <= at < before.books.size and at < after.books.size
+  require after.policy == before.policy and is_carried_over(before, after, at, poet)
+  claim is_harmless(before, after, at, poet)
+  claim after.account(at, poet).once_settled() == before.account(at, poet).once_settled()
+    or after.due(at, poet) != before.due(at, poet)
+    or after.findings.at_fault.has(poet) != before.findings.at_fault.has(poet)
+}
+
+// Whether the transaction is all that has happened to the accounts.
+spec fn is_turned(before: Awards, transaction: Transaction, after: Awards) -> Bool {
+  identical(after.competition, before.competition) and every at, round in after.competition.rounds {
+    every poet: Text {
+      transaction.turns(round.name, poet, before.account(at, poet), after.account(at, poet))
+        and after.account(at, poet).due == before.account(at, poet).due
+    }
+  }
+}
+
+proof fn can_return_payment(before: Awards, after: Awards, sum: Sum) {
+  require before.allows(:paid(sum)) and is_turned(before, :paid(sum), after)
+  claim after.allows(:returned(sum))
+}
+
+proof fn return_restores_account(
+  before: Awards,
+  between: Awards,
+  after: Awards,
+  sum: Sum,
+  at: Int,
+  poet: Text,
+) {
+  require 0 <= at < before.books.size
+  require is_turned(before, :paid(sum), between) and is_turned(between, :returned(sum), after)
+  require identical(after.findings, before.findings) and after.policy == before.policy
+  claim after.account(at, poet) == before.account(at, poet)
+
+  spec round = before.competition.rounds[at].name
+  spec was = before.account(at, poet)
+  spec now = after.account(at, poet)
+  prove Transaction.paid(sum).turns(round, poet, was, between.account(at, poet))
+  prove Transaction.returned(sum).turns(round, poet, between.account(at, poet), now)
+  prove now.follows(was, 0, 0, 0)
+  prove was.obeys(before.findings.at_fault.has(poet), before.policy.overpayments)
+  prove now.obeys(before.findings.at_fault.has(poet), before.policy.overpayments)
+}
+
+proof fn same_accounts_same_books(a: Awards, b: Awards) {
+  require identical(a.competition, b.competition) and identical(a.poets, b.poets)
+  require a.spent_on_certificates == b.spent_on_certificates
+  require every at in 0..a.books.size { a.books[at].ledger.has_poets_of(b.books[at].ledger) }
+  require every at in 0..a.books.size {
+    every poet: Text { a.account(at, poet) == b.account(at, poet) }
+  }
+
+  require every at in 0..a.books.size { identical(a.books[at].invited, b.books[at].invited) }
+  claim identical(a.books, b.books)
+
+  prove every at in 0..a.books.size { identical(a.books[at].ledger, b.books[at].ledger) } by {
+    same_accounts_same_ledger(a.books[at].ledger, b.books[at].ledger)
+  }
+}
+
+proof fn same_accounts_same_ledger(a: Ledger, b: Ledger) {
+  require a.round == b.round and a.has_poets_of(b)
+  require every poet: Text { a.account(poet) == b.account(poet) }
+  claim identical(a, b)
+
+  maps_go_by_entries()
 }
