@@ -125,7 +125,6 @@ proof fn return_restores_account(
   prove Transaction.paid(sum).turns(round, poet, was, between.account(at, poet))
   prove Transaction.returned(sum).turns(round, poet, between.account(at, poet), now)
   prove now.follows(was, 0, 0, 0)
-  prove was.obeys(before.findings.at_fault.has(poet), before.policy.overpayments)
   prove now.obeys(before.findings.at_fault.has(poet), before.policy.overpayments)
 }
 

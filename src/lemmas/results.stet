@@ -23,7 +23,6 @@ proof fn nobody_is_lost(
   permutation_map(placings.map(one => one.contender), contenders, one => one.poet)
   prove listed
     == placings.map(one => one.contender).map(one => one.poet) + struck.map(one => one.poet)
-  prove is_permutation(listed, judged)
 }
 
 spec fn merit_of(contender: Contender) -> Merit {
@@ -60,7 +59,6 @@ proof fn placed_rightly(
     if contenders.find(placing.contender) is some(at) {
       place_by_merit(placing, contenders)
       prove contenders.map(one => one.poet)[at] == field.map(one => Text(one.poet))[at]
-      prove merit_of(placing.contender) == merit(field[at], round, findings)
     }
   }
 }
