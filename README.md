@@ -63,13 +63,16 @@ An appeal's `payments` lists what happened between its rulings and the next appe
 | `paid` | `round`, `poet` and `amount` | The academy paid a top-up or compensation. |
 | `collected` | the same | The poet repaid. |
 | `written_off` | the same | The academy gave up collecting this much. |
+| `returned` | the same | The bank sent back this much of a top-up or compensation. |
 | `settled` | `poet`? | Everything outstanding for that poet, or else for everyone, was paid or collected. |
 
-An amount must be above zero, and at most what's then outstanding in that direction, for that poet and round. Otherwise, or for an unknown poet or round, every command refuses the file and says which payment is wrong. The original prizes are always taken as paid, and certificates as issued.
+An amount must be above zero, and at most what's then outstanding in that direction, for that poet and round. A return can be at most what the statement would then show as paid there, so an original prize can't be returned. Otherwise, or for an unknown poet or round, every command refuses the file and says which payment is wrong. The original prizes are always taken as paid, and certificates as issued.
 
 An appeal without the list has had no payments if it's the last, or if an earlier one has the list. Otherwise it's taken as settled. **So if nothing has been paid when a second appeal comes, give the first `"payments": []`.**
 
 Each appeal starts from what poets really hold, so an unpaid top-up or compensation shrinks or lapses when it's no longer due. Of what a poet holds beyond their due in a round, the policy protects its part first. Then up to the total ever written off for that poet and round is forgiven, even if they're later found at fault. The rest is to collect. Forgiven money still counts as held.
+
+List a return when the money comes back, even if the transfer was made under an earlier appeal, or was only taken as settled. It comes off what the poet has been paid and holds, isn't counted as collected, and is to pay again. **If an appeal has since lowered their due, only what they now lack of it is to pay.** A return first reduces what's to collect, then what's forgiven, and then what's protected. If the poet had already repaid the transfer, they're owed that money, and "Holds" can be below zero until it's paid.
 
 `revise` lists everything to pay or collect just after the last appeal's rulings, and before that appeal's own payments. That includes what's left from earlier appeals, which the cost subtracts, so that Total is this appeal's own cost. In JSON, the cost's `brought_forward` is what was to pay, less what was to collect, just before the rulings. If an earlier appeal has the list, the printed cost has a row "Brought forward", with that sign reversed, and the report begins:
 
@@ -145,9 +148,11 @@ These hold of `Awards`, for any competition that it accepts and after any series
 8. **Names.** Every poet's name is compared with every other, in the same round and in all the rest, and no two different names that the comparison finds alike are accepted. That the comparison follows the rule under [Names](#names) is only tested.
 9. **Prize order.** No prize in a table is larger than one above it, and a poet with a better place never wins a smaller prize in that round, even with ties and odd fils. Money that the policy protects isn't counted as a prize.
 10. **Statements.** Every row adds up as [shown above](#the-statement), and has the true sums for its poet and round. Only rows of zeros are left out, exactly the poets whose money has changed are listed, and each poet's sums and the academy's totals are right.
-11. **Real money.** Only money that a poet holds is protected, forgiven or asked for. Nothing is asked for until all that was ever written off for that poet and round is forgiven, and no payment takes money that's protected or forgiven.
-12. **Payments.** A payment is accepted exactly when its poet and round exist and its amount is above zero and outstanding. It changes only the accounts that it names, by just that amount, and `settled` leaves nothing outstanding in them. A refused payment changes nothing. Once payments are tracked, nothing else moves money.
+11. **Real money.** Only money that a poet holds is protected, forgiven or asked for. Nothing is asked for until all that was ever written off for that poet and round is forgiven, and no payment but a return takes money that's protected or forgiven.
+12. **Payments.** A payment is accepted exactly when its poet and round exist and its amount is above zero and outstanding or, for a return, at most what's been paid. It changes only the accounts that it names, by just that amount, and `settled` leaves nothing outstanding in them. A refused payment changes nothing. Once payments are tracked, nothing else moves money.
 13. **Without payments.** Until then, each appeal first settles the one before. Once it's settled in turn, each poet has their due, plus exactly what the policy protects of what the appeal before left them.
+14. **Returns.** A return takes just its amount off what one poet has been paid and holds for one round. It changes nothing collected, no placing, due or certificate, and no other account. It never takes an original prize or raises what's to collect, and if the poet held no more than their due, all of it is to pay again.
+15. **Undoing a payment.** A sum that has just been recorded as `paid` can always be returned, and the statement is then as it was.
 
 The proofs stop at the values that the methods of `Awards` return. They don't show that records or rulings are accepted, or that a call can't panic. They also take each accepted spelling as a different poet.
 
@@ -155,7 +160,7 @@ The proofs stop at the values that the methods of `Awards` return. They don't sh
 
 - **Which of a tie's poets get its odd fils,** and so that a round which no ruling reaches stays exactly as it was, and that hearing an appeal again changes nothing. These are tried on random competitions.
 - **That valid records and rulings are accepted,** and the order of the standings. These are compared with a plain model on 1,000 random competitions of up to six rounds, each with four appeals, and again with five appeals and random payments. Those tests also cover the rules above.
-- **The order of the poets in a statement,** which is compared with the same model, and that the cost once settled is the sum of the appeals' totals and the write-offs.
+- **The order of the poets in a statement,** which is compared with the same model, and that the cost once settled is the sum of the appeals' totals and the write-offs, less any protected or forgiven money that was returned.
 - **That a first appeal which only disqualifies one poet costs no other poet anything.** A later one can, if it brings back a result that was struck.
 - **Refusing bad records and rulings, reading the file and hearing its appeals and payments in turn,** mostly by example. That includes which appeals without a list are taken as settled. Which names read alike is tried on random spellings, and on Arabic letters and marks one by one. The places that are named for a rising prize table are tried on random tables.
 - **The printed reports,** which are read back for random competitions. The printed statements, the line that says which appeal is covered, the row "Brought forward", the order of columns beside Arabic names, the JSON output and the exit codes are tested by example.
