@@ -136,7 +136,9 @@ Each `revise` takes the appeal before it as settled, until `record` has accepted
 
 ## What's proved
 
-These hold of `Awards`, for any competition that it accepts and after any series of appeals and payments. The numbers are those of the rules in [NOTES.md](NOTES.md), and the claims are in src/awards.stet, src/awards_rules.stet and src/account.stet.
+These rules are proved of the library's `Awards`, for any competition that it accepts and after any series of appeals and payments. The numbers are those of the rules in [NOTES.md](NOTES.md), and the claims are in src/awards.stet, src/awards_rules.stet and src/account.stet.
+
+A poet has an *account* for each round. Their *due* there is the prize that they now win, or the compensation if they missed the round. Payments are *tracked* from the first one that's recorded, or the first `payments` list, even an empty one.
 
 1. **Protected money.** What a poet holds for a round starts as the prize that they won. Exactly the policy's part of what they hold beyond their due is protected, and it's never asked for. An appeal lists every sum to pay or collect once, with the true sums held and due, and lists no other. A poet is at fault only if a ruling has said so.
 2. **Nothing is invented.** Each entrant has exactly one standing in a round, and nobody else has one. Its score, and each mark that it's ranked by, is the one that the latest correction gave, or else the original. An entry is struck out exactly when a ruling or the policy says so, and for that reason.
@@ -145,16 +147,20 @@ These hold of `Awards`, for any competition that it accepts and after any series
 5. **Missed rounds.** Those who qualify are exactly those who make the cut in any round in `from`. If one of them didn't qualify at the time and didn't enter, the appeal that earns them the place names them once, and lists what they don't already hold of the compensation. While they keep the place, later appeals don't name them again, and list only what's still unpaid.
 6. **Changes.** An appeal lists exactly the standings, certificates and unawarded sums that it changes, and the poets who no longer qualify. It changes what a poet will hold once settled only if what they're due changes or one of its rulings blames them. A refused appeal changes nothing.
 7. **Cost.** The total is the change in what all of the poets will hold once settled, plus the price of the certificates issued. It also equals the listed top-ups, compensation and certificates, less the listed repayments and what was brought forward, and each of those four subtotals is the sum of its own lines.
-8. **Names.** Every poet's name is compared with every other, in the same round and in all the rest, and no two different names that the comparison finds alike are accepted. That the comparison follows the rule under [Names](#names) is only tested.
+8. **Names.** Every poet's name is compared with every other, in the same round and in all the rest, and two spellings that the comparison finds alike are refused. Which spellings it finds alike is only tested, and it's known to miss [control characters](REVIEWS.md). Spellings that it lets through count as different poets in all of these rules.
 9. **Prize order.** No prize in a table is larger than one above it, and a poet with a better place never wins a smaller prize in that round, even with ties and odd fils. Money that the policy protects isn't counted as a prize.
-10. **Statements.** Every row adds up as [shown above](#the-statement), and has the true sums for its poet and round. Only rows of zeros are left out, exactly the poets whose money has changed are listed, and each poet's sums and the academy's totals are right.
+10. **Statements.** Every row adds up as [shown above](#the-statement), and has the true sums for its poet and round. Only rows of zeros are left out, and each poet's sums and the academy's totals are right. A poet is listed exactly when one of their rows shows money paid or collected, or more or less held than is due.
 11. **Real money.** Only money that a poet holds is protected, forgiven or asked for. Nothing is asked for until all that was ever written off for that poet and round is forgiven, and no payment but a return takes money that's protected or forgiven.
-12. **Payments.** A payment is accepted exactly when its poet and round exist and its amount is above zero and outstanding or, for a return, at most what's been paid. It changes only the accounts that it names, by just that amount, and `settled` leaves nothing outstanding in them. A refused payment changes nothing. Once payments are tracked, nothing else moves money.
-13. **Without payments.** Until then, each appeal first settles the one before. Once it's settled in turn, each poet has their due, plus exactly what the policy protects of what the appeal before left them.
-14. **Returns.** A return takes just its amount off what one poet has been paid and holds for one round. It changes nothing collected, no placing, due or certificate, and no other account. It never takes an original prize or raises what's to collect, and if the poet held no more than their due, all of it is to pay again.
+12. **Payments.** A payment is accepted exactly when its poet and round exist, and its amount is above zero and within its limit. The limit is what's outstanding or, for a return, what's been paid. A payment changes only the accounts that it names, by just that amount, and `settled` leaves nothing outstanding in them. A refused payment changes nothing. Once payments are tracked, nothing else moves money.
+13. **Without payments.** Until payments are tracked, each appeal takes the one before it as settled. Settling an appeal then leaves each poet with their due, plus exactly the part of any overpayment that the policy protects.
+14. **Returns.** A return takes just its amount off what one poet has been paid and holds for one round. At that moment it changes no other account, no placing, due or certificate, and no sum collected. It never takes an original prize or raises what's to collect, and if the poet held no more than their due, all of it is to pay again.
 15. **Undoing a payment.** A sum that has just been recorded as `paid` can always be returned, and the statement is then as it was.
 
-The proofs stop at the values that the methods of `Awards` return. They don't show that records or rulings are accepted, or that a call can't panic. They also take each accepted spelling as a different poet.
+The proofs have these limits:
+
+- **The first payment recorded, even a return, can change what other poets are shown as owed later.** It starts tracking, so the appeal that it's listed under is no longer taken as settled when the next one comes. If that appeal was really paid, list `settled` too, or its sums will be listed as still outstanding.
+- **What a poet "holds" is what the records say.** That includes the payments and repayments of any appeal that was taken as settled, whether or not they were made.
+- **They cover the library's answers,** and not reading the file or printing the reports. Nor do they show that valid records and rulings are accepted, or that a call can't panic.
 
 ## What's only tested
 
