@@ -32,3 +32,39 @@ Each of these follows README.md or NOTES.md, but could cost someone money. Unles
 - 2,500 random names for a poet and a round, with line breaks, escapes, direction marks and wide characters. None broke a table or caused a panic.
 - 100,000 poets in one tie, in pairs, in 1,000 heats, with a payment and a return each, and with 20 appeals, at prizes near a billion. The slowest took about 2 seconds.
 - README.md's library example, which prints what it says.
+
+## 2027-01-07, second review, at ed040d3
+One minor bug, in how a name is printed. I found no placing, certificate or sum that breaks the rules in README.md or NOTES.md. The code hasn't changed since the review above, so its bug and questions are still open.
+
+### Bug: a name with invisible direction marks isn't printed as written
+Pasted Arabic can come wrapped in such marks, and the secretary can't see them.
+
+```json
+{"competition": {"rounds": [{"name": "Final", "prizes": [1000, 500], "entries": [
+   {"poet": "\u202bحمد\u202c", "score": 9}, {"poet": "مريم\u200f", "score": 8}]}]},
+ "policy": {"overpayments": "keep", "later_results": "stand"}}
+```
+
+- **The right answer** is to show the first name as `حمد`, or else to refuse the file. README.md says that names are "printed as written", and that a poet's statement is "fit to send them".
+- **What it did:** `standings` exits with 0 and prints `�حمد�`, with two visible replacement characters. That's also the heading of his own statement.
+- The second name looks right, but is printed without its mark. So when it's copied from `standings` into `--poet`, the answer is `'مريم' didn't enter any round`, with nothing to say why. No money is affected.
+
+### For the owner to decide
+Each of these follows README.md or NOTES.md, but could cost someone money or mislead them. "The sample" is samples/nabati.json.
+
+1. **Does the academy ever give a bye?** A round can only take the top places of another, so "second and third go to a playoff" has to be written as the top three. Let a Heat rank A, B, C, D, with that Playoff (compensation 5,000), which B wins from C. The Final (compensation 15,000) takes the winners of both. An appeal puts D first in the Heat.
+   - D gets 20,000, including 5,000 for a Playoff that the bye would have skipped.
+   - A, now second, should have been in the Playoff, but isn't named or compensated, since she counts as having stayed away. Under `"struck"` and `"repay"` she also repays her Final prize.
+2. **Are one heat's qualifiers ever split between two semifinals?** Both then have to take the Heat's top four, with two poets entering each. If an appeal lifts the fifth poet to fourth, he's named for both and gets both compensations, 10,000 in place of 5,000. He could only have been in one, and rule 5 says "once".
+3. **Should a poet who was ruled ineligible be able to win more?** Give the sample just these rulings: Rashid is ineligible in the Heat, not at fault, and Mariam is disqualified, at fault. Rashid is listed under "No longer qualified", but also gets a top-up of 50,000 and the certificate for winning the Final, ahead of Khalid. NOTES.md has this as chosen here, and not as decided by the owner.
+4. **Should a statement say when its payments were only assumed?** Add to the sample a second appeal that corrects Noura's Heat score to 80. `statement --poet Rashid` now tells him that all 60,000 was collected and that he owes nothing, though no repayment was recorded. Only the printed `revise` has the reminder. The statements and `revise --json` have none.
+5. **Can two poets have exactly the same name?** If an "Ali" wins each of two separate heats, the file is accepted and they're one poet. Disqualifying one, at fault, asks for both prizes back, even under `"keep"`. Two poets whose names only read alike would be refused.
+6. **Should a wild card be listed under "No longer qualified"?** In the sample, enter Shamma in the Final as a wild card, with a score of 99, and add an appeal that corrects Noura's Heat score to 85. Shamma is listed as no longer qualified for the Final, with no word that her win stands.
+
+### What I tried
+- 3,000 random files against a new model, with up to six rounds, seven appeals and three tie-breaks, and no payments. The first review compared sums, so this compared every list in `revise`, printed and in JSON, including placings, qualifiers and certificates, and the JSON standings and their order. All agreed. Reversing an appeal's rulings, or hearing it again, changed nothing.
+- About 27,000 printed rows, with Arabic, mixed and numeric names, laid out by FriBidi, both left to right and with the direction taken from the text. No column was out of order.
+- About 20,000 pairs of names, covering each character's other case and decomposed form, and every space and format character. All were refused but 28: `ı` for `I`, and rare signs, of which U+2800 and U+FFF9 to U+FFFC can look blank. Whoever mends the first review's bug may want those too.
+- Odd shapes for the policy, marks, cuts, rulings and payments, amounts in quotes, the largest and smallest scores and payments, no rounds, an empty round, UTF-16, and odd command lines. None gave a wrong sum or a panic. If `--poet` is given twice, the last one wins.
+- Other shapes of large file: 2,000 appeals on 2,000 poets, a chain of 500 rounds, 50,000 missed places, and 30 tie-breaks. Each took under 3 seconds. A statement for 100,000 poets in 5,000 heats took 10.
+- The library, from tests that I didn't commit: trying an appeal on a copy, an appeal refused halfway, and payments before any appeal. Each did what README.md says.
