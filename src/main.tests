@@ -3,7 +3,8 @@ import server/scenarios { CommandResult, run_command, start_command }
 import ./competition { Competition, Round }
 import ./rulings { Ruling }
 import ./samples {
-  corrected, disqualified, double_spellings, nabati_and_fusha, open_round, rows_under,
+  corrected, disqualified, double_spellings, nabati_and_fusha, open_round, paid, returned,
+  rows_under, settled,
 }
 import ./transactions { Transaction }
 
@@ -781,5 +782,101 @@ test "a transfer that comes back once it's no longer due is neither protected no
     expect rows_under(statement_of(file), "Rashid")[0]
       == "Final 500.00 200.00 0.00 700.00 500.00 200.00 0.00 0.00 0.00"
     expect totals_of(file).last() == "Cost once settled 200.00"
+  })
+}
+
+fn appeal(rulings: List<Ruling>, payments: List<Transaction>? = none) -> Text {
+  list = payments.map(some_payments => ", \"payments\": {json.encode(some_payments)}") else ""
+  "\{\"rulings\": {json.encode(rulings)}{list}\}"
+}
+
+// Adds appeals to a file that ends with its list of them.
+fn followed_by(file: Str, appeals: List<Text>) -> Text {
+  "{file.cut_last(']').0}, {appeals.join(", ")}]\}"
+}
+
+fn expect_all_to_refuse(file: Str, message: Str) {
+  for command in ["revise", "standings", "statement"] {
+    expect run_command("{command} -", input: file)
+      == CommandResult { exit_code: 1, stderr: "reaward: {message}\n" }
+  }
+}
+
+const give_lists: Str = "Money that was only taken as settled can't be returned, so give the appeals their lists of payments"
+
+// Noura passes Shamma in the heat, these payments follow, and a third appeal moves no money.
+fn noura_passes_shamma(payments: List<Transaction>?) -> List<Text> {
+  [appeal([corrected("Heat", "Noura", 85)], payments), appeal([corrected("Heat", "Shamma", 83)])]
+}
+
+test "a return of money that was only taken as settled is refused" with scenarios {
+  file = followed_by(sample, noura_passes_shamma([returned("Heat", "Khalid", 2000)]))
+  with_tool(
+    () => expect_all_to_refuse(
+      file,
+      "appeal 2, payment 1: 2,000.00 is too much, as 0.00 is recorded as paid to 'Khalid' for 'Heat'"
+        + " and not yet returned. {give_lists}",
+    )
+  )
+}
+
+test "the library refuses that return too, so the next appeal pays nobody twice" {
+  var (awards, _, _) = hear(sample_with([noura_up]))
+  expect awards.record(returned("Heat", "Khalid", 2000)) fails Problem(problem)
+    and problem.text().ends_with(give_lists)
+  changes = awards.revise([corrected("Heat", "Shamma", 83)])
+  expect changes.top_ups.is_empty() and changes.compensation.is_empty()
+}
+
+test "a return can't make the academy owe a repayment that nobody recorded" with scenarios {
+  file = followed_by(sample, [
+    appeal([disqualified("Khalid", at_fault: true)]),
+    appeal([], [returned("Final", "Khalid", 50_000)]),
+  ])
+  with_tool(
+    () => expect_all_to_refuse(
+      file,
+      "appeal 3, payment 1: 50,000.00 is too much, as 0.00 is recorded as paid to 'Khalid' for"
+        + " 'Final' and not yet returned. {give_lists}",
+    )
+  )
+}
+
+test "once the appeals have their lists, only the returned money is to pay" with scenarios {
+  listed = paid_sample([`{"type": "settled"}`])
+  file = followed_by(listed, noura_passes_shamma([settled(), returned("Heat", "Khalid", 2000)]))
+  with_tool(() => {
+    report = run_command("revise -", input: file).stdout
+    expect rows_under(report, "Top-ups") == ["Heat 4,000.00 6,000.00 2,000.00 Khalid"]
+    expect rows_under(report, "Compensation for missed rounds").is_empty()
+    expect rows_under(report, "Repayments").is_empty()
+    expect cost_rows(report)[4..] == ["Brought forward -2,000.00", "Total 0.00"]
+    expect statement_of(file).starts_with("Rashid\n")
+
+    expect_all_to_refuse(
+      followed_by(listed, noura_passes_shamma([settled(), returned("Heat", "Khalid", 2000.01)])),
+      "appeal 2, payment 2: 2,000.01 is too much, as 2,000.00 is recorded as paid to 'Khalid' for"
+        + " 'Heat' and not yet returned",
+    )
+  })
+}
+
+// Khalid is paid 10,000 on top of the 50,000 that's taken as settled, and these payments follow.
+fn khalid_wins(payments: List<Transaction>) -> Text {
+  rulings = [disqualified("Mariam", at_fault: true)]
+  followed_by(sample, [appeal(rulings, [paid("Final", "Khalid", 10_000)] + payments)])
+}
+
+test "only the recorded part of what a poet has been paid can be returned" with scenarios {
+  with_tool(() => {
+    expect rows_under(statement_of(khalid_wins([])), "Khalid")[1]
+      == "Final 25,000.00 60,000.00 0.00 85,000.00 100,000.00 0.00 0.00 15,000.00 0.00"
+    expect rows_under(statement_of(khalid_wins([returned("Final", "Khalid", 10_000)])), "Khalid")[1]
+      == "Final 25,000.00 50,000.00 0.00 75,000.00 100,000.00 0.00 0.00 25,000.00 0.00"
+    expect_all_to_refuse(
+      khalid_wins([returned("Final", "Khalid", 10_000.01)]),
+      "appeal 2, payment 2: 10,000.01 is too much, as 10,000.00 is recorded as paid to 'Khalid' for"
+        + " 'Final' and not yet returned. {give_lists}",
+    )
   })
 }
