@@ -320,6 +320,11 @@ pub fn Awards.record(edit self, transaction: Transaction) fails Problem {
     }
   }
 
+  // A return changes nothing but accounts, so it can't alter what's taken as paid to other poets.
+  claim if transaction is :returned(_) {
+    identical(self, Awards { ..old self, books: @books })
+  }
+
   // Recording a sum opens no account, and leaves them all in their order.
   claim transaction is :settled(_) or every at in 0..@books.size {
     @books[at].ledger.has_poets_of((old @books)[at].ledger)
