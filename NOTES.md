@@ -2,7 +2,7 @@
 
 ## Open questions
 1. Should a returned transfer be paid again in full if a later appeal has lowered the poet's due? The ticket says that it "is to pay again", but rule 11 protects only money that's really held. So for now only what they then lack of their due is to pay.
-2. Should a transfer be returnable once the poet has repaid it? For now it is, since the ticket's limit is what was paid. "Holds" can then be below zero, and what they repaid but never received is to pay. If that repayment was only taken as settled, and never made, its appeal needs a list of the real payments.
+2. Should a transfer be returnable once the poet has repaid it? For now it is, since the ticket's limit is what was paid. "Holds" can then be below zero, and what they repaid but never received is to pay.
 3. Should a write-off lapse if the money that it forgave is returned? For now it's remembered, like any other, so it can forgive a later debt in that round.
 
 ## Rules that must always hold
@@ -17,9 +17,9 @@
 9. In any accepted round, a better place never has a smaller prize.
 10. For every poet and round, first won + paid − collected = holds = due + protected + written off + to collect − to pay.
 11. The policy protects only money that a poet really holds. Nobody is paid twice, or asked for money that they never received or that's forgiven.
-12. A payment is above zero and at most what's outstanding in its direction, for its poet and round. A return's limit is what the statement shows as paid there, so an original prize is never returned. A refused payment changes nothing.
+12. A payment is above zero and at most what's outstanding in its direction, for its poet and round. A return's limit is what was recorded as paid there, by `paid` or `settled`, less earlier returns. So only money that was recorded as paid is ever returned. A refused payment changes nothing.
 13. Files without `payments`, and programs that record none, get the placings and sums that they'd get if every appeal were settled before the next.
-14. A return comes off what its poet has been paid and holds for its round, and isn't counted as collected. It changes no placing, due or certificate, and no money of another poet or round.
+14. A return comes off what its poet has been paid and holds for its round, and isn't counted as collected. It changes no placing, due or certificate, and no money of another poet or round, then or after any later appeal.
 15. Paying a sum and recording its return straight afterward leaves the statement as it was.
 
 ## Other rules
@@ -54,7 +54,7 @@ These were chosen here:
 - An appeal's total cost assumes that every repayment that isn't yet written off is collected, and is negative if more comes back than goes out. A write-off is in no appeal's total, but it raises the statement's cost once settled. Nor is a return, which lowers that cost by any protected or forgiven money that came back.
 - `revise` lists protected money only when the appeal changes what that poet is due, and doesn't list forgiven money. So a repayment can be less than Paid less Due. The statement shows both.
 - An appeal that's taken as settled counts in the statement's sums paid and collected.
-- A payment for a round in which a known poet has nothing outstanding, even one that they never entered, is refused as too large. So is a return for one in which they've been paid nothing.
+- A payment for a round in which a known poet has nothing outstanding, even one that they never entered, is refused as too large. So is a return for one in which nothing is recorded as paid to them.
 - If a return leaves a poet holding less than nothing, a later `revise` shows that under Paid. It lists what they're owed as compensation if they've missed that round, and otherwise as a top-up, even if they never entered it.
 - A `null` for `payments`, or for the `poet` of `settled`, is the same as leaving it out.
 - A payment that can't be read at all, such as one with three decimals or with more than about 9 × 10¹⁶ dirhams, is refused like any other malformed field. That message counts from 0, as in `appeals[0].payments[4].amount`.

@@ -66,13 +66,13 @@ An appeal's `payments` lists what happened between its rulings and the next appe
 | `returned` | the same | The bank sent back this much of a top-up or compensation. |
 | `settled` | `poet`? | Everything outstanding for that poet, or else for everyone, was paid or collected. |
 
-An amount must be above zero, and at most what's then outstanding in that direction, for that poet and round. A return can be at most what the statement would then show as paid there, so an original prize can't be returned. Otherwise, or for an unknown poet or round, every command refuses the file and says which payment is wrong. The original prizes are always taken as paid, and certificates as issued.
+An amount must be above zero, and at most what's then outstanding in that direction, for that poet and round. A return can be at most what has been recorded as paid there, by `paid` or `settled`, less earlier returns. So neither an original prize nor money that was only taken as settled can be returned. Otherwise, or for an unknown poet or round, every command refuses the file and says which payment is wrong. The original prizes are always taken as paid, and certificates as issued.
 
 An appeal without the list has had no payments if it's the last, or if an earlier one has the list. Otherwise it's taken as settled. **So if nothing has been paid when a second appeal comes, give the first `"payments": []`.**
 
 Each appeal starts from what poets really hold, so an unpaid top-up or compensation shrinks or lapses when it's no longer due. Of what a poet holds beyond their due in a round, the policy protects its part first. Then up to the total ever written off for that poet and round is forgiven, even if they're later found at fault. The rest is to collect. Forgiven money still counts as held.
 
-List a return when the money comes back, even if the transfer was made under an earlier appeal, or was only taken as settled. It comes off what the poet has been paid and holds, isn't counted as collected, and is to pay again. **If an appeal has since lowered their due, only what they now lack of it is to pay.** A return first reduces what's to collect, then what's forgiven, and then what's protected. If the poet had already repaid the transfer, they're owed that money, and "Holds" can be below zero until it's paid.
+List a return when the money comes back, even if the transfer was made under an earlier appeal. **If that appeal was only taken as settled, first give it and each later appeal a list of what was really paid,** such as `[{"type": "settled"}]`. A return comes off what the poet has been paid and holds, isn't counted as collected, and is to pay again. **If an appeal has since lowered their due, only what they now lack of it is to pay.** It first reduces what's to collect, then what's forgiven, and then what's protected. If the poet had already repaid the transfer, they're owed that money, and "Holds" can be below zero until it's paid.
 
 `revise` lists everything to pay or collect just after the last appeal's rulings, and before that appeal's own payments. That includes what's left from earlier appeals, which the cost subtracts, so that Total is this appeal's own cost. In JSON, the cost's `brought_forward` is what was to pay, less what was to collect, just before the rulings. If an earlier appeal has the list, the printed cost has a row "Brought forward", with that sign reversed, and the report begins:
 
@@ -151,14 +151,14 @@ A poet has an *account* for each round. Their *due* there is the prize that they
 9. **Prize order.** No prize in a table is larger than one above it, and a poet with a better place never wins a smaller prize in that round, even with ties and odd fils. Money that the policy protects isn't counted as a prize.
 10. **Statements.** Every row adds up as [shown above](#the-statement), and has the true sums for its poet and round. Only rows of zeros are left out, and each poet's sums and the academy's totals are right. A poet is listed exactly when one of their rows shows money paid or collected, or more or less held than is due.
 11. **Real money.** Only money that a poet holds is protected, forgiven or asked for. Nothing is asked for until all that was ever written off for that poet and round is forgiven, and no payment but a return takes money that's protected or forgiven.
-12. **Payments.** A payment is accepted exactly when its poet and round exist, and its amount is above zero and within its limit. The limit is what's outstanding or, for a return, what's been paid. A payment changes only the accounts that it names, by just that amount, and `settled` leaves nothing outstanding in them. A refused payment changes nothing. Once payments are tracked, nothing else moves money.
+12. **Payments.** A payment is accepted exactly when its poet and round exist, and its amount is above zero and within its limit. The limit is what's outstanding or, for a return, what's been recorded as paid and not yet returned. A payment changes only the accounts that it names, by just that amount, and `settled` leaves nothing outstanding in them. A refused payment changes nothing. Once payments are tracked, nothing else moves money.
 13. **Without payments.** Until payments are tracked, each appeal takes the one before it as settled. Settling an appeal then leaves each poet with their due, plus exactly the part of any overpayment that the policy protects.
-14. **Returns.** A return takes just its amount off what one poet has been paid and holds for one round. At that moment it changes no other account, no placing, due or certificate, and no sum collected. It never takes an original prize or raises what's to collect, and if the poet held no more than their due, all of it is to pay again.
+14. **Returns.** A return takes just its amount off what one poet has been paid and holds for one round. At that moment it changes no other account, no placing, due or certificate, and no sum collected. It's accepted only if payments are already tracked, so it never changes which appeals are taken as settled. It never takes an original prize or money that was only taken as settled, or raises what's to collect, and if the poet held no more than their due, all of it is to pay again.
 15. **Undoing a payment.** A sum that has just been recorded as `paid` can always be returned, and the statement is then as it was.
 
 The proofs have these limits:
 
-- **The first payment recorded, even a return, can change what other poets are shown as owed later.** It starts tracking, so the appeal that it's listed under is no longer taken as settled when the next one comes. If that appeal was really paid, list `settled` too, or its sums will be listed as still outstanding.
+- **The first payment recorded can change what other poets are shown as owed later.** It starts tracking, so the appeal that it's listed under is no longer taken as settled when the next one comes. If that appeal was really paid, list `settled` too, or its sums will be listed as still outstanding.
 - **What a poet "holds" is what the records say.** That includes the payments and repayments of any appeal that was taken as settled, whether or not they were made.
 - **They cover the library's answers,** and not reading the file or printing the reports. Nor do they show that valid records and rulings are accepted, or that a call can't panic.
 
@@ -167,6 +167,7 @@ The proofs have these limits:
 - **Which of a tie's poets get its odd fils,** and so that a round which no ruling reaches stays exactly as it was, and that hearing an appeal again changes nothing. These are tried on random competitions.
 - **That valid records and rulings are accepted,** and the order of the standings. These are compared with a plain model on 1,000 random competitions of up to six rounds, each with four appeals, and again with five appeals and random payments. Those tests also cover the rules above.
 - **The order of the poets in a statement,** which is compared with the same model, and that the cost once settled is the sum of the appeals' totals and the write-offs, less any protected or forgiven money that was returned.
+- **That a return changes no other poet's statement after later appeals,** which is tried on random competitions.
 - **That a first appeal which only disqualifies one poet costs no other poet anything.** A later one can, if it brings back a result that was struck.
 - **Refusing bad records and rulings, reading the file and hearing its appeals and payments in turn,** mostly by example. That includes which appeals without a list are taken as settled. Which names read alike is tried on random spellings, and on Arabic letters and marks one by one. The places that are named for a rising prize table are tried on random tables.
 - **The printed reports,** which are read back for random competitions. The printed statements, the line that says which appeal is covered, the row "Brought forward", the order of columns beside Arabic names, the JSON output and the exit codes are tested by example.

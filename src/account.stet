@@ -8,6 +8,7 @@ pub type Account {
   pub readonly first_won: Aed = 0,
   pub readonly paid: Aed = 0,  // This and `collected` count from the end of the competition.
   pub readonly collected: Aed = 0,
+  pub readonly assumed_paid: Aed = 0,  // This part of `paid` was only taken as settled.
   pub readonly ever_written_off: Aed = 0,
   pub readonly holds: Aed = 0,  // It can be negative if they repaid a transfer that then came back.
   pub readonly due: Aed = 0,
@@ -21,6 +22,8 @@ pub type Account {
   claim @holds == @due + @protected + @forgiven + @to_collect - @to_pay
   claim @first_won >= 0 and @paid >= 0 and @collected >= 0 and @due >= 0
   claim @protected >= 0 and @forgiven >= 0 and @to_collect >= 0
+  // Only money that was recorded as paid has ever been returned.
+  claim 0 <= @assumed_paid <= @paid
   // Only a shortfall is paid, so nothing is paid twice.
   claim @to_pay == max(@due - @holds, 0)
   // Only money that the poet really holds is protected, forgiven or asked for.
@@ -59,7 +62,7 @@ pub fn Account.limit(self, movement: Movement) -> Aed {
   match movement {
     :pay => @to_pay
     :collect | :write_off => @to_collect
-    :send_back => @paid
+    :send_back => @paid - @assumed_paid
   }
 }
 
@@ -97,12 +100,14 @@ pub fn Account.record(edit self, movement: Movement, amount: Aed) {
   }
 }
 
-// Pays or collects everything that's outstanding.
-pub fn Account.settle(edit self) {
-  claim @settles(old self)
+// Pays or collects everything that's outstanding, or else only assumes that this was done.
+pub fn Account.settle(edit self, is_assumed: Bool = false) {
+  claim @settles(old self, is_assumed)
 
-  @record(:pay, @to_pay)
+  top_up = @to_pay
+  @record(:pay, top_up)
   @record(:collect, @to_collect)
+  if is_assumed { @assumed_paid += top_up }
 }
 
 // Whether exactly the policy's part of what the poet holds is protected.
@@ -110,8 +115,25 @@ pub spec fn Account.obeys(self, at_fault: Bool, overpayments: Overpayments) -> B
   @due.units + @protected.units == fair_holding(@holds.units, @due.units, at_fault, overpayments)
 }
 
-// Whether just these fils have been paid, collected and written off since `before`.
+// Whether just these fils have been paid, collected and written off since `before`, all on record.
 pub spec fn Account.follows(
+  self,
+  before: Account,
+  paid: Int,
+  collected: Int,
+  written_off: Int,
+) -> Bool {
+  @has_moved(before, paid, collected, written_off) and @assumed_paid == before.assumed_paid
+}
+
+// Whether just what was outstanding in `before` has been paid and collected since.
+pub spec fn Account.follows_settling(self, before: Account, is_assumed: Bool) -> Bool {
+  @has_moved(before, before.to_pay.units, before.to_collect.units, 0)
+    and @assumed_paid.units
+      == before.assumed_paid.units + if is_assumed { before.to_pay.units } else { 0 }
+}
+
+spec fn Account.has_moved(
   self,
   before: Account,
   paid: Int,
@@ -136,9 +158,12 @@ pub spec fn Account.records(self, before: Account, movement: Movement, fils: Int
     :pay => @follows(before, fils, 0, 0) and 0 <= fils <= before.to_pay.units
     :collect => @follows(before, 0, fils, 0) and 0 <= fils <= before.to_collect.units
     :write_off => @follows(before, 0, 0, fils) and 0 <= fils <= before.to_collect.units
-    :send_back => @follows(before, -fils, 0, 0) and 0 <= fils <= before.paid.units
+    :send_back => @follows(before, -fils, 0, 0) and 0 <= fils <= before.fils_on_record()
   }
 }
+
+// What has been recorded as paid, less what has been returned.
+pub spec fn Account.fils_on_record(self) -> Int { @paid.units - @assumed_paid.units }
 
 // Whether the poet won these fils and is due them, and nothing else has happened.
 pub spec fn Account.has_only_won(self, fils: Int) -> Bool {
@@ -150,10 +175,8 @@ pub spec fn Account.has_only_won(self, fils: Int) -> Bool {
 }
 
 // Whether all that was outstanding in `before` has been paid or collected, and that's all.
-pub spec fn Account.settles(self, before: Account) -> Bool {
-  @follows(before, before.to_pay.units, before.to_collect.units, 0)
-    and @due == before.due
-    and @protected == before.protected
+pub spec fn Account.settles(self, before: Account, is_assumed: Bool) -> Bool {
+  @follows_settling(before, is_assumed) and @due == before.due and @protected == before.protected
 }
 
 // What the poet will hold once nothing is outstanding, in fils.

@@ -31,6 +31,8 @@ pub type Awards {
   poets: Set<Text>,                         // They're in order of first appearance in the records.
   pub readonly spent_on_certificates: Aed = 0,
   pub readonly is_tracking: Bool = false,  // A payment now counts only if it's recorded.
+  pub readonly appeals_heard: Size = 0,
+  pub readonly appeals_assumed: Size = 0,  // This many, from the first, were taken as settled.
 }
   claim @results.size == @competition.rounds.size and @books.size == @results.size
   claim every poet: Text { @poets.has(poet) == @competition.has_entrant(poet) }
@@ -53,8 +55,12 @@ pub type Awards {
   // Each account has the poet's true due, and protects exactly what the policy says.
   claim every i in 0..@books.size { @books[i].covers(@competition.rounds[i], @results[i]) }
   claim every i in 0..@books.size { @books[i].obeys(@findings.at_fault, @policy.overpayments) }
+  // Until payments are tracked, nothing is written off, and there's nothing to return.
   claim @is_tracking or every book in @books {
-    every poet: Text { book.ledger.account(poet).ever_written_off == 0 }
+    every poet: Text {
+      account = book.ledger.account(poet)
+      account.ever_written_off == 0 and account.fils_on_record() == 0
+    }
   }
 
 // Works out what was awarded and paid when the competition ended.
@@ -69,7 +75,9 @@ pub fn Awards.new(competition: Competition, policy: Policy) -> Awards fails Prob
       and not result.is_tracking
   }
 
-  claim if succeeds { result.spent_on_certificates == 0 }
+  claim if succeeds {
+    result.spent_on_certificates == 0 and result.appeals_heard == 0 and result.appeals_assumed == 0
+  }
 
   // A ruling on a poet can't miss an entry under a spelling that reads alike.
   claim if succeeds { competition.spells_poets_one_way() }
@@ -141,6 +149,11 @@ pub fn Awards.revise(edit self, rulings: [Ruling]) -> Revision fails Problem {
     @spent_on_certificates == old @spent_on_certificates + result.cost.certificates
   }
 
+  claim if succeeds {
+    @appeals_heard == old @appeals_heard + 1
+      and @appeals_assumed == if @is_tracking { old @appeals_assumed } else { old @appeals_heard }
+  }
+
   // An appeal moves no money itself, apart from settling the one before if nothing is tracked.
   claim if succeeds {
     every at in 0..@results.size {
@@ -150,7 +163,7 @@ pub fn Awards.revise(edit self, rulings: [Ruling]) -> Revision fails Problem {
           and if @is_tracking {
             @account(at, poet).follows(was, 0, 0, 0)
           } else {
-            @account(at, poet).follows(was, was.to_pay.units, was.to_collect.units, 0)
+            @account(at, poet).follows_settling(was, is_assumed: true)
           }
       }
     }
@@ -239,7 +252,12 @@ pub fn Awards.revise(edit self, rulings: [Ruling]) -> Revision fails Problem {
   }
 
   findings = @findings.after(rulings, @competition)
-  if not @is_tracking { @settle_all() }
+  if not @is_tracking {
+    @settle_all(is_assumed: true)
+    @appeals_assumed = @appeals_heard
+  }
+
+  @appeals_heard += 1
   spec opening = self
   brought_forward = @books.sum(book => book.ledger.outstanding())
   prove brought_forward.units == opening.fils_outstanding()
@@ -321,9 +339,7 @@ pub fn Awards.record(edit self, transaction: Transaction) fails Problem {
   }
 
   // A return changes nothing but accounts, so it can't alter what's taken as paid to other poets.
-  claim if transaction is :returned(_) {
-    identical(self, Awards { ..old self, books: @books })
-  }
+  claim if transaction is :returned(_) { identical(self, Awards { ..old self, books: @books }) }
 
   // Recording a sum opens no account, and leaves them all in their order.
   claim transaction is :settled(_) or every at in 0..@books.size {
@@ -349,7 +365,11 @@ pub fn Awards.record(edit self, transaction: Transaction) fails Problem {
     :collected(sum) => @record_sum(:collect, sum)
     :written_off(sum) => @record_sum(:write_off, sum)
     :returned(sum) => @record_sum(:send_back, sum)
-    :settled(whose) => if whose.poet is some(poet) { @settle(poet) } else { @settle_all() }
+    :settled(whose) => if whose.poet is some(poet) {
+      @settle(poet)
+    } else {
+      @settle_all(is_assumed: false)
+    }
   }
 
   @is_tracking = true
@@ -380,8 +400,8 @@ fn Awards.record_sum(edit self, movement: Movement, sum: Sum) fails Problem {
   at = @competition.rounds.find_where(round => round.name == sum.round)
     else fail :unknown_round(sum.round)
   if not @poets.has(sum.poet) { fail :unknown_poet(sum.poet) }
-  @books[at].record(movement, sum)
-  @is_tracking = true  // This can't wait, since only tracked awards may have a write-off.
+  @books[at].record(movement, sum, any_assumed: @appeals_assumed > 0)
+  @is_tracking = true  // This can't wait, since only tracked awards may have anything on record.
 }
 
 fn Awards.settle(edit self, poet: Text) fails Problem {
@@ -389,34 +409,34 @@ fn Awards.settle(edit self, poet: Text) fails Problem {
   claim if fails { identical(self, old self) }
   claim identical(self, Awards { ..old self, books: @books })
   claim if succeeds {
-    every i in 0..@books.size { @books[i].settles((old @books)[i], poet) }
+    every i in 0..@books.size { @books[i].settles((old @books)[i], poet, is_assumed: false) }
   }
 
   if not @poets.has(poet) { fail :unknown_poet(poet) }
   for at in 0..@books.size {
     invariant @books.size == @results.size
-    invariant every i in 0..at { @books[i].settles((old @books)[i], poet) }
+    invariant every i in 0..at { @books[i].settles((old @books)[i], poet, is_assumed: false) }
     invariant every i in at..@books.size { identical(@books[i], (old @books)[i]) }
 
     @books[at].settle(poet)
   }
 }
 
-fn Awards.settle_all(edit self) {
+fn Awards.settle_all(edit self, is_assumed: Bool) {
   claim identical(self, Awards { ..old self, books: @books })
-  claim every i in 0..@books.size { @books[i].settles((old @books)[i], none) }
+  claim every i in 0..@books.size { @books[i].settles((old @books)[i], none, is_assumed) }
   claim @fils_outstanding() == 0 and @total_held() == (old self).total_once_settled()
 
   for at in 0..@books.size {
     invariant @books.size == @results.size
-    invariant every i in 0..at { @books[i].settles((old @books)[i], none) }
+    invariant every i in 0..at { @books[i].settles((old @books)[i], none, is_assumed) }
     invariant every i in at..@books.size { identical(@books[i], (old @books)[i]) }
     invariant @books[..at].sum(book => book.ledger.fils_outstanding()) == 0
     invariant @books.sum(book => book.ledger.total_held())
         + @books.sum(book => book.ledger.fils_outstanding())
       == (old self).total_once_settled()
 
-    @books[at].settle_all()
+    @books[at].settle_all(is_assumed)
   }
 }
 

@@ -375,10 +375,11 @@ test "a refused payment changes nothing, not even whether payments are tracked" 
   expect awards.books == before and awards.revise([]) == Revision {}
 }
 
-test "a return can be for an appeal that was taken as settled, and is then brought forward" {
+test "a return can be for an earlier appeal's payment, and is then brought forward" {
   var awards = awards_for(heat_and_final())
   _ = awards.revise([disqualified("Badr", at_fault: true)])
-  expect awards.record(returned("Final", "Dana", 75)) fails :more_than_paid(_, _)
+  expect awards.record(returned("Final", "Dana", 75)) fails :more_than_recorded(_, _, false)
+  awards.record(settled())
   _ = awards.revise([])
   awards.record(returned("Final", "Dana", 75))
   changes = awards.revise([])
@@ -390,6 +391,7 @@ test "a return can be for an appeal that was taken as settled, and is then broug
 test "a poet who repaid compensation that then comes back is shown as owed it, and is paid once" {
   var awards = awards_for(heat_and_final(), strict)
   _ = awards.revise([corrected("Heat", "Dana", 85)])
+  awards.record(settled())
   _ = awards.revise([corrected("Heat", "Dana", 70)])
   awards.record(settled())
   awards.record(returned("Final", "Dana", 75))

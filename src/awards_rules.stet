@@ -40,7 +40,7 @@ pub spec fn Awards.balance(self, before: Awards, at: Int, poet: Text) -> Balance
 }
 
 // Whether a transaction names a real round and poet, and an amount that's outstanding for them or,
-// for a return, that they've been paid.
+// for a return, that's recorded as paid to them.
 pub spec fn Awards.allows(self, transaction: Transaction) -> Bool {
   match transaction {
     :paid(sum) => @competition.has_entrant(sum.poet) and any at, round in @competition.rounds {
@@ -51,7 +51,7 @@ pub spec fn Awards.allows(self, transaction: Transaction) -> Bool {
         round.name == sum.round and 0 < sum.amount <= @account(at, sum.poet).to_collect
       }
     :returned(sum) => @competition.has_entrant(sum.poet) and any at, round in @competition.rounds {
-      round.name == sum.round and 0 < sum.amount <= @account(at, sum.poet).paid
+      round.name == sum.round and 0 < sum.amount.units <= @account(at, sum.poet).fils_on_record()
     }
     :settled(whose) => if whose.poet is some(poet) { @competition.has_entrant(poet) } else { true }
   }

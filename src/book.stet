@@ -56,31 +56,31 @@ pub fn Book.revise(
   changes
 }
 
-pub fn Book.record(edit self, movement: Movement, sum: Sum) fails Problem {
-  @ledger.record(movement, sum)
+pub fn Book.record(edit self, movement: Movement, sum: Sum, any_assumed: Bool) fails Problem {
+  @ledger.record(movement, sum, any_assumed)
 }
 
 pub fn Book.settle(edit self, poet: Text) {
-  claim @settles(old self, poet)
+  claim @settles(old self, poet, is_assumed: false)
 
   @ledger.settle(poet)
 }
 
-pub fn Book.settle_all(edit self) {
-  claim @settles(old self, none) and @ledger.fils_outstanding() == 0
+pub fn Book.settle_all(edit self, is_assumed: Bool) {
+  claim @settles(old self, none, is_assumed) and @ledger.fils_outstanding() == 0
   claim @ledger.total_held() == (old @ledger).total_held() + (old @ledger).fils_outstanding()
 
-  @ledger.settle_all()
+  @ledger.settle_all(is_assumed)
 }
 
 // Whether all that was outstanding in `before` has been paid or collected, for `whom` or else for
 // everyone, and that's all.
-pub spec fn Book.settles(self, before: Book, whom: Text?) -> Bool {
+pub spec fn Book.settles(self, before: Book, whom: Text?, is_assumed: Bool) -> Bool {
   identical(@invited, before.invited)
     and @ledger.round == before.ledger.round
     and every poet: Text {
       if whom is none or whom == poet {
-        @ledger.account(poet).settles(before.ledger.account(poet))
+        @ledger.account(poet).settles(before.ledger.account(poet), is_assumed)
       } else {
         @ledger.account(poet) == before.ledger.account(poet)
       }

@@ -33,9 +33,9 @@ pub Refusal is Shown {
   }
 }
 
-// Returns the awards after every appeal and payment, what the last appeal's rulings changed, if
-// there was one, and how many appeals there were.
-pub fn hear(source: [u8]) -> (Awards, Revision?, Size) fails Refusal {
+// Returns the awards after every appeal and payment, and what the last appeal's rulings changed, if
+// there was one.
+pub fn hear(source: [u8]) -> (Awards, Revision?) fails Refusal {
   // A misspelled field is refused, since skipping one such as "at_fault" would move money.
   file = json.decode_strict<CaseFile>(source) catch e { fail :malformed("{e}") }
   var awards = Awards.new(file.competition, file.policy) catch problem {
@@ -53,5 +53,5 @@ pub fn hear(source: [u8]) -> (Awards, Revision?, Size) fails Refusal {
     }
   }
 
-  (awards, latest, file.appeals.size)
+  (awards, latest)
 }

@@ -121,6 +121,11 @@ pub fn random_transactions(edit rng: Rng, model: Model) -> List<Transaction> {
         transactions.push(returned(round.name, poet, Aed.units(sent)))
       }
 
+      recorded = model.recorded.get((round.name, poet)) else 0
+      if 0 < recorded < sent and rng.below(4) == 0 {
+        transactions.push(returned(round.name, poet, Aed.units(recorded)))
+      }
+
       if rng.below(4) == 0 {
         most = sent + model.to_pay((round.name, poet))
         transactions.push(returned(round.name, poet, Aed.units(rng.below(most + 3) - 1)))

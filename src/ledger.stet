@@ -173,7 +173,8 @@ fn Payments.add(edit self, round: Text, poet: Text, account: Account, was_due: A
   }
 }
 
-pub fn Ledger.record(edit self, movement: Movement, sum: Sum) fails Problem {
+// `any_assumed` says whether an appeal has been taken as settled, which a refusal may mention.
+pub fn Ledger.record(edit self, movement: Movement, sum: Sum, any_assumed: Bool) fails Problem {
   claim succeeds == (0 < sum.amount <= (old self).account(sum.poet).limit(movement))
   claim if fails { identical(self, old self) }
   claim @round == old @round and @has_poets_of(old self)
@@ -191,7 +192,7 @@ pub fn Ledger.record(edit self, movement: Movement, sum: Sum) fails Problem {
   limit = account.limit(movement)
   if sum.amount <= 0 { fail :not_above_zero(sum.amount) }
   if sum.amount > limit {
-    if movement is :send_back { fail :more_than_paid(sum, limit) }
+    if movement is :send_back { fail :more_than_recorded(sum, limit, any_assumed) }
     fail :more_than_outstanding(movement, sum, limit)
   }
 
@@ -201,7 +202,7 @@ pub fn Ledger.record(edit self, movement: Movement, sum: Sum) fails Problem {
 
 // Pays or collects everything that's outstanding for one poet.
 pub fn Ledger.settle(edit self, poet: Text) {
-  claim @round == old @round and @account(poet).settles((old self).account(poet))
+  claim @round == old @round and @account(poet).settles((old self).account(poet), is_assumed: false)
   claim every other: Text {
     other == poet or @account(other) == (old self).account(other)
   }
@@ -210,13 +211,13 @@ pub fn Ledger.settle(edit self, poet: Text) {
 }
 
 // Does the same for everyone.
-pub fn Ledger.settle_all(edit self) {
+pub fn Ledger.settle_all(edit self, is_assumed: Bool) {
   claim @round == old @round
-  claim every poet: Text { @account(poet).settles((old self).account(poet)) }
+  claim every poet: Text { @account(poet).settles((old self).account(poet), is_assumed) }
   claim @fils_outstanding() == 0
   claim @total_held() == (old self).total_held() + (old self).fils_outstanding()
 
-  for _, edit account in @accounts { account.settle() }
+  for _, edit account in @accounts { account.settle(is_assumed) }
 }
 
 // Whether a repayment leaves the poet with all that the policy protects.

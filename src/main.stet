@@ -29,19 +29,19 @@ Options is cli.Cli { as_json as "--json", command as "COMMAND" }
 fn answer(options: Options) -> Text {
   match options.command {
     :revise(file) => {
-      (_, some(latest), appeals) = hear(read_input(file)) else fail Refusal.no_appeal
+      (awards, some(latest)) = hear(read_input(file)) else fail Refusal.no_appeal
       if options.as_json {
         as_json(latest)
       } else {
-        revision_report(latest, appeal_number: appeals)
+        revision_report(latest, appeal_number: awards.appeals_heard)
       }
     }
     :standings(file) => {
-      (awards, _, _) = hear(read_input(file))
+      (awards, _) = hear(read_input(file))
       if options.as_json { as_json(awards.results) } else { standings_report(awards.results) }
     }
     :statement(file, addressee) => {
-      (awards, _, _) = hear(read_input(file))
+      (awards, _) = hear(read_input(file))
       if addressee.poet is some(poet) {
         own = awards.statement_for(poet)
         if options.as_json { as_json(own) } else { poet_report(own) }

@@ -719,15 +719,18 @@ test "a return needn't match any one transfer" with scenarios {
 const bad_returns: List<(Text, Text)> = [
   (
     payment("returned", "Heat", "Khalid", "2000.01"),
-    "2,000.01 is too much, as 2,000.00 has been paid to 'Khalid' for 'Heat' since the competition",
+    "2,000.01 is too much, as 2,000.00 is recorded as paid to 'Khalid' for 'Heat'"
+      + " and not yet returned",
   ),
   (
     payment("returned", "Final", "Khalid", "0.01"),
-    "0.01 is too much, as 0.00 has been paid to 'Khalid' for 'Final' since the competition",
+    "0.01 is too much, as 0.00 is recorded as paid to 'Khalid' for 'Final'"
+      + " and not yet returned",
   ),
   (
     payment("returned", "Final", "Mariam", "1"),
-    "1.00 is too much, as 0.00 has been paid to 'Mariam' for 'Final' since the competition",
+    "1.00 is too much, as 0.00 is recorded as paid to 'Mariam' for 'Final'"
+      + " and not yet returned",
   ),
   (payment("returned", "Heat", "Khalid", "0"), "the amount is 0.00, but must be above zero"),
   (payment("returned", "Heat", "Khalid", "-1"), "the amount is -1.00, but must be above zero"),
@@ -748,36 +751,38 @@ test "every command refuses a bad return, and says which it is" with scenarios {
 
 test "the library refuses a bad return, and changes nothing" {
   (third, message) = each(bad_returns)
-  var (awards, _, _) = hear(paid_sample(khalid_returned))
+  var (awards, _) = hear(paid_sample(khalid_returned))
   before = awards.statement()
   expect awards.record(json.decode<Transaction>(third)) fails Problem(problem)
     and problem.text() == message
   expect awards.statement() == before
 }
 
-test "compensation that was taken as paid can come back under a later appeal" with scenarios {
-  second = `{"rulings": [`
-    + json.encode(corrected("Heat", "Noura", 80))
-    + `], "payments": [`
-    + payment("returned", "Final", "Shamma", "15000")
-    + "]\}"
-  third = `{"rulings": [` + json.encode(corrected("Heat", "Noura", 81)) + "]\}"
+test "compensation can come back under a later appeal, but only if it was recorded" with scenarios {
+  second = appeal([corrected("Heat", "Noura", 80)], [returned("Final", "Shamma", 15_000)])
+  third = appeal([corrected("Heat", "Noura", 81)])
+  listed = paid_sample([`{"type": "settled"}`])
   with_tool(() => {
-    totals = totals_of(sample.replace("\n  ]\n\}", ", {second}]\}"))
+    totals = totals_of(followed_by(listed, [second]))
     expect totals.has("Paid 60,000.00") and totals.has("To pay 15,000.00")
 
-    file = sample.replace("\n  ]\n\}", ", {second}, {third}]\}")
-    report = run_command("revise -", input: file).stdout
+    report = run_command("revise -", input: followed_by(listed, [second, third])).stdout
     expect rows_under(report, "Compensation for missed rounds")
       == ["Final 0.00 15,000.00 15,000.00 Shamma"]
     expect not report.contains("Should have advanced")
     expect cost_rows(report)[4..] == ["Brought forward -15,000.00", "Total 0.00"]
+
+    expect_all_to_refuse(
+      followed_by(sample, each([second], [second, third])),
+      "appeal 2, payment 1: 15,000.00 is too much, as 0.00 is recorded as paid to 'Shamma' for"
+        + " 'Final' and not yet returned. {give_lists}",
+    )
   })
 }
 
 test "a transfer that comes back once it's no longer due is neither protected nor paid again"
     with scenarios {
-  file = there_and_back(none, payment("returned", "Final", "Rashid", "300"))
+  file = there_and_back(`{"type": "settled"}`, payment("returned", "Final", "Rashid", "300"))
   with_tool(() => {
     expect rows_under(statement_of(file), "Rashid")[0]
       == "Final 500.00 200.00 0.00 700.00 500.00 200.00 0.00 0.00 0.00"
@@ -821,7 +826,7 @@ test "a return of money that was only taken as settled is refused" with scenario
 }
 
 test "the library refuses that return too, so the next appeal pays nobody twice" {
-  var (awards, _, _) = hear(sample_with([noura_up]))
+  var (awards, _) = hear(sample_with([noura_up]))
   expect awards.record(returned("Heat", "Khalid", 2000)) fails Problem(problem)
     and problem.text().ends_with(give_lists)
   changes = awards.revise([corrected("Heat", "Shamma", 83)])

@@ -22,6 +22,7 @@ pub data Model {
   held: Map<Seat, Int> = Map(),
   first_won: Map<Seat, Int> = Map(),
   paid: Map<Seat, Int> = Map(),
+  recorded: Map<Seat, Int> = Map(),  // What `paid` and `settled` have paid, less returns.
   collected: Map<Seat, Int> = Map(),
   written_off: Map<Seat, Int> = Map(),
   printing: Int = 0,
@@ -197,6 +198,7 @@ pub fn Model.record(edit self, transaction: Transaction) -> Bool {
       seat: Seat = (sum.round, sum.poet)
       if not (0 < sum.amount.units <= @to_pay(seat)) { return false }
       @transfer(seat, sum.amount.units)
+      @recorded.get_or_insert(seat, 0) += sum.amount.units
     }
     :collected(sum) => {
       seat: Seat = (sum.round, sum.poet)
@@ -210,14 +212,18 @@ pub fn Model.record(edit self, transaction: Transaction) -> Bool {
     }
     :returned(sum) => {
       seat: Seat = (sum.round, sum.poet)
-      if not (0 < sum.amount.units <= (@paid.get(seat) else 0)) { return false }
+      if not (0 < sum.amount.units <= (@recorded.get(seat) else 0)) { return false }
+      @recorded.get_or_insert(seat, 0) -= sum.amount.units
       @paid.get_or_insert(seat, 0) -= sum.amount.units
       @held.get_or_insert(seat, 0) -= sum.amount.units
     }
     :settled(whose) => {
       if whose.poet is some(poet) and not @has_poet(poet) { return false }
       for seat in @seats() {
-        if whose.poet is none or whose.poet == seat.1 { @settle(seat) }
+        if whose.poet is none or whose.poet == seat.1 {
+          @recorded.get_or_insert(seat, 0) += @to_pay(seat)
+          @settle(seat)
+        }
       }
     }
   }

@@ -18,7 +18,7 @@ pub type Problem =
   | corrected_twice(round: Text, poet: Text)
   | not_above_zero(amount: Aed)
   | more_than_outstanding(Movement, Sum, outstanding: Aed)
-  | more_than_paid(Sum, paid: Aed)
+  | more_than_recorded(Sum, limit: Aed, any_assumed: Bool)  // An appeal may be taken as settled.
 
 pub Problem is Shown {
   fn text(self) -> Text {
@@ -47,9 +47,13 @@ pub Problem is Shown {
         "{dirhams(sum.amount)} is too much, as {dirhams(outstanding)} is outstanding"
           + " to {direction} '{sum.poet}' for '{sum.round}'"
       }
-      :more_than_paid(sum, paid) =>
-        "{dirhams(sum.amount)} is too much, as {dirhams(paid)} has been paid"
-          + " to '{sum.poet}' for '{sum.round}' since the competition"
+      :more_than_recorded(sum, limit, any_assumed) => {
+        reason = "{dirhams(sum.amount)} is too much, as {dirhams(limit)} is recorded as paid"
+          + " to '{sum.poet}' for '{sum.round}' and not yet returned"
+        if not any_assumed { return reason }
+        "{reason}. Money that was only taken as settled can't be returned,"
+          + " so give the appeals their lists of payments"
+      }
     }
   }
 }

@@ -33,7 +33,8 @@ pub spec fn Transaction.turns(
     :returned(sum) if sum.round != round or sum.poet != poet => after == before
     :returned(sum) => after.follows(before, -sum.amount.units, 0, 0)
     :settled(whose) if whose.poet is some(other) and other != poet => after == before
-    :settled(_) => after.settles(before) and after.to_pay == 0 and after.to_collect == 0
+    :settled(_) =>
+      after.settles(before, is_assumed: false) and after.to_pay == 0 and after.to_collect == 0
   }
 }
 

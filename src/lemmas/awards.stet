@@ -78,7 +78,7 @@ spec fn is_carried_over(before: Awards, after: Awards, at: Int, poet: Text) -> B
   if before.is_tracking {
     after.account(at, poet).follows(was, 0, 0, 0)
   } else {
-    after.account(at, poet).follows(was, was.to_pay.units, was.to_collect.units, 0)
+    after.account(at, poet).follows_settling(was, is_assumed: true)
   }
 }
 
