@@ -1,6 +1,7 @@
 // These tests run the real main on a simulated machine.
 import server/scenarios { CommandResult, run_command, start_command }
 import ./competition { Competition, Round }
+import ./ranking { Score }
 import ./rulings { Ruling }
 import ./samples {
   corrected, disqualified, double_spellings, nabati_and_fusha, open_round, paid, returned,
@@ -883,5 +884,39 @@ test "only the recorded part of what a poet has been paid can be returned" with 
       "appeal 2, payment 2: 10,000.01 is too much, as 10,000.00 is recorded as paid to 'Khalid' for"
         + " 'Final' and not yet returned. {give_lists}",
     )
+  })
+}
+
+// Appeals that each raise Noura's score by one, too little to move her.
+fn noura_creeps_up(appeals: Size) -> List<Text> {
+  List.filled_by(appeals, at => appeal([corrected("Heat", "Noura", Score(80 + at))]))
+}
+
+test "a statement begins by saying which appeals' payments are assumed" with scenarios {
+  with_empty_list: List<Text> = [appeal([corrected("Heat", "Noura", 80)], payments: [])]
+  (later, which) = each(
+    (noura_creeps_up(1), "appeal 1"),
+    (with_empty_list, "appeal 1"),
+    (noura_creeps_up(2), "appeals 1 to 2"),
+    (noura_creeps_up(3), "appeals 1 to 3"),
+  )
+  assumed = followed_by(sample, later)
+  recorded = followed_by(paid_sample([`{"type": "settled"}`]), later)
+  with_tool(() => {
+    for command in ["statement", "statement --poet Rashid", "statement --poet Noura"] {
+      plain = run_command("{command} -", input: recorded).stdout
+      expect run_command("{command} -", input: assumed)
+        == CommandResult { stdout: "Payments for {which} are assumed, not recorded.\n\n{plain}" }
+      expect run_command("{command} - --json", input: assumed)
+        == run_command("{command} - --json", input: recorded)
+    }
+  })
+}
+
+test "a statement has no such line if no appeal is taken as settled" with scenarios {
+  file = each(Text(sample), followed_by(paid_sample([]), noura_creeps_up(3)))
+  with_tool(() => {
+    expect statement_of(file) == sample_statement
+    expect run_command("statement - --poet Rashid", input: file).stdout.starts_with("Rashid\n")
   })
 }
