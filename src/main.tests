@@ -1,6 +1,9 @@
 // These tests run the real main on a simulated machine.
+import random
 import server/scenarios { CommandResult, run_command, start_command }
+import ./awards { Awards }
 import ./competition { Competition, Round }
+import ./generated { random_competition, random_rulings }
 import ./ranking { Score }
 import ./rulings { Ruling }
 import ./samples {
@@ -918,5 +921,50 @@ test "a statement has no such line if no appeal is taken as settled" with scenar
   with_tool(() => {
     expect statement_of(file) == sample_statement
     expect run_command("statement - --poet Rashid", input: file).stdout.starts_with("Rashid\n")
+  })
+}
+
+fn case_with(awards: Awards, appeals: List<Text>) -> Text {
+  """
+    \{"competition": {json.encode(awards.competition)}, "policy": {json.encode(awards.policy)},
+    "appeals": [{appeals.join(", ")}]\}
+    """
+}
+
+test "every statement shows only recorded payments, apart from the appeals that it names"
+    with scenarios {
+  var rng = random.new(each(0..100))
+  (awards, _) = random_competition(edit rng)
+  poet = (rng.choice(awards.competition.poets().keys()) else return)
+  count = rng.below(6)
+  assumed = rng.below(max(count, 1))
+
+  // The second file has the payments that the first leaves to be assumed, and no others.
+  var written = List<Text>(), spelled_out = List<Text>()
+  for at in 0..count {
+    rulings = random_rulings(edit rng, awards.competition)
+    may_lack_list = at > assumed or at == count - 1
+    if at < assumed {
+      written.push(appeal(rulings))
+      spelled_out.push(appeal(rulings, [settled()]))
+    } else if may_lack_list and rng.below(2) == 0 {
+      written.push(appeal(rulings))
+      spelled_out.push(appeal(rulings, []))
+    } else {
+      payments: List<Transaction> = if rng.below(2) == 0 { [] } else { [settled(poet)] }
+      written.push(appeal(rulings, payments))
+      spelled_out.push(appeal(rulings, payments))
+    }
+  }
+
+  which = if assumed == 1 { "appeal 1" } else { "appeals 1 to {assumed}" }
+  warning = if assumed == 0 { "" } else { "Payments for {which} are assumed, not recorded.\n\n" }
+  with_tool(() => {
+    for command in ["statement -", "statement - --poet {poet}"] {
+      recorded = run_command(command, input: case_with(awards, spelled_out)).stdout
+      expect not recorded.contains("assumed")
+      expect run_command(command, input: case_with(awards, written))
+        == CommandResult { stdout: warning + recorded }
+    }
   })
 }
