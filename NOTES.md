@@ -21,6 +21,7 @@
 13. Files without `payments`, and programs that record none, get the placings and sums that they'd get if every appeal were settled before the next.
 14. A return comes off what its poet has been paid and holds for its round, and isn't counted as collected. It changes no placing, due or certificate, and no money of another poet or round, then or after any later appeal.
 15. Paying a sum and recording its return straight afterward leaves the statement as it was.
+16. A printed statement names every appeal whose payments are only assumed.
 
 ## Other rules
 The owner has decided these:
@@ -53,7 +54,7 @@ These were chosen here:
 - A certificate states a place and whether it's joint. It's replaced or withdrawn when that becomes untrue, even if the poet keeps the money. Only issuing one costs anything.
 - An appeal's total cost assumes that every repayment that isn't yet written off is collected, and is negative if more comes back than goes out. A write-off is in no appeal's total, but it raises the statement's cost once settled. Nor is a return, which lowers that cost by any protected or forgiven money that came back.
 - `revise` lists protected money only when the appeal changes what that poet is due, and doesn't list forgiven money. So a repayment can be less than Paid less Due. The statement shows both.
-- An appeal that's taken as settled counts in the statement's sums paid and collected.
+- An appeal counts as taken as settled, in a statement's first line and in the refusal of a return, even if it moved no money, or none of that poet's.
 - A payment for a round in which a known poet has nothing outstanding, even one that they never entered, is refused as too large. So is a return for one in which nothing is recorded as paid to them.
 - If a return leaves a poet holding less than nothing, a later `revise` shows that under Paid. It lists what they're owed as compensation if they've missed that round, and otherwise as a top-up, even if they never entered it.
 - A `null` for `payments`, or for the `poet` of `settled`, is the same as leaving it out.

@@ -100,6 +100,11 @@ The message gives both poets' names. If they're one poet, spell them alike, and 
 
 It ends with the academy's totals, which leave out the original prizes. "Spent so far" is what was paid, less what was collected, plus the certificates from all appeals. "Cost once settled" adds what's to pay, and subtracts what's to collect.
 
+An appeal that's taken as settled counts in the sums paid and collected. If there are any, every printed statement begins with one of these lines and a blank line. The JSON has no such warning.
+
+    Payments for appeal 1 are assumed, not recorded.
+    Payments for appeals 1 to 3 are assumed, not recorded.
+
 `--poet NAME` gives one entrant's statement, changed or not, with no other poet and no totals. In JSON, a statement has `poets` and `totals`, and with `--poet` it's just one such poet: `poet`, `rounds`, `to_pay` and `to_collect`.
 
 ## Using the library
@@ -132,7 +137,7 @@ fn main() {
 }
 ```
 
-Each `revise` takes the appeal before it as settled, until `record` has accepted a payment or `track_payments` has been called. The latter is the library's empty list of payments.
+Each `revise` takes the appeal before it as settled, until `record` has accepted a payment or `track_payments` has been called. The latter is the library's empty list of payments. `appeals_assumed` says how many appeals, from the first, were taken as settled, so show it with any statement that you print.
 
 ## What's proved
 
@@ -152,7 +157,7 @@ A poet has an *account* for each round. Their *due* there is the prize that they
 10. **Statements.** Every row adds up as [shown above](#the-statement), and has the true sums for its poet and round. Only rows of zeros are left out, and each poet's sums and the academy's totals are right. A poet is listed exactly when one of their rows shows money paid or collected, or more or less held than is due.
 11. **Real money.** Only money that a poet holds is protected, forgiven or asked for. Nothing is asked for until all that was ever written off for that poet and round is forgiven, and no payment but a return takes money that's protected or forgiven.
 12. **Payments.** A payment is accepted exactly when its poet and round exist, and its amount is above zero and within its limit. The limit is what's outstanding or, for a return, what's been recorded as paid and not yet returned. A payment changes only the accounts that it names, by just that amount, and `settled` leaves nothing outstanding in them. A refused payment changes nothing. Once payments are tracked, nothing else moves money.
-13. **Without payments.** Until payments are tracked, each appeal takes the one before it as settled. Settling an appeal then leaves each poet with their due, plus exactly the part of any overpayment that the policy protects.
+13. **Without payments.** Until payments are tracked, each appeal takes the one before it as settled, and `appeals_assumed` counts exactly those. Settling an appeal then leaves each poet with their due, plus exactly the part of any overpayment that the policy protects.
 14. **Returns.** A return takes just its amount off what one poet has been paid and holds for one round. At that moment it changes no other account, no placing, due or certificate, and no sum collected. It's accepted only if payments are already tracked, so it never changes which appeals are taken as settled. It never takes an original prize or money that was only taken as settled, or raises what's to collect, and if the poet held no more than their due, all of it is to pay again.
 15. **Undoing a payment.** A sum that has just been recorded as `paid` can always be returned, and the statement is then as it was.
 
@@ -170,7 +175,7 @@ The proofs have these limits:
 - **That a return changes no other poet's statement after later appeals,** which is tried on random competitions.
 - **That a first appeal which only disqualifies one poet costs no other poet anything.** A later one can, if it brings back a result that was struck.
 - **Refusing bad records and rulings, reading the file and hearing its appeals and payments in turn,** mostly by example. That includes which appeals without a list are taken as settled. Which names read alike is tried on random spellings, and on Arabic letters and marks one by one. The places that are named for a rising prize table are tried on random tables.
-- **The printed reports,** which are read back for random competitions. The printed statements, the line that says which appeal is covered, the row "Brought forward", the order of columns beside Arabic names, the JSON output and the exit codes are tested by example.
+- **The printed reports,** which are read back for random competitions. The line about assumed payments is tried on random files. The rest of a printed statement, the line that says which appeal is covered, the row "Brought forward", the order of columns beside Arabic names, the JSON output and the exit codes are tested by example.
 
 One appeal on 100,000 poets takes about a second, even if it rules on all of them. Each earlier appeal in the file adds about a quarter of a second at that size. A statement with a payment for each of them takes under a second, or about two if they're spread over 1,000 rounds.
 

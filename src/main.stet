@@ -44,10 +44,14 @@ fn answer(options: Options) -> Text {
       (awards, _) = hear(read_input(file))
       if addressee.poet is some(poet) {
         own = awards.statement_for(poet)
-        if options.as_json { as_json(own) } else { poet_report(own) }
+        if options.as_json { as_json(own) } else { poet_report(own, awards.appeals_assumed) }
       } else {
         whole = awards.statement()
-        if options.as_json { as_json(whole) } else { statement_report(whole) }
+        if options.as_json {
+          as_json(whole)
+        } else {
+          statement_report(whole, awards.appeals_assumed)
+        }
       }
     }
   }

@@ -112,14 +112,23 @@ fn cost_section(cost: Cost, carries_forward: Bool) -> Text {
   section("Cost to the academy", ["Item", "AED"], [:left, :right], rows)
 }
 
-pub fn statement_report(whole: Statement) -> Text {
-  (whole.poets.map(poet_section) + [totals_section(whole.totals)]).join("\n")
+pub fn statement_report(whole: Statement, appeals_assumed: Size) -> Text {
+  sections = whole.poets.map(poet_section) + [totals_section(whole.totals)]
+  assumed_warning(appeals_assumed) + sections.join("\n")
 }
 
 // This is sent to the poet, who might otherwise read "To pay" as their own debt.
-pub fn poet_report(own: PoetStatement) -> Text {
+pub fn poet_report(own: PoetStatement, appeals_assumed: Size) -> Text {
   key = `Amounts are in dirhams. "To pay" is what we owe you, and "To collect" is what you owe us.`
-  "{poet_section(own)}\n{key}\n"
+  "{assumed_warning(appeals_assumed)}{poet_section(own)}\n{key}\n"
+}
+
+fn assumed_warning(appeals: Size) -> Text {
+  match appeals {
+    0 => ""
+    1 => "Payments for appeal 1 are assumed, not recorded.\n\n"
+    else => "Payments for appeals 1 to {appeals} are assumed, not recorded.\n\n"
+  }
 }
 
 const statement_headings: List<Text> = [
