@@ -968,3 +968,30 @@ test "every statement shows only recorded payments, apart from the appeals that 
     }
   })
 }
+
+// Each round has one prize of 1,000 and one entrant, and Rashid is disqualified. The names are
+// written as in JSON.
+fn two_rounds(second_round: Str, second_poet: Str) -> Text {
+  rounds = [open_round("A", [1000], "Rashid 9"), open_round("ROUND", [1000], "POET 9")]
+  case_text(rounds, "keep", [disqualified("Rashid", at_fault: true)])
+    .replace("ROUND", second_round)
+    .replace("POET", second_poet)
+}
+
+test "a control character doesn't make a second poet or round, or a name" with scenarios {
+  advice = "look like one poet, so spell them alike or tell them apart"
+  with_tool(() => {
+    expect_all_to_refuse(two_rounds("B", `Rashid\u007f`), `'Rashid' and 'Rashid\x7f' ` + advice)
+    expect_all_to_refuse(two_rounds("B", `Ra\u0001shid`), `'Rashid' and 'Ra\x01shid' ` + advice)
+    expect_all_to_refuse(two_rounds("B", `Rashid\u009d`), `'Rashid' and 'Rashid\xc2\x9d' ` + advice)
+    expect_all_to_refuse(two_rounds(`A\u007f`, "Rashid"), `there are two rounds named 'A\x7f'`)
+    expect_all_to_refuse(
+      two_rounds("B", `\u001f`),
+      `"competition.rounds[1].entries[0].poet": can't be blank`,
+    )
+    expect_all_to_refuse(
+      two_rounds(`\u001f`, "Rashid"),
+      `"competition.rounds[1].name": can't be blank`,
+    )
+  })
+}
