@@ -1,5 +1,5 @@
 import random { Rng }
-import ./samples { double_spellings, open_round, round_after }
+import ./samples { double_spellings, every_char, open_round, round_after }
 
 fn check_rounds(rounds: List<Round>) { Competition { rounds }.check() }
 
@@ -60,8 +60,7 @@ const letters: List<List<Text>> = [
 
 const spaces: List<Text> = [" ", "  ", "\t", "\u{a0}", "\u{202f}", " \u{200f} "]
 
-const invisibles: Str =
-  "\u{ad}\u{61c}\u{200b}\u{200c}\u{200d}\u{200e}\u{200f}\u{202b}\u{202c}\u{2067}\u{feff}"
+const invisibles: Str = "\u{1}\u{1f}\u{7f}\u{9d}\u{ad}\u{61c}\u{200b}\u{200c}\u{200d}\u{200e}\u{200f}\u{202b}\u{202c}\u{2067}\u{feff}"
 
 fn pick(edit rng: Rng, choices: [Text]) -> Text { choices[rng.below(choices.size)] }
 
@@ -201,6 +200,38 @@ test "of all Arabic letters, only those in the rule stand for one another" {
 
 test "a name with nothing to see is blank" {
   expect Name.of("{each(invisibles.char_list())}{each("", " ", "\u{a0}")}") is none
+}
+
+// This goes by Unicode's own tables, so that no character is overlooked.
+fn is_unseen(c: Char) -> Bool {
+  not c.is_space() and (unicode.category(c) is :control or unicode.is_default_ignorable(c))
+}
+
+test "no unseen character, anywhere in a name, makes a second poet or round" {
+  for c in every_char().filter(is_unseen) {
+    for name in ["{c}Amna", "Am{c}na", "Amna{c}"] {
+      expect are_refused("Amna", name)
+      expect check_rounds([
+        round_for("Amna", "Hind"),
+        round_for(name, "Hind"),
+      ]) fails :repeated_round(_)
+    }
+  }
+}
+
+test "of all characters, only white space and the unseen ones leave a name blank" {
+  for c in every_char() {
+    expect (Name.of("{c}") is none) == (c.is_space() or is_unseen(c))
+  }
+}
+
+test "a control character that's white space still parts the words of a round's name" {
+  name = "Heat 1{each("\t\n\u{b}\u{c}\r\u{85}".char_list())}2"
+  expect check_rounds([
+    round_for("Heat 1 2", "Amna"),
+    round_for(name, "Amna"),
+  ]) fails :repeated_round(_)
+  check_rounds([round_for("Heat 12", "Amna"), round_for(name, "Amna")])
 }
 
 test "every source of a round is checked" {

@@ -49,6 +49,10 @@ pub const double_spellings: List<(Text, Text)> = [
   ("Al-Falasi", "al falasi"),
 ]
 
+pub fn every_char() -> List<Char> {
+  List.filled_by(0x110000, code => u32(code)).filter_map(code => Char.of(code))
+}
+
 pub fn corrected(round: Str, poet: Str, score: Score) -> Ruling {
   :correct_score(Correction { round, poet, score })
 }
