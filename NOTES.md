@@ -59,6 +59,6 @@ These were chosen here:
 - If a return leaves a poet holding less than nothing, a later `revise` shows that under Paid. It lists what they're owed as compensation if they've missed that round, and otherwise as a top-up, even if they never entered it.
 - A `null` for `payments`, or for the `poet` of `settled`, is the same as leaving it out.
 - A payment that can't be read at all, such as one with three decimals or with more than about 9 × 10¹⁶ dirhams, is refused like any other malformed field. That message counts from 0, as in `appeals[0].payments[4].amount`.
-- A name with nothing to see is blank.
+- A control character in a name that's accepted is printed as �.
 - One appeal can't correct the same entry twice. A later appeal can correct it again.
 - In a printed table, a round's name that isn't in plain Latin letters has an invisible left-to-right mark on each side, if the row could otherwise be shown backward. JSON has the names as they were written.

@@ -88,7 +88,12 @@ Two rounds' names read alike if they differ only in case, the kind or number of 
 - ٱ for ا, ى or ی for ي, ک for ك, or ة for ه.
 - Spaces or hyphens (U+002D, U+2010, U+2011), present or absent.
 
-The message gives both poets' names. If they're one poet, spell them alike, and if they're two, add a family name. **Any other spellings, such as Mohammed and Muhammad, are two poets,** and a ruling on one doesn't reach the other.
+These characters are *invisible*, and no others. A name with only these and white space is refused as blank.
+
+- Every control character that isn't white space: U+0000 to U+0008, U+000E to U+001F, and U+007F to U+009F except U+0085.
+- Unicode's default ignorable characters, which include the soft hyphen, the zero-width characters and the direction marks: U+00AD, U+034F, U+061C, U+115F, U+1160, U+17B4, U+17B5, U+180B to U+180F, U+200B to U+200F, U+202A to U+202E, U+2060 to U+206F, U+3164, U+FE00 to U+FE0F, U+FEFF, U+FFA0, U+FFF0 to U+FFF8, U+1BCA0 to U+1BCA3, U+1D173 to U+1D17A, and U+E0000 to U+E0FFF.
+
+When two poets' names read alike, the message gives both. If they're one poet, spell them alike, and if they're two, add a family name. **Any other spellings, such as Mohammed and Muhammad, are two poets,** and a ruling on one doesn't reach the other.
 
 ## The statement
 
@@ -152,7 +157,7 @@ A poet has an *account* for each round. Their *due* there is the prize that they
 5. **Missed rounds.** Those who qualify are exactly those who make the cut in any round in `from`. If one of them didn't qualify at the time and didn't enter, the appeal that earns them the place names them once, and lists what they don't already hold of the compensation. While they keep the place, later appeals don't name them again, and list only what's still unpaid.
 6. **Changes.** An appeal lists exactly the standings, certificates and unawarded sums that it changes, and the poets who no longer qualify. It changes what a poet will hold once settled only if what they're due changes or one of its rulings blames them. A refused appeal changes nothing.
 7. **Cost.** The total is the change in what all of the poets will hold once settled, plus the price of the certificates issued. It also equals the listed top-ups, compensation and certificates, less the listed repayments and what was brought forward, and each of those four subtotals is the sum of its own lines.
-8. **Names.** Every poet's name is compared with every other, in the same round and in all the rest, and two spellings that the comparison finds alike are refused. Which spellings it finds alike is only tested, and it's known to miss [control characters](REVIEWS.md). Spellings that it lets through count as different poets in all of these rules.
+8. **Names.** Every poet's name is compared with every other, in the same round and in all the rest, and two spellings that the comparison finds alike are refused. Which spellings it finds alike is only tested. Spellings that it lets through count as different poets in all of these rules.
 9. **Prize order.** No prize in a table is larger than one above it, and a poet with a better place never wins a smaller prize in that round, even with ties and odd fils. Money that the policy protects isn't counted as a prize.
 10. **Statements.** Every row adds up as [shown above](#the-statement), and has the true sums for its poet and round. Only rows of zeros are left out, and each poet's sums and the academy's totals are right. A poet is listed exactly when one of their rows shows money paid or collected, or more or less held than is due.
 11. **Real money.** Only money that a poet holds is protected, forgiven or asked for. Nothing is asked for until all that was ever written off for that poet and round is forgiven, and no payment but a return takes money that's protected or forgiven.
@@ -174,7 +179,7 @@ The proofs have these limits:
 - **The order of the poets in a statement,** which is compared with the same model, and that the cost once settled is the sum of the appeals' totals and the write-offs, less any protected or forgiven money that was returned.
 - **That a return changes no other poet's statement after later appeals,** which is tried on random competitions.
 - **That a first appeal which only disqualifies one poet costs no other poet anything.** A later one can, if it brings back a result that was struck.
-- **Refusing bad records and rulings, reading the file and hearing its appeals and payments in turn,** mostly by example. That includes which appeals without a list are taken as settled. Which names read alike is tried on random spellings, and on Arabic letters and marks one by one. The places that are named for a rising prize table are tried on random tables.
+- **Refusing bad records and rulings, reading the file and hearing its appeals and payments in turn,** mostly by example. That includes which appeals without a list are taken as settled. Which names read alike is tried on random spellings, and on invisible characters and Arabic letters and marks one by one. The places that are named for a rising prize table are tried on random tables.
 - **The printed reports,** which are read back for random competitions. The line about assumed payments is tried on random files. The rest of a printed statement, the line that says which appeal is covered, the row "Brought forward", the order of columns beside Arabic names, the JSON output and the exit codes are tested by example.
 
 One appeal on 100,000 poets takes about a second, even if it rules on all of them. Each earlier appeal in the file adds about a quarter of a second at that size. A statement with a payment for each of them takes under a second, or about two if they're spread over 1,000 rounds.

@@ -7,7 +7,13 @@ import ./ranking { Score }
 
 pub type Name = Text where it.chars.any(is_visible), "can't be blank"
 
-fn is_visible(c: Char) -> Bool { not c.is_space() and not unicode.is_default_ignorable(c) }
+fn is_visible(c: Char) -> Bool { not c.is_space() and not is_invisible(c) }
+
+// White space isn't counted, since it parts the words of a name.
+fn is_invisible(c: Char) -> Bool {
+  is_control = c is '\u{0}'..='\u{1f}' | '\u{7f}'..='\u{9f}'
+  (is_control and not c.is_space()) or unicode.is_default_ignorable(c)
+}
 
 // The rounds are in the order that they were held.
 pub data Competition is Json { rounds: List<Round> }
@@ -166,7 +172,7 @@ const tatweel: Char = '\u{640}'  // This stroke only draws an Arabic word out.
 fn round_key(name: Str) -> Text {
   var letters = ""
   for c in unicode.nfkd(name).chars {
-    if c != tatweel and not unicode.is_default_ignorable(c) { letters.push_char(c) }
+    if c != tatweel and not is_invisible(c) { letters.push_char(c) }
   }
 
   unicode.name_key(unicode.words(letters).join(" "))

@@ -225,6 +225,34 @@ test "of all characters, only white space and the unseen ones leave a name blank
   }
 }
 
+test "the invisible characters are just those that README.md lists" {
+  ranges = [
+    (0x0, 0x8),
+    (0xe, 0x1f),
+    (0x7f, 0x84),
+    (0x86, 0x9f),
+    (0xad, 0xad),
+    (0x34f, 0x34f),
+    (0x61c, 0x61c),
+    (0x115f, 0x1160),
+    (0x17b4, 0x17b5),
+    (0x180b, 0x180f),
+    (0x200b, 0x200f),
+    (0x202a, 0x202e),
+    (0x2060, 0x206f),
+    (0x3164, 0x3164),
+    (0xfe00, 0xfe0f),
+    (0xfeff, 0xfeff),
+    (0xffa0, 0xffa0),
+    (0xfff0, 0xfff8),
+    (0x1bca0, 0x1bca3),
+    (0x1d173, 0x1d17a),
+    (0xe0000, 0xe0fff),
+  ]
+  expect every_char().filter(is_invisible)
+    == ranges.flat_map(((first, last)) => chars_in(first, last))
+}
+
 test "a control character that's white space still parts the words of a round's name" {
   name = "Heat 1{each("\t\n\u{b}\u{c}\r\u{85}".char_list())}2"
   expect check_rounds([
