@@ -995,3 +995,44 @@ test "a control character doesn't make a second poet or round, or a name" with s
     )
   })
 }
+
+const hamad: Str = "\u{202b}حمد\u{202c}"
+
+const maryam: Str = "مريم\u{200f}"
+
+// A final whose two poets' names were pasted in with direction marks.
+fn pasted_final(rulings: List<Ruling> = []) -> Text {
+  case_text([open_round("Final", [1000, 500], "{hamad} 9, {maryam} 8")], "keep", rulings)
+}
+
+test "a name is printed without its direction marks, but JSON keeps them" with scenarios {
+  with_tool(() => {
+    expect rows_under(run_command("standings -", input: pasted_final()).stdout, "Final")
+      == ["1st 9 1,000.00 حمد", "2nd 8 500.00 مريم"]
+    written = json.parse(run_command("standings - --json", input: pasted_final()).stdout)
+    expect written.root().item(0).at("standings").item(0).at("poet").json() == json.encode(hamad)
+  })
+}
+
+test "--poet takes a name with or without its direction marks" with scenarios {
+  (exact, printed) = each((hamad, "حمد"), (maryam, "مريم"))
+  name = each(exact, printed, "\u{200e}{printed}")
+  with_tool(() => {
+    expect run_command("statement - --poet {name}", input: pasted_final()).stdout
+      .starts_with("{printed}\n")
+    own = run_command("statement - --poet {name} --json", input: pasted_final()).stdout
+    expect json.parse(own).at("poet").json() == json.encode(exact)
+  })
+}
+
+test "a ruling needs a name's direction marks, and the refusal spells them out" with scenarios {
+  with_tool(() => {
+    expect_all_to_refuse(
+      pasted_final([disqualified("مريم", at_fault: true)]),
+      `appeal 1: 'مريم' didn't enter any round. Did you mean 'مريم\u200f'?`,
+    )
+
+    report = run_command("revise -", input: pasted_final([disqualified(maryam, true)])).stdout
+    expect rows_under(report, "Repayments") == ["Final 500.00 0.00 500.00 مريم"]
+  })
+}
