@@ -1,5 +1,5 @@
 // These tests run the real main on a simulated machine.
-import random
+import random { Rng }
 import server/scenarios { CommandResult, run_command, start_command }
 import ./awards { Awards }
 import ./competition { Competition, Round }
@@ -7,8 +7,8 @@ import ./generated { random_competition, random_rulings }
 import ./ranking { Score }
 import ./rulings { Ruling }
 import ./samples {
-  corrected, disqualified, double_spellings, nabati_and_fusha, open_round, paid, returned,
-  rows_under, settled,
+  collected, corrected, disqualified, double_spellings, ineligible, nabati_and_fusha, open_round,
+  paid, returned, rows_under, settled, written_off,
 }
 import ./transactions { Transaction }
 
@@ -1034,5 +1034,71 @@ test "a ruling needs a name's direction marks, and the refusal spells them out" 
 
     report = run_command("revise -", input: pasted_final([disqualified(maryam, true)])).stdout
     expect rows_under(report, "Repayments") == ["Final 500.00 0.00 500.00 مريم"]
+  })
+}
+
+const direction_marks: Str =
+  "\u{61c}\u{200e}\u{200f}\u{202a}\u{202b}\u{202c}\u{202d}\u{202e}\u{2066}\u{2067}\u{2068}\u{2069}"
+
+// Puts one or more of the extra characters anywhere in a name.
+fn sprinkled(edit rng: Rng, name: Str, extras: Str) -> Text {
+  var chars = name.char_list()
+  for _ in 0..1 + rng.below(3) {
+    extra = rng.choice(extras.char_list()) else panic("there are some")
+    chars.insert(rng.below(chars.size + 1), extra)
+  }
+
+  chars.map(c => "{c}").join("")
+}
+
+test "direction marks in names change nothing that's printed" with scenarios {
+  var rng = random.new(each(0..25))
+  (heat, final, poet) = each(("Heat", "Final", "Khalid"), ("التصفيات", "النهائي", "خالد"))
+  var plain = Text(sample), marked = Text(sample)
+  for (original, name) in [("Heat", heat), ("Final", final), ("Khalid", poet)] {
+    plain = plain.replace(original, name)
+    marked = marked.replace(original, sprinkled(edit rng, name, direction_marks))
+  }
+
+  with_tool(() => {
+    for command in ["revise -", "standings -", "statement -", "statement - --poet {poet}"] {
+      expect run_command(command, input: marked)
+        == CommandResult { stdout: run_command(command, input: plain).stdout }
+    }
+  })
+}
+
+// Appeals that follow the sample's, with each way to name a poet and a round.
+fn appeals_that_name(round: Str, poet: Str) -> List<Text> {
+  [
+    appeal([corrected(round, poet, 1)]),
+    appeal([ineligible(round, poet, at_fault: true)]),
+    appeal([disqualified(poet, at_fault: true)]),
+    appeal([], [paid(round, poet, 1)]),
+    appeal([], [settled(poet)]),
+    appeal([], [settled(), returned(round, poet, 1)]),
+    appeal([disqualified(poet, true)], [collected(round, poet, 1)]),
+    appeal([disqualified(poet, true)], [written_off(round, poet, 1)]),
+  ]
+}
+
+test "a name that's refused for what can't be seen is given as it has to be typed" with scenarios {
+  var rng = random.new(each(0..20))
+  name = each("Khalid", "Final")
+  unseen = "{direction_marks}\u{0}\u{1b}\u{7f}\u{9d}\u{ad}\u{200b}\u{feff}\u{1d173}\u{e0100}"
+  exact =
+    sprinkled(edit rng, name, unseen) + "{rng.choice(["", "\t", "\u{a0}", "\u{2028}"]) else ""}"
+  with_tool(() => {
+    for misspelled in appeals_that_name("Final", "Khalid") {
+      if not misspelled.contains(name) { continue }
+      start = paid_sample([]).replace(json.encode(name), json.encode(exact))
+      refusal = run_command("revise -", input: followed_by(start, [misspelled]))
+      expect refusal.exit_code == 1 and refusal.stderr.is_ascii()
+      (_, some(typed)) = refusal.stderr.trim_suffix("'?\n").cut_text("Did you mean '")
+        else panic("it gives no spelling: {refusal.stderr}")
+      expect run_command("revise -", input: followed_by(start, [
+        misspelled.replace(name, typed),
+      ])).exit_code == 0
+    }
   })
 }
