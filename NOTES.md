@@ -61,4 +61,5 @@ These were chosen here:
 - A payment that can't be read at all, such as one with three decimals or with more than about 9 × 10¹⁶ dirhams, is refused like any other malformed field. That message counts from 0, as in `appeals[0].payments[4].amount`.
 - A control character in a name that's accepted is printed as �.
 - One appeal can't correct the same entry twice. A later appeal can correct it again.
-- In a printed table, a round's name that isn't in plain Latin letters has an invisible left-to-right mark on each side, if the row could otherwise be shown backward. JSON has the names as they were written.
+- In a printed table, a round's name that isn't in plain Latin letters has an invisible left-to-right mark on each side, if the row could otherwise be shown backward.
+- A message that offers a spelling writes both names as JSON would, and also escapes any white space but a plain space. Other messages show a control character or a direction mark as its bytes, such as `\x7f`.

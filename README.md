@@ -80,7 +80,11 @@ List a return when the money comes back, even if the transfer was made under an 
 
 ### Names
 
-Poets are told apart by name, and so are rounds. Names are never merged: they're printed as written, and a ruling needs the exact spelling. So a file is refused if two names read alike.
+Poets are told apart by name, and so are rounds. Names are never merged, and a ruling or a payment needs the exact spelling. So a file is refused if two names read alike.
+
+Reports print a name without its direction marks (U+061C, U+200E, U+200F, U+202A to U+202E and U+2066 to U+2069), and `--poet` ignores those marks. JSON has names as they were written. If an unknown poet's or round's name reads like one in the records, the message gives that one as you'd type it in the file, with `\u` escapes for invisible characters:
+
+    reaward: appeal 1: 'مريم' didn't enter any round. Did you mean 'مريم\u200f'?
 
 Two rounds' names read alike if they differ only in case, the kind or number of spaces, invisible characters, tatweel or Unicode form. Two poets' names read alike if they differ only in any mix of those and these:
 
@@ -180,7 +184,7 @@ The proofs have these limits:
 - **That a return changes no other poet's statement after later appeals,** which is tried on random competitions.
 - **That a first appeal which only disqualifies one poet costs no other poet anything.** A later one can, if it brings back a result that was struck.
 - **Refusing bad records and rulings, reading the file and hearing its appeals and payments in turn,** mostly by example. That includes which appeals without a list are taken as settled. Which names read alike is tried on random spellings, and on invisible characters and Arabic letters and marks one by one. The places that are named for a rising prize table are tried on random tables.
-- **The printed reports,** which are read back for random competitions. The line about assumed payments is tried on random files. The rest of a printed statement, the line that says which appeal is covered, the row "Brought forward", the order of columns beside Arabic names, the JSON output and the exit codes are tested by example.
+- **The printed reports,** which are read back for random competitions. The line about assumed payments is tried on random files. Leaving out direction marks, finding a poet by a printed name and offering the exact spelling are tried on random names. The rest of a printed statement, the line that says which appeal is covered, the row "Brought forward", the order of columns beside Arabic names, the JSON output and the exit codes are tested by example.
 
 One appeal on 100,000 poets takes about a second, even if it rules on all of them. Each earlier appeal in the file adds about a quarter of a second at that size. A statement with a payment for each of them takes under a second, or about two if they're spread over 1,000 rounds.
 

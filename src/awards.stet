@@ -3,7 +3,7 @@ part awards_rules, lemmas/awards
 
 import ./account { Account, Movement }
 import ./book { Book, describes }
-import ./competition { Competition, Round }
+import ./competition { Competition, Round, poet_alike, round_alike }
 import ./judging_rules {
   Merit, counts, is_better, is_judged_rightly, is_qualified_rightly, is_right_place, is_right_share,
   merit, pays_whole_pools, stands_rightly,
@@ -398,8 +398,11 @@ fn Awards.record_sum(edit self, movement: Movement, sum: Sum) fails Problem {
   claim every i in 0..@books.size { @books[i].ledger.has_poets_of((old @books)[i].ledger) }
 
   at = @competition.rounds.find_where(round => round.name == sum.round)
-    else fail :unknown_round(sum.round)
-  if not @poets.has(sum.poet) { fail :unknown_poet(sum.poet) }
+    else fail :unknown_round(sum.round, round_alike(@competition.rounds, sum.round))
+  if not @poets.has(sum.poet) {
+    fail :unknown_poet(sum.poet, poet_alike(@competition.rounds, sum.poet))
+  }
+
   @books[at].record(movement, sum, any_assumed: @appeals_assumed > 0)
   @is_tracking = true  // This can't wait, since only tracked awards may have anything on record.
 }
@@ -412,7 +415,10 @@ fn Awards.settle(edit self, poet: Text) fails Problem {
     every i in 0..@books.size { @books[i].settles((old @books)[i], poet, is_assumed: false) }
   }
 
-  if not @poets.has(poet) { fail :unknown_poet(poet) }
+  if not @poets.has(poet) {
+    fail :unknown_poet(poet, poet_alike(@competition.rounds, poet))
+  }
+
   for at in 0..@books.size {
     invariant @books.size == @results.size
     invariant every i in 0..at { @books[i].settles((old @books)[i], poet, is_assumed: false) }
@@ -469,6 +475,9 @@ pub fn Awards.statement_for(self, poet: Text) -> PoetStatement fails Problem {
     every line in result.rounds { line.adds_up() }
   }
 
-  if not @poets.has(poet) { fail :unknown_poet(poet) }
+  if not @poets.has(poet) {
+    fail :unknown_poet(poet, poet_alike(@competition.rounds, poet))
+  }
+
   PoetStatement.new(poet, @books)
 }

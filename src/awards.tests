@@ -173,7 +173,7 @@ test "an appeal with a bad ruling changes nothing" {
   expect awards.revise([
     disqualified("Amna", true),
     corrected("Final", "Dana", 99),
-  ]) fails :never_entered("Final", "Dana")
+  ]) fails :never_entered("Final", "Dana", none)
   expect awards.revise([]) == Revision {}
 }
 
@@ -303,9 +303,10 @@ test "a disqualification reaches every round that has the poet's name" {
 test "a ruling needs the poet's exact spelling" {
   (name, other) = each(double_spellings)
   var awards = awards_for(nabati_and_fusha(name, name))
-  expect awards.revise([disqualified(other, true)]) fails :unknown_poet(_)
-  expect awards.revise([ineligible("Fusha", other, true)]) fails :never_entered("Fusha", _)
-  expect awards.revise([corrected("Fusha", other, 1)]) fails :never_entered("Fusha", _)
+  expect awards.revise([disqualified(other, true)]) fails :unknown_poet(_, some(exact))
+    and exact == name
+  expect awards.revise([ineligible("Fusha", other, true)]) fails :never_entered("Fusha", _, some(_))
+  expect awards.revise([corrected("Fusha", other, 1)]) fails :never_entered("Fusha", _, some(_))
 }
 
 test "places can have equal prizes, or a prize of zero" {
@@ -342,7 +343,7 @@ test "an unpaid top-up or compensation lapses, and isn't protected" {
 test "a refused appeal doesn't settle the one before it" {
   var awards = awards_for(heat_and_final())
   _ = awards.revise([corrected("Heat", "Dana", 85)])
-  expect awards.revise([disqualified("Nobody", at_fault: true)]) fails :unknown_poet(_)
+  expect awards.revise([disqualified("Nobody", at_fault: true)]) fails :unknown_poet(_, none)
   awards.track_payments()
   expect awards.revise([]).cost.brought_forward == 175
 }
@@ -370,8 +371,11 @@ test "a refused payment changes nothing, not even whether payments are tracked" 
     and nothing == 0
   expect awards.record(collected("Final", "Amna", 1)) fails :more_than_outstanding(:collect, _, _)
   expect awards.record(written_off("Final", "Badr", each(0, -1))) fails :not_above_zero(_)
-  expect awards.record(paid("Semi", "Amna", 1)) fails :unknown_round("Semi")
-  expect awards.record(each(paid("Final", "Anna", 1), settled("Anna"))) fails :unknown_poet("Anna")
+  expect awards.record(paid("Semi", "Amna", 1)) fails :unknown_round("Semi", none)
+  expect awards.record(each(paid("Final", "Anna", 1), settled("Anna"))) fails :unknown_poet(
+    "Anna",
+    none,
+  )
   expect awards.books == before and awards.revise([]) == Revision {}
 }
 

@@ -4,10 +4,11 @@ import unicode
 import ./money { Amount }
 import ./problems { Problem }
 import ./ranking { Score }
+import ./spelling { without_direction_marks }
 
 pub type Name = Text where it.chars.any(is_visible), "can't be blank"
 
-fn is_visible(c: Char) -> Bool { not c.is_space() and not is_invisible(c) }
+pub fn is_visible(c: Char) -> Bool { not c.is_space() and not is_invisible(c) }
 
 // White space isn't counted, since it parts the words of a name.
 fn is_invisible(c: Char) -> Bool {
@@ -82,6 +83,34 @@ pub fn Competition.poets(self) -> Set<Text> {
   }
 
   poets
+}
+
+// Returns the entrant whose name is the same as this one, apart from any direction marks.
+pub fn Competition.poet_printed_as(self, name: Str) -> Text? {
+  printed = without_direction_marks(name)
+  first_poet_where(@rounds, poet => without_direction_marks(poet) == printed)
+}
+
+// Returns the entrant whose name reads like this one, but is spelled another way.
+pub fn poet_alike(rounds: [Round], name: Str) -> Text? {
+  key = poet_key(name)
+  first_poet_where(rounds, poet => poet != name and poet_key(poet) == key)
+}
+
+// Does the same for a round.
+pub fn round_alike(rounds: [Round], name: Str) -> Text? {
+  key = round_key(name)
+  Text((try rounds.first_where(round => round.name != name and round_key(round.name) == key)).name)
+}
+
+fn first_poet_where(rounds: [Round], matches: fn(Str) -> Bool) -> Text? {
+  for round in rounds {
+    if round.entries.first_where(entry => matches(entry.poet)) is some(found) {
+      return Text(found.poet)
+    }
+  }
+
+  none
 }
 
 pub spec fn Competition.has_entrant(self, poet: Text) -> Bool {

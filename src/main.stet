@@ -42,8 +42,8 @@ fn answer(options: Options) -> Text {
     }
     :statement(file, addressee) => {
       (awards, _) = hear(read_input(file))
-      if addressee.poet is some(poet) {
-        own = awards.statement_for(poet)
+      if addressee.poet is some(name) {
+        own = awards.statement_for(awards.competition.poet_printed_as(name) else name)
         if options.as_json { as_json(own) } else { poet_report(own, awards.appeals_assumed) }
       } else {
         whole = awards.statement()

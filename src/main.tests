@@ -1102,3 +1102,12 @@ test "a name that's refused for what can't be seen is given as it has to be type
     }
   })
 }
+
+test "--poet overlooks only direction marks, and offers any other spelling" with scenarios {
+  with_tool(() => {
+    expect run_command("statement - --poet مريـم", input: pasted_final()) == CommandResult {
+      exit_code: 1,
+      stderr: `reaward: 'مريـم' didn't enter any round. Did you mean 'مريم\u200f'?` + "\n",
+    }
+  })
+}

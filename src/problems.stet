@@ -1,6 +1,7 @@
 // The reasons why a competition's records, an appeal's rulings or a payment are refused.
 import ./account { Movement }
 import ./money { Aed, dirhams }
+import ./spelling { as_typed }
 import ./transactions { Sum }
 
 pub type Problem =
@@ -12,9 +13,9 @@ pub type Problem =
   | missing_mark(round: Text, poet: Text, mark: Text)
   | unknown_mark(round: Text, poet: Text, mark: Text)
   | never_qualified(round: Text, poet: Text)
-  | unknown_round(round: Text)
-  | unknown_poet(poet: Text)
-  | never_entered(round: Text, poet: Text)
+  | unknown_round(round: Text, alike: Text?)  // A name in the records may read like the one given.
+  | unknown_poet(poet: Text, alike: Text?)
+  | never_entered(round: Text, poet: Text, alike: Text?)
   | corrected_twice(round: Text, poet: Text)
   | not_above_zero(amount: Aed)
   | more_than_outstanding(Movement, Sum, outstanding: Aed)
@@ -36,10 +37,15 @@ pub Problem is Shown {
         "'{poet}' has a mark for '{mark}', which isn't a tie-break in '{round}'"
       :never_qualified(round, poet) =>
         "'{poet}' entered '{round}' without qualifying, so check the scores or mark a wild card"
-      :unknown_round(round) => "there's no round named '{round}'"
-      :unknown_poet(poet) => "'{poet}' didn't enter any round"
-      :never_entered(round, poet) =>
-        "'{poet}' never entered '{round}', so there's no entry to rule on"
+      :unknown_round(round, alike) =>
+        not_found(round, alike, name => "there's no round named '{name}'")
+      :unknown_poet(poet, alike) =>
+        not_found(poet, alike, name => "'{name}' didn't enter any round")
+      :never_entered(round, poet, alike) => not_found(
+        poet,
+        alike,
+        name => "'{name}' never entered '{round}', so there's no entry to rule on",
+      )
       :corrected_twice(round, poet) => "the score of '{poet}' in '{round}' is corrected twice"
       :not_above_zero(amount) => "the amount is {dirhams(amount)}, but must be above zero"
       :more_than_outstanding(movement, sum, outstanding) => {
@@ -56,4 +62,10 @@ pub Problem is Shown {
       }
     }
   }
+}
+
+// Both spellings are escaped, since either may have the characters that can't be seen.
+fn not_found(name: Str, alike: Text?, reason: fn(Str) -> Text) -> Text {
+  exact = alike else return reason(name)
+  "{reason(as_typed(name))}. Did you mean '{as_typed(exact)}'?"
 }

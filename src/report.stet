@@ -7,6 +7,7 @@ import ./money { dirhams }
 import ./ranking { Score }
 import ./results { Outcome, RoundResult }
 import ./revision { Cost, Entitlement, Move, Revision, Unawarded }
+import ./spelling { without_direction_marks }
 import ./statement { PoetStatement, Statement, Totals }
 
 pub fn standings_report(results: [RoundResult]) -> Text { results.map(round_section).join("\n") }
@@ -178,8 +179,15 @@ fn section(
 ) -> Text {
   if rows.is_empty() { return "" }
 
-  cells = [headings] + rows
-  var text = "{printable(title)}\n"
+  // A table would show most direction marks as broken characters.
+  var cells = [headings] + rows
+  for edit row in cells {
+    for edit cell in row {
+      if not cell.bytes.is_ascii() { cell = without_direction_marks(cell) }
+    }
+  }
+
+  var text = "{printable(without_direction_marks(title))}\n"
   for at, line in unicode.format_table(cells, alignments).lines() {
     text.add("  {left_to_right(line, first_cell: cells[at][0])}\n")
   }
@@ -187,7 +195,7 @@ fn section(
   text
 }
 
-// Returns the text as a table prints it, with no control characters or direction marks.
+// Returns the text as a table prints it, with no control characters.
 fn printable(text: Text) -> Text { unicode.format_table([[text]], []).trim_end() }
 
 const left_to_right_mark: Str = "\u{200e}"

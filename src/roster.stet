@@ -1,5 +1,5 @@
 // Finds the entry that a ruling names, without searching through a round's entries each time.
-import ./competition { Competition, Entry, Round }
+import ./competition { Competition, Entry, Round, poet_alike, round_alike }
 import ./problems { Problem }
 
 // For each round, `numbers` says where each poet comes in its entries.
@@ -40,8 +40,10 @@ pub fn Roster.find_entry(self, round_name: Str, poet: Str) -> (read Round, read 
     }
   }
 
-  at = @rounds.find_where(round => round.name == round_name) else fail :unknown_round(round_name)
-  number = @numbers[at].get(poet) else fail :never_entered(round_name, poet)
+  at = @rounds.find_where(round => round.name == round_name)
+    else fail :unknown_round(round_name, round_alike(@rounds, round_name))
+  number =
+    @numbers[at].get(poet) else fail :never_entered(round_name, poet, poet_alike(@rounds, poet))
   (@rounds[at], @rounds[at].entries[number])
 }
 

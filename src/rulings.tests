@@ -39,13 +39,17 @@ test "only a ruling that finds fault blames a poet" {
 }
 
 test "a ruling can't give a score for a round that the poet never entered" {
-  expect findings_of([corrected("Final", "Dana", 9)]) fails :never_entered("Final", "Dana")
+  expect findings_of([corrected("Final", "Dana", 9)]) fails :never_entered("Final", "Dana", none)
 }
 
 test "a ruling has to name something that exists" {
-  expect findings_of([ineligible("Final", "Dana", true)]) fails :never_entered("Final", "Dana")
-  expect findings_of([corrected("Semi", "Amna", 9)]) fails :unknown_round("Semi")
-  expect findings_of([disqualified("Zayed", true)]) fails :unknown_poet("Zayed")
+  expect findings_of([ineligible("Final", "Dana", true)]) fails :never_entered(
+    "Final",
+    "Dana",
+    none,
+  )
+  expect findings_of([corrected("Semi", "Amna", 9)]) fails :unknown_round("Semi", none)
+  expect findings_of([disqualified("Zayed", true)]) fails :unknown_poet("Zayed", none)
   expect findings_of([mark_corrected("volume", 1)]) fails :unknown_mark("Heat", "Amna", "volume")
 }
 

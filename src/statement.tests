@@ -36,7 +36,7 @@ fn expect_to_match(awards: Awards, model: Model) {
     if model.has_poet(poet) {
       expect awards.statement_for(poet).words() == model.statement_for(poet)
     } else {
-      expect awards.statement_for(poet) fails :unknown_poet(_)
+      expect awards.statement_for(poet) fails :unknown_poet(_, none)
     }
   }
 }
