@@ -10,7 +10,7 @@
 2. Nobody gets a score, a place or a prize in a round that they never entered.
 3. Tied poets share the prizes for the places that they occupy, and every dirham is accounted for.
 4. Nobody is placed below a poet with a worse result, and once everything is settled, nobody has less than they're due.
-5. A poet who should have advanced is named and compensated, once.
+5. A poet who should have advanced is named and compensated, once for each round whose cut they make.
 6. Nothing moves unless a ruling or a payment makes it move.
 7. An appeal's total cost is exactly what it adds to the money that leaves the academy, less what it adds to the money that comes back. What was brought forward isn't counted again.
 8. Records in which two poets' names read alike, by the rule in README.md, are never accepted.
@@ -27,6 +27,7 @@
 The owner has decided these:
 - The academy's policy says whether an innocent poet keeps a later round's result after losing the place that let them in. There's no default.
 - Compensation covers only the round that the poet had earned a place in. A result that stands can earn it for the next round.
+- Each round is taken as open to everyone who makes its cut, even with split semifinals or byes.
 - Each round is settled by itself, so protected money isn't set against a top-up from another.
 - Fault belongs to the poet. Once a ruling blames them, the policy protects them in no round, though they keep the prizes that their valid entries still earn.
 - What was paid at the competition is exactly what the original scores, tie rules and prize table give. Certificates are taken as issued.

@@ -27,6 +27,11 @@ Start from [samples/nabati.json](samples/nabati.json). Amounts are dirhams, from
 | `certificates`? | How many places get a certificate. By default, it's as many as there are prizes. |
 | `qualifying`? | For a later round. `from` lists earlier rounds, each as a `round` and how many `places` go through. `tie_at_cut` is `"all_advance"` or `"none_advance"`. `compensation` is paid to each poet who was wrongly left out. |
 
+**Each round is taken as open to everyone who makes its cut,** since the records can't say otherwise.
+
+- If one heat's qualifiers are split between two semifinals, a poet who was wrongly left out is named and compensated for both. So put the compensation on just one of them, and give the other 0. The poet is still named for both, but is paid once.
+- Byes need checking by hand. A poet can be compensated for a playoff that a bye would have skipped. One who loses a bye is taken to have stayed away from the playoff, and isn't named or compensated.
+
 **`policy`** says how poets who did nothing wrong are treated. A poet at fault gets neither protection.
 
 | Field | Meaning |
@@ -172,6 +177,7 @@ A poet has an *account* for each round. Their *due* there is the prize that they
 
 The proofs have these limits:
 
+- **Missed rounds are counted one by one,** so split semifinals and byes need [the care described above](#the-case-file).
 - **The first payment recorded can change what other poets are shown as owed later.** It starts tracking, so the appeal that it's listed under is no longer taken as settled when the next one comes. If that appeal was really paid, list `settled` too, or its sums will be listed as still outstanding.
 - **What a poet "holds" is what the records say.** That includes the payments and repayments of any appeal that was taken as settled, whether or not they were made.
 - **They cover the library's answers,** and not reading the file or printing the reports. Nor do they show that valid records and rulings are accepted, or that a call can't panic.

@@ -2,8 +2,9 @@
 import random { Rng }
 import server/scenarios { CommandResult, run_command, start_command }
 import ./awards { Awards }
-import ./competition { Competition, Round }
+import ./competition { Competition, Qualifying, Round, Source }
 import ./generated { random_competition, random_rulings }
+import ./money { Amount }
 import ./ranking { Score }
 import ./rulings { Ruling }
 import ./samples {
@@ -1109,5 +1110,30 @@ test "--poet overlooks only direction marks, and offers any other spelling" with
       exit_code: 1,
       stderr: `reaward: 'مريـم' didn't enter any round. Did you mean 'مريم\u200f'?` + "\n",
     }
+  })
+}
+
+test "each semifinal that a poet makes the cut for compensates them, unless it's set to nothing"
+    with scenarios {
+  (second_compensation, total): (Amount, Str) = each((5000, "10,000.00"), (0, "5,000.00"))
+  var rounds: List<Round> = [
+    open_round("Heat", [], "A 9, B 8, C 7, D 6, E 5"),
+    open_round("First", [], "A 9, C 8"),
+    open_round("Second", [], "B 9, D 8"),
+  ]
+  top_four = Qualifying {
+    from: [Source { round: "Heat", places: 4 }],
+    tie_at_cut: :all_advance,
+    compensation: 5000,
+  }
+
+  rounds[1].qualifying = top_four
+  rounds[2].qualifying = Qualifying { ..top_four, compensation: second_compensation }
+
+  file = case_text(rounds, "keep", [corrected("Heat", "E", 6.5)])
+  with_tool(() => {
+    report = run_command("revise -", input: file).stdout
+    expect rows_under(report, "Should have advanced") == ["First E", "Second E"]
+    expect cost_rows(report)[1] == "Compensation {total}"
   })
 }
