@@ -1,9 +1,7 @@
 # Notes
 
 ## Open questions
-1. Should a returned transfer be paid again in full if a later appeal has lowered the poet's due? The ticket says that it "is to pay again", but rule 11 protects only money that's really held. So for now only what they then lack of their due is to pay.
-2. Should a transfer be returnable once the poet has repaid it? For now it is, since the ticket's limit is what was paid. "Holds" can then be below zero, and what they repaid but never received is to pay.
-3. Should a write-off lapse if the money that it forgave is returned? For now it's remembered, like any other, so it can forgive a later debt in that round.
+1. Should characters such as U+2800 (a blank Braille cell) and U+FFF9 to U+FFFC count as invisible? They can look blank, but they aren't control characters or default ignorable. For now they count as visible, so one of them in a name makes a second poet.
 
 ## Rules that must always hold
 1. A poet who did nothing wrong keeps the money that the policy protects.
@@ -39,18 +37,23 @@ The owner has decided these:
 - A poet's sums to pay and to collect are never set against each other.
 - A poet who earns a missed place, loses it and earns it back is named again under "Should have advanced". Compensation that's unpaid or returned doesn't bring the name back.
 - The academy's "Written off" is what's now forgiven, and not all that was ever written off.
+- If an appeal has lowered a poet's due since a transfer that's returned, only their shortfall is paid again.
+- A transfer can be returned even once the poet has repaid it. What they repaid but never received is then to pay.
+- A write-off is remembered even if the money that it forgave is returned, so it can forgive a later debt in that round.
+- Spellings that don't read alike by README.md's rule, such as with another apostrophe or dash, are two poets. Exactly the same name is always one poet.
+- A tie's odd fils go one each to the poets whose prize in that round was largest before, and then in the order that the entries are listed. Protected money isn't counted, so the academy may pay a fils that another choice would have saved.
+- An innocent poet's result that stands counts in full, even if they were ineligible earlier: it can win a top-up, and a place in the next round.
+- A wild card can be listed under "No longer qualified", though their result stands.
 - The file has one policy, for all of its appeals.
 - The library stays inside this project.
 
 These were chosen here:
-- A tie's odd fils go one each to the poets whose prize in that round was largest before, and then in the order that the entries are listed. Protected money isn't counted, so the academy may pay a fils that another choice would have saved.
 - Standings list tied poets with an odd fils first, and otherwise in the order of the entries.
 - A poet whose tie only grows or shrinks is listed under Placings, though the row shows no change.
 - A prize for a place that nobody fills stays with the academy, and is listed as unawarded.
 - A poet who qualified at the time and stayed away gets no compensation, and their seat isn't passed on.
 - A poet who entered a later round without qualifying or a wild card is taken for a mistake in the records, and the file is refused.
 - A wild card's result doesn't depend on earlier rounds, even if the poet is at fault there. A disqualification does strike it out.
-- An innocent poet's result that stands counts in full: it can win a top-up, and a place in the next round.
 - Compensation goes to anyone whose valid result earns the place, even if they're at fault. If a later appeal takes the place away, it's protected or repaid like a prize.
 - A certificate states a place and whether it's joint. It's replaced or withdrawn when that becomes untrue, even if the poet keeps the money. Only issuing one costs anything.
 - An appeal's total cost assumes that every repayment that isn't yet written off is collected, and is negative if more comes back than goes out. A write-off is in no appeal's total, but it raises the statement's cost once settled. Nor is a return, which lowers that cost by any protected or forgiven money that came back.
