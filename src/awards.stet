@@ -368,11 +368,10 @@ pub fn Awards.record(edit self, transaction: Transaction) fails Problem {
     :settled(whose) => if whose.poet is some(poet) {
       @settle(poet)
     } else {
+      @track_payments()
       @settle_all(is_assumed: false)
     }
   }
-
-  @is_tracking = true
 }
 
 fn Awards.record_sum(edit self, movement: Movement, sum: Sum) fails Problem {
@@ -404,13 +403,16 @@ fn Awards.record_sum(edit self, movement: Movement, sum: Sum) fails Problem {
   }
 
   @books[at].record(movement, sum, any_assumed: @appeals_assumed > 0)
-  @is_tracking = true  // This can't wait, since only tracked awards may have anything on record.
+  @is_tracking = true
 }
 
 fn Awards.settle(edit self, poet: Text) fails Problem {
   claim succeeds == @poets.has(poet)
   claim if fails { identical(self, old self) }
-  claim identical(self, Awards { ..old self, books: @books })
+  claim if succeeds {
+    identical(self, Awards { ..old self, books: @books, is_tracking: true })
+  }
+
   claim if succeeds {
     every i in 0..@books.size { @books[i].settles((old @books)[i], poet, is_assumed: false) }
   }
@@ -419,6 +421,7 @@ fn Awards.settle(edit self, poet: Text) fails Problem {
     fail :unknown_poet(poet, poet_alike(@competition.rounds, poet))
   }
 
+  @is_tracking = true
   for at in 0..@books.size {
     invariant @books.size == @results.size
     invariant every i in 0..at { @books[i].settles((old @books)[i], poet, is_assumed: false) }
@@ -429,6 +432,7 @@ fn Awards.settle(edit self, poet: Text) fails Problem {
 }
 
 fn Awards.settle_all(edit self, is_assumed: Bool) {
+  proved require is_assumed or @is_tracking
   claim identical(self, Awards { ..old self, books: @books })
   claim every i in 0..@books.size { @books[i].settles((old @books)[i], none, is_assumed) }
   claim @fils_outstanding() == 0 and @total_held() == (old self).total_once_settled()
