@@ -71,7 +71,7 @@ An appeal's `payments` lists what happened between its rulings and the next appe
 | `returned` | the same | The bank sent back this much of a top-up or compensation. |
 | `settled` | `poet`? | Everything outstanding for that poet, or else for everyone, was paid or collected. |
 
-An amount must be above zero, and at most what's then outstanding in that direction, for that poet and round. A return can be at most what has been recorded as paid there, by `paid` or `settled`, less earlier returns. So neither an original prize nor money that was only taken as settled can be returned. Otherwise, or for an unknown poet or round, every command refuses the file and says which payment is wrong. The original prizes are always taken as paid, and certificates as issued.
+An amount must be above zero, and at most what's then outstanding in that direction, for that poet and round. A return can be at most what has been recorded as paid there, by `paid` or `settled`, less earlier returns. So neither an original prize nor money that was only taken as settled can be returned. For any other amount, or an unknown poet or round, every command refuses the file and says which payment is wrong. The original prizes are always taken as paid, and certificates as issued.
 
 An appeal without the list has had no payments if it's the last, or if an earlier one has the list. Otherwise it's taken as settled. **So if nothing has been paid when a second appeal comes, give the first `"payments": []`.**
 

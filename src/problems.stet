@@ -19,7 +19,7 @@ pub type Problem =
   | corrected_twice(round: Text, poet: Text)
   | not_above_zero(amount: Aed)
   | more_than_outstanding(Movement, Sum, outstanding: Aed)
-  | more_than_recorded(Sum, limit: Aed, any_assumed: Bool)  // An appeal may be taken as settled.
+  | more_than_recorded(Sum, limit: Aed, any_assumed: Bool)  // Was any appeal taken as settled?
 
 pub Problem is Shown {
   fn text(self) -> Text {
