@@ -1,8 +1,5 @@
 # Notes
 
-## Open questions
-1. Should characters such as U+2800 (a blank Braille cell) and U+FFF9 to U+FFFC count as invisible? They can look blank, but they aren't control characters or default ignorable. For now they count as visible, so one of them in a name makes a second poet.
-
 ## Rules that must always hold
 1. A poet who did nothing wrong keeps the money that the policy protects.
 2. Nobody gets a score, a place or a prize in a round that they never entered.

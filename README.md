@@ -102,6 +102,8 @@ These characters are *invisible*, and no others. A name with only these and whit
 - Every control character that isn't white space: U+0000 to U+0008, U+000E to U+001F, and U+007F to U+009F except U+0085.
 - Unicode's default ignorable characters, which include the soft hyphen, the zero-width characters and the direction marks: U+00AD, U+034F, U+061C, U+115F, U+1160, U+17B4, U+17B5, U+180B to U+180F, U+200B to U+200F, U+202A to U+202E, U+2060 to U+206F, U+3164, U+FE00 to U+FE0F, U+FEFF, U+FFA0, U+FFF0 to U+FFF8, U+1BCA0 to U+1BCA3, U+1D173 to U+1D17A, and U+E0000 to U+E0FFF.
 
+U+2800 (a blank Braille cell) and U+FFF9 to U+FFFC can look blank, but count as visible, so one of them in a name makes a second poet.
+
 When two poets' names read alike, the message gives both. If they're one poet, spell them alike, and if they're two, add a family name. **Any other spellings are two poets,** such as Mohammed and Muhammad, or a name with another apostrophe or dash, and a ruling on one doesn't reach the other. **Exactly the same name is always one poet,** in whichever rounds it appears, so give namesakes a family name too.
 
 ## The statement
