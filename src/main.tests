@@ -21,6 +21,17 @@ fn with_tool(scene: fn()) {
   scenarios.run(main, autostart: false, files: [("case.json", sample)], scene)
 }
 
+// Gives the file to a command on standard input.
+fn run(command: Str, file: any Shown) -> CommandResult {
+  run_command("{command} -", input: "{file}")
+}
+
+fn expect_all_to_refuse(file: any Shown, message: Str) {
+  for command in ["revise", "standings", "statement", "statement --poet Noura"] {
+    expect run(command, file) == CommandResult { exit_code: 1, stderr: "reaward: {message}\n" }
+  }
+}
+
 test "revise lists what the appeal changes" with scenarios {
   with_tool(() => {
     expect run_command("revise case.json") == CommandResult { stdout: sample_report }
@@ -53,7 +64,7 @@ test "revise takes earlier appeals as settled" with scenarios {
 
     """
   with_tool(() => {
-    expect run_command("revise -", input: sample.replace("\n  ]\n\}", ", {second}]\}"))
+    expect run("revise", sample.replace("\n  ]\n\}", ", {second}]\}"))
       == CommandResult { stdout: expected }
   })
 }
@@ -71,7 +82,7 @@ test "every appeal is heard in turn, and only the last is reported" with scenari
     `{"type": "rule_ineligible", "round": "Final", "poet": "Khalid", "at_fault": true}`,
   ])
   with_tool(() => {
-    changes = json.parse(run_command("revise - --json", input: file).stdout)
+    changes = json.parse(run("revise --json", file).stdout)
     expect changes.at("moves").item(0).at("before").at("score").json() == "95.0000"
     expect changes.at("repayments").json()
       == `[{"round":"Final","poet":"Khalid","amount":75000.00,"paid":75000.00,"due":0.00}]`
@@ -84,19 +95,14 @@ test "a refusal says which appeal has the mistake" with scenarios {
     `{"type": "disqualify", "poet": "Noura", "at_fault": false}`,
     `{"type": "disqualify", "poet": "Zayed", "at_fault": false}`,
   ])
-  with_tool(() => {
-    expect run_command("revise -", input: file) == CommandResult {
-      exit_code: 1,
-      stderr: "reaward: appeal 3: 'Zayed' didn't enter any round\n",
-    }
-  })
+  with_tool(() => expect_all_to_refuse(file, "appeal 3: 'Zayed' didn't enter any round"))
 }
 
 test "revise needs an appeal" with scenarios {
   file =
     `{"competition": {"rounds": []}, "policy": {"overpayments": "keep", "later_results": "stand"}}`
   with_tool(() => {
-    expect run_command("revise -", input: file) == CommandResult {
+    expect run("revise", file) == CommandResult {
       exit_code: 1,
       stderr: "reaward: the file has no appeals, so there's nothing to revise\n",
     }
@@ -106,14 +112,14 @@ test "revise needs an appeal" with scenarios {
 test "a name can't send control characters to the terminal" with scenarios {
   hostile = sample.replace("Final", `Fi\u001bnal`).replace("Mariam", `Ma\u001briam`)
   with_tool(() => {
-    output = run_command("{each("revise", "standings", "statement")} -", input: hostile).stdout
+    output = run("{each("revise", "standings", "statement")}", hostile).stdout
     expect output.contains("riam") and not output.has(0x1b)
   })
 }
 
 test "an Arabic round name doesn't reverse the sums after it" with scenarios {
   with_tool(() => {
-    output = run_command("revise -", input: sample.replace("Final", "النهائي")).stdout
+    output = run("revise", sample.replace("Final", "النهائي")).stdout
     expect output.contains("  \u{200e}النهائي\u{200e}  25,000.00  75,000.00  50,000.00  Khalid\n")
   })
 }
@@ -140,7 +146,7 @@ test "every row is shown under its headings, whatever script its names are in" w
   }
 
   with_tool(() => {
-    output = run_command("{command} -", input: file).stdout
+    output = run("{command}", file).stdout
     expect output.lines().filter(line => line.starts_with("  ")).all(is_shown_in_order)
 
     // No row is lost, and a harmless mark in a name isn't shown as a broken character.
@@ -169,7 +175,7 @@ test "standings lists every placing after the appeal" with scenarios {
     """
   with_tool(() => {
     expect run_command("standings case.json") == CommandResult { stdout: expected }
-    expect run_command("standings -", input: sample) == CommandResult { stdout: expected }
+    expect run("standings", sample) == CommandResult { stdout: expected }
   })
 }
 
@@ -182,8 +188,7 @@ test "standings can be printed as JSON" with scenarios {
 
 // Makes one change to the sample, and expects it to be refused with nothing else printed.
 fn expect_refusal(right: Str, wrong: Str, message: Str) {
-  expect run_command("standings -", input: sample.replace(right, wrong))
-    == CommandResult { exit_code: 1, stderr: "reaward: {message}\n" }
+  expect_all_to_refuse(sample.replace(right, wrong), message)
 }
 
 test "a mistake in the file is explained" with scenarios {
@@ -224,37 +229,30 @@ fn case_text(rounds: List<Round>, overpayments: Str, rulings: [Ruling]) -> Text 
     """
 }
 
-test "both commands refuse one name in two spellings, and give both" with scenarios {
+test "every command refuses one name in two spellings, and gives both" with scenarios {
   (first, second) = each(double_spellings)
   rulings: List<Ruling> = each([], [disqualified(first, at_fault: true)])
   file = case_text(nabati_and_fusha(first, second), "keep", rulings)
   message = "'{first}' and '{second}' look like one poet, so spell them alike or tell them apart"
-  with_tool(() => {
-    expect run_command("{each("revise", "standings")} -", input: file)
-      == CommandResult { exit_code: 1, stderr: "reaward: {message}\n" }
-  })
+  with_tool(() => expect_all_to_refuse(file, message))
 }
 
 test "a name is printed as it was written" with scenarios {
   name = each("أحمد", "مُحَمَّد", "Al-Falasi")
   file = case_text(nabati_and_fusha(name, name), "keep", [disqualified(name, at_fault: true)])
   with_tool(() => {
-    expect run_command("{each("revise", "standings")} -", input: file).stdout.contains(" {name}\n")
+    expect run("{each("revise", "standings")}", file).stdout.contains(" {name}\n")
   })
 }
 
-test "both commands refuse a prize table that rises, and say where" with scenarios {
+test "every command refuses a prize table that rises, and says where" with scenarios {
   (final, places) = each(
     (open_round("Final", [10_000, 50_000, 25_000], "Mariam 96, Rashid 93, Khalid 90"), "1 and 2"),
     (open_round("Final", [1000, 0, 0.01], "Rashid 93"), "2 and 3"),
   )
   file = case_text([final], "repay", [corrected("Final", "Rashid", 97)])
-  with_tool(() => {
-    expect run_command("{each("revise", "standings")} -", input: file) == CommandResult {
-      exit_code: 1,
-      stderr: "reaward: the prizes in 'Final' rise between places {places}, so check the table\n",
-    }
-  })
+  message = "the prizes in 'Final' rise between places {places}, so check the table"
+  with_tool(() => expect_all_to_refuse(file, message))
 }
 
 test "the report says which appeal it covers once there are two" with scenarios {
@@ -291,10 +289,8 @@ test "the report says which appeal it covers once there are two" with scenarios 
 
     """
   with_tool(() => {
-    expect run_command("revise -", input: case_text([final], "repay", rulings[..1])).stdout
-      .starts_with("Placings\n")
-    expect run_command("revise -", input: case_text([final], "repay", rulings))
-      == CommandResult { stdout: expected }
+    expect run("revise", case_text([final], "repay", rulings[..1])).stdout.starts_with("Placings\n")
+    expect run("revise", case_text([final], "repay", rulings)) == CommandResult { stdout: expected }
   })
 }
 
@@ -303,10 +299,9 @@ test "every appeal is counted, but not in JSON or the standings" with scenarios 
   file = sample.replace(`"appeals": [`, `"appeals": [` + `{"rulings": []}, `.repeat(added))
   line = "Appeal {added + 1} only. Earlier appeals are taken as paid, under the same policy."
   with_tool(() => {
-    expect run_command("revise -", input: file)
-      == CommandResult { stdout: "{line}\n\n{sample_report}" }
+    expect run("revise", file) == CommandResult { stdout: "{line}\n\n{sample_report}" }
     for command in ["revise --json", "standings", "standings --json"] {
-      expect run_command("{command} -", input: file)
+      expect run("{command}", file)
         == CommandResult { stdout: run_command("{command} case.json").stdout }
     }
   })
@@ -331,6 +326,15 @@ test "a choice that decides who gets money has no default" with scenarios {
       `"disqualify", "poet": "Rashid"`,
       `"appeals[0].rulings[0].at_fault": is needed`,
     )
+  })
+}
+
+test "an option can follow the dash for standard input" with scenarios {
+  (command, options) =
+    each(("revise", "--json"), ("standings", "--json"), ("statement", "--poet Shamma --json"))
+  with_tool(() => {
+    expect run_command("{command} - {options}", input: sample)
+      == CommandResult { stdout: run_command("{command} {options} case.json").stdout }
   })
 }
 
@@ -373,7 +377,7 @@ test "an appeal's own payments don't change its report" with scenarios {
   with_tool(() => {
     expect paid_sample() != sample
     for command in ["revise", "revise --json", "standings"] {
-      expect run_command("{command} -", input: paid_sample()) == run_command("{command} case.json")
+      expect run("{command}", paid_sample()) == run_command("{command} case.json")
     }
   })
 }
@@ -418,15 +422,15 @@ test "a later appeal starts from what poets really hold" with scenarios {
     """
   file = paid_sample(later: [khalid_back])
   with_tool(() => {
-    expect run_command("revise -", input: file) == CommandResult { stdout: expected }
-    changes = json.parse(run_command("revise - --json", input: file).stdout)
+    expect run("revise", file) == CommandResult { stdout: expected }
+    changes = json.parse(run("revise --json", file).stdout)
     expect changes.at("cost").at("brought_forward").json() == "16000.00"
   })
 }
 
 test "after an appeal with a list of payments, one without it has had none" with scenarios {
   with_tool(() => {
-    report = run_command("revise -", input: paid_sample(later: [khalid_back, noura_up])).stdout
+    report = run("revise", paid_sample(later: [khalid_back, noura_up])).stdout
     expect report.starts_with("Appeal 3, with anything still outstanding")
     expect rows_under(report, "Should have advanced") == ["Final Noura"]
     expect rows_under(report, "No longer qualified") == ["Final Shamma"]
@@ -482,18 +486,13 @@ const bad_payments: List<(Text, Text)> = [
 test "every command refuses a bad payment, and says which it is" with scenarios {
   (fifth, message) = each(bad_payments)
   file = paid_sample(four_payments + [fifth])
-  with_tool(() => {
-    for command in ["revise", "standings", "statement", "statement --poet Noura"] {
-      expect run_command("{command} -", input: file)
-        == CommandResult { exit_code: 1, stderr: "reaward: appeal 1, payment 5: {message}\n" }
-    }
-  })
+  with_tool(() => expect_all_to_refuse(file, "appeal 1, payment 5: {message}"))
 }
 
 test "a slip in a settlement's fields doesn't settle more than was meant" with scenarios {
   slip = each(`"poets": "Khalid"`, `"poet": "Khalid", "round": "Heat"`)
   with_tool(() => {
-    outcome = run_command("revise -", input: paid_sample([`{"type": "settled", ` + slip + "\}"]))
+    outcome = run("revise", paid_sample([`{"type": "settled", ` + slip + "\}"]))
     expect outcome.exit_code == 1 and outcome.stderr.contains("isn't allowed here")
   })
 }
@@ -523,12 +522,12 @@ fn there_and_back(first_payments: Text?, last_payments: Text? = none) -> Text {
 
 test "the policy protects only what was really paid" with scenarios {
   with_tool(() => {
-    unpaid = run_command("revise -", input: there_and_back("")).stdout
+    unpaid = run("revise", there_and_back("")).stdout
     expect not unpaid.contains("Keeps") and not unpaid.contains("Pay")
     expect cost_rows(unpaid)[4..] == ["Brought forward -500.00", "Total -500.00"]
 
     file = there_and_back(payment("paid", "Final", "Rashid", "200"))
-    part_paid = run_command("revise -", input: file).stdout
+    part_paid = run("revise", file).stdout
     expect rows_under(part_paid, "Protected by the policy") == ["Final 700.00 500.00 200.00 Rashid"]
     expect cost_rows(part_paid)[4..] == ["Brought forward -300.00", "Total -300.00"]
   })
@@ -537,7 +536,7 @@ test "the policy protects only what was really paid" with scenarios {
 test "an appeal before the first list of payments is taken as settled" with scenarios {
   last_payments: Text? = each(none, "")
   with_tool(() => {
-    report = run_command("revise -", input: there_and_back(none, last_payments)).stdout
+    report = run("revise", there_and_back(none, last_payments)).stdout
     expect report.starts_with("Appeal 2 only.")
     expect rows_under(report, "Protected by the policy") == ["Final 1,000.00 500.00 500.00 Rashid"]
     expect cost_rows(report)[4..] == ["Total 0.00"]
@@ -559,11 +558,11 @@ fn forgiving_final(appeals: Size) -> Text {
 
 test "a write-off stays forgiven, even once the poet is at fault" with scenarios {
   with_tool(() => {
-    second = run_command("revise -", input: forgiving_final(appeals: 2)).stdout
+    second = run("revise", forgiving_final(appeals: 2)).stdout
     expect rows_under(second, "Repayments") == ["Final 1,000.00 750.00 150.00 Rashid"]
     expect cost_rows(second)[4..] == ["Brought forward 0.00", "Total -150.00"]
 
-    third = run_command("revise -", input: forgiving_final(appeals: 3)).stdout
+    third = run("revise", forgiving_final(appeals: 3)).stdout
     expect rows_under(third, "Repayments") == ["Final 900.00 0.00 600.00 Mariam"]
     expect cost_rows(third)[4..] == ["Brought forward 150.00", "Total -450.00"]
   })
@@ -575,7 +574,7 @@ test "statement lists each poet whose money has changed, and the academy's total
   })
 }
 
-fn statement_of(file: Str) -> Text { run_command("statement -", input: file).stdout }
+fn statement_of(file: Str) -> Text { run("statement", file).stdout }
 
 fn totals_of(file: Str) -> List<Text> { rows_under(statement_of(file), "The academy's totals") }
 
@@ -692,7 +691,7 @@ test "a returned transfer comes off what was paid, and is to pay again" with sce
       "Cost once settled 15,750.00",
     ]
     for command in ["revise", "revise --json", "standings"] {
-      expect run_command("{command} -", input: file) == run_command("{command} case.json")
+      expect run("{command}", file) == run_command("{command} case.json")
     }
   })
 }
@@ -746,12 +745,7 @@ const bad_returns: List<(Text, Text)> = [
 test "every command refuses a bad return, and says which it is" with scenarios {
   (third, message) = each(bad_returns)
   file = paid_sample(khalid_returned + [third])
-  with_tool(() => {
-    for command in ["revise", "standings", "statement"] {
-      expect run_command("{command} -", input: file)
-        == CommandResult { exit_code: 1, stderr: "reaward: appeal 1, payment 3: {message}\n" }
-    }
-  })
+  with_tool(() => expect_all_to_refuse(file, "appeal 1, payment 3: {message}"))
 }
 
 test "the library refuses a bad return, and changes nothing" {
@@ -771,7 +765,7 @@ test "compensation can come back under a later appeal, but only if it was record
     totals = totals_of(followed_by(listed, [second]))
     expect totals.has("Paid 60,000.00") and totals.has("To pay 15,000.00")
 
-    report = run_command("revise -", input: followed_by(listed, [second, third])).stdout
+    report = run("revise", followed_by(listed, [second, third])).stdout
     expect rows_under(report, "Compensation for missed rounds")
       == ["Final 0.00 15,000.00 15,000.00 Shamma"]
     expect not report.contains("Should have advanced")
@@ -803,13 +797,6 @@ fn appeal(rulings: List<Ruling>, payments: List<Transaction>? = none) -> Text {
 // Adds appeals to a file that ends with its list of them.
 fn followed_by(file: Str, appeals: List<Text>) -> Text {
   "{file.cut_last(']').0}, {appeals.join(", ")}]\}"
-}
-
-fn expect_all_to_refuse(file: Str, message: Str) {
-  for command in ["revise", "standings", "statement"] {
-    expect run_command("{command} -", input: file)
-      == CommandResult { exit_code: 1, stderr: "reaward: {message}\n" }
-  }
 }
 
 const give_lists: Str = "Money that was only taken as settled can't be returned, so give the appeals their lists of payments"
@@ -856,7 +843,7 @@ test "once the appeals have their lists, only the returned money is to pay" with
   listed = paid_sample([`{"type": "settled"}`])
   file = followed_by(listed, noura_passes_shamma([settled(), returned("Heat", "Khalid", 2000)]))
   with_tool(() => {
-    report = run_command("revise -", input: file).stdout
+    report = run("revise", file).stdout
     expect rows_under(report, "Top-ups") == ["Heat 4,000.00 6,000.00 2,000.00 Khalid"]
     expect rows_under(report, "Compensation for missed rounds").is_empty()
     expect rows_under(report, "Repayments").is_empty()
@@ -908,11 +895,10 @@ test "a statement begins by saying which appeals' payments are assumed" with sce
   recorded = followed_by(paid_sample([`{"type": "settled"}`]), later)
   with_tool(() => {
     for command in ["statement", "statement --poet Rashid", "statement --poet Noura"] {
-      plain = run_command("{command} -", input: recorded).stdout
-      expect run_command("{command} -", input: assumed)
+      plain = run("{command}", recorded).stdout
+      expect run("{command}", assumed)
         == CommandResult { stdout: "Payments for {which} are assumed, not recorded.\n\n{plain}" }
-      expect run_command("{command} - --json", input: assumed)
-        == run_command("{command} - --json", input: recorded)
+      expect run("{command} --json", assumed) == run("{command} --json", recorded)
     }
   })
 }
@@ -921,7 +907,7 @@ test "a statement has no such line if no appeal is taken as settled" with scenar
   file = each(Text(sample), followed_by(paid_sample([]), noura_creeps_up(3)))
   with_tool(() => {
     expect statement_of(file) == sample_statement
-    expect run_command("statement - --poet Rashid", input: file).stdout.starts_with("Rashid\n")
+    expect run("statement --poet Rashid", file).stdout.starts_with("Rashid\n")
   })
 }
 
@@ -961,10 +947,10 @@ test "every statement shows only recorded payments, apart from the appeals that 
   which = if assumed == 1 { "appeal 1" } else { "appeals 1 to {assumed}" }
   warning = if assumed == 0 { "" } else { "Payments for {which} are assumed, not recorded.\n\n" }
   with_tool(() => {
-    for command in ["statement -", "statement - --poet {poet}"] {
-      recorded = run_command(command, input: case_with(awards, spelled_out)).stdout
+    for command in ["statement", "statement --poet {poet}"] {
+      recorded = run(command, case_with(awards, spelled_out)).stdout
       expect not recorded.contains("assumed")
-      expect run_command(command, input: case_with(awards, written))
+      expect run(command, case_with(awards, written))
         == CommandResult { stdout: warning + recorded }
     }
   })
@@ -1008,9 +994,9 @@ fn pasted_final(rulings: List<Ruling> = []) -> Text {
 
 test "a name is printed without its direction marks, but JSON keeps them" with scenarios {
   with_tool(() => {
-    expect rows_under(run_command("standings -", input: pasted_final()).stdout, "Final")
+    expect rows_under(run("standings", pasted_final()).stdout, "Final")
       == ["1st 9 1,000.00 حمد", "2nd 8 500.00 مريم"]
-    written = json.parse(run_command("standings - --json", input: pasted_final()).stdout)
+    written = json.parse(run("standings --json", pasted_final()).stdout)
     expect written.root().item(0).at("standings").item(0).at("poet").json() == json.encode(hamad)
   })
 }
@@ -1019,9 +1005,8 @@ test "--poet takes a name with or without its direction marks" with scenarios {
   (exact, printed) = each((hamad, "حمد"), (maryam, "مريم"))
   name = each(exact, printed, "\u{200e}{printed}")
   with_tool(() => {
-    expect run_command("statement - --poet {name}", input: pasted_final()).stdout
-      .starts_with("{printed}\n")
-    own = run_command("statement - --poet {name} --json", input: pasted_final()).stdout
+    expect run("statement --poet {name}", pasted_final()).stdout.starts_with("{printed}\n")
+    own = run("statement --poet {name} --json", pasted_final()).stdout
     expect json.parse(own).at("poet").json() == json.encode(exact)
   })
 }
@@ -1033,7 +1018,7 @@ test "a ruling needs a name's direction marks, and the refusal spells them out" 
       `appeal 1: 'مريم' didn't enter any round. Did you mean 'مريم\u200f'?`,
     )
 
-    report = run_command("revise -", input: pasted_final([disqualified(maryam, true)])).stdout
+    report = run("revise", pasted_final([disqualified(maryam, true)])).stdout
     expect rows_under(report, "Repayments") == ["Final 500.00 0.00 500.00 مريم"]
   })
 }
@@ -1062,9 +1047,8 @@ test "direction marks in names change nothing that's printed" with scenarios {
   }
 
   with_tool(() => {
-    for command in ["revise -", "standings -", "statement -", "statement - --poet {poet}"] {
-      expect run_command(command, input: marked)
-        == CommandResult { stdout: run_command(command, input: plain).stdout }
+    for command in ["revise", "standings", "statement", "statement --poet {poet}"] {
+      expect run(command, marked) == CommandResult { stdout: run(command, plain).stdout }
     }
   })
 }
@@ -1093,20 +1077,18 @@ test "a name that's refused for what can't be seen is given as it has to be type
     for misspelled in appeals_that_name("Final", "Khalid") {
       if not misspelled.contains(name) { continue }
       start = paid_sample([]).replace(json.encode(name), json.encode(exact))
-      refusal = run_command("revise -", input: followed_by(start, [misspelled]))
+      refusal = run("revise", followed_by(start, [misspelled]))
       expect refusal.exit_code == 1 and refusal.stderr.is_ascii()
       (_, some(typed)) = refusal.stderr.trim_suffix("'?\n").cut_text("Did you mean '")
         else panic("it gives no spelling: {refusal.stderr}")
-      expect run_command("revise -", input: followed_by(start, [
-        misspelled.replace(name, typed),
-      ])).exit_code == 0
+      expect run("revise", followed_by(start, [misspelled.replace(name, typed)])).exit_code == 0
     }
   })
 }
 
 test "--poet overlooks only direction marks, and offers any other spelling" with scenarios {
   with_tool(() => {
-    expect run_command("statement - --poet مريـم", input: pasted_final()) == CommandResult {
+    expect run("statement --poet مريـم", pasted_final()) == CommandResult {
       exit_code: 1,
       stderr: `reaward: 'مريـم' didn't enter any round. Did you mean 'مريم\u200f'?` + "\n",
     }
@@ -1132,7 +1114,7 @@ test "each semifinal that a poet makes the cut for compensates them, unless it's
 
   file = case_text(rounds, "keep", [corrected("Heat", "E", 6.5)])
   with_tool(() => {
-    report = run_command("revise -", input: file).stdout
+    report = run("revise", file).stdout
     expect rows_under(report, "Should have advanced") == ["First E", "Second E"]
     expect cost_rows(report)[1] == "Compensation {total}"
   })
