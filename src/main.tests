@@ -1,7 +1,7 @@
 // These tests run the real main on a simulated machine.
 import random { Rng }
 import server/scenarios { CommandResult, run_command, start_command }
-import ./awards { Awards }
+import ./cases { Case, case_of, forgiving_final, small_final, there_and_back }
 import ./competition { Competition, Qualifying, Round, Source }
 import ./generated { random_competition, random_rulings }
 import ./money { Amount }
@@ -219,27 +219,17 @@ test "a mistake in the file is explained" with scenarios {
   })
 }
 
-// A file in which each appeal has one ruling.
-fn case_text(rounds: List<Round>, overpayments: Str, rulings: [Ruling]) -> Text {
-  appeals = rulings.map(ruling => `{"rulings": [` + json.encode(ruling) + "]\}").join(", ")
-  """
-    \{"competition": {json.encode(Competition { rounds })},
-    "policy": \{"overpayments": "{overpayments}", "later_results": "stand"\},
-    "appeals": [{appeals}]\}
-    """
-}
-
 test "every command refuses one name in two spellings, and gives both" with scenarios {
   (first, second) = each(double_spellings)
-  rulings: List<Ruling> = each([], [disqualified(first, at_fault: true)])
-  file = case_text(nabati_and_fusha(first, second), "keep", rulings)
+  records = case_of(nabati_and_fusha(first, second))
+  file = each(records, records.with_appeal([disqualified(first, at_fault: true)]))
   message = "'{first}' and '{second}' look like one poet, so spell them alike or tell them apart"
   with_tool(() => expect_all_to_refuse(file, message))
 }
 
 test "a name is printed as it was written" with scenarios {
   name = each("أحمد", "مُحَمَّد", "Al-Falasi")
-  file = case_text(nabati_and_fusha(name, name), "keep", [disqualified(name, at_fault: true)])
+  file = case_of(nabati_and_fusha(name, name)).with_appeal([disqualified(name, at_fault: true)])
   with_tool(() => {
     expect run("{each("revise", "standings")}", file).stdout.contains(" {name}\n")
   })
@@ -250,14 +240,15 @@ test "every command refuses a prize table that rises, and says where" with scena
     (open_round("Final", [10_000, 50_000, 25_000], "Mariam 96, Rashid 93, Khalid 90"), "1 and 2"),
     (open_round("Final", [1000, 0, 0.01], "Rashid 93"), "2 and 3"),
   )
-  file = case_text([final], "repay", [corrected("Final", "Rashid", 97)])
+  file = case_of([final], :repay).with_appeal([corrected("Final", "Rashid", 97)])
   message = "the prizes in 'Final' rise between places {places}, so check the table"
   with_tool(() => expect_all_to_refuse(file, message))
 }
 
 test "the report says which appeal it covers once there are two" with scenarios {
   final = open_round("Final", [500, 500, 0], "Mariam 96, Rashid 93, Khalid 90")
-  rulings = [corrected("Final", "Khalid", 97), corrected("Final", "Rashid", 96)]
+  first = case_of([final], :repay).with_appeal([corrected("Final", "Khalid", 97)])
+  second = first.with_appeal([corrected("Final", "Rashid", 96)])
   expected = """
     Appeal 2 only. Earlier appeals are taken as paid, under the same policy.
 
@@ -289,8 +280,8 @@ test "the report says which appeal it covers once there are two" with scenarios 
 
     """
   with_tool(() => {
-    expect run("revise", case_text([final], "repay", rulings[..1])).stdout.starts_with("Placings\n")
-    expect run("revise", case_text([final], "repay", rulings)) == CommandResult { stdout: expected }
+    expect run("revise", first).stdout.starts_with("Placings\n")
+    expect run("revise", second) == CommandResult { stdout: expected }
   })
 }
 
@@ -497,36 +488,13 @@ test "a slip in a settlement's fields doesn't settle more than was meant" with s
   })
 }
 
-// Mariam has won 1,000 and Rashid 500. Each appeal has a ruling, and maybe a list of payments.
-fn small_final(overpayments: Str, appeals: List<(Ruling, Text?)>) -> Text {
-  rounds = [open_round("Final", [1000, 500], "Mariam 9, Rashid 8")]
-  written = appeals.map(((ruling, payments)) => {
-    list = payments.map(text => ", \"payments\": [{text}]") else ""
-    "\{\"rulings\": [{json.encode(ruling)}]{list}\}"
-  })
-
-  """
-    \{"competition": {json.encode(Competition { rounds })},
-    "policy": \{"overpayments": {overpayments}, "later_results": "stand"\},
-    "appeals": [{written.join(", ")}]\}
-    """
-}
-
-// Rashid is put first, and then back in second place.
-fn there_and_back(first_payments: Text?, last_payments: Text? = none) -> Text {
-  small_final(`"keep"`, [
-    (corrected("Final", "Rashid", 10), first_payments),
-    (corrected("Final", "Rashid", 8), last_payments),
-  ])
-}
-
 test "the policy protects only what was really paid" with scenarios {
   with_tool(() => {
-    unpaid = run("revise", there_and_back("")).stdout
+    unpaid = run("revise", there_and_back([])).stdout
     expect not unpaid.contains("Keeps") and not unpaid.contains("Pay")
     expect cost_rows(unpaid)[4..] == ["Brought forward -500.00", "Total -500.00"]
 
-    file = there_and_back(payment("paid", "Final", "Rashid", "200"))
+    file = there_and_back([paid("Final", "Rashid", 200)])
     part_paid = run("revise", file).stdout
     expect rows_under(part_paid, "Protected by the policy") == ["Final 700.00 500.00 200.00 Rashid"]
     expect cost_rows(part_paid)[4..] == ["Brought forward -300.00", "Total -300.00"]
@@ -534,26 +502,13 @@ test "the policy protects only what was really paid" with scenarios {
 }
 
 test "an appeal before the first list of payments is taken as settled" with scenarios {
-  last_payments: Text? = each(none, "")
+  last_payments: List<Transaction>? = each(none, [])
   with_tool(() => {
     report = run("revise", there_and_back(none, last_payments)).stdout
     expect report.starts_with("Appeal 2 only.")
     expect rows_under(report, "Protected by the policy") == ["Final 1,000.00 500.00 500.00 Rashid"]
     expect cost_rows(report)[4..] == ["Total 0.00"]
   })
-}
-
-// Some of Mariam's repayment is written off. She then ties for first, and is then disqualified.
-fn forgiving_final(appeals: Size) -> Text {
-  all: List<(Ruling, Text?)> = [
-    (
-      corrected("Final", "Rashid", 10),
-      payment("written_off", "Final", "Mariam", "300") + `, {"type": "settled"}`,
-    ),
-    (corrected("Final", "Mariam", 10), none),
-    (disqualified("Mariam", at_fault: true), none),
-  ]
-  small_final(`{"keep_up_to": 100}`, all[..appeals])
 }
 
 test "a write-off stays forgiven, even once the poet is at fault" with scenarios {
@@ -574,9 +529,11 @@ test "statement lists each poet whose money has changed, and the academy's total
   })
 }
 
-fn statement_of(file: Str) -> Text { run("statement", file).stdout }
+fn statement_of(file: any Shown) -> Text { run("statement", file).stdout }
 
-fn totals_of(file: Str) -> List<Text> { rows_under(statement_of(file), "The academy's totals") }
+fn totals_of(file: any Shown) -> List<Text> {
+  rows_under(statement_of(file), "The academy's totals")
+}
 
 test "the totals count what has been recorded, and settling a poet again changes nothing"
     with scenarios {
@@ -611,7 +568,7 @@ test "the statement follows later appeals, and drops a poet whose money has laps
 }
 
 test "the statement lists nobody if nothing has changed, or there are no appeals" with scenarios {
-  file = each(there_and_back(""), small_final(`"keep"`, []))
+  file = each(there_and_back([]), small_final(:keep))
   with_tool(() => {
     expect statement_of(file).starts_with("The academy's totals\n")
     expect totals_of(file).size == 8 and totals_of(file).all(row => row.ends_with(" 0.00"))
@@ -781,7 +738,7 @@ test "compensation can come back under a later appeal, but only if it was record
 
 test "a transfer that comes back once it's no longer due is neither protected nor paid again"
     with scenarios {
-  file = there_and_back(`{"type": "settled"}`, payment("returned", "Final", "Rashid", "300"))
+  file = there_and_back([settled()], [returned("Final", "Rashid", 300)])
   with_tool(() => {
     expect rows_under(statement_of(file), "Rashid")[0]
       == "Final 500.00 200.00 0.00 700.00 500.00 200.00 0.00 0.00 0.00"
@@ -911,13 +868,6 @@ test "a statement has no such line if no appeal is taken as settled" with scenar
   })
 }
 
-fn case_with(awards: Awards, appeals: List<Text>) -> Text {
-  """
-    \{"competition": {json.encode(awards.competition)}, "policy": {json.encode(awards.policy)},
-    "appeals": [{appeals.join(", ")}]\}
-    """
-}
-
 test "every statement shows only recorded payments, apart from the appeals that it names"
     with scenarios {
   var rng = random.new(each(0..100))
@@ -927,20 +877,21 @@ test "every statement shows only recorded payments, apart from the appeals that 
   assumed = rng.below(max(count, 1))
 
   // The second file has the payments that the first leaves to be assumed, and no others.
-  var written = List<Text>(), spelled_out = List<Text>()
+  var written = Case { competition: awards.competition, policy: awards.policy }
+  var spelled_out = copy written
   for at in 0..count {
     rulings = random_rulings(edit rng, awards.competition)
     may_lack_list = at > assumed or at == count - 1
     if at < assumed {
-      written.push(appeal(rulings))
-      spelled_out.push(appeal(rulings, [settled()]))
+      written = written.with_appeal(rulings)
+      spelled_out = spelled_out.with_appeal(rulings, [settled()])
     } else if may_lack_list and rng.below(2) == 0 {
-      written.push(appeal(rulings))
-      spelled_out.push(appeal(rulings, []))
+      written = written.with_appeal(rulings)
+      spelled_out = spelled_out.with_appeal(rulings, [])
     } else {
       payments: List<Transaction> = if rng.below(2) == 0 { [] } else { [settled(poet)] }
-      written.push(appeal(rulings, payments))
-      spelled_out.push(appeal(rulings, payments))
+      written = written.with_appeal(rulings, payments)
+      spelled_out = spelled_out.with_appeal(rulings, payments)
     }
   }
 
@@ -948,19 +899,19 @@ test "every statement shows only recorded payments, apart from the appeals that 
   warning = if assumed == 0 { "" } else { "Payments for {which} are assumed, not recorded.\n\n" }
   with_tool(() => {
     for command in ["statement", "statement --poet {poet}"] {
-      recorded = run(command, case_with(awards, spelled_out)).stdout
+      recorded = run(command, spelled_out).stdout
       expect not recorded.contains("assumed")
-      expect run(command, case_with(awards, written))
-        == CommandResult { stdout: warning + recorded }
+      expect run(command, written) == CommandResult { stdout: warning + recorded }
     }
   })
 }
 
 // Each round has one prize of 1,000 and one entrant, and Rashid is disqualified. The names are
-// written as in JSON.
+// written as in JSON, and go into the text because a Case can't hold a blank one.
 fn two_rounds(second_round: Str, second_poet: Str) -> Text {
-  rounds = [open_round("A", [1000], "Rashid 9"), open_round("ROUND", [1000], "POET 9")]
-  case_text(rounds, "keep", [disqualified("Rashid", at_fault: true)])
+  case_of([open_round("A", [1000], "Rashid 9"), open_round("ROUND", [1000], "POET 9")])
+    .with_appeal([disqualified("Rashid", at_fault: true)])
+    .text()
     .replace("ROUND", second_round)
     .replace("POET", second_poet)
 }
@@ -988,8 +939,8 @@ const hamad: Str = "\u{202b}حمد\u{202c}"
 const maryam: Str = "مريم\u{200f}"
 
 // A final whose two poets' names were pasted in with direction marks.
-fn pasted_final(rulings: List<Ruling> = []) -> Text {
-  case_text([open_round("Final", [1000, 500], "{hamad} 9, {maryam} 8")], "keep", rulings)
+fn pasted_final() -> Case {
+  case_of([open_round("Final", [1000, 500], "{hamad} 9, {maryam} 8")])
 }
 
 test "a name is printed without its direction marks, but JSON keeps them" with scenarios {
@@ -1014,11 +965,11 @@ test "--poet takes a name with or without its direction marks" with scenarios {
 test "a ruling needs a name's direction marks, and the refusal spells them out" with scenarios {
   with_tool(() => {
     expect_all_to_refuse(
-      pasted_final([disqualified("مريم", at_fault: true)]),
+      pasted_final().with_appeal([disqualified("مريم", at_fault: true)]),
       `appeal 1: 'مريم' didn't enter any round. Did you mean 'مريم\u200f'?`,
     )
 
-    report = run("revise", pasted_final([disqualified(maryam, true)])).stdout
+    report = run("revise", pasted_final().with_appeal([disqualified(maryam, true)])).stdout
     expect rows_under(report, "Repayments") == ["Final 500.00 0.00 500.00 مريم"]
   })
 }
@@ -1112,7 +1063,7 @@ test "each semifinal that a poet makes the cut for compensates them, unless it's
   rounds[1].qualifying = top_four
   rounds[2].qualifying = Qualifying { ..top_four, compensation: second_compensation }
 
-  file = case_text(rounds, "keep", [corrected("Heat", "E", 6.5)])
+  file = case_of(rounds).with_appeal([corrected("Heat", "E", 6.5)])
   with_tool(() => {
     report = run("revise", file).stdout
     expect rows_under(report, "Should have advanced") == ["First E", "Second E"]
