@@ -3,12 +3,12 @@ import json { Json }
 import ./competition { Competition, Round }
 import ./policy { Overpayments, Policy }
 import ./rulings { Ruling }
-import ./samples { corrected, disqualified, open_round, settled, written_off }
+import ./samples { collected, corrected, disqualified, open_round, paid, settled, written_off }
 import ./transactions { Transaction }
 
 pub data Case is Json { competition: Competition, policy: Policy, appeals: List<Appeal> = [] }
 
-pub data Appeal { rulings: List<Ruling>, payments: List<Transaction>? = none }
+pub data Appeal is Json { rulings: List<Ruling>, payments: List<Transaction>? = none }
 
 pub Case is Shown {
   fn text(self) -> Text { json.encode(self) }
@@ -25,6 +25,28 @@ pub fn case_of(rounds: List<Round>, overpayments: Overpayments = :keep) -> Case 
 pub fn Case.with_appeal(self, rulings: List<Ruling>, payments: List<Transaction>? = none) -> Case {
   Case { ..self, appeals: @appeals + [Appeal { rulings, payments }] }
 }
+
+pub const sample_text: Str = embed "../samples/nabati.json"
+pub const sample_report: Str = embed "../samples/nabati.txt"
+pub const sample_statement: Str = embed "../samples/nabati-statement.txt"
+
+// The sample, with any list of payments given to its appeal.
+pub fn sample(payments: List<Transaction>? = none) -> Case {
+  var file = json.decode_strict<Case>(sample_text)
+  file.appeals[0].payments = payments
+  file
+}
+
+// These follow the sample's appeal, and leave some of it outstanding.
+pub const four_payments: List<Transaction> = [
+  settled("Mariam"),
+  paid("Final", "Khalid", 20_000),
+  collected("Heat", "Rashid", 10_000),
+  written_off("Final", "Rashid", 15_000),
+]
+
+pub const khalid_back = corrected("Final", "Khalid", 90)
+pub const noura_up = corrected("Heat", "Noura", 85)
 
 // Mariam has won 1,000 and Rashid 500.
 pub fn small_final(overpayments: Overpayments) -> Case {

@@ -1,7 +1,10 @@
 // These tests run the real main on a simulated machine.
 import random { Rng }
 import server/scenarios { CommandResult, run_command, start_command }
-import ./cases { Case, case_of, forgiving_final, small_final, there_and_back }
+import ./cases {
+  Appeal, Case, case_of, forgiving_final, four_payments, khalid_back, noura_up, sample,
+  sample_report, sample_statement, sample_text, small_final, there_and_back,
+}
 import ./competition { Competition, Qualifying, Round, Source }
 import ./generated { random_competition, random_rulings }
 import ./money { Amount }
@@ -12,16 +15,13 @@ import ./samples {
   paid, returned, rows_under, settled, written_off,
 }
 import ./transactions { Transaction }
-
-const sample: Str = embed "../samples/nabati.json"
-const sample_statement: Str = embed "../samples/nabati-statement.txt"
-const sample_report: Str = embed "../samples/nabati.txt"
+import ./policy { Overpayments }
 
 fn with_tool(scene: fn()) {
-  scenarios.run(main, autostart: false, files: [("case.json", sample)], scene)
+  scenarios.run(main, autostart: false, files: [("case.json", sample_text)], scene)
 }
 
-// Gives the file to a command on standard input.
+// Gives a command the file, which is a Case or its text, on standard input.
 fn run(command: Str, file: any Shown) -> CommandResult {
   run_command("{command} -", input: "{file}")
 }
@@ -46,7 +46,7 @@ test "revise lists what the appeal changes" with scenarios {
 }
 
 test "revise takes earlier appeals as settled" with scenarios {
-  second = `{"rulings": [{"type": "disqualify", "poet": "Noura", "at_fault": false}]}`
+  file = sample().with_appeal([disqualified("Noura", at_fault: false)])
   expected = """
     Appeal 2 only. Earlier appeals are taken as paid, under the same policy.
 
@@ -64,23 +64,15 @@ test "revise takes earlier appeals as settled" with scenarios {
 
     """
   with_tool(() => {
-    expect run("revise", sample.replace("\n  ]\n\}", ", {second}]\}"))
-      == CommandResult { stdout: expected }
+    expect run("revise", file) == CommandResult { stdout: expected }
   })
-}
-
-// The sample with more appeals after its own, each with one ruling.
-fn sample_with(rulings: List<Text>) -> Text {
-  appeals = rulings.map(ruling => `, {"rulings": [` + ruling + "]\}").join("")
-  sample.replace("\n  ]\n\}", "{appeals}]\}")
 }
 
 test "every appeal is heard in turn, and only the last is reported" with scenarios {
   // Khalid loses half of the final's pool but keeps the money, and is then found at fault.
-  file = sample_with([
-    `{"type": "correct_score", "round": "Final", "poet": "Khalid", "score": 95}`,
-    `{"type": "rule_ineligible", "round": "Final", "poet": "Khalid", "at_fault": true}`,
-  ])
+  file = sample()
+    .with_appeal([corrected("Final", "Khalid", 95)])
+    .with_appeal([ineligible("Final", "Khalid", at_fault: true)])
   with_tool(() => {
     changes = json.parse(run("revise --json", file).stdout)
     expect changes.at("moves").item(0).at("before").at("score").json() == "95.0000"
@@ -91,10 +83,9 @@ test "every appeal is heard in turn, and only the last is reported" with scenari
 }
 
 test "a refusal says which appeal has the mistake" with scenarios {
-  file = sample_with([
-    `{"type": "disqualify", "poet": "Noura", "at_fault": false}`,
-    `{"type": "disqualify", "poet": "Zayed", "at_fault": false}`,
-  ])
+  file = sample()
+    .with_appeal([disqualified("Noura", at_fault: false)])
+    .with_appeal([disqualified("Zayed", at_fault: false)])
   with_tool(() => expect_all_to_refuse(file, "appeal 3: 'Zayed' didn't enter any round"))
 }
 
@@ -110,7 +101,7 @@ test "revise needs an appeal" with scenarios {
 }
 
 test "a name can't send control characters to the terminal" with scenarios {
-  hostile = sample.replace("Final", `Fi\u001bnal`).replace("Mariam", `Ma\u001briam`)
+  hostile = sample_text.replace("Final", `Fi\u001bnal`).replace("Mariam", `Ma\u001briam`)
   with_tool(() => {
     output = run("{each("revise", "standings", "statement")}", hostile).stdout
     expect output.contains("riam") and not output.has(0x1b)
@@ -119,7 +110,7 @@ test "a name can't send control characters to the terminal" with scenarios {
 
 test "an Arabic round name doesn't reverse the sums after it" with scenarios {
   with_tool(() => {
-    output = run("revise", sample.replace("Final", "النهائي")).stdout
+    output = run("revise", sample_text.replace("Final", "النهائي")).stdout
     expect output.contains("  \u{200e}النهائي\u{200e}  25,000.00  75,000.00  50,000.00  Khalid\n")
   })
 }
@@ -140,7 +131,7 @@ fn is_shown_in_order(row: Str) -> Bool {
 test "every row is shown under its headings, whatever script its names are in" with scenarios {
   round = each("النهائي", "Final النهائي", "النهائي\u{200f}", "النهائي  ٢ ", "גמר", "1")
   command = each("revise", "standings", "statement")
-  var file = sample.replace("Final", round).replace("Heat", "{round}{round}")
+  var file = sample_text.replace("Final", round).replace("Heat", "{round}{round}")
   if each(true, false) {
     file = file.replace("Mariam", "مريم").replace("Rashid", "راشد").replace("Shamma", "شمة")
   }
@@ -175,7 +166,7 @@ test "standings lists every placing after the appeal" with scenarios {
     """
   with_tool(() => {
     expect run_command("standings case.json") == CommandResult { stdout: expected }
-    expect run("standings", sample) == CommandResult { stdout: expected }
+    expect run("standings", sample_text) == CommandResult { stdout: expected }
   })
 }
 
@@ -186,34 +177,34 @@ test "standings can be printed as JSON" with scenarios {
   })
 }
 
-// Makes one change to the sample, and expects it to be refused with nothing else printed.
+// Makes a mistake that a Case can't hold in the sample's JSON, which has no white space, and
+// expects it to be refused.
 fn expect_refusal(right: Str, wrong: Str, message: Str) {
-  expect_all_to_refuse(sample.replace(right, wrong), message)
+  expect_all_to_refuse(sample().text().replace(right, wrong), message)
 }
 
 test "a mistake in the file is explained" with scenarios {
   with_tool(() => {
-    expect_refusal(
-      "at_fault",
-      "at_falt",
+    expect_all_to_refuse(
+      sample_text.replace("at_fault", "at_falt"),
       `"appeals[0].rulings[0]": line 36: at_falt isn't allowed here. Did you mean at_fault?`,
     )
     expect_refusal("6000", "-6000", `"competition.rounds[0].prizes[1]": must be 0 to 1000000000`)
     expect_refusal(
-      "6000",
+      "6000.00",
       "6000.005",
       `"competition.rounds[0].prizes[1]": must have at most 2 digits after the point`,
     )
     expect_refusal("Noura", " ", `"competition.rounds[0].entries[4].poet": can't be blank`)
-    expect_refusal(`"overpayments": "keep", `, "", `"policy.overpayments": is needed`)
+    expect_refusal(`"overpayments":"keep",`, "", `"policy.overpayments": is needed`)
     expect_refusal(
       "88",
       "8",
       "'Khalid' entered 'Final' without qualifying, so check the scores or mark a wild card",
     )
     expect_refusal(
-      `"Final", "poet": "Khalid"`,
-      `"Final", "poet": "Shamma"`,
+      `"Final","poet":"Khalid"`,
+      `"Final","poet":"Shamma"`,
       "appeal 1: 'Shamma' never entered 'Final', so there's no entry to rule on",
     )
   })
@@ -287,7 +278,8 @@ test "the report says which appeal it covers once there are two" with scenarios 
 
 test "every appeal is counted, but not in JSON or the standings" with scenarios {
   added = each(1, 2, 11)
-  file = sample.replace(`"appeals": [`, `"appeals": [` + `{"rulings": []}, `.repeat(added))
+  var file = sample()
+  for _ in 0..added { file.appeals.insert(0, Appeal { rulings: [] }) }
   line = "Appeal {added + 1} only. Earlier appeals are taken as paid, under the same policy."
   with_tool(() => {
     expect run("revise", file) == CommandResult { stdout: "{line}\n\n{sample_report}" }
@@ -298,23 +290,58 @@ test "every appeal is counted, but not in JSON or the standings" with scenarios 
   })
 }
 
+// A Case is written by the library's own types, so it would follow a field that was renamed.
+test "every ruling and payment is read as README.md spells it" with scenarios {
+  by_hand = `{"competition": {"rounds": [{"name": "Final", "prizes": [1000, 500],`
+    + `"entries": [{"poet": "Mariam", "score": 9}, {"poet": "Rashid", "score": 8}]}]},`
+    + `"policy": {"overpayments": {"keep_up_to": 100}, "later_results": "stand"},`
+    + `"appeals": [{"rulings": [`
+    + `{"type": "correct_score", "round": "Final", "poet": "Rashid", "score": 7},`
+    + `{"type": "rule_ineligible", "round": "Final", "poet": "Mariam", "at_fault": false},`
+    + `{"type": "disqualify", "poet": "Mariam", "at_fault": false}`
+    + `], "payments": [`
+    + `{"type": "paid", "round": "Final", "poet": "Rashid", "amount": 400},`
+    + `{"type": "collected", "round": "Final", "poet": "Mariam", "amount": 300},`
+    + `{"type": "written_off", "round": "Final", "poet": "Mariam", "amount": 200},`
+    + `{"type": "settled", "poet": "Mariam"}, {"type": "settled"},`
+    + `{"type": "returned", "round": "Final", "poet": "Rashid", "amount": 50.5}]}]}`
+  (overpayments, text): (Overpayments, Text) =
+    each((:keep_up_to(100), by_hand), (:repay, by_hand.replace(`{"keep_up_to": 100}`, `"repay"`)))
+  rulings: List<Ruling> = [
+    corrected("Final", "Rashid", 7),
+    ineligible("Final", "Mariam", at_fault: false),
+    disqualified("Mariam", at_fault: false),
+  ]
+  file = small_final(overpayments).with_appeal(rulings, [
+    paid("Final", "Rashid", 400),
+    collected("Final", "Mariam", 300),
+    written_off("Final", "Mariam", 200),
+    settled("Mariam"),
+    settled(),
+    returned("Final", "Rashid", 50.5),
+  ])
+  with_tool(() => {
+    expect run("statement", text) == CommandResult { stdout: statement_of(file) }
+  })
+}
+
 test "a choice that decides who gets money has no default" with scenarios {
   with_tool(() => {
-    expect_refusal(`"later_results": "stand", `, "", `"policy.later_results": is needed`)
+    expect_refusal(`"later_results":"stand",`, "", `"policy.later_results": is needed`)
     expect_refusal(
-      `"tie_at_cut": "all_advance",`,
+      `"tie_at_cut":"all_advance",`,
       "",
       `"competition.rounds[1].qualifying.tie_at_cut": is needed`,
     )
     expect_refusal(
-      ",\n          \"compensation\": 15000",
+      `,"compensation":15000.00`,
       "",
       `"competition.rounds[1].qualifying.compensation": is needed`,
     )
-    expect_refusal(`, "at_fault": true`, "", `"appeals[0].rulings[0].at_fault": is needed`)
+    expect_refusal(`,"at_fault":true`, "", `"appeals[0].rulings[0].at_fault": is needed`)
     expect_refusal(
-      `"rule_ineligible", "round": "Heat", "poet": "Rashid", "at_fault": true`,
-      `"disqualify", "poet": "Rashid"`,
+      `"rule_ineligible","round":"Heat","poet":"Rashid","at_fault":true`,
+      `"disqualify","poet":"Rashid"`,
       `"appeals[0].rulings[0].at_fault": is needed`,
     )
   })
@@ -324,7 +351,7 @@ test "an option can follow the dash for standard input" with scenarios {
   (command, options) =
     each(("revise", "--json"), ("standings", "--json"), ("statement", "--poet Shamma --json"))
   with_tool(() => {
-    expect run_command("{command} - {options}", input: sample)
+    expect run_command("{command} - {options}", input: sample_text)
       == CommandResult { stdout: run_command("{command} {options} case.json").stdout }
   })
 }
@@ -345,30 +372,13 @@ test "a reader that goes away ends the tool with 141" with scenarios {
   })
 }
 
-const four_payments: List<Text> = [
-  `{"type": "settled", "poet": "Mariam"}`,
-  `{"type": "paid", "round": "Final", "poet": "Khalid", "amount": 20000}`,
-  `{"type": "collected", "round": "Heat", "poet": "Rashid", "amount": 10000}`,
-  `{"type": "written_off", "round": "Final", "poet": "Rashid", "amount": 15000}`,
-]
-
-const khalid_back: Text =
-  `{"type": "correct_score", "round": "Final", "poet": "Khalid", "score": 90}`
-
-const noura_up: Text = `{"type": "correct_score", "round": "Heat", "poet": "Noura", "score": 85}`
-
-// The sample with payments after its appeal, and then more appeals, each with one ruling.
-fn paid_sample(payments: List<Text> = four_payments, later: List<Text> = []) -> Text {
-  sample_with(later).replace("96\}\n      ]", "96\}], \"payments\": [{payments.join(", ")}]")
-}
-
 fn cost_rows(report: Str) -> List<Text> { rows_under(report, "Cost to the academy") }
 
 test "an appeal's own payments don't change its report" with scenarios {
   with_tool(() => {
-    expect paid_sample() != sample
+    expect sample(four_payments).text() != sample().text()
     for command in ["revise", "revise --json", "standings"] {
-      expect run("{command}", paid_sample()) == run_command("{command} case.json")
+      expect run("{command}", sample(four_payments)) == run_command("{command} case.json")
     }
   })
 }
@@ -411,7 +421,7 @@ test "a later appeal starts from what poets really hold" with scenarios {
       Total            -24,700.00
 
     """
-  file = paid_sample(later: [khalid_back])
+  file = sample(four_payments).with_appeal([khalid_back])
   with_tool(() => {
     expect run("revise", file) == CommandResult { stdout: expected }
     changes = json.parse(run("revise --json", file).stdout)
@@ -420,8 +430,9 @@ test "a later appeal starts from what poets really hold" with scenarios {
 }
 
 test "after an appeal with a list of payments, one without it has had none" with scenarios {
+  file = sample(four_payments).with_appeal([khalid_back]).with_appeal([noura_up])
   with_tool(() => {
-    report = run("revise", paid_sample(later: [khalid_back, noura_up])).stdout
+    report = run("revise", file).stdout
     expect report.starts_with("Appeal 3, with anything still outstanding")
     expect rows_under(report, "Should have advanced") == ["Final Noura"]
     expect rows_under(report, "No longer qualified") == ["Final Shamma"]
@@ -437,53 +448,50 @@ test "after an appeal with a list of payments, one without it has had none" with
   })
 }
 
-fn payment(kind: Str, round: Str, poet: Str, amount: Str) -> Text {
-  "\{\"type\": \"{kind}\", \"round\": \"{round}\", \"poet\": \"{poet}\", \"amount\": {amount}\}"
-}
-
-const bad_payments: List<(Text, Text)> = [
+const bad_payments: List<(Transaction, Text)> = [
   (
-    payment("paid", "Final", "Khalid", "30000.01"),
+    paid("Final", "Khalid", 30_000.01),
     "30,000.01 is too much, as 30,000.00 is outstanding to pay to 'Khalid' for 'Final'",
   ),
   (
-    payment("collected", "Final", "Rashid", "35000.01"),
+    collected("Final", "Rashid", 35_000.01),
     "35,000.01 is too much, as 35,000.00 is outstanding to collect from 'Rashid' for 'Final'",
   ),
   (
-    payment("collected", "Final", "Mariam", "1"),
+    collected("Final", "Mariam", 1),
     "1.00 is too much, as 0.00 is outstanding to collect from 'Mariam' for 'Final'",
   ),
   (
-    payment("written_off", "Final", "Mariam", "1"),
+    written_off("Final", "Mariam", 1),
     "1.00 is too much, as 0.00 is outstanding to collect from 'Mariam' for 'Final'",
   ),
   (
-    payment("paid", "Heat", "Rashid", "1"),
+    paid("Heat", "Rashid", 1),
     "1.00 is too much, as 0.00 is outstanding to pay to 'Rashid' for 'Heat'",
   ),
   (
-    payment("paid", "Heat", "Khalid", "2000000000"),
+    paid("Heat", "Khalid", 2_000_000_000),
     "2,000,000,000.00 is too much, as 2,000.00 is outstanding to pay to 'Khalid' for 'Heat'",
   ),
-  (payment("paid", "Final", "Khalid", "0"), "the amount is 0.00, but must be above zero"),
-  (payment("paid", "Final", "Khalid", "-5"), "the amount is -5.00, but must be above zero"),
-  (payment("paid", "Semi", "Khalid", "1"), "there's no round named 'Semi'"),
-  (payment("paid", "Final", "Nora", "1"), "'Nora' didn't enter any round"),
-  (`{"type": "settled", "poet": "Nora"}`, "'Nora' didn't enter any round"),
-  (`{"type": "settled", "poet": ""}`, "'' didn't enter any round"),
+  (paid("Final", "Khalid", 0), "the amount is 0.00, but must be above zero"),
+  (paid("Final", "Khalid", -5), "the amount is -5.00, but must be above zero"),
+  (paid("Semi", "Khalid", 1), "there's no round named 'Semi'"),
+  (paid("Final", "Nora", 1), "'Nora' didn't enter any round"),
+  (settled("Nora"), "'Nora' didn't enter any round"),
+  (settled(""), "'' didn't enter any round"),
 ]
 
 test "every command refuses a bad payment, and says which it is" with scenarios {
   (fifth, message) = each(bad_payments)
-  file = paid_sample(four_payments + [fifth])
+  file = sample(four_payments + [fifth])
   with_tool(() => expect_all_to_refuse(file, "appeal 1, payment 5: {message}"))
 }
 
 test "a slip in a settlement's fields doesn't settle more than was meant" with scenarios {
   slip = each(`"poets": "Khalid"`, `"poet": "Khalid", "round": "Heat"`)
+  file = sample([settled()]).text().replace(`"settled"`, `"settled", ` + slip)
   with_tool(() => {
-    outcome = run("revise", paid_sample([`{"type": "settled", ` + slip + "\}"]))
+    outcome = run("revise", file)
     expect outcome.exit_code == 1 and outcome.stderr.contains("isn't allowed here")
   })
 }
@@ -529,15 +537,13 @@ test "statement lists each poet whose money has changed, and the academy's total
   })
 }
 
-fn statement_of(file: any Shown) -> Text { run("statement", file).stdout }
+fn statement_of(file: Case) -> Text { run("statement", file).stdout }
 
-fn totals_of(file: any Shown) -> List<Text> {
-  rows_under(statement_of(file), "The academy's totals")
-}
+fn totals_of(file: Case) -> List<Text> { rows_under(statement_of(file), "The academy's totals") }
 
 test "the totals count what has been recorded, and settling a poet again changes nothing"
     with scenarios {
-  file = paid_sample(each(four_payments, four_payments + [four_payments[0]]))
+  file = sample(each(four_payments, four_payments + [four_payments[0]]))
   with_tool(() => {
     expect totals_of(file) == [
       "Paid 24,000.00",
@@ -549,18 +555,18 @@ test "the totals count what has been recorded, and settling a poet again changes
       "Spent so far 14,750.00",
       "Cost once settled 30,750.00",
     ]
-    expect statement_of(file) == statement_of(paid_sample())
+    expect statement_of(file) == statement_of(sample(four_payments))
   })
 }
 
 test "the statement follows later appeals, and drops a poet whose money has lapsed" with scenarios {
   with_tool(() => {
-    second = paid_sample(later: [khalid_back])
+    second = sample(four_payments).with_appeal([khalid_back])
     expect rows_under(statement_of(second), "Khalid")[1]
       == "Final 25,000.00 20,000.00 0.00 45,000.00 50,000.00 0.00 0.00 5,000.00 0.00"
     expect totals_of(second).last() == "Cost once settled 6,050.00"
 
-    third = paid_sample(later: [khalid_back, noura_up])
+    third = second.with_appeal([noura_up])
     expect not statement_of(third).contains("Shamma")
     expect rows_under(statement_of(third), "Noura").last() == "Total 19,000.00 0.00"
     expect totals_of(third).last() == "Cost once settled 6,200.00"
@@ -624,13 +630,10 @@ test "a statement can be printed as JSON" with scenarios {
   })
 }
 
-const khalid_returned: List<Text> = [
-  `{"type": "settled"}`,
-  payment("returned", "Final", "Khalid", "50000"),
-]
+const khalid_returned: List<Transaction> = [settled(), returned("Final", "Khalid", 50_000)]
 
 test "a returned transfer comes off what was paid, and is to pay again" with scenarios {
-  file = paid_sample(khalid_returned)
+  file = sample(khalid_returned)
   with_tool(() => {
     expect rows_under(statement_of(file), "Khalid") == [
       "Heat 4,000.00 2,000.00 0.00 6,000.00 6,000.00 0.00 0.00 0.00 0.00",
@@ -654,9 +657,9 @@ test "a returned transfer comes off what was paid, and is to pay again" with sce
 }
 
 test "a returned transfer that's paid again counts once" with scenarios {
-  file = paid_sample(khalid_returned + [`{"type": "settled", "poet": "Khalid"}`])
+  file = sample(khalid_returned + [settled("Khalid")])
   with_tool(() => {
-    expect statement_of(file) == statement_of(paid_sample([khalid_returned[0]]))
+    expect statement_of(file) == statement_of(sample([khalid_returned[0]]))
     for row in ["Paid 75,000.00", "To pay 0.00", "Spent so far 15,750.00"] {
       expect totals_of(file).has(row)
     }
@@ -664,72 +667,76 @@ test "a returned transfer that's paid again counts once" with scenarios {
 }
 
 test "a return needn't match any one transfer" with scenarios {
-  payments: List<Text> = [
-    payment("paid", "Final", "Shamma", "10000"),
-    payment("paid", "Final", "Shamma", "5000"),
-    payment("returned", "Final", "Shamma", "12000.50"),
+  payments: List<Transaction> = [
+    paid("Final", "Shamma", 10_000),
+    paid("Final", "Shamma", 5000),
+    returned("Final", "Shamma", 12_000.50),
   ]
-  the_rest = payment("returned", "Final", "Shamma", "2999.50")
+  the_rest = returned("Final", "Shamma", 2999.50)
   with_tool(() => {
-    expect rows_under(statement_of(paid_sample(payments)), "Shamma")[1]
+    expect rows_under(statement_of(sample(payments)), "Shamma")[1]
       == "Final 0.00 2,999.50 0.00 2,999.50 15,000.00 0.00 0.00 12,000.50 0.00"
-    expect statement_of(paid_sample(payments + [the_rest])) == sample_statement
+    expect statement_of(sample(payments + [the_rest])) == sample_statement
   })
 }
 
-const bad_returns: List<(Text, Text)> = [
+const bad_returns: List<(Transaction, Text)> = [
   (
-    payment("returned", "Heat", "Khalid", "2000.01"),
+    returned("Heat", "Khalid", 2000.01),
     "2,000.01 is too much, as 2,000.00 is recorded as paid to 'Khalid' for 'Heat'"
       + " and not yet returned",
   ),
   (
-    payment("returned", "Final", "Khalid", "0.01"),
+    returned("Final", "Khalid", 0.01),
     "0.01 is too much, as 0.00 is recorded as paid to 'Khalid' for 'Final'"
       + " and not yet returned",
   ),
   (
-    payment("returned", "Final", "Mariam", "1"),
+    returned("Final", "Mariam", 1),
     "1.00 is too much, as 0.00 is recorded as paid to 'Mariam' for 'Final'"
       + " and not yet returned",
   ),
-  (payment("returned", "Heat", "Khalid", "0"), "the amount is 0.00, but must be above zero"),
-  (payment("returned", "Heat", "Khalid", "-1"), "the amount is -1.00, but must be above zero"),
-  (payment("returned", "Heat", "Nora", "1"), "'Nora' didn't enter any round"),
-  (payment("returned", "Semi", "Khalid", "1"), "there's no round named 'Semi'"),
+  (returned("Heat", "Khalid", 0), "the amount is 0.00, but must be above zero"),
+  (returned("Heat", "Khalid", -1), "the amount is -1.00, but must be above zero"),
+  (returned("Heat", "Nora", 1), "'Nora' didn't enter any round"),
+  (returned("Semi", "Khalid", 1), "there's no round named 'Semi'"),
 ]
 
 test "every command refuses a bad return, and says which it is" with scenarios {
   (third, message) = each(bad_returns)
-  file = paid_sample(khalid_returned + [third])
+  file = sample(khalid_returned + [third])
   with_tool(() => expect_all_to_refuse(file, "appeal 1, payment 3: {message}"))
 }
 
 test "the library refuses a bad return, and changes nothing" {
   (third, message) = each(bad_returns)
-  var (awards, _) = hear(paid_sample(khalid_returned))
+  var (awards, _) = hear(sample(khalid_returned).text())
   before = awards.statement()
-  expect awards.record(json.decode<Transaction>(third)) fails Problem(problem)
-    and problem.text() == message
+  expect awards.record(third) fails Problem(problem) and problem.text() == message
   expect awards.statement() == before
 }
 
+// Shamma's compensation comes back under a second appeal.
+fn shamma_returned(first: Case) -> Case {
+  first.with_appeal([corrected("Heat", "Noura", 80)], [returned("Final", "Shamma", 15_000)])
+}
+
 test "compensation can come back under a later appeal, but only if it was recorded" with scenarios {
-  second = appeal([corrected("Heat", "Noura", 80)], [returned("Final", "Shamma", 15_000)])
-  third = appeal([corrected("Heat", "Noura", 81)])
-  listed = paid_sample([`{"type": "settled"}`])
+  listed = shamma_returned(sample([settled()]))
+  assumed = shamma_returned(sample())
+  third = corrected("Heat", "Noura", 81)
   with_tool(() => {
-    totals = totals_of(followed_by(listed, [second]))
+    totals = totals_of(listed)
     expect totals.has("Paid 60,000.00") and totals.has("To pay 15,000.00")
 
-    report = run("revise", followed_by(listed, [second, third])).stdout
+    report = run("revise", listed.with_appeal([third])).stdout
     expect rows_under(report, "Compensation for missed rounds")
       == ["Final 0.00 15,000.00 15,000.00 Shamma"]
     expect not report.contains("Should have advanced")
     expect cost_rows(report)[4..] == ["Brought forward -15,000.00", "Total 0.00"]
 
     expect_all_to_refuse(
-      followed_by(sample, each([second], [second, third])),
+      each(assumed, assumed.with_appeal([third])),
       "appeal 2, payment 1: 15,000.00 is too much, as 0.00 is recorded as paid to 'Shamma' for"
         + " 'Final' and not yet returned. {give_lists}",
     )
@@ -746,25 +753,15 @@ test "a transfer that comes back once it's no longer due is neither protected no
   })
 }
 
-fn appeal(rulings: List<Ruling>, payments: List<Transaction>? = none) -> Text {
-  list = payments.map(some_payments => ", \"payments\": {json.encode(some_payments)}") else ""
-  "\{\"rulings\": {json.encode(rulings)}{list}\}"
-}
-
-// Adds appeals to a file that ends with its list of them.
-fn followed_by(file: Str, appeals: List<Text>) -> Text {
-  "{file.cut_last(']').0}, {appeals.join(", ")}]\}"
-}
-
 const give_lists: Str = "Money that was only taken as settled can't be returned, so give the appeals their lists of payments"
 
 // Noura passes Shamma in the heat, these payments follow, and a third appeal moves no money.
-fn noura_passes_shamma(payments: List<Transaction>?) -> List<Text> {
-  [appeal([corrected("Heat", "Noura", 85)], payments), appeal([corrected("Heat", "Shamma", 83)])]
+fn noura_passes_shamma(first: Case, payments: List<Transaction>) -> Case {
+  first.with_appeal([noura_up], payments).with_appeal([corrected("Heat", "Shamma", 83)])
 }
 
 test "a return of money that was only taken as settled is refused" with scenarios {
-  file = followed_by(sample, noura_passes_shamma([returned("Heat", "Khalid", 2000)]))
+  file = noura_passes_shamma(sample(), [returned("Heat", "Khalid", 2000)])
   with_tool(
     () => expect_all_to_refuse(
       file,
@@ -775,7 +772,7 @@ test "a return of money that was only taken as settled is refused" with scenario
 }
 
 test "the library refuses that return too, so the next appeal pays nobody twice" {
-  var (awards, _) = hear(sample_with([noura_up]))
+  var (awards, _) = hear(sample().with_appeal([noura_up]).text())
   expect awards.record(returned("Heat", "Khalid", 2000)) fails Problem(problem)
     and problem.text().ends_with(give_lists)
   changes = awards.revise([corrected("Heat", "Shamma", 83)])
@@ -783,10 +780,9 @@ test "the library refuses that return too, so the next appeal pays nobody twice"
 }
 
 test "a return can't make the academy owe a repayment that nobody recorded" with scenarios {
-  file = followed_by(sample, [
-    appeal([disqualified("Khalid", at_fault: true)]),
-    appeal([], [returned("Final", "Khalid", 50_000)]),
-  ])
+  file = sample()
+    .with_appeal([disqualified("Khalid", at_fault: true)])
+    .with_appeal([], [returned("Final", "Khalid", 50_000)])
   with_tool(
     () => expect_all_to_refuse(
       file,
@@ -797,8 +793,8 @@ test "a return can't make the academy owe a repayment that nobody recorded" with
 }
 
 test "once the appeals have their lists, only the returned money is to pay" with scenarios {
-  listed = paid_sample([`{"type": "settled"}`])
-  file = followed_by(listed, noura_passes_shamma([settled(), returned("Heat", "Khalid", 2000)]))
+  listed = sample([settled()])
+  file = noura_passes_shamma(listed, [settled(), returned("Heat", "Khalid", 2000)])
   with_tool(() => {
     report = run("revise", file).stdout
     expect rows_under(report, "Top-ups") == ["Heat 4,000.00 6,000.00 2,000.00 Khalid"]
@@ -808,7 +804,7 @@ test "once the appeals have their lists, only the returned money is to pay" with
     expect statement_of(file).starts_with("Rashid\n")
 
     expect_all_to_refuse(
-      followed_by(listed, noura_passes_shamma([settled(), returned("Heat", "Khalid", 2000.01)])),
+      noura_passes_shamma(listed, [settled(), returned("Heat", "Khalid", 2000.01)]),
       "appeal 2, payment 2: 2,000.01 is too much, as 2,000.00 is recorded as paid to 'Khalid' for"
         + " 'Heat' and not yet returned",
     )
@@ -816,9 +812,9 @@ test "once the appeals have their lists, only the returned money is to pay" with
 }
 
 // Khalid is paid 10,000 on top of the 50,000 that's taken as settled, and these payments follow.
-fn khalid_wins(payments: List<Transaction>) -> Text {
+fn khalid_wins(payments: List<Transaction>) -> Case {
   rulings = [disqualified("Mariam", at_fault: true)]
-  followed_by(sample, [appeal(rulings, [paid("Final", "Khalid", 10_000)] + payments)])
+  sample().with_appeal(rulings, [paid("Final", "Khalid", 10_000)] + payments)
 }
 
 test "only the recorded part of what a poet has been paid can be returned" with scenarios {
@@ -835,21 +831,24 @@ test "only the recorded part of what a poet has been paid can be returned" with 
   })
 }
 
-// Appeals that each raise Noura's score by one, too little to move her.
-fn noura_creeps_up(appeals: Size) -> List<Text> {
-  List.filled_by(appeals, at => appeal([corrected("Heat", "Noura", Score(80 + at))]))
+// Adds appeals that each raise Noura's score by one, too little to move her.
+fn noura_creeps_up(take file: Case, appeals: Size, payments: List<Transaction>? = none) -> Case {
+  for at in 0..appeals {
+    file = file.with_appeal([corrected("Heat", "Noura", Score(80 + at))], payments)
+  }
+
+  file
 }
 
 test "a statement begins by saying which appeals' payments are assumed" with scenarios {
-  with_empty_list: List<Text> = [appeal([corrected("Heat", "Noura", 80)], payments: [])]
-  (later, which) = each(
-    (noura_creeps_up(1), "appeal 1"),
-    (with_empty_list, "appeal 1"),
-    (noura_creeps_up(2), "appeals 1 to 2"),
-    (noura_creeps_up(3), "appeals 1 to 3"),
+  (added, payments, which): (Size, List<Transaction>?, Str) = each(
+    (1, none, "appeal 1"),
+    (1, [], "appeal 1"),
+    (2, none, "appeals 1 to 2"),
+    (3, none, "appeals 1 to 3"),
   )
-  assumed = followed_by(sample, later)
-  recorded = followed_by(paid_sample([`{"type": "settled"}`]), later)
+  assumed = noura_creeps_up(sample(), added, payments)
+  recorded = noura_creeps_up(sample([settled()]), added, payments)
   with_tool(() => {
     for command in ["statement", "statement --poet Rashid", "statement --poet Noura"] {
       plain = run("{command}", recorded).stdout
@@ -861,7 +860,7 @@ test "a statement begins by saying which appeals' payments are assumed" with sce
 }
 
 test "a statement has no such line if no appeal is taken as settled" with scenarios {
-  file = each(Text(sample), followed_by(paid_sample([]), noura_creeps_up(3)))
+  file = each(sample(), noura_creeps_up(sample(payments: []), 3))
   with_tool(() => {
     expect statement_of(file) == sample_statement
     expect run("statement --poet Rashid", file).stdout.starts_with("Rashid\n")
@@ -991,7 +990,7 @@ fn sprinkled(edit rng: Rng, name: Str, extras: Str) -> Text {
 test "direction marks in names change nothing that's printed" with scenarios {
   var rng = random.new(each(0..25))
   (heat, final, poet) = each(("Heat", "Final", "Khalid"), ("التصفيات", "النهائي", "خالد"))
-  var plain = Text(sample), marked = Text(sample)
+  var plain = Text(sample_text), marked = Text(sample_text)
   for (original, name) in [("Heat", heat), ("Final", final), ("Khalid", poet)] {
     plain = plain.replace(original, name)
     marked = marked.replace(original, sprinkled(edit rng, name, direction_marks))
@@ -1005,16 +1004,16 @@ test "direction marks in names change nothing that's printed" with scenarios {
 }
 
 // Appeals that follow the sample's, with each way to name a poet and a round.
-fn appeals_that_name(round: Str, poet: Str) -> List<Text> {
+fn appeals_that_name(round: Str, poet: Str) -> List<Appeal> {
   [
-    appeal([corrected(round, poet, 1)]),
-    appeal([ineligible(round, poet, at_fault: true)]),
-    appeal([disqualified(poet, at_fault: true)]),
-    appeal([], [paid(round, poet, 1)]),
-    appeal([], [settled(poet)]),
-    appeal([], [settled(), returned(round, poet, 1)]),
-    appeal([disqualified(poet, true)], [collected(round, poet, 1)]),
-    appeal([disqualified(poet, true)], [written_off(round, poet, 1)]),
+    Appeal { rulings: [corrected(round, poet, 1)] },
+    Appeal { rulings: [ineligible(round, poet, at_fault: true)] },
+    Appeal { rulings: [disqualified(poet, at_fault: true)] },
+    Appeal { rulings: [], payments: [paid(round, poet, 1)] },
+    Appeal { rulings: [], payments: [settled(poet)] },
+    Appeal { rulings: [], payments: [settled(), returned(round, poet, 1)] },
+    Appeal { rulings: [disqualified(poet, true)], payments: [collected(round, poet, 1)] },
+    Appeal { rulings: [disqualified(poet, true)], payments: [written_off(round, poet, 1)] },
   ]
 }
 
@@ -1024,15 +1023,17 @@ test "a name that's refused for what can't be seen is given as it has to be type
   unseen = "{direction_marks}\u{0}\u{1b}\u{7f}\u{9d}\u{ad}\u{200b}\u{feff}\u{1d173}\u{e0100}"
   exact =
     sprinkled(edit rng, name, unseen) + "{rng.choice(["", "\t", "\u{a0}", "\u{2028}"]) else ""}"
+  start =
+    json.decode<Case>(sample(payments: []).text().replace(json.encode(name), json.encode(exact)))
   with_tool(() => {
     for misspelled in appeals_that_name("Final", "Khalid") {
-      if not misspelled.contains(name) { continue }
-      start = paid_sample([]).replace(json.encode(name), json.encode(exact))
-      refusal = run("revise", followed_by(start, [misspelled]))
+      if not json.encode(misspelled).contains(name) { continue }
+      refusal = run("revise", start.with_appeal(misspelled.rulings, misspelled.payments))
       expect refusal.exit_code == 1 and refusal.stderr.is_ascii()
       (_, some(typed)) = refusal.stderr.trim_suffix("'?\n").cut_text("Did you mean '")
         else panic("it gives no spelling: {refusal.stderr}")
-      expect run("revise", followed_by(start, [misspelled.replace(name, typed)])).exit_code == 0
+      retyped = json.decode_strict<Appeal>(json.encode(misspelled).replace(name, typed))
+      expect run("revise", start.with_appeal(retyped.rulings, retyped.payments)).exit_code == 0
     }
   })
 }
