@@ -3,7 +3,7 @@ import json
 import random { Rng }
 import server/scenarios { CommandResult, run_command }
 import ../cases { Appeal, Case, case_of, sample, sample_text }
-import ../main { expect_all_to_refuse, run, with_tool }
+import ../main { cost_rows, expect_all_to_refuse, run, with_tool }
 import ../samples {
   collected, corrected, disqualified, double_spellings, ineligible, nabati_and_fusha, open_round,
   paid, returned, rows_under, settled, written_off,
@@ -42,6 +42,18 @@ test "a control character doesn't make a second poet or round, or a name" with s
       two_rounds(`\u001f`, "Rashid"),
       `"competition.rounds[1].name": can't be blank`,
     )
+  })
+}
+
+test "a character that only looks blank makes a second poet" with scenarios {
+  file = case_of([open_round("A", [1000], "Ali 9"), open_round("B", [1000], "POET 9")])
+    .with_appeal([disqualified("Ali", at_fault: true)])
+    .text()
+    .replace("POET", "Ali" + each(`\u2800`, `\ufff9`, `\ufffa`, `\ufffb`, `\ufffc`))
+  with_tool(() => {
+    report = run("revise", file).stdout
+    expect rows_under(report, "Repayments") == ["A 1,000.00 0.00 1,000.00 Ali"]
+    expect cost_rows(report).last() == "Total -1,000.00"
   })
 }
 

@@ -1,9 +1,11 @@
 // How recorded payments change later appeals, and which payments are refused.
 import json
 import server/scenarios { CommandResult, run_command }
-import ../cases { forgiving_final, four_payments, khalid_back, noura_up, sample, there_and_back }
+import ../cases {
+  case_of, forgiving_final, four_payments, khalid_back, noura_up, sample, there_and_back,
+}
 import ../main { cost_rows, expect_all_to_refuse, run, with_tool }
-import ../samples { collected, paid, rows_under, settled, written_off }
+import ../samples { collected, corrected, open_round, paid, rows_under, settled, written_off }
 import ../transactions { Transaction }
 
 test "an appeal's own payments don't change its report" with scenarios {
@@ -112,6 +114,19 @@ test "a write-off stays forgiven, even once the poet is at fault" with scenarios
     third = run("revise", forgiving_final(appeals: 3)).stdout
     expect rows_under(third, "Repayments") == ["Final 900.00 0.00 600.00 Mariam"]
     expect cost_rows(third)[4..] == ["Brought forward 150.00", "Total -450.00"]
+  })
+}
+
+test "an odd fils follows the last prize that was awarded, even if that was never paid"
+    with scenarios {
+  file = case_of([open_round("Final", [100], "A 5, B 5, C 5")], :repay)
+    .with_appeal([corrected("Final", "B", 6)], payments: [])
+    .with_appeal([corrected("Final", "B", 5)])
+  with_tool(() => {
+    report = run("revise", file).stdout
+    expect rows_under(report, "Top-ups") == ["Final 33.33 33.34 0.01 B"]
+    expect rows_under(report, "Repayments") == ["Final 33.34 33.33 0.01 A"]
+    expect cost_rows(report)[4..] == ["Brought forward 0.00", "Total 0.00"]
   })
 }
 

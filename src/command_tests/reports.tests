@@ -1,8 +1,8 @@
 // What `revise` and `standings` print, for files with no payments.
 import json
 import server/scenarios { CommandResult, run_command }
-import ../cases { Appeal, case_of, sample, sample_report, sample_text }
-import ../competition { Qualifying, Round, Source }
+import ../cases { Appeal, case_of, noura_up, sample, sample_report, sample_text }
+import ../competition { Entry, Qualifying, Round, Source }
 import ../main { cost_rows, run, with_tool }
 import ../money { Amount }
 import ../samples { corrected, disqualified, ineligible, open_round, rows_under }
@@ -133,6 +133,19 @@ test "each semifinal that a poet makes the cut for compensates them, unless it's
     report = run("revise", file).stdout
     expect rows_under(report, "Should have advanced") == ["First E", "Second E"]
     expect cost_rows(report)[1] == "Compensation {total}"
+  })
+}
+
+test "a wild card can be listed as no longer qualified, though their result stands" with scenarios {
+  var file = sample().with_appeal([noura_up])
+  shamma = Entry { poet: "Shamma", score: 99, marks: Map.of_pairs([("metre", 9)]), wild_card: true }
+  file.competition.rounds[1].entries.push(shamma)
+  with_tool(() => {
+    report = run("revise", file).stdout
+    expect rows_under(report, "No longer qualified") == ["Final Shamma"]
+    expect rows_under(report, "Should have advanced") == ["Final Noura"]
+    expect cost_rows(report).last() == "Total 19,150.00"
+    expect rows_under(run("standings", file).stdout, "Final")[0] == "1st 99 100,000.00 Shamma"
   })
 }
 

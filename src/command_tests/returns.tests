@@ -1,10 +1,10 @@
 // Transfers that the bank sends back.
 import server/scenarios { run_command }
 import ../case_file { hear }
-import ../cases { Case, noura_up, sample, sample_statement, there_and_back }
+import ../cases { Case, noura_up, sample, sample_statement, small_final, there_and_back }
 import ../main { cost_rows, expect_all_to_refuse, run, statement_of, totals_of, with_tool }
 import ../problems { Problem }
-import ../samples { corrected, disqualified, paid, returned, rows_under, settled }
+import ../samples { corrected, disqualified, paid, returned, rows_under, settled, written_off }
 import ../transactions { Transaction }
 
 const khalid_returned: List<Transaction> = [settled(), returned("Final", "Khalid", 50_000)]
@@ -64,6 +64,21 @@ test "a transfer that comes back once it's no longer due is neither protected no
     expect rows_under(statement_of(file), "Rashid")[0]
       == "Final 500.00 200.00 0.00 700.00 500.00 200.00 0.00 0.00 0.00"
     expect totals_of(file).last() == "Cost once settled 200.00"
+  })
+}
+
+test "a write-off forgives a later debt, even if the money that it forgave came back"
+    with scenarios {
+  file = small_final(:repay)
+    .with_appeal([corrected("Final", "Rashid", 10)], [settled()])
+    .with_appeal(
+      [corrected("Final", "Rashid", 8)],
+      [written_off("Final", "Rashid", 200), returned("Final", "Rashid", 500)],
+    )
+    .with_appeal([disqualified("Rashid", at_fault: true)])
+  with_tool(() => {
+    expect rows_under(statement_of(file), "Rashid")[0]
+      == "Final 500.00 0.00 0.00 500.00 0.00 0.00 200.00 0.00 300.00"
   })
 }
 

@@ -3,13 +3,13 @@ import json
 import random
 import server/scenarios { CommandResult, run_command }
 import ../cases {
-  Case, forgiving_final, four_payments, khalid_back, noura_up, sample, sample_statement,
+  Case, case_of, forgiving_final, four_payments, khalid_back, noura_up, sample, sample_statement,
   small_final, there_and_back,
 }
 import ../generated { random_competition, random_rulings }
 import ../main { run, statement_of, totals_of, with_tool }
 import ../ranking { Score }
-import ../samples { corrected, rows_under, settled }
+import ../samples { corrected, open_round, rows_under, settled }
 import ../transactions { Transaction }
 
 test "statement lists each poet whose money has changed, and the academy's totals" with scenarios {
@@ -67,6 +67,23 @@ test "the statement shows what's now forgiven, and not all that was written off"
       "Final 1,000.00 0.00 100.00 900.00 0.00 0.00 300.00 0.00 600.00",
     ]
     expect rows_under(statement_of(forgiving_final(appeals: 3)), "Rashid")[1] == "Total 0.00 0.00"
+  })
+}
+
+test "a limit on what's kept goes by what the poet holds now, and not what they first won"
+    with scenarios {
+  records =
+    case_of([open_round("Final", [1000, 500], "Mariam 9, Rashid 8, Khalid 7")], :keep_up_to(100))
+  to_third = corrected("Final", "Mariam", 6)
+  to_second = corrected("Final", "Mariam", 7.5)
+  with_tool(() => {
+    in_two_appeals = statement_of(records.with_appeal([to_third]).with_appeal([to_second]))
+    expect rows_under(in_two_appeals, "Mariam")[0]
+      == "Final 1,000.00 0.00 900.00 100.00 500.00 0.00 0.00 400.00 0.00"
+
+    in_one_appeal = statement_of(records.with_appeal([to_second]))
+    expect rows_under(in_one_appeal, "Mariam")[0]
+      == "Final 1,000.00 0.00 0.00 1,000.00 500.00 100.00 0.00 0.00 400.00"
   })
 }
 
@@ -140,6 +157,25 @@ test "a statement has no such line if no appeal is taken as settled" with scenar
   with_tool(() => {
     expect statement_of(file) == sample_statement
     expect run("statement --poet Rashid", file).stdout.starts_with("Rashid\n")
+  })
+}
+
+test "a null for the payments, or for a settlement's poet, is the same as leaving it out"
+    with scenarios {
+  (payments, start) = each(
+    ("null", "Payments for appeal 1 are assumed, not recorded.\n\nRashid\n"),
+    (`[{"type": "settled", "poet": null}]`, "Rashid\n"),
+  )
+  file = small_final(:repay)
+    .with_appeal([corrected("Final", "Rashid", 10)], payments: [])
+    .with_appeal([])
+    .text()
+    .replace(`"payments":[]`, `"payments":` + payments)
+  with_tool(() => {
+    own = run("statement --poet Rashid", file).stdout
+    expect own.starts_with(start)
+    expect rows_under(own, "Rashid")[0]
+      == "Final 500.00 500.00 0.00 1,000.00 1,000.00 0.00 0.00 0.00 0.00"
   })
 }
 
