@@ -2,7 +2,6 @@
 import ./money { Aed }
 import ./payment_rules { fair_holding }
 import ./policy { Overpayments }
-import ./settlement { settle }
 
 pub type Account {
   pub readonly first_won: Aed = 0,
@@ -49,12 +48,31 @@ pub fn Account.reassess(edit self, due: Aed, at_fault: Bool, overpayments: Overp
   require due >= 0
   claim @due == due and @obeys(at_fault, overpayments) and @follows(old self, 0, 0, 0)
 
-  settled = settle(@holds, due, at_fault, overpayments, @ever_written_off)
+  may_keep: Aed = match overpayments {
+    _ if at_fault => 0
+    :keep => max(@holds - due, 0)
+    :keep_up_to(limit) => limit
+    :repay => 0
+  }
+
+  @rebalance(due, may_keep)
+}
+
+// Works out whose the money is, once any of it has been returned. Of what the poet holds beyond
+// their due, up to `may_keep` is protected, then what was written off is forgiven, and the rest is
+// owed.
+fn Account.rebalance(edit self, due: Aed, may_keep: Aed, returned: Aed = 0) {
+  proved require due >= 0 and may_keep >= 0 and 0 <= returned <= @limit(:send_back)
+
+  @paid -= returned
+  @holds -= returned
   @due = due
-  @protected = settled.protected
-  @forgiven = settled.forgiven
-  @to_pay = settled.top_up
-  @to_collect = settled.repayment
+
+  excess = max(@holds - due, 0)
+  @protected = min(excess, may_keep)
+  @forgiven = min(excess - @protected, @ever_written_off)
+  @to_collect = excess - @protected - @forgiven
+  @to_pay = max(due - @holds, 0)
 }
 
 // The largest amount that can be recorded.
@@ -86,17 +104,8 @@ pub fn Account.record(edit self, movement: Movement, amount: Aed) {
       @ever_written_off += amount
       @forgiven += amount
     }
-    :send_back => {
-      @paid -= amount
-      @holds -= amount
-
-      // Their due may have fallen since the transfer, and they can only keep what they still hold.
-      excess = max(@holds - @due, 0)
-      @protected = min(@protected, excess)
-      @forgiven = min(@forgiven, excess - @protected)
-      @to_collect = excess - @protected - @forgiven
-      @to_pay = max(@due - @holds, 0)
-    }
+    // Their due may have fallen since the transfer, and they can only keep what they still hold.
+    :send_back => @rebalance(@due, may_keep: @protected, returned: amount)
   }
 }
 
