@@ -3,7 +3,7 @@ part awards_rules, lemmas/awards
 
 import ./account { Account, Movement }
 import ./book { Book, describes }
-import ./competition { Competition, Round, poet_alike, round_alike }
+import ./competition { Competition, Round, unknown_poet, unknown_round }
 import ./judging_rules {
   Merit, counts, is_better, is_judged_rightly, is_qualified_rightly, is_right_place, is_right_share,
   merit, pays_whole_pools, stands_rightly,
@@ -397,11 +397,8 @@ fn Awards.record_sum(edit self, movement: Movement, sum: Sum) fails Problem {
   claim every i in 0..@books.size { @books[i].ledger.has_poets_of((old @books)[i].ledger) }
 
   at = @competition.rounds.find_where(round => round.name == sum.round)
-    else fail :unknown_round(sum.round, round_alike(@competition.rounds, sum.round))
-  if not @poets.has(sum.poet) {
-    fail :unknown_poet(sum.poet, poet_alike(@competition.rounds, sum.poet))
-  }
-
+    else fail unknown_round(@competition.rounds, sum.round)
+  @check_poet(sum.poet)
   @books[at].record(movement, sum, any_assumed: @appeals_assumed > 0)
   @is_tracking = true
 }
@@ -417,10 +414,7 @@ fn Awards.settle(edit self, poet: Text) fails Problem {
     every i in 0..@books.size { @books[i].settles((old @books)[i], poet, is_assumed: false) }
   }
 
-  if not @poets.has(poet) {
-    fail :unknown_poet(poet, poet_alike(@competition.rounds, poet))
-  }
-
+  @check_poet(poet)
   @is_tracking = true
   for at in 0..@books.size {
     invariant @books.size == @results.size
@@ -479,9 +473,10 @@ pub fn Awards.statement_for(self, poet: Text) -> PoetStatement fails Problem {
     every line in result.rounds { line.adds_up() }
   }
 
-  if not @poets.has(poet) {
-    fail :unknown_poet(poet, poet_alike(@competition.rounds, poet))
-  }
-
+  @check_poet(poet)
   PoetStatement.new(poet, @books)
+}
+
+fn Awards.check_poet(self, poet: Text) fails Problem {
+  if not @poets.has(poet) { fail unknown_poet(@competition.rounds, poet) }
 }

@@ -1,20 +1,9 @@
 // A finished competition, as the secretary describes it.
 import json { Json }
-import unicode
 import ./money { Amount }
+import ./names { Name, poet_alike, poet_key, printed_alike, round_alike, round_key }
 import ./problems { Problem }
 import ./ranking { Score }
-import ./spelling { without_direction_marks }
-
-pub type Name = Text where it.chars.any(is_visible), "can't be blank"
-
-pub fn is_visible(c: Char) -> Bool { not c.is_space() and not is_invisible(c) }
-
-// White space isn't counted, since it parts the words of a name.
-fn is_invisible(c: Char) -> Bool {
-  is_control = c is '\u{0}'..='\u{1f}' | '\u{7f}'..='\u{9f}'
-  (is_control and not c.is_space()) or unicode.is_default_ignorable(c)
-}
 
 // The rounds are in the order that they were held.
 pub data Competition is Json { rounds: List<Round> }
@@ -87,30 +76,30 @@ pub fn Competition.poets(self) -> Set<Text> {
 
 // Returns the entrant whose name is the same as this one, apart from any direction marks.
 pub fn Competition.poet_printed_as(self, name: Str) -> Text? {
-  printed = without_direction_marks(name)
-  first_poet_where(@rounds, poet => without_direction_marks(poet) == printed)
+  printed_alike(name, entrants(@rounds))
 }
 
-// Returns the entrant whose name reads like this one, but is spelled another way.
-pub fn poet_alike(rounds: [Round], name: Str) -> Text? {
-  key = poet_key(name)
-  first_poet_where(rounds, poet => poet != name and poet_key(poet) == key)
+// These three refuse a name that isn't in the records, and offer any that reads like it.
+pub fn unknown_round(rounds: [Round], round: Str) -> Problem {
+  :unknown_round(round, round_alike(round, rounds.map(one => one.name[..])))
 }
 
-// Does the same for a round.
-pub fn round_alike(rounds: [Round], name: Str) -> Text? {
-  key = round_key(name)
-  Text((try rounds.first_where(round => round.name != name and round_key(round.name) == key)).name)
+pub fn unknown_poet(rounds: [Round], poet: Str) -> Problem {
+  :unknown_poet(poet, poet_alike(poet, entrants(rounds)))
 }
 
-fn first_poet_where(rounds: [Round], matches: fn(Str) -> Bool) -> Text? {
+pub fn never_entered(rounds: [Round], round: Str, poet: Str) -> Problem {
+  :never_entered(round, poet, poet_alike(poet, entrants(rounds)))
+}
+
+// Returns the name on each entry, so a poet comes once for each of their rounds.
+fn entrants(rounds: [Round]) -> List<Str> {
+  var poets = List<Str>()
   for round in rounds {
-    if round.entries.first_where(entry => matches(entry.poet)) is some(found) {
-      return Text(found.poet)
-    }
+    for entry in round.entries { poets.push(entry.poet) }
   }
 
-  none
+  poets
 }
 
 pub spec fn Competition.has_entrant(self, poet: Text) -> Bool {
@@ -192,44 +181,4 @@ fn Competition.check_spellings(self) fails Problem {
 
 spec fn are_spelled_as(entries: [Entry], spellings: Map<Text, Text>) -> Bool {
   every entry in entries { spellings.get(poet_key(entry.poet)) == Text(entry.poet) }
-}
-
-const tatweel: Char = '\u{640}'  // This stroke only draws an Arabic word out.
-
-// Rounds whose names read alike have the same key. Pasted Arabic often has invisible direction
-// marks, and text from a PDF has a separate character for each of a letter's joined shapes.
-fn round_key(name: Str) -> Text {
-  var letters = ""
-  for c in unicode.nfkd(name).chars {
-    if c != tatweel and not is_invisible(c) { letters.push_char(c) }
-  }
-
-  unicode.name_key(unicode.words(letters).join(" "))
-}
-
-// A poet's name is typed by several hands, so its key leaves out more than a round's does. Two
-// different poets may share a key, so it's only for refusing names, and never for merging them.
-fn poet_key(name: Str) -> Text {
-  var letters = ""
-  for c in unicode.nfkd(name).chars {  // This parts a letter such as أ from its hamza.
-    if is_visible(c) and not is_optional(c) { letters.push_char(usual_letter(c)) }
-  }
-
-  unicode.name_key(letters)
-}
-
-fn is_optional(c: Char) -> Bool {
-  is_mark = c is '\u{64b}'..='\u{655}' | '\u{670}'  // It's a vowel sign, shadda, hamza or madda.
-  is_hyphen = c is '-' | '\u{2010}' | '\u{2011}'
-  is_mark or is_hyphen or c == tatweel
-}
-
-fn usual_letter(c: Char) -> Char {
-  match c {
-    '\u{671}' => '\u{627}'              // Alef wasla stands for alef,
-    '\u{649}' | '\u{6cc}' => '\u{64a}'  // alef maksura and Persian yeh for yeh,
-    '\u{6a9}' => '\u{643}'              // keheh for kaf,
-    '\u{629}' => '\u{647}'              // and teh marbuta for heh.
-    else => c
-  }
 }

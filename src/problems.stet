@@ -1,7 +1,7 @@
 // The reasons why a competition's records, an appeal's rulings or a payment are refused.
 import ./account { Movement }
 import ./money { Aed, dirhams }
-import ./spelling { as_typed }
+import ./names { as_typed }
 import ./transactions { Sum }
 
 pub type Problem =

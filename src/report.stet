@@ -4,10 +4,10 @@ import unicode
 import ./certificates { Certificate, CertificateChange }
 import ./ledger { Payment }
 import ./money { dirhams }
+import ./names { without_direction_marks }
 import ./ranking { Score }
 import ./results { Outcome, RoundResult }
 import ./revision { Cost, Entitlement, Move, Revision, Unawarded }
-import ./spelling { without_direction_marks }
 import ./statement { PoetStatement, Statement, Totals }
 
 pub fn standings_report(results: [RoundResult]) -> Text { results.map(round_section).join("\n") }

@@ -1,5 +1,5 @@
 // Finds the entry that a ruling names, without searching through a round's entries each time.
-import ./competition { Competition, Entry, Round, poet_alike, round_alike }
+import ./competition { Competition, Entry, Round, never_entered, unknown_round }
 import ./problems { Problem }
 
 // For each round, `numbers` says where each poet comes in its entries.
@@ -41,9 +41,8 @@ pub fn Roster.find_entry(self, round_name: Str, poet: Str) -> (read Round, read 
   }
 
   at = @rounds.find_where(round => round.name == round_name)
-    else fail :unknown_round(round_name, round_alike(@rounds, round_name))
-  number =
-    @numbers[at].get(poet) else fail :never_entered(round_name, poet, poet_alike(@rounds, poet))
+    else fail unknown_round(@rounds, round_name)
+  number = @numbers[at].get(poet) else fail never_entered(@rounds, round_name, poet)
   (@rounds[at], @rounds[at].entries[number])
 }
 

@@ -1,6 +1,6 @@
 // What an appeal can decide, and the sum of what has been decided so far.
 import json { Json }
-import ./competition { Competition, Entry, Round, poet_alike }
+import ./competition { Competition, Entry, Round, unknown_poet }
 import ./problems { Problem }
 import ./ranking { Score }
 import ./roster { Roster }
@@ -137,10 +137,7 @@ pub fn Findings.after(self, rulings: [Ruling], competition: Competition) -> Find
       }
       :disqualify(disqualification) => {
         poet = disqualification.poet
-        if not roster.has_poet(poet) {
-          fail :unknown_poet(poet, poet_alike(competition.rounds, poet))
-        }
-
+        if not roster.has_poet(poet) { fail unknown_poet(competition.rounds, poet) }
         findings.disqualified.add(poet)
         if disqualification.at_fault { findings.at_fault.add(poet) }
       }
