@@ -399,8 +399,23 @@ fn Awards.record_sum(edit self, movement: Movement, sum: Sum) fails Problem {
   at = @competition.rounds.find_where(round => round.name == sum.round)
     else fail unknown_round(@competition.rounds, sum.round)
   @check_poet(sum.poet)
-  @books[at].record(movement, sum, any_assumed: @appeals_assumed > 0)
+  @check_amount(movement, sum, @books[at].ledger.account(sum.poet).limit(movement))
+
   @is_tracking = true
+  @books[at].record(sum.poet, movement, sum.amount)
+}
+
+fn Awards.check_amount(self, movement: Movement, sum: Sum, limit: Aed) fails Problem {
+  claim succeeds == (0 < sum.amount <= limit)
+
+  if sum.amount <= 0 { fail :not_above_zero(sum.amount) }
+  if sum.amount > limit {
+    if movement is :send_back {
+      fail :more_than_recorded(sum, limit, any_assumed: @appeals_assumed > 0)
+    }
+
+    fail :more_than_outstanding(movement, sum, limit)
+  }
 }
 
 fn Awards.settle(edit self, poet: Text) fails Problem {

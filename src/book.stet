@@ -3,12 +3,11 @@ import ./account { Movement }
 import ./competition { Round }
 import ./entitlements { dues, missed_by }
 import ./ledger { Ledger, is_allowed }
+import ./money { Aed }
 import ./payment_rules { fils_due, fils_won, has_missed }
 import ./policy { Overpayments }
-import ./problems { Problem }
 import ./results { RoundResult, has_each_entrant_once }
 import ./revision { Cost, Revision, times_named }
-import ./transactions { Sum }
 
 pub type Book { pub readonly invited: Set<Text>, pub readonly ledger: Ledger }
 
@@ -56,8 +55,10 @@ pub fn Book.revise(
   changes
 }
 
-pub fn Book.record(edit self, movement: Movement, sum: Sum, any_assumed: Bool) fails Problem {
-  @ledger.record(movement, sum, any_assumed)
+pub fn Book.record(edit self, poet: Text, movement: Movement, amount: Aed) {
+  proved require 0 < amount <= @ledger.account(poet).limit(movement)
+
+  @ledger.record(poet, movement, amount)
 }
 
 pub fn Book.settle(edit self, poet: Text) {

@@ -4,8 +4,6 @@ import ./account { Account, Movement }
 import ./money { Aed }
 import ./payment_rules { Balance, fair_holding, is_listed }
 import ./policy { Overpayments }
-import ./problems { Problem }
-import ./transactions { Sum }
 
 // `paid` is what the poet holds for the round at this appeal, and `due` is what they're now due.
 pub data Payment is Json { round: Text, poet: Text, amount: Aed, paid: Aed, due: Aed }
@@ -173,31 +171,15 @@ fn Payments.add(edit self, round: Text, poet: Text, account: Account, was_due: A
   }
 }
 
-// `any_assumed` says whether an appeal has been taken as settled, which a refusal may mention.
-pub fn Ledger.record(edit self, movement: Movement, sum: Sum, any_assumed: Bool) fails Problem {
-  claim succeeds == (0 < sum.amount <= (old self).account(sum.poet).limit(movement))
-  claim if fails { identical(self, old self) }
+pub fn Ledger.record(edit self, poet: Text, movement: Movement, amount: Aed) {
+  proved require 0 < amount <= @account(poet).limit(movement)
   claim @round == old @round and @has_poets_of(old self)
-  claim if succeeds {
-    every poet: Text {
-      @account(poet).records(
-        (old self).account(poet),
-        movement,
-        if poet == sum.poet { sum.amount.units } else { 0 },
-      )
-    }
+  claim @account(poet).records((old self).account(poet), movement, amount.units)
+  claim every other: Text {
+    other == poet or @account(other) == (old self).account(other)
   }
 
-  var account = @account(sum.poet)
-  limit = account.limit(movement)
-  if sum.amount <= 0 { fail :not_above_zero(sum.amount) }
-  if sum.amount > limit {
-    if movement is :send_back { fail :more_than_recorded(sum, limit, any_assumed) }
-    fail :more_than_outstanding(movement, sum, limit)
-  }
-
-  account.record(movement, sum.amount)
-  @accounts[sum.poet] = account
+  if edit @accounts.get(poet) is some(account) { account.record(movement, amount) }
 }
 
 // Pays or collects everything that's outstanding for one poet.
