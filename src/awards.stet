@@ -253,7 +253,7 @@ pub fn Awards.revise(edit self, rulings: [Ruling]) -> Revision fails Problem {
 
   findings = @findings.after(rulings, @competition)
   if not @is_tracking {
-    @settle_all(is_assumed: true)
+    @settle(whom: none, is_assumed: true)
     @appeals_assumed = @appeals_heard
   }
 
@@ -313,6 +313,9 @@ pub fn Awards.revise(edit self, rulings: [Ruling]) -> Revision fails Problem {
 }
 
 // From the latest appeal on, nothing is taken as paid or collected unless it's recorded.
+//
+// Recording a payment calls this after its checks, since a refused one changes nothing. It has to
+// come before any money moves, since Awards claims that nothing is on record until it's tracking.
 pub fn Awards.track_payments(edit self) {
   claim identical(self, Awards { ..old self, is_tracking: true })
 
@@ -365,12 +368,7 @@ pub fn Awards.record(edit self, transaction: Transaction) fails Problem {
     :collected(sum) => @record_sum(:collect, sum)
     :written_off(sum) => @record_sum(:write_off, sum)
     :returned(sum) => @record_sum(:send_back, sum)
-    :settled(whose) => if whose.poet is some(poet) {
-      @settle(poet)
-    } else {
-      @track_payments()
-      @settle_all(is_assumed: false)
-    }
+    :settled(whose) => @record_settlement(whose.poet)
   }
 }
 
@@ -401,7 +399,7 @@ fn Awards.record_sum(edit self, movement: Movement, sum: Sum) fails Problem {
   @check_poet(sum.poet)
   @check_amount(movement, sum, @books[at].ledger.account(sum.poet).limit(movement))
 
-  @is_tracking = true
+  @track_payments()
   @books[at].record(sum.poet, movement, sum.amount)
 }
 
@@ -418,44 +416,48 @@ fn Awards.check_amount(self, movement: Movement, sum: Sum, limit: Aed) fails Pro
   }
 }
 
-fn Awards.settle(edit self, poet: Text) fails Problem {
-  claim succeeds == @poets.has(poet)
+fn Awards.record_settlement(edit self, whom: Text?) fails Problem {
+  claim succeeds == if whom is some(poet) { @poets.has(poet) } else { true }
   claim if fails { identical(self, old self) }
   claim if succeeds {
     identical(self, Awards { ..old self, books: @books, is_tracking: true })
   }
 
   claim if succeeds {
-    every i in 0..@books.size { @books[i].settles((old @books)[i], poet, is_assumed: false) }
+    every i in 0..@books.size { @books[i].settles((old @books)[i], whom, is_assumed: false) }
   }
 
-  @check_poet(poet)
-  @is_tracking = true
-  for at in 0..@books.size {
-    invariant @books.size == @results.size
-    invariant every i in 0..at { @books[i].settles((old @books)[i], poet, is_assumed: false) }
-    invariant every i in at..@books.size { identical(@books[i], (old @books)[i]) }
+  if whom is some(poet) { @check_poet(poet) }
 
-    @books[at].settle(poet)
-  }
+  @track_payments()
+  @settle(whom, is_assumed: false)
 }
 
-fn Awards.settle_all(edit self, is_assumed: Bool) {
+// Pays or collects everything that's outstanding, for `whom` or else for everyone. If `is_assumed`,
+// that's only taken as done, so none of it can be returned.
+fn Awards.settle(edit self, whom: Text?, is_assumed: Bool) {
   proved require is_assumed or @is_tracking
   claim identical(self, Awards { ..old self, books: @books })
-  claim every i in 0..@books.size { @books[i].settles((old @books)[i], none, is_assumed) }
-  claim @fils_outstanding() == 0 and @total_held() == (old self).total_once_settled()
+  claim every i in 0..@books.size { @books[i].settles((old @books)[i], whom, is_assumed) }
+  claim if whom is none {
+    @fils_outstanding() == 0 and @total_held() == (old self).total_once_settled()
+  }
 
   for at in 0..@books.size {
     invariant @books.size == @results.size
-    invariant every i in 0..at { @books[i].settles((old @books)[i], none, is_assumed) }
+    invariant every i in 0..at { @books[i].settles((old @books)[i], whom, is_assumed) }
     invariant every i in at..@books.size { identical(@books[i], (old @books)[i]) }
-    invariant @books[..at].sum(book => book.ledger.fils_outstanding()) == 0
-    invariant @books.sum(book => book.ledger.total_held())
-        + @books.sum(book => book.ledger.fils_outstanding())
-      == (old self).total_once_settled()
+    invariant if whom is none {
+      @books[..at].sum(book => book.ledger.fils_outstanding()) == 0
+    }
 
-    @books[at].settle_all(is_assumed)
+    invariant if whom is none {
+      @books.sum(book => book.ledger.total_held())
+          + @books.sum(book => book.ledger.fils_outstanding())
+        == (old self).total_once_settled()
+    }
+
+    @books[at].settle(whom, is_assumed)
   }
 }
 

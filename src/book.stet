@@ -61,17 +61,14 @@ pub fn Book.record(edit self, poet: Text, movement: Movement, amount: Aed) {
   @ledger.record(poet, movement, amount)
 }
 
-pub fn Book.settle(edit self, poet: Text) {
-  claim @settles(old self, poet, is_assumed: false)
+pub fn Book.settle(edit self, whom: Text?, is_assumed: Bool) {
+  claim @settles(old self, whom, is_assumed)
+  claim if whom is none {
+    @ledger.fils_outstanding() == 0
+      and @ledger.total_held() == (old @ledger).total_held() + (old @ledger).fils_outstanding()
+  }
 
-  @ledger.settle(poet)
-}
-
-pub fn Book.settle_all(edit self, is_assumed: Bool) {
-  claim @settles(old self, none, is_assumed) and @ledger.fils_outstanding() == 0
-  claim @ledger.total_held() == (old @ledger).total_held() + (old @ledger).fils_outstanding()
-
-  @ledger.settle_all(is_assumed)
+  if whom is some(poet) { @ledger.settle(poet, is_assumed) } else { @ledger.settle_all(is_assumed) }
 }
 
 // Whether all that was outstanding in `before` has been paid or collected, for `whom` or else for

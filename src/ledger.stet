@@ -183,13 +183,13 @@ pub fn Ledger.record(edit self, poet: Text, movement: Movement, amount: Aed) {
 }
 
 // Pays or collects everything that's outstanding for one poet.
-pub fn Ledger.settle(edit self, poet: Text) {
-  claim @round == old @round and @account(poet).settles((old self).account(poet), is_assumed: false)
+pub fn Ledger.settle(edit self, poet: Text, is_assumed: Bool) {
+  claim @round == old @round and @account(poet).settles((old self).account(poet), is_assumed)
   claim every other: Text {
     other == poet or @account(other) == (old self).account(other)
   }
 
-  if edit @accounts.get(poet) is some(account) { account.settle() }
+  if edit @accounts.get(poet) is some(account) { account.settle(is_assumed) }
 }
 
 // Does the same for everyone.
