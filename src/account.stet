@@ -1,4 +1,6 @@
 // One poet's money for one round: what has really changed hands, and what still has to.
+part account_rules
+
 import ./money { Aed }
 import ./payment_rules { fair_holding }
 import ./policy { Overpayments }
@@ -46,7 +48,7 @@ pub fn Account.new(prize: Aed) -> Account {
 // Works out what's outstanding now that the poet is due `due`. No money moves.
 pub fn Account.reassess(edit self, due: Aed, at_fault: Bool, overpayments: Overpayments) {
   require due >= 0
-  claim @due == due and @obeys(at_fault, overpayments) and @follows(old self, 0, 0, 0)
+  claim @due == due and @obeys(at_fault, overpayments) and @no_money_moved_since(old self)
 
   may_keep: Aed = match overpayments {
     _ if at_fault => 0
@@ -86,7 +88,7 @@ pub fn Account.limit(self, movement: Movement) -> Aed {
 
 pub fn Account.record(edit self, movement: Movement, amount: Aed) {
   proved require 0 <= amount <= @limit(movement)
-  claim @records(old self, movement, amount.units)
+  claim @only_recorded_since(old self, movement, amount.units)
 
   match movement {
     :pay => {
@@ -111,82 +113,10 @@ pub fn Account.record(edit self, movement: Movement, amount: Aed) {
 
 // Pays or collects everything that's outstanding, or else only assumes that this was done.
 pub fn Account.settle(edit self, is_assumed: Bool = false) {
-  claim @settles(old self, is_assumed)
+  claim @only_settled_since(old self, is_assumed)
 
   top_up = @to_pay
   @record(:pay, top_up)
   @record(:collect, @to_collect)
   if is_assumed { @assumed_paid += top_up }
 }
-
-// Whether exactly the policy's part of what the poet holds is protected.
-pub spec fn Account.obeys(self, at_fault: Bool, overpayments: Overpayments) -> Bool {
-  @due.units + @protected.units == fair_holding(@holds.units, @due.units, at_fault, overpayments)
-}
-
-// Whether just these fils have been paid, collected and written off since `before`, all on record.
-pub spec fn Account.follows(
-  self,
-  before: Account,
-  paid: Int,
-  collected: Int,
-  written_off: Int,
-) -> Bool {
-  @has_moved(before, paid, collected, written_off) and @assumed_paid == before.assumed_paid
-}
-
-// Whether just what was outstanding in `before` has been paid and collected since.
-pub spec fn Account.follows_settling(self, before: Account, is_assumed: Bool) -> Bool {
-  @has_moved(before, before.to_pay.units, before.to_collect.units, 0)
-    and @assumed_paid.units
-      == before.assumed_paid.units + if is_assumed { before.to_pay.units } else { 0 }
-}
-
-spec fn Account.has_moved(
-  self,
-  before: Account,
-  paid: Int,
-  collected: Int,
-  written_off: Int,
-) -> Bool {
-  @first_won == before.first_won
-    and @paid.units == before.paid.units + paid
-    and @collected.units == before.collected.units + collected
-    and @ever_written_off.units == before.ever_written_off.units + written_off
-}
-
-// Whether one movement of these fils is all that has happened since `before`.
-pub spec fn Account.records(self, before: Account, movement: Movement, fils: Int) -> Bool {
-  still_protected = if movement is :send_back {
-    min(before.protected, max(@holds - @due, 0))
-  } else {
-    before.protected
-  }
-
-  @due == before.due and @protected == still_protected and match movement {
-    :pay => @follows(before, fils, 0, 0) and 0 <= fils <= before.to_pay.units
-    :collect => @follows(before, 0, fils, 0) and 0 <= fils <= before.to_collect.units
-    :write_off => @follows(before, 0, 0, fils) and 0 <= fils <= before.to_collect.units
-    :send_back => @follows(before, -fils, 0, 0) and 0 <= fils <= before.fils_on_record()
-  }
-}
-
-// What has been recorded as paid, less what has been returned.
-pub spec fn Account.fils_on_record(self) -> Int { @paid.units - @assumed_paid.units }
-
-// Whether the poet won these fils and is due them, and nothing else has happened.
-pub spec fn Account.has_only_won(self, fils: Int) -> Bool {
-  @first_won.units == fils
-    and @due.units == fils
-    and @paid == 0
-    and @collected == 0
-    and @ever_written_off == 0
-}
-
-// Whether all that was outstanding in `before` has been paid or collected, and that's all.
-pub spec fn Account.settles(self, before: Account, is_assumed: Bool) -> Bool {
-  @follows_settling(before, is_assumed) and @due == before.due and @protected == before.protected
-}
-
-// What the poet will hold once nothing is outstanding, in fils.
-pub spec fn Account.once_settled(self) -> Int { @holds.units + @to_pay.units - @to_collect.units }

@@ -161,9 +161,9 @@ pub fn Awards.revise(edit self, rulings: [Ruling]) -> Revision fails Problem {
         was = (old self).account(at, poet)
         @was_invited(at, poet) == (old self).was_invited(at, poet)
           and if @is_tracking {
-            @account(at, poet).follows(was, 0, 0, 0)
+            @account(at, poet).no_money_moved_since(was)
           } else {
-            @account(at, poet).follows_settling(was, is_assumed: true)
+            @account(at, poet).flow_since(was) == was.flow_to_settle(is_assumed: true)
           }
       }
     }
@@ -271,7 +271,7 @@ pub fn Awards.revise(edit self, rulings: [Ruling]) -> Revision fails Problem {
     invariant every i in 0..at { identical(@books[i].invited, opening.books[i].invited) }
     invariant every i in 0..at {
       every poet: Text {
-        @books[i].ledger.account(poet).follows(opening.books[i].ledger.account(poet), 0, 0, 0)
+        @books[i].ledger.account(poet).no_money_moved_since(opening.books[i].ledger.account(poet))
       }
     }
 
@@ -386,8 +386,11 @@ fn Awards.record_sum(edit self, movement: Movement, sum: Sum) fails Problem {
   claim if succeeds {
     every i, round in @competition.rounds {
       identical(@books[i].invited, (old @books)[i].invited) and every poet: Text {
-        @account(i, poet)
-          .records((old self).account(i, poet), movement, sum.fils_for(round.name, poet))
+        @account(i, poet).only_recorded_since(
+          (old self).account(i, poet),
+          movement,
+          sum.fils_for(round.name, poet),
+        )
       }
     }
   }
@@ -424,7 +427,9 @@ fn Awards.record_settlement(edit self, whom: Text?) fails Problem {
   }
 
   claim if succeeds {
-    every i in 0..@books.size { @books[i].settles((old @books)[i], whom, is_assumed: false) }
+    every i in 0..@books.size {
+      @books[i].only_settled_since((old @books)[i], whom, is_assumed: false)
+    }
   }
 
   if whom is some(poet) { @check_poet(poet) }
@@ -438,14 +443,20 @@ fn Awards.record_settlement(edit self, whom: Text?) fails Problem {
 fn Awards.settle(edit self, whom: Text?, is_assumed: Bool) {
   proved require is_assumed or @is_tracking
   claim identical(self, Awards { ..old self, books: @books })
-  claim every i in 0..@books.size { @books[i].settles((old @books)[i], whom, is_assumed) }
+  claim every i in 0..@books.size {
+    @books[i].only_settled_since((old @books)[i], whom, is_assumed)
+  }
+
   claim if whom is none {
     @fils_outstanding() == 0 and @total_held() == (old self).total_once_settled()
   }
 
   for at in 0..@books.size {
     invariant @books.size == @results.size
-    invariant every i in 0..at { @books[i].settles((old @books)[i], whom, is_assumed) }
+    invariant every i in 0..at {
+      @books[i].only_settled_since((old @books)[i], whom, is_assumed)
+    }
+
     invariant every i in at..@books.size { identical(@books[i], (old @books)[i]) }
     invariant if whom is none {
       @books[..at].sum(book => book.ledger.fils_outstanding()) == 0

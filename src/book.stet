@@ -42,7 +42,7 @@ pub fn Book.revise(
   claim identical(@invited, old @invited) and @covers(round, after)
   claim every line in result.repayments { is_allowed(line, at_fault, overpayments) }
   claim every poet: Text {
-    @ledger.account(poet).follows((old @ledger).account(poet), 0, 0, 0)
+    @ledger.account(poet).no_money_moved_since((old @ledger).account(poet))
   }
 
   missed = missed_by(round, after.qualified, @invited)
@@ -62,7 +62,7 @@ pub fn Book.record(edit self, poet: Text, movement: Movement, amount: Aed) {
 }
 
 pub fn Book.settle(edit self, whom: Text?, is_assumed: Bool) {
-  claim @settles(old self, whom, is_assumed)
+  claim @only_settled_since(old self, whom, is_assumed)
   claim if whom is none {
     @ledger.fils_outstanding() == 0
       and @ledger.total_held() == (old @ledger).total_held() + (old @ledger).fils_outstanding()
@@ -73,12 +73,12 @@ pub fn Book.settle(edit self, whom: Text?, is_assumed: Bool) {
 
 // Whether all that was outstanding in `before` has been paid or collected, for `whom` or else for
 // everyone, and that's all.
-pub spec fn Book.settles(self, before: Book, whom: Text?, is_assumed: Bool) -> Bool {
+pub spec fn Book.only_settled_since(self, before: Book, whom: Text?, is_assumed: Bool) -> Bool {
   identical(@invited, before.invited)
     and @ledger.round == before.ledger.round
     and every poet: Text {
       if whom is none or whom == poet {
-        @ledger.account(poet).settles(before.ledger.account(poet), is_assumed)
+        @ledger.account(poet).only_settled_since(before.ledger.account(poet), is_assumed)
       } else {
         @ledger.account(poet) == before.ledger.account(poet)
       }

@@ -83,7 +83,7 @@ pub fn Ledger.reconcile(
   claim every poet: Text {
     @account(poet).due == (dues.get(poet) else 0)
       and @account(poet).obeys(at_fault.has(poet), overpayments)
-      and @account(poet).follows((old self).account(poet), 0, 0, 0)
+      and @account(poet).no_money_moved_since((old self).account(poet))
   }
 
   claim @round == old @round and result.are_for(@round)
@@ -99,7 +99,7 @@ pub fn Ledger.reconcile(
       if poets.has(other) and not _rest.has(other) {
         @account(other).due == (dues.get(other) else 0)
           and @account(other).obeys(at_fault.has(other), overpayments)
-          and @account(other).follows((old self).account(other), 0, 0, 0)
+          and @account(other).no_money_moved_since((old self).account(other))
           and not unlisted.has(other)
       } else {
         @accounts.get(other) == (old @accounts).get(other)
@@ -174,7 +174,7 @@ fn Payments.add(edit self, round: Text, poet: Text, account: Account, was_due: A
 pub fn Ledger.record(edit self, poet: Text, movement: Movement, amount: Aed) {
   proved require 0 < amount <= @account(poet).limit(movement)
   claim @round == old @round and @has_poets_of(old self)
-  claim @account(poet).records((old self).account(poet), movement, amount.units)
+  claim @account(poet).only_recorded_since((old self).account(poet), movement, amount.units)
   claim every other: Text {
     other == poet or @account(other) == (old self).account(other)
   }
@@ -184,7 +184,8 @@ pub fn Ledger.record(edit self, poet: Text, movement: Movement, amount: Aed) {
 
 // Pays or collects everything that's outstanding for one poet.
 pub fn Ledger.settle(edit self, poet: Text, is_assumed: Bool) {
-  claim @round == old @round and @account(poet).settles((old self).account(poet), is_assumed)
+  claim @round == old @round
+    and @account(poet).only_settled_since((old self).account(poet), is_assumed)
   claim every other: Text {
     other == poet or @account(other) == (old self).account(other)
   }
@@ -195,7 +196,10 @@ pub fn Ledger.settle(edit self, poet: Text, is_assumed: Bool) {
 // Does the same for everyone.
 pub fn Ledger.settle_all(edit self, is_assumed: Bool) {
   claim @round == old @round
-  claim every poet: Text { @account(poet).settles((old self).account(poet), is_assumed) }
+  claim every poet: Text {
+    @account(poet).only_settled_since((old self).account(poet), is_assumed)
+  }
+
   claim @fils_outstanding() == 0
   claim @total_held() == (old self).total_held() + (old self).fils_outstanding()
 

@@ -1,6 +1,6 @@
 // What the academy and the poets have really done about the money that was outstanding.
 import json { Json }
-import ./account { Account }
+import ./account { Account, Flow }
 import ./money { Aed }
 
 pub type Transaction =
@@ -26,15 +26,17 @@ pub spec fn Transaction.turns(
   before: Account,
   after: Account,
 ) -> Bool {
+  flow = after.flow_since(before)
   match self {
-    :paid(sum) => after.follows(before, sum.fils_for(round, poet), 0, 0)
-    :collected(sum) => after.follows(before, 0, sum.fils_for(round, poet), 0)
-    :written_off(sum) => after.follows(before, 0, 0, sum.fils_for(round, poet))
+    :paid(sum) => flow == Flow { paid: sum.fils_for(round, poet) }
+    :collected(sum) => flow == Flow { collected: sum.fils_for(round, poet) }
+    :written_off(sum) => flow == Flow { written_off: sum.fils_for(round, poet) }
     :returned(sum) if sum.round != round or sum.poet != poet => after == before
-    :returned(sum) => after.follows(before, -sum.amount.units, 0, 0)
+    :returned(sum) => flow == Flow { paid: -sum.amount.units }
     :settled(whose) if whose.poet is some(other) and other != poet => after == before
-    :settled(_) =>
-      after.settles(before, is_assumed: false) and after.to_pay == 0 and after.to_collect == 0
+    :settled(_) => after.only_settled_since(before, is_assumed: false)
+      and after.to_pay == 0
+      and after.to_collect == 0
   }
 }
 

@@ -76,9 +76,9 @@ proof fn pool_is_bounded(round: Round, above: Int, tied: Int, at: Int) {
 spec fn is_carried_over(before: Awards, after: Awards, at: Int, poet: Text) -> Bool {
   was = before.account(at, poet)
   if before.is_tracking {
-    after.account(at, poet).follows(was, 0, 0, 0)
+    after.account(at, poet).no_money_moved_since(was)
   } else {
-    after.account(at, poet).follows_settling(was, is_assumed: true)
+    after.account(at, poet).flow_since(was) == was.flow_to_settle(is_assumed: true)
   }
 }
 
@@ -124,7 +124,7 @@ proof fn return_restores_account(
   spec now = after.account(at, poet)
   prove Transaction.paid(sum).turns(round, poet, was, between.account(at, poet))
   prove Transaction.returned(sum).turns(round, poet, between.account(at, poet), now)
-  prove now.follows(was, 0, 0, 0)
+  prove now.no_money_moved_since(was)
   prove now.obeys(before.findings.at_fault.has(poet), before.policy.overpayments)
 }
 
