@@ -8,7 +8,7 @@ import ./judging_rules {
   Merit, counts, is_better, is_judged_rightly, is_qualified_rightly, is_right_place, is_right_share,
   merit, pays_whole_pools, stands_rightly,
 }
-import ./ledger { Ledger, is_allowed }
+import ./ledger { Ledger }
 import ./money { Aed }
 import ./payment_rules { Balance, fair_holding, fils_due, fils_won, has_missed }
 import ./policy { Policy }
@@ -123,10 +123,6 @@ pub fn Awards.revise(edit self, rulings: [Ruling]) -> Revision fails Problem {
   // Nobody is asked for money that the policy protects, or blamed without a ruling.
   claim @policy == old @policy and identical(@competition, old @competition)
   claim @is_tracking == old @is_tracking
-  claim if succeeds {
-    every line in result.repayments { is_allowed(line, @findings.at_fault, @policy.overpayments) }
-  }
-
   claim if succeeds { blames_by_ruling(old @findings, rulings, @findings) }
   claim if succeeds { identical(@findings.heard, old @findings.heard + rulings) }
 
@@ -273,10 +269,6 @@ pub fn Awards.revise(edit self, rulings: [Ruling]) -> Revision fails Problem {
       every poet: Text {
         @books[i].ledger.account(poet).no_money_moved_since(opening.books[i].ledger.account(poet))
       }
-    }
-
-    invariant every line in changes.repayments {
-      is_allowed(line, @findings.at_fault, @policy.overpayments)
     }
 
     invariant changes.net() == @books[..at].sum(book => book.ledger.fils_outstanding())

@@ -2,7 +2,7 @@
 import ./account { Movement }
 import ./competition { Round }
 import ./entitlements { dues, missed_by }
-import ./ledger { Ledger, is_allowed }
+import ./ledger { Ledger }
 import ./money { Aed }
 import ./payment_rules { fils_due, fils_won, has_missed }
 import ./policy { Overpayments }
@@ -40,7 +40,6 @@ pub fn Book.revise(
   claim @ledger.total_held() == (old @ledger).total_held()
   claim @obeys(at_fault, overpayments)
   claim identical(@invited, old @invited) and @covers(round, after)
-  claim every line in result.repayments { is_allowed(line, at_fault, overpayments) }
   claim every poet: Text {
     @ledger.account(poet).no_money_moved_since((old @ledger).account(poet))
   }

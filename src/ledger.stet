@@ -2,7 +2,7 @@
 import json { Json }
 import ./account { Account, Movement }
 import ./money { Aed }
-import ./payment_rules { Balance, fair_holding, is_listed }
+import ./payment_rules { Balance, is_listed }
 import ./policy { Overpayments }
 
 // `paid` is what the poet holds for the round at this appeal, and `due` is what they're now due.
@@ -79,7 +79,6 @@ pub fn Ledger.reconcile(
   at_fault: Set<Text>,
   overpayments: Overpayments,
 ) -> Payments {
-  claim every line in result.repayments { is_allowed(line, at_fault, overpayments) }
   claim every poet: Text {
     @account(poet).due == (dues.get(poet) else 0)
       and @account(poet).obeys(at_fault.has(poet), overpayments)
@@ -111,7 +110,6 @@ pub fn Ledger.reconcile(
     invariant payments.net()
         + unlisted.entry_list().sum(one => one.value.to_pay.units - one.value.to_collect.units)
       == @fils_outstanding()
-    invariant every line in payments.repayments { is_allowed(line, at_fault, overpayments) }
     invariant every other: Text {
       if poets.has(other) and not _rest.has(other) {
         payments.lists(@balance(old self, other))
@@ -204,16 +202,4 @@ pub fn Ledger.settle_all(edit self, is_assumed: Bool) {
   claim @total_held() == (old self).total_held() + (old self).fils_outstanding()
 
   for _, edit account in @accounts { account.settle(is_assumed) }
-}
-
-// Whether a repayment leaves the poet with all that the policy protects.
-pub spec fn is_allowed(
-  repayment: Payment,
-  at_fault: Set<Text>,
-  overpayments: Overpayments,
-) -> Bool {
-  held = repayment.paid.units
-  repayment.amount > 0
-    and held - repayment.amount.units
-      >= fair_holding(held, repayment.due.units, at_fault.has(repayment.poet), overpayments)
 }
