@@ -1,5 +1,5 @@
 // The library's entry point: what a finished competition has awarded, and how an appeal revises it.
-part awards_rules, lemmas/awards
+part appeal_rules, awards_rules, lemmas/awards
 
 import ./account { Account, Movement }
 import ./book { Book, describes }
@@ -118,115 +118,12 @@ pub fn Awards.new(competition: Competition, policy: Policy) -> Awards fails Prob
 // Applies one appeal's rulings, and returns what they change and everything that's then
 // outstanding. Unless payments are being tracked, the appeal before it is first taken as settled.
 pub fn Awards.revise(edit self, rulings: [Ruling]) -> Revision fails Problem {
-  claim if fails { identical(self, old self) }
+  // Each group of claims begins with the name of its rule in README.md.
 
-  // Nobody is asked for money that the policy protects, or blamed without a ruling.
-  claim @policy == old @policy and identical(@competition, old @competition)
-  claim @is_tracking == old @is_tracking
+  // Protected money: nobody is wronged, or blamed without a ruling, and the sums listed are true.
   claim if succeeds { blames_by_ruling(old @findings, rulings, @findings) }
-  claim if succeeds { identical(@findings.heard, old @findings.heard + rulings) }
-
-  claim if succeeds {
-    result.cost.total.units
-      == fils_spent(result, @policy.certificate_cost) - result.cost.brought_forward.units
-  }
-
-  claim if succeeds {
-    result.carries_forward == @is_tracking
-      and result.cost.brought_forward.units
-        == if @is_tracking { (old self).fils_outstanding() } else { 0 }
-  }
-
-  claim if succeeds {
-    has_true_subtotals(result.cost, result, @policy.certificate_cost)
-  }
-
-  claim if succeeds {
-    @spent_on_certificates == old @spent_on_certificates + result.cost.certificates
-  }
-
-  claim if succeeds {
-    @appeals_heard == old @appeals_heard + 1
-      and @appeals_assumed == if @is_tracking { old @appeals_assumed } else { old @appeals_heard }
-  }
-
-  // An appeal moves no money itself, apart from settling the one before if nothing is tracked.
-  claim if succeeds {
-    every at in 0..@results.size {
-      every poet: Text {
-        was = (old self).account(at, poet)
-        @was_invited(at, poet) == (old self).was_invited(at, poet)
-          and if @is_tracking {
-            @account(at, poet).no_money_moved_since(was)
-          } else {
-            @account(at, poet).flow_since(was) == was.flow_to_settle(is_assumed: true)
-          }
-      }
-    }
-  }
-
-  // If nothing is tracked, each poet ends up with their due, and with what the policy protects of
-  // what the appeal before left them.
-  claim if succeeds and not @is_tracking {
-    every at in 0..@results.size {
-      every poet: Text {
-        @account(at, poet).once_settled() == fair_holding(
-          (old self).account(at, poet).once_settled(),
-          @due(at, poet),
-          @findings.at_fault.has(poet),
-          @policy.overpayments,
-        )
-      }
-    }
-  }
-
-  // Everything that's outstanding is listed once, with the true sums.
-  claim if succeeds {
-    every at, round in @competition.rounds {
-      every poet: Text {
-        result.in_round(round.name).lists(@balance(old self, at, poet), @has_missed(at, poet))
-      }
-    }
-  }
-
-  // No line is about a round that doesn't exist.
-  claim if succeeds {
-    every name: Text {
-      @competition.rounds.any(round => round.name == name)
-        or identical(result.in_round(name), Revision {})
-    }
-  }
-
-  // A poet is named once, by the appeal that earns them a place that they missed or takes one away.
-  claim if succeeds {
-    every at, round in @competition.rounds {
-      every poet: Text {
-        times_named(result.in_round(round.name).should_have_advanced, poet)
-            == Int(@has_missed(at, poet) and not (old self).has_missed(at, poet))
-          and times_named(result.in_round(round.name).no_longer_qualified, poet)
-            == Int((old @results)[at].qualified.has(poet) and not @results[at].qualified.has(poet))
-      }
-    }
-  }
-
-  // The cost is the change in what the poets will hold, and the price of the new certificates.
-  claim if succeeds {
-    result.cost.total.units
-      == @total_once_settled()
-        - (old self).total_once_settled()
-        + @policy.certificate_cost.units * result.certificates.count(
-          change => change.issued is not none
-        )
-  }
-
-  // Exactly the standings, certificates and unawarded sums that have changed are listed.
-  claim if succeeds {
-    every at, round in @competition.rounds {
-      result.in_round(round.name).lists_moves(round, (old @results)[at], @results[at])
-    }
-  }
-
-  // No poet is wronged, and no money moves unless what they're due or their fault has changed.
+  claim if succeeds { lists_outstanding(result, old self, self) }
+  claim if succeeds { lists_only_real_rounds(result, @competition) }
   claim if succeeds {
     every at in 0..@results.size {
       every poet: Text { is_harmless(old self, self, at, poet) }
@@ -235,6 +132,16 @@ pub fn Awards.revise(edit self, rulings: [Ruling]) -> Revision fails Problem {
     appeal_is_harmless(old self, self, at, poet)
   }
 
+  // Nothing is invented: the claims of Awards go by these, and an appeal adds only its rulings.
+  claim @policy == old @policy and identical(@competition, old @competition)
+  claim if succeeds { identical(@findings.heard, old @findings.heard + rulings) }
+
+  // Missed rounds: those who gain or lose a place in one are named.
+  claim if succeeds { lists_entitlements(result, old self, self) }
+
+  // Changes: each is listed, and a poet's money changes only with their due or their fault.
+  claim if fails { identical(self, old self) }
+  claim if succeeds { lists_changed_results(result, old self, self) }
   claim if succeeds {
     every at in 0..@results.size {
       every poet: Text {
@@ -245,6 +152,26 @@ pub fn Awards.revise(edit self, rulings: [Ruling]) -> Revision fails Problem {
     }
   } by {
     appeal_is_harmless(old self, self, at, poet)
+  }
+
+  // Cost: it's right both by the lines that are listed and by the poets' accounts.
+  claim if succeeds { cost_matches_lines(result, @policy) }
+  claim if succeeds { cost_matches_accounts(result, old self, self) }
+  claim if succeeds {
+    @spent_on_certificates == old @spent_on_certificates + result.cost.certificates
+  }
+
+  // Assumed payments: the appeal before is taken as settled exactly when nothing is tracked.
+  claim @is_tracking == old @is_tracking
+  claim if succeeds { result.carries_forward == @is_tracking }
+  claim if succeeds { carries_books_over(old self, self) }
+  claim if succeeds and not @is_tracking { starts_from_settled(old self, self) } by {
+    untracked_appeal_starts_from_settled(old self, self)
+  }
+
+  claim if succeeds {
+    @appeals_heard == old @appeals_heard + 1
+      and @appeals_assumed == if @is_tracking { old @appeals_assumed } else { old @appeals_heard }
   }
 
   findings = @findings.after(rulings, @competition)

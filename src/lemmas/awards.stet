@@ -72,16 +72,6 @@ proof fn pool_is_bounded(round: Round, above: Int, tied: Int, at: Int) {
   if tied > 0 { pool_is_bounded(round, above, tied - 1, at) }
 }
 
-// Whether an appeal has moved none of a poet's money, apart from settling the one before.
-spec fn is_carried_over(before: Awards, after: Awards, at: Int, poet: Text) -> Bool {
-  was = before.account(at, poet)
-  if before.is_tracking {
-    after.account(at, poet).no_money_moved_since(was)
-  } else {
-    after.account(at, poet).flow_since(was) == was.flow_to_settle(is_assumed: true)
-  }
-}
-
 proof fn appeal_is_harmless(before: Awards, after: Awards, at: Int, poet: Text) {
   require 0 <= at < before.books.size and at < after.books.size
   require after.policy == before.policy and is_carried_over(before, after, at, poet)
@@ -89,6 +79,11 @@ proof fn appeal_is_harmless(before: Awards, after: Awards, at: Int, poet: Text) 
   claim after.account(at, poet).once_settled() == before.account(at, poet).once_settled()
     or after.due(at, poet) != before.due(at, poet)
     or after.findings.at_fault.has(poet) != before.findings.at_fault.has(poet)
+}
+
+proof fn untracked_appeal_starts_from_settled(before: Awards, after: Awards) {
+  require not before.is_tracking and carries_books_over(before, after)
+  claim starts_from_settled(before, after)
 }
 
 // Whether the transaction is all that has happened to the accounts.
