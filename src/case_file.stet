@@ -33,8 +33,7 @@ pub Refusal is Shown {
   }
 }
 
-// Returns the awards after every appeal and payment, and what the last appeal's rulings changed, if
-// there was one.
+// Returns the awards after every appeal and payment, and the last appeal's revision, if any.
 pub fn hear(source: [u8]) -> (Awards, Revision?) fails Refusal {
   // A misspelled field is refused, since skipping one such as "at_fault" would move money.
   file = json.decode_strict<CaseFile>(source) catch e { fail :malformed("{e}") }

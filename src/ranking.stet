@@ -28,8 +28,9 @@ fn ties_with(a: Contender, b: Contender) -> Bool {
   a.score == b.score and a.tie_breaks == b.tie_breaks
 }
 
-// A tie's odd fils go to the poets who are listed first. Putting those who had the most there means
-// that nobody is asked for a fils back just so that it can be paid to their equal.
+// A tie's odd fils go to the poets who are listed first. Those are the ones whose last prize was
+// largest, so ranking the same tie again moves no fils. That prize may never have been paid, so a
+// poet can still be asked for a fils that goes to their equal.
 fn is_listed_before(a: Contender, b: Contender) -> Bool {
   beats(a, b) or (ties_with(a, b) and a.last_prize > b.last_prize)
 }

@@ -1,4 +1,4 @@
-// Everything that one appeal changes.
+// What one appeal changes, and everything that's then outstanding, even from earlier appeals.
 part revision_rules, lemmas/revision
 
 import json { Json }
@@ -157,7 +157,7 @@ pub fn Revision.append(edit self, take other: Revision) {
   @certificates += take other.certificates
 }
 
-pub fn Revision.add_up(self, certificate_cost: Amount, brought_forward: Aed = 0) -> Cost {
+pub fn Revision.add_up(self, certificate_cost: Amount, brought_forward: Aed) -> Cost {
   claim result.total.units == fils_spent(self, certificate_cost) - brought_forward.units
   claim result.brought_forward == brought_forward
   claim has_true_subtotals(result, self, certificate_cost)

@@ -1,5 +1,5 @@
 #!/bin/sh
-# Runs a heat of $POETS poets, with large ties and 2,000 rulings, through both commands.
+# Runs a heat of $POETS poets, with large ties and 2,000 rulings, through `revise` and `standings`.
 set -eu
 
 awk -v poets="${POETS:-100000}" 'BEGIN {
