@@ -1,22 +1,18 @@
 # Notes
 
 ## Rules that must always hold
-1. A poet who did nothing wrong keeps the money that the policy protects.
+1. A poet who did nothing wrong keeps the money that the policy protects, which is only ever money that they really hold. Nobody is asked for money that they never received or that's forgiven.
 2. Nobody gets a score, a place or a prize in a round that they never entered.
 3. Tied poets share the prizes for the places that they occupy, and every dirham is accounted for.
-4. Nobody is placed below a poet with a worse result, and once everything is settled, nobody has less than they're due.
+4. Nobody is placed below a poet with a worse result, and once everything is settled, nobody has less than they're due. Nobody is paid twice.
 5. A poet who should have advanced is named and compensated, once for each round whose cut they make.
 6. Nothing moves unless a ruling or a payment makes it move.
 7. An appeal's total cost is exactly what it adds to the money that leaves the academy, less what it adds to the money that comes back. What was brought forward isn't counted again.
 8. Records in which two poets' names read alike, by the rule in README.md, are never accepted.
 9. In any accepted round, a better place never has a smaller prize.
 10. For every poet and round, first won + paid − collected = holds = due + protected + written off + to collect − to pay.
-11. The policy protects only money that a poet really holds. Nobody is paid twice, or asked for money that they never received or that's forgiven.
-12. A payment is above zero and at most what's outstanding in its direction, for its poet and round. A return's limit is what was recorded as paid there, by `paid` or `settled`, less earlier returns. So only money that was recorded as paid is ever returned. A refused payment changes nothing.
-13. Files without `payments`, and programs that record none, get the placings and sums that they'd get if every appeal were settled before the next.
-14. A return comes off what its poet has been paid and holds for its round, and isn't counted as collected. It changes no placing, due or certificate, and no money of another poet or round, then or after any later appeal.
-15. Paying a sum and recording its return straight afterward leaves the statement as it was.
-16. A printed statement names every appeal whose payments are only assumed.
+11. A payment is above zero and at most what's outstanding in its direction, for its poet and round, and a refused one changes nothing. A return is at most what `paid` or `settled` recorded there, less earlier returns. It comes off what that poet has been paid and holds, and isn't counted as collected, so returning a sum straight after paying it leaves the statement as it was. It changes no placing, due or certificate, and no money of another poet or round, then or after any later appeal.
+12. Until payments are recorded, each appeal is taken as settled before the next, and a printed statement names every appeal whose payments are only assumed.
 
 ## Other rules
 The owner has decided these:

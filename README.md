@@ -1,10 +1,105 @@
 # Poetry Prizes Reawarded
 
-A library that revises a finished poetry competition after an appeal or a disqualification, and a small command that drives it. It reranks the rounds, pools prizes across new ties and finds the poets who should have advanced. Then it lists the top-ups, repayments, compensation and replacement certificates, with the total cost to the academy. It also records what was really paid, and gives each poet a statement.
+This program is for the secretary of a poetry academy that has already paid its prizes when an appeal corrects a score or disqualifies a poet. It ranks the rounds again, shares the prizes among any new ties, and finds the poets who should have advanced. Then it says whom to pay, whom to ask for money back, which certificates to replace, and what it all costs. It also keeps track of what was really paid, and gives each poet a statement. It's a library, with a small command that drives it.
 
-## Running it
+## Revising a competition
 
-    stet build
+Mariam won a final and was paid 1,000 dirhams, and Rashid came second and was paid 500. An appeal then finds that Rashid's score should have equaled hers. Write that down in a *case file*, as in [samples/final.json](samples/final.json):
+
+```json
+{
+  "competition": {
+    "rounds": [
+      {
+        "name": "Final",
+        "prizes": [1000, 500],
+        "entries": [{"poet": "Mariam", "score": 9}, {"poet": "Rashid", "score": 8}]
+      }
+    ]
+  },
+  "policy": {"overpayments": "keep", "later_results": "stand"},
+  "appeals": [
+    {"rulings": [{"type": "correct_score", "round": "Final", "poet": "Rashid", "score": 9}]}
+  ]
+}
+```
+
+Build the command, and give it the file:
+
+```sh
+stet build
+tmp/main revise samples/final.json
+```
+
+It prints this report:
+
+```text
+Placings
+  Round  Place             Score   Poet
+  Final  1st -> joint 1st  9       Mariam
+  Final  2nd -> joint 1st  8 -> 9  Rashid
+
+Top-ups
+  Round    Paid     Due     Pay  Poet
+  Final  500.00  750.00  250.00  Rashid
+
+Protected by the policy
+  Round      Paid     Due   Keeps  Poet
+  Final  1,000.00  750.00  250.00  Mariam
+
+Certificates
+  Round  Withdraw  Issue      Poet
+  Final  1st       joint 1st  Mariam
+  Final  2nd       joint 1st  Rashid
+
+Cost to the academy
+  Item             AED
+  Top-ups       250.00
+  Compensation    0.00
+  Certificates    0.00
+  Repayments      0.00
+  Total         250.00
+```
+
+The two now share both prizes, so each is *due* 750. Rashid is to be paid 250 more. Mariam *holds* 250 more than her due, but she did nothing wrong, and this academy's policy *protects* it.
+
+## What's proved
+
+These rules are proved of the library, for any competition that it accepts and after any series of appeals and payments. They have the same numbers in [NOTES.md](NOTES.md). Their exact terms are the claims in src/awards.stet, src/awards_rules.stet and src/account.stet. A *fils* is a hundredth of a dirham, and to *settle* is to pay or collect all that's outstanding.
+
+1. **Protected money.** A poet is never asked for money that the policy protects, that has been written off or that they don't hold. Exactly the policy's part of an overpayment is protected, and a poet is at fault only if a ruling has said so. An appeal lists every sum to pay or collect once, and no other.
+2. **Nothing is invented.** Each of a round's entrants has one standing in it, and nobody else has any. Their scores and marks are the original ones or the latest corrections, and an entry is struck out exactly when a ruling or the policy says so.
+3. **Ties.** Tied poets get exactly the prizes for the places that they occupy, in equal shares to within a fils. A round's prizes and unawarded money add up to its prize table.
+4. **Places.** A poet's place is one more than the number of ranked entries that beat them, by score and then by the tie-breaks. Whatever a poet lacks of their due is to pay, and no payment takes anyone above it.
+5. **Missed rounds.** A poet who makes a round's cut, but didn't qualify at the time and didn't enter, is due its compensation. The appeal that earns them the place names them once.
+6. **Changes.** An appeal lists exactly the standings, certificates and unawarded sums that it changes, and the poets who no longer qualify. It changes what a poet will hold once everything is settled only if their due changes or it blames them. A refused appeal changes nothing.
+7. **Cost.** An appeal's total is the change in what all of the poets will then hold, plus the price of the new certificates. It also agrees with the sums that are listed.
+8. **Names.** Every poet's name is compared with every other, and two spellings that the comparison finds alike are refused. Any others count as different poets in all of these rules.
+9. **Prize order.** A poet with a better place never wins a smaller prize in that round. Protected money isn't counted as a prize.
+10. **Statements.** Every row of a statement adds up and has the true sums, and so do the totals. It lists exactly the poets who have been paid or have repaid, or who hold more or less than their due.
+11. **Payments and returns.** A payment is accepted exactly when its poet and round exist and its amount is above zero and within [its limit](#payments). It changes only that poet's money for that round, by just that amount, and a refused one changes nothing. Settling a poet leaves nothing outstanding for them. Only money that was recorded as paid can be returned by the bank, and returning a sum straight after paying it leaves the statement as it was.
+12. **Assumed payments.** Until a payment, or an empty list of them, has been recorded, each appeal takes the one before it as settled, and the library counts exactly those appeals. From then on, money moves only when it's recorded.
+
+The proofs have these limits:
+
+- They cover the library's answers, and not reading the file or printing the reports. Nor do they show that valid records and rulings are accepted, or that a call [can't panic](#whats-checked-at-run-time).
+- What a poet holds is what the records say. That includes the payments and repayments of any appeal that was taken as settled, whether or not they were made.
+- The first payment recorded [can change what other poets are shown as owed later](#payments).
+- Missed rounds are counted one by one, so some competitions need [extra care](#the-case-file).
+
+## What's only tested
+
+- **Accepting valid records and rulings is only tested,** and so is the order of the standings and of the poets in a statement. The library is compared with a plain model on random competitions, appeals and payments, which also covers the rules above.
+- **Which of a tie's poets get its odd fils is only tested,** on random competitions. So it's only tested that a round which no ruling reaches stays exactly as it was, and that hearing an appeal again changes nothing.
+- **Three more rules about money are tried on random competitions.** A return changes no other poet's statement after later appeals. The cost once settled is the sum of the appeals' totals and the write-offs, less any protected or forgiven money that was returned. A first appeal that only disqualifies one poet costs no other poet anything, though a later one can, if it brings back a result that was struck.
+- **Which names read alike is only tested,** on random spellings and on characters one by one. Printing a name, finding a poet by it and offering its exact spelling are tried on random names.
+- **Reading the file is tested mostly by example.** That includes refusing bad records and rulings, hearing the appeals and payments in turn, and which appeals are taken as settled.
+- **The printed reports are read back for random competitions,** and the line about assumed payments is tried on random files. The rest of a statement, the line that says which appeal is covered, the row "Brought forward", the order of columns beside Arabic names, the JSON and the exit codes are tested by example.
+
+## The commands
+
+[samples/nabati.json](samples/nabati.json) is a larger case, with a heat and a final.
+
     tmp/main revise samples/nabati.json       # what the last appeal changes, and its cost
     tmp/main standings samples/nabati.json    # every placing as it now stands
     tmp/main statement samples/nabati.json    # what's been paid, and what's outstanding
@@ -14,7 +109,7 @@ A library that revises a finished poetry competition after an appeal or a disqua
 
 ## The case file
 
-Start from [samples/nabati.json](samples/nabati.json). Amounts are dirhams, from 0 to a billion, with up to two decimals. Scores have up to four, and higher is better. Fields marked ? are optional.
+Start from one of the samples. Amounts are dirhams, from 0 to a billion, with up to two decimals. Scores have up to four, and higher is better. Fields marked ? are optional.
 
 **`competition.rounds`** lists the rounds in the order that they were held.
 
@@ -25,14 +120,14 @@ Start from [samples/nabati.json](samples/nabati.json). Amounts are dirhams, from
 | `prizes`? | The prize for first place, then second, and so on. A prize may be zero or equal to the one above it, but a larger one is refused. |
 | `tie_breaks`? | The marks that separate equal scores, most important first. Every entry needs all of them. Poets who are still level share a place, as in 1, 2, 2, 4. |
 | `certificates`? | How many places get a certificate. By default, it's as many as there are prizes. |
-| `qualifying`? | For a later round. `from` lists earlier rounds, each as a `round` and how many `places` go through. `tie_at_cut` is `"all_advance"` or `"none_advance"`. `compensation` is paid to each poet who was wrongly left out. |
+| `qualifying`? | For a later round. `from` lists earlier rounds, each as a `round` and how many `places` go through, and a poet qualifies by making the cut in any of them. `tie_at_cut` is `"all_advance"` or `"none_advance"`. `compensation` is paid to each poet who was wrongly left out. |
 
 **Each round is taken as open to everyone who makes its cut,** since the records can't say otherwise.
 
 - If one heat's qualifiers are split between two semifinals, a poet who was wrongly left out is named and compensated for both. So put the compensation on just one of them, and give the other 0. The poet is still named for both, but is paid once.
 - Byes need checking by hand. A poet can be compensated for a playoff that a bye would have skipped. One who loses a bye is taken to have stayed away from the playoff, and isn't named or compensated.
 
-**`policy`** says how poets who did nothing wrong are treated. A poet at fault gets neither protection.
+**`policy`** says how poets who did nothing wrong are treated, in all of the appeals. A poet at fault gets neither protection.
 
 | Field | Meaning |
 |-|-|
@@ -71,9 +166,11 @@ An appeal's `payments` lists what happened between its rulings and the next appe
 | `returned` | the same | The bank sent back this much of a top-up or compensation. |
 | `settled` | `poet`? | Everything outstanding for that poet, or else for everyone, was paid or collected. |
 
-An amount must be above zero, and at most what's then outstanding in that direction, for that poet and round. A return can be at most what has been recorded as paid there, by `paid` or `settled`, less earlier returns. So neither an original prize nor money that was only taken as settled can be returned. For any other amount, or an unknown poet or round, every command refuses the file and says which payment is wrong. The original prizes are always taken as paid, and certificates as issued.
+An amount must be above zero, and at most what's then outstanding in that direction, for that poet and round. A return can be at most what has been recorded as paid there, by `paid` or `settled`, less earlier returns. So neither an original prize nor money that was only taken as settled can be returned. For any other amount, or an unknown poet or round, every command refuses the file and says which payment is wrong. The prizes that the original scores give are always taken as paid, and certificates as issued.
 
 An appeal without the list has had no payments if it's the last, or if an earlier one has the list. Otherwise it's taken as settled. **So if nothing has been paid when a second appeal comes, give the first `"payments": []`.**
+
+**The first payment recorded can change what other poets are shown as owed later,** since the appeal that it's listed under is no longer taken as settled when the next one comes. If that appeal was really paid, list `settled` too, or its sums will be listed as still outstanding.
 
 Each appeal starts from what poets really hold, so an unpaid top-up or compensation shrinks or lapses when it's no longer due. Of what a poet holds beyond their due in a round, the policy protects its part first. Then up to the total ever written off for that poet and round is forgiven, even if they're later found at fault. The rest is to collect. Forgiven money still counts as held.
 
@@ -112,7 +209,7 @@ When two poets' names read alike, the message gives both. If they're one poet, s
 
     first won + paid − collected = holds = due + protected + written off + to collect − to pay
 
-"Written off" is what's now forgiven, which can be less than was ever written off. A poet's sums to pay and to collect are never set against each other.
+"Written off", here and in the totals, is what's now forgiven, which can be less than was ever written off. A poet's sums to pay and to collect are never set against each other.
 
 It ends with the academy's totals, which leave out the original prizes. "Spent so far" is what was paid, less what was collected, plus the certificates from all appeals. "Cost once settled" adds what's to pay, and subtracts what's to collect.
 
@@ -155,47 +252,10 @@ fn main() {
 
 Each `revise` takes the appeal before it as settled, until `record` has accepted a payment or `track_payments` has been called. The latter is the library's empty list of payments. `appeals_assumed` says how many appeals, from the first, were taken as settled, so show it with any statement that you print.
 
-## What's proved
-
-These rules are proved of the library's `Awards`, for any competition that it accepts and after any series of appeals and payments. The numbers are those of the rules in [NOTES.md](NOTES.md), and the claims are in src/awards.stet, src/awards_rules.stet and src/account.stet.
-
-A poet has an *account* for each round. Their *due* there is the prize that they now win, or the compensation if they missed the round. Payments are *tracked* from the first one that's recorded, or the first `payments` list, even an empty one.
-
-1. **Protected money.** What a poet holds for a round starts as the prize that they won. Exactly the policy's part of what they hold beyond their due is protected, and it's never asked for. An appeal lists every sum to pay or collect once, with the true sums held and due, and lists no other. A poet is at fault only if a ruling has said so.
-2. **Nothing is invented.** Each entrant has exactly one standing in a round, and nobody else has one. Its score, and each mark that it's ranked by, is the one that the latest correction gave, or else the original. An entry is struck out exactly when a ruling or the policy says so, and for that reason.
-3. **Ties.** Each tie gets exactly the prizes for the places that it occupies, in equal shares to within a fils. A round's prizes and unawarded money add up to its prize table.
-4. **Places.** A poet's place is one more than the number of ranked entries that beat them, by score and then by marks in the order of the round's `tie_breaks`. So a higher score always has a better place. Whatever a poet lacks of their due is to pay, and no payment takes anyone above it.
-5. **Missed rounds.** Those who qualify are exactly those who make the cut in any round in `from`. If one of them didn't qualify at the time and didn't enter, the appeal that earns them the place names them once, and lists what they don't already hold of the compensation. While they keep the place, later appeals don't name them again, and list only what's still unpaid.
-6. **Changes.** An appeal lists exactly the standings, certificates and unawarded sums that it changes, and the poets who no longer qualify. It changes what a poet will hold once settled only if what they're due changes or one of its rulings blames them. A refused appeal changes nothing.
-7. **Cost.** The total is the change in what all of the poets will hold once settled, plus the price of the certificates issued. It also equals the listed top-ups, compensation and certificates, less the listed repayments and what was brought forward, and each of those four subtotals is the sum of its own lines.
-8. **Names.** Every poet's name is compared with every other, in the same round and in all the rest, and two spellings that the comparison finds alike are refused. Which spellings it finds alike is only tested. Spellings that it lets through count as different poets in all of these rules.
-9. **Prize order.** No prize in a table is larger than one above it, and a poet with a better place never wins a smaller prize in that round, even with ties and odd fils. Money that the policy protects isn't counted as a prize.
-10. **Statements.** Every row adds up as [shown above](#the-statement), and has the true sums for its poet and round. Only rows of zeros are left out, and each poet's sums and the academy's totals are right. A poet is listed exactly when one of their rows shows money paid or collected, or more or less held than is due.
-11. **Real money.** Only money that a poet holds is protected, forgiven or asked for. Nothing is asked for until all that was ever written off for that poet and round is forgiven, and no payment but a return takes money that's protected or forgiven.
-12. **Payments.** A payment is accepted exactly when its poet and round exist, and its amount is above zero and within its limit. The limit is what's outstanding or, for a return, what's been recorded as paid and not yet returned. A payment changes only the accounts that it names, by just that amount, and `settled` leaves nothing outstanding in them. A refused payment changes nothing. Once payments are tracked, nothing else moves money.
-13. **Without payments.** Until payments are tracked, each appeal takes the one before it as settled, and `appeals_assumed` counts exactly those. Settling an appeal then leaves each poet with their due, plus exactly the part of any overpayment that the policy protects.
-14. **Returns.** A return takes just its amount off what one poet has been paid and holds for one round. At that moment it changes no other account, no placing, due or certificate, and no sum collected. It's accepted only if payments are already tracked, so it never changes which appeals are taken as settled. It never takes an original prize or money that was only taken as settled, or raises what's to collect, and if the poet held no more than their due, all of it is to pay again.
-15. **Undoing a payment.** A sum that has just been recorded as `paid` can always be returned, and the statement is then as it was.
-
-The proofs have these limits:
-
-- **Missed rounds are counted one by one,** so split semifinals and byes need [the care described above](#the-case-file).
-- **The first payment recorded can change what other poets are shown as owed later.** It starts tracking, so the appeal that it's listed under is no longer taken as settled when the next one comes. If that appeal was really paid, list `settled` too, or its sums will be listed as still outstanding.
-- **What a poet "holds" is what the records say.** That includes the payments and repayments of any appeal that was taken as settled, whether or not they were made.
-- **They cover the library's answers,** and not reading the file or printing the reports. Nor do they show that valid records and rulings are accepted, or that a call can't panic.
-
-## What's only tested
-
-- **Which of a tie's poets get its odd fils,** and so that a round which no ruling reaches stays exactly as it was, and that hearing an appeal again changes nothing. These are tried on random competitions.
-- **That valid records and rulings are accepted,** and the order of the standings. These are compared with a plain model on 1,000 random competitions of up to six rounds, each with four appeals, and again with five appeals and random payments. Those tests also cover the rules above.
-- **The order of the poets in a statement,** which is compared with the same model, and that the cost once settled is the sum of the appeals' totals and the write-offs, less any protected or forgiven money that was returned.
-- **That a return changes no other poet's statement after later appeals,** which is tried on random competitions.
-- **That a first appeal which only disqualifies one poet costs no other poet anything.** A later one can, if it brings back a result that was struck.
-- **Refusing bad records and rulings, reading the file and hearing its appeals and payments in turn,** mostly by example. That includes which appeals without a list are taken as settled. Which names read alike is tried on random spellings, and on invisible characters and Arabic letters and marks one by one. The places that are named for a rising prize table are tried on random tables.
-- **The printed reports,** which are read back for random competitions. The line about assumed payments is tried on random files. Leaving out direction marks, finding a poet by a printed name and offering the exact spelling are tried on random names. The rest of a printed statement, the line that says which appeal is covered, the row "Brought forward", the order of columns beside Arabic names, the JSON output and the exit codes are tested by example.
+## Speed
 
 One appeal on 100,000 poets takes about a second, even if it rules on all of them. Each earlier appeal in the file adds about a quarter of a second at that size. A statement with a payment for each of them takes under a second, or about two if they're spread over 1,000 rounds.
 
 ## What's checked at run time
 
-The range of each amount, and that no name is blank, are checked as the value is made. That nobody is due less than nothing, which rule 11 relies on, is checked each time that an account is worked out. The program would panic on an overflow, if a mark, a feeding round or an entrant were missing after the records had been checked, or if a printed row didn't start with its first cell.
+The range of each amount, and that no name is blank, are checked as the value is made. That nobody is due less than nothing, which rule 1 relies on, is checked each time that a poet's money is worked out. The program would panic on an overflow, if a mark, a feeding round or an entrant were missing after the records had been checked, or if a printed row didn't start with its first cell.

@@ -7,6 +7,16 @@ import ../main { cost_rows, run, with_tool }
 import ../money { Amount }
 import ../samples { corrected, disqualified, ineligible, open_round, rows_under }
 
+const readme: Str = embed "../../README.md"
+const readme_case: Str = embed "../../samples/final.json"
+
+test "README.md shows its example's file and report as they are" with scenarios {
+  with_tool(() => {
+    expect readme.contains("```json\n{readme_case}```")
+    expect readme.contains("```text\n{run("revise", readme_case).stdout}```")
+  })
+}
+
 test "revise lists what the appeal changes" with scenarios {
   with_tool(() => {
     expect run_command("revise case.json") == CommandResult { stdout: sample_report }
