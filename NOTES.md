@@ -15,30 +15,17 @@
 12. Until payments are recorded, each appeal is taken as settled before the next, and a printed statement names every appeal whose payments are only assumed.
 
 ## Other rules
-The owner has decided these:
-- The academy's policy says whether an innocent poet keeps a later round's result after losing the place that let them in. There's no default.
+README.md gives the rest. The owner has decided these:
 - Compensation covers only the round that the poet had earned a place in. A result that stands can earn it for the next round.
-- Each round is taken as open to everyone who makes its cut, even with split semifinals or byes.
 - Each round is settled by itself, so protected money isn't set against a top-up from another.
 - Fault belongs to the poet. Once a ruling blames them, the policy protects them in no round, though they keep the prizes that their valid entries still earn.
-- What was paid at the competition is exactly what the original scores, tie rules and prize table give. Certificates are taken as issued.
 - A seat isn't passed down when a poet makes the cut in two feeding rounds.
 - `keep_up_to` looks only at what the poet holds now. With a limit of 100, a poet whose due goes from 1,000 to 0 and then to 500 ends with 500, but would keep 600 if one appeal had done it.
-- A ruling with `"at_fault": false`, or a new score for a struck entry, is accepted and clears nobody.
-- An appeal without `payments` has had none if it's the last, or if an earlier one has the list. Otherwise it's taken as settled.
-- Of what a poet holds beyond their due in a round, the policy protects its part first. Then up to the total ever written off there is forgiven, even if they're at fault. The rest is to collect.
-- A poet's sums to pay and to collect are never set against each other.
 - A poet who earns a missed place, loses it and earns it back is named again under "Should have advanced". Compensation that's unpaid or returned doesn't bring the name back.
-- The academy's "Written off" is what's now forgiven, and not all that was ever written off.
-- If an appeal has lowered a poet's due since a transfer that's returned, only their shortfall is paid again.
-- A transfer can be returned even once the poet has repaid it. What they repaid but never received is then to pay.
 - A write-off is remembered even if the money that it forgave is returned, so it can forgive a later debt in that round.
-- Spellings that don't read alike by README.md's rule, such as with another apostrophe or dash, are two poets. Exactly the same name is always one poet.
-- A tie's odd fils go one each to the poets whose prize in that round was largest before, and then in the order that the entries are listed. Protected money isn't counted, so the academy may pay a fils that another choice would have saved.
+- A tie's odd fils go one each to the poets whose prize in that round was largest before, and then in the order that the entries are listed. Protected money isn't counted, so the academy may pay a fils that another choice would have saved. Nor does it matter whether that prize was paid, so a poet may be asked for a fils that goes to their equal.
 - An innocent poet's result that stands counts in full, even if they were ineligible earlier: it can win a top-up, and a place in the next round.
 - A wild card can be listed under "No longer qualified", though their result stands.
-- The file has one policy, for all of its appeals.
-- The library stays inside this project.
 
 These were chosen here:
 - Standings list tied poets with an odd fils first, and otherwise in the order of the entries.
